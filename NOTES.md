@@ -1,0 +1,24 @@
+# Notes
+
+## Open questions about the spec
+- **Is a dash, a dot or a slash spacing?** Notes are full of them, so here they are. Fields are
+  found by counting characters, and never by where the spacing falls.
+- **Which swaps count as a slip?** Here, only a swap of two neighbors, with any spacing between them
+  ignored. A dropped or doubled character isn't located.
+- **Should a slip say what the right character is?** Here it gives only the position. Several numbers
+  usually fit, and a teller who picked one could pay a stranger.
+- **Does a slip explain a failure if mending it gives a branch with no check?** Here it does, since
+  the customer may bank there. It's marked, because no arithmetic backs it.
+
+## Rules that must always hold
+1. A number is called valid only if it fits its country's layout and passes every check of its
+   branch. A failing number is never accepted, and no corrected number comes back.
+2. Spacing never changes the verdict.
+3. The number that comes back is the one that was typed, in its fields and in its groups. No leading
+   zero is dropped or added.
+4. A well-formed number from a branch with no known check is reported as unchecked, never as valid.
+5. Checks are exact at any length.
+6. A rejection lists every position where one wrong character, or one swap, would explain it, and no
+   others.
+7. A faulty description is refused with its line, and no description or typed text crashes the
+   teller's program.
