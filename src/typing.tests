@@ -1,0 +1,16 @@
+test "spacing is dropped, zeros are kept, and letters are raised" {
+  expect characters(" 00-1.a/b\t\r\n") == "001AB".bytes
+  expect characters("0\u{a0}1\u{202f}2\u{2013}3\u{200b}") == "0123".bytes
+  expect characters(" - ").is_empty()
+}
+
+test "a character that only looks like a digit or a letter doesn't become one" {
+  expect characters("1\u{ff12}\u{663}\u{410}\u{131}") == "1????".bytes
+  expect characters("1,_\u{202e}") == "1,_?".bytes
+}
+
+test "offsets count bytes" { expect offsets(" 1\u{a0}é-2") == [1, 4, 7] }
+
+test "each offset points at its character" (typed: Text) {
+  expect offsets(typed).map(offset => characters(typed[offset..])[0]) == characters(typed)
+}
