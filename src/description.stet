@@ -1,0 +1,117 @@
+// Compiles a country's description. README.md describes the language.
+
+import ./layout { Field, Layout, Pattern }
+import ./lines { BadDescription, Line, range_ends }
+import ./scheme { Scheme }
+
+// What the lines so far have said.
+type Draft { name: Text? = none, layout: Layout = Layout.new() }
+
+pub fn compile(description: [u8]) -> Scheme fails BadDescription {
+  var draft = Draft {}, statements = lines.split(description)
+  for edit line in statements {
+    draft.read_line(edit line)
+    line.finish()
+  }
+
+  draft.finish()
+}
+
+fn Draft.read_line(edit self, edit line: Line) fails BadDescription {
+  keyword = line.word("a keyword")
+  match keyword {
+    "country" => @read_country(edit line)
+    "field" => @read_field(edit line)
+    else => fail line.problem("no line begins with `{keyword}`")
+  }
+}
+
+fn Draft.finish(take self) -> Scheme fails BadDescription {
+  name = @name else fail BadDescription { line: 0, message: "there's no `country` line" }
+  if @layout.fields.is_empty() {
+    fail BadDescription { line: 0, message: "there are no fields" }
+  }
+
+  Scheme { name, layout: @layout }
+}
+
+// country New Veldoria
+fn Draft.read_country(edit self, edit line: Line) fails BadDescription {
+  if @name is not none { fail line.problem("there's already a `country` line") }
+  @name = line.rest("the country's name").join(" ")
+}
+
+// field account 6-10 digits X
+// field country is VL
+fn Draft.read_field(edit self, edit line: Line) fails BadDescription {
+  name = line.word("the field's name")
+  field = if line.accept("is") {
+    literal_field(name, edit line)
+  } else {
+    open_field(name, edit line)
+  }
+
+  @layout.add(field) catch refusal {
+    fail line.problem(match refusal {
+      :same_name => "there's already a field `{name}`"
+      :second_stretch => "only one field may vary in length"
+      :too_long => "the fields are too long to fit in memory"
+    })
+  }
+}
+
+fn literal_field(name: Str, edit line: Line) -> Field fails BadDescription {
+  literal = line.word("the field's characters")
+  if not literal.bytes.all(c => c is '0'..='9' | 'A'..='Z') {
+    fail line.problem("`{literal}` may only have digits and capital letters")
+  }
+
+  Field { name, size: literal.size, stretch: 0, pattern: :exactly(copy literal.bytes) }
+}
+
+fn open_field(name: Str, edit line: Line) -> Field fails BadDescription {
+  length = line.word("the field's length")
+  (size, stretch) =
+    parse_length(length) else fail line.problem("`{length}` isn't a length such as 4, 6-10 or 6+")
+
+  var allowed = List<u8>()
+  for word in line.rest("the field's characters, such as `digits`") {
+    range = parse_characters(word) else fail line.problem(
+      "`{word}` isn't `digits`, `letters`, a character or a range such as A-F"
+    )
+
+    for c in range { allowed.push_unique(c) }
+  }
+
+  Field { name, size, stretch, pattern: :any_of(allowed) }
+}
+
+// Returns the shortest length, and how much longer the field may be.
+fn parse_length(word: Str) -> (Size, Size)? {
+  if word.strip_suffix("+") is some(shortest) { return (try parse_size(shortest), Size.largest()) }
+
+  (low, high) = range_ends(word)
+  shortest = try parse_size(low)
+  (shortest, try Size.of(try parse_size(high) - shortest))
+}
+
+fn parse_size(word: Str) -> Size? {
+  size = try Size.of(try word.to_u64())
+  if size > 0 { size } else { none }
+}
+
+fn parse_characters(word: Str) -> List<u8>? {
+  (low, high) = match word {
+    "digits" => ("0", "9")
+    "letters" => ("A", "Z")
+    else => range_ends(word)
+  }
+
+  [first] = low.bytes else return none
+  [last] = high.bytes else return none
+  if not ('0' <= first <= last <= '9' or 'A' <= first <= last <= 'Z') { return none }
+
+  var range = List<u8>()
+  for c in first..=last { range.push(c) }
+  range
+}

@@ -1,0 +1,68 @@
+// Reads a country's description as lines of words.
+
+// Why a description was refused. Lines count from 1, and 0 stands for the whole description.
+pub data BadDescription { line: Int, message: Text }
+
+// Any number in a description. It has at most 18 digits, so a product of two is exact in an i128.
+pub type Amount = Int where 0 <= it <= 999_999_999_999_999_999
+
+// A line that isn't blank, and how many of its words have been read.
+pub type Line { pub readonly number: Int, words: List<Text>, read_count: Size = 0 }
+
+// Splits a description into lines, without the comments, which run from a # to the end of a line.
+pub fn split(description: [u8]) -> List<Line> fails BadDescription {
+  var found = List<Line>()
+  unmarked = description.strip_prefix("\u{feff}") else description
+  for index, bytes in unmarked.split('\n').list() {
+    number = index + 1
+    text = bytes.cut('#').0.utf8() else fail BadDescription { line: number, message: "not UTF-8" }
+    words: List<Text> = text.words().map(word => copy word)
+    if not words.is_empty() { found.push(Line { number, words }) }
+  }
+
+  found
+}
+
+pub fn Line.problem(self, take message: Text) -> BadDescription {
+  BadDescription { line: @number, message }
+}
+
+pub fn Line.is_done(self) -> Bool { @read_count >= @words.size }
+
+// Reads the next word. `wanted` describes it, for the error if the line has ended.
+pub fn Line.word(edit self, wanted: Str) -> Text fails BadDescription {
+  word = copy @words.get(@read_count) else fail @problem("expected {wanted}")
+  @read_count += 1
+  word
+}
+
+// Reads the next word only if it's `keyword`.
+pub fn Line.accept(edit self, keyword: Str) -> Bool {
+  is_next = @words.get(@read_count) is some(word) and word == keyword
+  if is_next { @read_count += 1 }
+  is_next
+}
+
+// Reads all the words that are left, of which there has to be at least one.
+pub fn Line.rest(edit self, wanted: Str) -> List<Text> fails BadDescription {
+  var words: List<Text> = [@word(wanted)]
+  while not @is_done() { words.push(@word(wanted)) }
+  words
+}
+
+pub fn Line.to_amount(self, word: Str) -> Amount fails BadDescription {
+  parse_amount(word) else fail @problem("`{word}` isn't a whole number of up to 18 digits")
+}
+
+fn parse_amount(word: Str) -> Amount? { Amount.of(try Int.of(try word.to_u64())) }
+
+// Refuses any words that are left over, since ignoring one could change what the line means.
+pub fn Line.finish(self) fails BadDescription {
+  if @words.get(@read_count) is some(word) { fail @problem("didn't expect `{word}`") }
+}
+
+// Splits `low-high` into its ends. A word with no dash is both ends.
+pub fn range_ends(word: Str) -> (Str, Str) {
+  (low, high) = word.cut('-')
+  (low, high else low)
+}

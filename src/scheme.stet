@@ -1,0 +1,5 @@
+// A compiled description.
+
+import ./layout { Layout }
+
+pub data Scheme { name: Text, layout: Layout }
