@@ -1,1 +1,65 @@
 // Checks foreign account numbers for a bank's teller software, which is written in C.
+
+// A panic would end the teller's program.
+must only panic explicitly
+
+import ./src/description
+import ./src/lines { BadDescription }
+import ./src/scheme { Fault, Scheme }
+import ./src/typing
+
+// One field of a number. Its value is text, so it keeps its leading zeros.
+pub data Field { name: Text, value: Text }
+
+// A number as it was typed, in capitals. `number` has no spacing.
+pub data Account { number: Text, fields: List<Field> }
+
+pub data Rejection { fault: Fault }
+
+// `rejected` comes first so that a C struct that was only zeroed never reads as a good number.
+pub type Verdict =
+  | rejected(Rejection)
+  // It fits the layout, but its branch has no known check.
+  | unchecked(Account)
+
+// A compiled description. Nothing changes it, so several threads may use it at once.
+pub type Country { scheme: Scheme }
+
+// Compiles a country's description. Text comes in as bytes, here and below, since a Str that wasn't
+// UTF-8 would abort the caller.
+export fn Country.compile(text: [u8]) -> Country fails BadDescription {
+  Country { scheme: description.compile(text) }
+}
+
+export fn Country.name(self) -> Str { @scheme.name }
+
+// Checks a typed number. Positions in the verdict count from 0, and leave out spacing.
+export fn Country.check(self, typed: [u8]) -> Verdict {
+  text = typed.utf8() else return :rejected(Rejection { fault: :not_text })
+  number = typing.characters(text)
+  match @scheme.judge(number) {
+    :faulty(fault) => :rejected(Rejection { fault })
+    :unchecked(parts) => :unchecked(@account(number, parts))
+  }
+}
+
+// Returns the byte offset in `typed` of each position, so that a screen can mark one. It's empty if
+// the bytes aren't UTF-8.
+export fn offsets(typed: [u8]) -> List<Size> {
+  if typed.utf8() is some(text) { typing.offsets(text) } else { [] }
+}
+
+fn Country.account(self, number: [u8], parts: [List<u8>]) -> Account {
+  require parts.size == @scheme.layout.fields.size
+
+  var fields = List<Field>()
+  for index, field in @scheme.layout.fields {
+    fields.push(Field { name: field.name, value: as_text(parts[index]) })
+  }
+
+  Account { number: as_text(number), fields }
+}
+
+fn as_text(characters: [u8]) -> Text {
+  copy characters.utf8() else panic("a number's characters are ASCII")
+}

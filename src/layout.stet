@@ -1,7 +1,5 @@
 // A country's fields, and how a number is split among them.
 
-must only panic explicitly
-
 // Which characters a field may have.
 pub type Pattern = any_of(List<u8>) | exactly(List<u8>)
 

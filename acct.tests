@@ -1,0 +1,45 @@
+const plain = """
+  country Plainland
+  field country is PL
+  field branch 3 digits
+  field account 4-6 digits A-F
+  """
+
+// Returns the verdict in a few words.
+fn outcome(description: Str, typed: [u8]) -> Text {
+  match Country.compile(description).check(typed) {
+    :unchecked(account) => "unchecked {account.fields.map(field => field.value).join("|")}"
+    :rejected(rejection) => "{rejection.fault}"
+  }
+}
+
+test "a number comes back in its fields, with its leading zeros" {
+  country = Country.compile(plain)
+  expect country.name() == "Plainland"
+  expect country.check("pl 00-7000.0a") == :unchecked(Account {
+    number: "PL0070000A",
+    fields: [
+      Field { name: "country", value: "PL" },
+      Field { name: "branch", value: "007" },
+      Field { name: "account", value: "0000A" },
+    ],
+  })
+}
+
+test "a short number isn't padded, and a long one isn't trimmed" {
+  expect outcome(plain, "PL 007 001") == "too_short(9)"
+  expect outcome(plain, "PL 007 0000001") == "too_long(11)"
+  expect outcome(plain, " ") == "too_short(9)"
+}
+
+test "a character that doesn't belong is pointed out, and never read as its lookalike" {
+  expect outcome(plain, "PL O07 12é4") == "wrong_characters([2, 7])"
+  expect outcome(plain, "PL 007 1234\u{0}") == "wrong_characters([9])"
+  expect offsets("PL O07 12é4") == [0, 1, 3, 4, 5, 7, 8, 9, 11]
+}
+
+test "bytes that aren't UTF-8 are rejected" {
+  typed = concat(["PL007", [0xa0], "1234"])
+  expect outcome(plain, typed) == "not_text"
+  expect offsets(typed).is_empty()
+}
