@@ -4,6 +4,7 @@
 must only panic explicitly
 
 import ./src/description
+import ./src/grouping
 import ./src/lines { BadDescription }
 import ./src/scheme { Fault, Scheme }
 import ./src/typing
@@ -11,8 +12,8 @@ import ./src/typing
 // One field of a number. Its value is text, so it keeps its leading zeros.
 pub data Field { name: Text, value: Text }
 
-// A number as it was typed, in capitals. `number` has no spacing.
-pub data Account { number: Text, fields: List<Field> }
+// A number as it was typed, in capitals. `number` has no spacing, and `grouped` has the country's.
+pub data Account { number: Text, grouped: Text, fields: List<Field> }
 
 pub data Rejection { fault: Fault }
 
@@ -57,7 +58,13 @@ fn Country.account(self, number: [u8], parts: [List<u8>]) -> Account {
     fields.push(Field { name: field.name, value: as_text(parts[index]) })
   }
 
-  Account { number: as_text(number), fields }
+  grouped = if @scheme.groups.is_empty() {
+    parts.join(" ")
+  } else {
+    grouping.in_groups(number, @scheme.groups)
+  }
+
+  Account { number: as_text(number), grouped: as_text(grouped), fields }
 }
 
 fn as_text(characters: [u8]) -> Text {

@@ -18,6 +18,7 @@ test "a number comes back in its fields, with its leading zeros" {
   expect country.name() == "Plainland"
   expect country.check("pl 00-7000.0a") == :unchecked(Account {
     number: "PL0070000A",
+    grouped: "PL 007 0000A",
     fields: [
       Field { name: "country", value: "PL" },
       Field { name: "branch", value: "007" },
@@ -42,4 +43,9 @@ test "bytes that aren't UTF-8 are rejected" {
   typed = concat(["PL007", [0xa0], "1234"])
   expect outcome(plain, typed) == "not_text"
   expect offsets(typed).is_empty()
+}
+
+test "a country may choose its own groups" {
+  expect Country.compile("{plain}\ngroups 4").check("P L00700 00A")
+    is :unchecked(Account { grouped: "PL00 7000 0A", .. })
 }

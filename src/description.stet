@@ -1,11 +1,12 @@
 // Compiles a country's description. README.md describes the language.
 
+import ./grouping { GroupSize }
 import ./layout { Field, Layout, Pattern }
 import ./lines { BadDescription, Line, range_ends }
 import ./scheme { Scheme }
 
 // What the lines so far have said.
-type Draft { name: Text? = none, layout: Layout = Layout.new() }
+type Draft { name: Text? = none, layout: Layout = Layout.new(), groups: List<GroupSize> = [] }
 
 pub fn compile(description: [u8]) -> Scheme fails BadDescription {
   var draft = Draft {}, statements = lines.split(description)
@@ -22,6 +23,7 @@ fn Draft.read_line(edit self, edit line: Line) fails BadDescription {
   match keyword {
     "country" => @read_country(edit line)
     "field" => @read_field(edit line)
+    "groups" => @read_groups(edit line)
     else => fail line.problem("no line begins with `{keyword}`")
   }
 }
@@ -32,7 +34,7 @@ fn Draft.finish(take self) -> Scheme fails BadDescription {
     fail BadDescription { line: 0, message: "there are no fields" }
   }
 
-  Scheme { name, layout: @layout }
+  Scheme { name, layout: @layout, groups: @groups }
 }
 
 // country New Veldoria
@@ -95,10 +97,7 @@ fn parse_length(word: Str) -> (Size, Size)? {
   (shortest, try Size.of(try parse_size(high) - shortest))
 }
 
-fn parse_size(word: Str) -> Size? {
-  size = try Size.of(try word.to_u64())
-  if size > 0 { size } else { none }
-}
+fn parse_size(word: Str) -> GroupSize? { GroupSize.of(try Size.of(try word.to_u64())) }
 
 fn parse_characters(word: Str) -> List<u8>? {
   (low, high) = match word {
@@ -114,4 +113,12 @@ fn parse_characters(word: Str) -> List<u8>? {
   var range = List<u8>()
   for c in first..=last { range.push(c) }
   range
+}
+
+// groups 3 4
+fn Draft.read_groups(edit self, edit line: Line) fails BadDescription {
+  if not @groups.is_empty() { fail line.problem("there's already a `groups` line") }
+  for word in line.rest("the groups' sizes") {
+    @groups.push(parse_size(word) else fail line.problem("`{word}` isn't a group's size"))
+  }
 }

@@ -51,3 +51,9 @@ test "characters are named singly or by range" {
   expect parse_characters("X") == copy "X".bytes
   expect parse_characters(each("0-Z", "Z-A", "a", "AB", "-", "?")) is none
 }
+
+test "faulty groups are refused" {
+  expect refusal("groups") == "2: expected the groups' sizes"
+  expect refusal("groups 4 0") == "2: `0` isn't a group's size"
+  expect refusal("groups 4\ngroups 3") == "3: there's already a `groups` line"
+}

@@ -1,8 +1,10 @@
 // A compiled description, and what it makes of a number.
 
+import ./grouping { GroupSize }
 import ./layout { Layout }
 
-pub data Scheme { name: Text, layout: Layout }
+// With no `groups`, each field is one group.
+pub data Scheme { name: Text, layout: Layout, groups: List<GroupSize> }
 
 // Why a number was rejected.
 pub type Fault =
