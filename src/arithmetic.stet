@@ -1,0 +1,109 @@
+// Works out the remainder of a run of values, exactly, however long the run is.
+
+import ./lines { Amount }
+
+pub type Modulus = Amount where it >= 2
+pub type Side = left | right
+
+// The weights repeat, starting from one side. If `adds_digits`, a product of 14 counts as 1 + 4.
+pub data Weights { cycle: List<Amount>, start: Side, adds_digits: Bool } where cycle.size > 0
+
+// `as_number` writes the values side by side in decimal, and reads them as one number.
+pub type Method = weighted(Weights) | as_number
+
+pub data Formula { method: Method, modulus: Modulus }
+
+// What one value does to a running remainder: it multiplies by `scale`, and then adds `addend`.
+data Step { scale: Amount, addend: Amount }
+
+pub fn Formula.remainder(self, values: [Amount]) -> Amount {
+  claim result == exact_total(@method, values) % @modulus
+
+  var remainder: Amount = 0
+  for index, value in values {
+    invariant remainder == exact_prefix(@method, values, index) % @modulus
+
+    remainder = @apply(@step(value, index, values.size), remainder)
+  }
+
+  remainder
+}
+
+fn Formula.step(self, value: Amount, index: Size, count: Size) -> Step {
+  require index < count
+
+  match @method {
+    :as_number => Step { scale: @reduce(shift(value)), addend: @reduce(value) }
+    :weighted(weights) => {
+      distance = if weights.start is :left { index } else { count - 1 - index }
+      product = i128(value) * weights.cycle[distance % weights.cycle.size]
+      Step {
+        scale: 1,
+        addend: @reduce(if weights.adds_digits { digit_sum(product) } else { product }),
+      }
+    }
+  }
+}
+
+fn Formula.apply(self, step: Step, remainder: Amount) -> Amount {
+  @reduce(i128(remainder) * step.scale + step.addend)
+}
+
+fn Formula.reduce(self, n: i128) -> Amount {
+  require n >= 0
+
+  Amount(Int(n % @modulus))
+}
+
+// Returns the power of ten that makes room for `value` at the end of a number.
+fn shift(value: Amount) -> i128 {
+  claim result == exact_shift(value)
+
+  var power: i128 = 10
+  while power <= value { power *= 10 }
+  power
+}
+
+fn digit_sum(n: i128) -> i128 {
+  require n >= 0
+
+  claim result == exact_digit_sum(n)
+
+  var sum: i128 = 0, rest = n
+  while rest > 0 { (sum, rest) = (sum + rest % 10, rest / 10) }
+  sum
+}
+
+// The total as it would be worked out on paper, with no limit on its size.
+pub spec fn exact_total(method: Method, values: [Amount]) -> Int {
+  exact_prefix(method, values, values.size)
+}
+
+// The same, for just the first `count` values.
+spec fn exact_prefix(method: Method, values: [Amount], count: Int) -> Int {
+  claim result >= 0
+
+  if not 0 < count <= values.size { return 0 }
+  before = exact_prefix(method, values, count - 1)
+  value = values[count - 1]
+  match method {
+    :as_number => before * exact_shift(value) + value
+    :weighted(weights) => {
+      distance = if weights.start is :left { count - 1 } else { values.size - count }
+      product = value * weights.cycle[distance % weights.cycle.size]
+      before + if weights.adds_digits { exact_digit_sum(product) } else { product }
+    }
+  }
+}
+
+spec fn exact_shift(value: Int) -> Int {
+  claim result >= 10
+
+  if value < 10 { 10 } else { 10 * exact_shift(value / 10) }
+}
+
+spec fn exact_digit_sum(n: Int) -> Int {
+  claim result >= 0
+
+  if n <= 0 { 0 } else { n % 10 + exact_digit_sum(n / 10) }
+}
