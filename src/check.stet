@@ -1,0 +1,123 @@
+// One check on a number: which fields it covers, its arithmetic, and the answer that it expects.
+
+import ./arithmetic { Formula }
+import ./lines { Amount }
+
+// The value of each letter that has one.
+pub type Letters = Map<u8, Amount>
+
+// `over` has positions in the layout's fields, in the order that the arithmetic reads them.
+pub data Check { name: Text, over: List<Size>, formula: Formula, expected: Expected }
+
+pub type Expected = remainder(Amount) | key(Key)
+
+// A field that holds the check digits. They're the remainder, or what's left when that's subtracted
+// from a number. A result that's in `replacements` is written as another value, or never issued.
+pub data Key { field: Size, subtract_from: Amount?, replacements: Map<Amount, Amount?> }
+
+pub fn Check.passes(self, letters: Letters, parts: [List<u8>]) -> Bool {
+  claim result == @holds(letters, parts)
+
+  @accepts(@formula.remainder(@values(letters, parts)), letters, parts)
+}
+
+// Returns the values of the characters that the check covers.
+pub fn Check.values(self, letters: Letters, parts: [List<u8>]) -> List<Amount> {
+  claim result == covered_values(@over, letters, parts)
+
+  var values = List<Amount>()
+  for field in @over {
+    for c in part(parts, field) { values.push(value_of(letters, c)) }
+  }
+
+  values
+}
+
+// Whether `remainder` is the right one for this number.
+pub fn Check.accepts(self, remainder: Amount, letters: Letters, parts: [List<u8>]) -> Bool {
+  claim result == is_expected(@expected, remainder, letters, parts)
+
+  match @expected {
+    :remainder(wanted) => remainder == wanted
+    :key(key) =>
+      key.value_for(remainder) is some(wanted) and spells(part(parts, key.field), wanted, letters)
+  }
+}
+
+// Returns none if no account has this remainder.
+fn Key.value_for(self, remainder: Amount) -> Int? {
+  plain = if @subtract_from is some(top) { top - remainder } else { remainder }
+  if @replacements.get(try Amount.of(plain)) is some(replacement) { replacement } else { plain }
+}
+
+// Whether a key's characters are `wanted`, in decimal.
+fn spells(key: [u8], wanted: Int, letters: Letters) -> Bool {
+  claim result == (key_value(key, letters) == wanted)
+
+  var total: i128 = 0
+  for c in key {
+    if total > wanted { return false }
+    total = total * 10 + value_of(letters, c)
+  }
+
+  total == wanted
+}
+
+pub fn value_of(letters: Letters, c: u8) -> Amount {
+  claim result == exact_value(letters, c)
+
+  if c.is_digit() { return Int(c - '0') }
+  letters.get(c) else panic("compiling made sure that each letter in a check has a value")
+}
+
+pub fn part(parts: [List<u8>], field: Size) -> [u8] {
+  claim result == part_at(parts, field)
+
+  parts.get(field) else panic("compiling made sure that each field is in the layout")
+}
+
+// What it means to pass a check, in arithmetic that has no limits.
+pub spec fn Check.holds(self, letters: Letters, parts: [List<u8>]) -> Bool {
+  total = arithmetic.exact_total(@formula.method, covered_values(@over, letters, parts))
+  is_expected(@expected, total % @formula.modulus, letters, parts)
+}
+
+spec fn covered_values(over: [Size], letters: Letters, parts: [List<u8>]) -> [Amount] {
+  over.flat_map(field => part_at(parts, field).map(c => exact_value(letters, c)))
+}
+
+spec fn is_expected(
+  expected: Expected,
+  remainder: Int,
+  letters: Letters,
+  parts: [List<u8>],
+) -> Bool {
+  match expected {
+    :remainder(wanted) => remainder == wanted
+    :key(key) => {
+      written = key_value(part_at(parts, key.field), letters)
+      plain = if key.subtract_from is some(top) { top - remainder } else { remainder }
+      if not 0 <= plain < 1_000_000_000_000_000_000 { return false }
+      if key.replacements.get(plain) is some(replacement) {
+        replacement is some(wanted) and written == wanted
+      } else {
+        written == plain
+      }
+    }
+  }
+}
+
+spec fn key_value(key: [u8], letters: Letters) -> Int {
+  claim result >= 0
+
+  last = key.last() else return 0
+  key_value(key[..key.size - 1], letters) * 10 + exact_value(letters, last)
+}
+
+spec fn exact_value(letters: Letters, c: u8) -> Amount {
+  if '0' <= c <= '9' { c - '0' } else { letters.get(c) else 0 }
+}
+
+pub spec fn part_at(parts: [List<u8>], field: Size) -> [u8] {
+  if field < parts.size { parts[field] } else { [] }
+}
