@@ -22,6 +22,8 @@ pub type Verdict =
   | rejected(Rejection)
   // It fits the layout, but its branch has no known check.
   | unchecked(Account)
+  // It fits the layout, and passes every check of its branch.
+  | valid(Account)
 
 // A compiled description. Nothing changes it, so several threads may use it at once.
 pub type Country { scheme: Scheme }
@@ -41,6 +43,7 @@ export fn Country.check(self, typed: [u8]) -> Verdict {
   match @scheme.judge(number) {
     :faulty(fault) => :rejected(Rejection { fault })
     :unchecked(parts) => :unchecked(@account(number, parts))
+    :valid(parts) => :valid(@account(number, parts))
   }
 }
 

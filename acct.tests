@@ -8,7 +8,8 @@ const plain = """
 // Returns the verdict in a few words.
 fn outcome(description: Str, typed: [u8]) -> Text {
   match Country.compile(description).check(typed) {
-    :unchecked(account) => "unchecked {account.fields.map(field => field.value).join("|")}"
+    :valid(account) => "valid {account.grouped}"
+    :unchecked(account) => "unchecked {account.grouped}"
     :rejected(rejection) => "{rejection.fault}"
   }
 }
@@ -48,4 +49,31 @@ test "bytes that aren't UTF-8 are rejected" {
 test "a country may choose its own groups" {
   expect Country.compile("{plain}\ngroups 4").check("P L00700 00A")
     is :unchecked(Account { grouped: "PL00 7000 0A", .. })
+}
+
+// A real scheme, whose published example shows that the arithmetic is the usual one.
+const iban = """
+  country British IBAN
+  field country is GB
+  field key 2 digits
+  field bank 4 letters
+  field branch 6 digits
+  field account 8 digits
+  groups 4
+  letters A-Z=10
+  check whole
+    over bank branch account country key
+    as one number
+    modulus 97
+    expect remainder 1
+  use whole
+  """
+
+test "a number is valid only if it passes its check" {
+  expect outcome(iban, "gb82west12345698765432") == "valid GB82 WEST 1234 5698 7654 32"
+  expect outcome(iban, "GB82 WEST 1234 5698 7654 33") == `failed_check("whole")`
+}
+
+test "a country with no check has only unchecked numbers" {
+  expect outcome(plain, "PL0070000") == "unchecked PL 007 0000"
 }

@@ -1,12 +1,22 @@
 // Compiles a country's description. README.md describes the language.
 
+import ./check { Check, Letters }
+import ./check_lines { CheckDraft }
 import ./grouping { GroupSize }
 import ./layout { Field, Layout, Pattern }
-import ./lines { BadDescription, Line, range_ends }
+import ./lines { Amount, BadDescription, Line, range_ends }
 import ./scheme { Scheme }
 
 // What the lines so far have said.
-type Draft { name: Text? = none, layout: Layout = Layout.new(), groups: List<GroupSize> = [] }
+type Draft {
+  name: Text? = none,
+  layout: Layout = Layout.new(),
+  groups: List<GroupSize> = [],
+  letters: Letters = Map(),
+  checks: List<CheckDraft> = [],
+  is_in_check: Bool = false,
+  usual: List<Size>? = none,
+}
 
 pub fn compile(description: [u8]) -> Scheme fails BadDescription {
   var draft = Draft {}, statements = lines.split(description)
@@ -20,10 +30,23 @@ pub fn compile(description: [u8]) -> Scheme fails BadDescription {
 
 fn Draft.read_line(edit self, edit line: Line) fails BadDescription {
   keyword = line.word("a keyword")
+  if check_lines.is_keyword(keyword) {
+    if not @is_in_check or @checks.is_empty() {
+      fail line.problem("`{keyword}` belongs below a `check` line")
+    }
+
+    @checks[@checks.size - 1].read_line(keyword, edit line, @layout)
+    return
+  }
+
+  @is_in_check = keyword == "check"
   match keyword {
     "country" => @read_country(edit line)
     "field" => @read_field(edit line)
     "groups" => @read_groups(edit line)
+    "letters" => @read_letters(edit line)
+    "check" => @read_check(edit line)
+    "use" => @read_use(edit line)
     else => fail line.problem("no line begins with `{keyword}`")
   }
 }
@@ -34,7 +57,16 @@ fn Draft.finish(take self) -> Scheme fails BadDescription {
     fail BadDescription { line: 0, message: "there are no fields" }
   }
 
-  Scheme { name, layout: @layout, groups: @groups }
+  usual = @usual else []
+  var checks = List<Check>()
+  for index, draft in @checks {
+    checks.push(draft.finish(@layout, @letters))
+
+    // A forgotten `use` would let every number through as unchecked.
+    if not usual.has(index) { fail draft.problem("isn't named in any `use` line") }
+  }
+
+  Scheme { name, layout: @layout, groups: @groups, letters: @letters, checks, usual }
 }
 
 // country New Veldoria
@@ -121,4 +153,41 @@ fn Draft.read_groups(edit self, edit line: Line) fails BadDescription {
   for word in line.rest("the groups' sizes") {
     @groups.push(parse_size(word) else fail line.problem("`{word}` isn't a group's size"))
   }
+}
+
+// letters A-I=1 X=10
+fn Draft.read_letters(edit self, edit line: Line) fails BadDescription {
+  for word in line.rest("letter values, such as X=10 or A-Z=10") {
+    (named, first_value) = word.cut('=')
+    range = parse_characters(named) else fail line.problem("`{named}` isn't a letter or a range")
+    first = line.to_amount(first_value else fail line.problem("expected `=` in `{word}`"))
+    for offset, c in range {
+      if c.is_digit() { fail line.problem("a digit's value can't be changed") }
+      if @letters.has(c) { fail line.problem("{Char(c)} already has a value") }
+      @letters[c] = Amount.of(first + offset) else fail line.problem("`{word}` passes 18 digits")
+    }
+  }
+}
+
+// check main
+fn Draft.read_check(edit self, edit line: Line) fails BadDescription {
+  name = line.word("the check's name")
+  if @find_check(name) is not none { fail line.problem("there's already a check `{name}`") }
+  @checks.push(CheckDraft.new(name, line.number))
+}
+
+fn Draft.find_check(self, name: Str) -> Size? { @checks.find_where(draft => draft.name == name) }
+
+// use first second
+fn Draft.read_use(edit self, edit line: Line) fails BadDescription {
+  if @usual is not none { fail line.problem("there's already a `use` line") }
+
+  var checks = List<Size>()
+  for name in line.rest("a check's name") {
+    checks.push(
+      @find_check(name) else fail line.problem("there's no check `{name}` above this line")
+    )
+  }
+
+  @usual = checks
 }

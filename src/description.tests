@@ -57,3 +57,58 @@ test "faulty groups are refused" {
   expect refusal("groups 4 0") == "2: `0` isn't a group's size"
   expect refusal("groups 4\ngroups 3") == "3: there's already a `groups` line"
 }
+
+test "letters count up through a range" {
+  expect compile("country A\nfield a is A\nletters A-C=8 X=0").letters
+    == Map.of_pairs([('A', 8), ('B', 9), ('C', 10), ('X', 0)])
+}
+
+test "faulty letter values are refused" {
+  expect refusal("letters A") == "2: expected `=` in `A`"
+  expect refusal("letters a=1") == "2: `a` isn't a letter or a range"
+  expect refusal("letters A=-1") == "2: `-1` isn't a whole number of up to 18 digits"
+  expect refusal("letters 1=2") == "2: a digit's value can't be changed"
+  expect refusal("letters A-C=1 B=5") == "2: B already has a value"
+  expect refusal("letters A-B={"9".repeat(18)}").ends_with("passes 18 digits")
+}
+
+// The same for a check whose lines are separated by semicolons, and begin at line 6.
+fn check_refusal(text: Str) -> Text {
+  fields = "field a 4 digits\nfield b 1 digits X\nfield c 2 digits"
+  refusal("{fields}\ncheck main\n{text.replace("; ", "\n")}\nuse main")
+}
+
+test "a check needs each of its lines, once" {
+  expect check_refusal("over a; as one number; modulus 7; expect remainder 6") == "accepted"
+  expect check_refusal("") == "5: check `main` has no `over` line"
+  expect check_refusal("over a") == "5: check `main` has no `weights` or `as one number` line"
+  expect check_refusal("over a; as one number") == "5: check `main` has no `modulus` line"
+  expect check_refusal("over a; as one number; modulus 7") == "5: check `main` has no `expect` line"
+  expect check_refusal("weights 1 from left; as one number")
+    == "7: this `as` clashes with an earlier line of check `main`"
+  expect check_refusal("groups 2; over a") == "7: `over` belongs below a `check` line"
+  expect check_refusal("check main") == "6: there's already a check `main`"
+}
+
+test "a faulty line of a check is refused" {
+  expect check_refusal("over a z") == "6: there's no field `z` above this line"
+  expect check_refusal("over a a") == "6: `a` is named twice"
+  expect check_refusal("weights 1 2") == "6: expected `from left` or `from right`"
+  expect check_refusal("weights 1 2 from top") == "6: expected `left` or `right`"
+  expect check_refusal("weights 1 from left adding") == "6: expected `digits`"
+  expect check_refusal("modulus 1") == "6: a modulus has to be at least 2"
+  expect check_refusal("modulus 1{"0".repeat(18)}").ends_with("of up to 18 digits")
+}
+
+test "a check that can't work is refused" {
+  expect check_refusal("over a; as one number; modulus 7; expect remainder 7")
+    == "5: check `main` expects a remainder that isn't below its modulus"
+  expect check_refusal("over a b; as one number; modulus 7; expect remainder 0")
+    == "5: check `main` needs a value for the letter X, which `b` may have"
+}
+
+test "each check has to be used, and each that's used has to exist" {
+  expect refusal("field a is 1\ncheck main\nover a\nas one number\nmodulus 7\nexpect remainder 1")
+    == "3: check `main` isn't named in any `use` line"
+  expect refusal("use main") == "2: there's no check `main` above this line"
+}

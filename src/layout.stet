@@ -13,6 +13,13 @@ pub fn Field.allows(self, at: Size, c: u8) -> Bool {
   }
 }
 
+// Every character that the field may have, somewhere.
+pub fn Field.characters(self) -> [u8] {
+  match @pattern {
+    :any_of(characters) | :exactly(characters) => characters
+  }
+}
+
 pub type Layout {
   pub readonly fields: List<Field> = [],
   pub readonly shortest: Size = 0,
@@ -26,6 +33,11 @@ pub type BadField = same_name | second_stretch | too_long
 pub fn Layout.new() -> Layout { Layout {} }
 
 pub fn Layout.find(self, name: Str) -> Size? { @fields.find_where(field => field.name == name) }
+
+// Returns the field at a position that `find` gave.
+pub fn Layout.field(self, index: Size) -> read Field {
+  @fields.get(index) else panic("fields are never removed")
+}
 
 pub fn Layout.add(edit self, take field: Field) fails BadField {
   if @find(field.name) is not none { fail :same_name }

@@ -43,11 +43,23 @@ pub fn Line.accept(edit self, keyword: Str) -> Bool {
   is_next
 }
 
+// Reads the words of `phrase`, which have to come next.
+pub fn Line.demand(edit self, phrase: Str) fails BadDescription {
+  for keyword in phrase.words() {
+    if not @accept(keyword) { fail @problem("expected `{phrase}`") }
+  }
+}
+
 // Reads all the words that are left, of which there has to be at least one.
 pub fn Line.rest(edit self, wanted: Str) -> List<Text> fails BadDescription {
   var words: List<Text> = [@word(wanted)]
   while not @is_done() { words.push(@word(wanted)) }
   words
+}
+
+pub fn Line.amount(edit self, wanted: Str) -> Amount fails BadDescription {
+  word = @word(wanted)
+  @to_amount(word)
 }
 
 pub fn Line.to_amount(self, word: Str) -> Amount fails BadDescription {

@@ -1,10 +1,19 @@
 // A compiled description, and what it makes of a number.
 
+import ./check { Check, Letters }
 import ./grouping { GroupSize }
 import ./layout { Layout }
 
-// With no `groups`, each field is one group.
-pub data Scheme { name: Text, layout: Layout, groups: List<GroupSize> }
+pub data Scheme {
+  name: Text,
+  layout: Layout,
+  // If this is empty, each field is one group.
+  groups: List<GroupSize>,
+  letters: Letters,
+  checks: List<Check>,
+  // The positions in `checks` of those that a number has to pass.
+  usual: List<Size>,
+}
 
 // Why a number was rejected.
 pub type Fault =
@@ -16,9 +25,11 @@ pub type Fault =
   | too_long(Size)
   // The characters at these positions aren't allowed in their fields.
   | wrong_characters(List<Size>)
+  // It fails the check with this name, which is the first that it fails.
+  | failed_check(Text)
 
 // A number that isn't rejected comes with the characters of each field.
-pub type Finding = faulty(Fault) | unchecked(List<List<u8>>)
+pub type Finding = faulty(Fault) | unchecked(List<List<u8>>) | valid(List<List<u8>>)
 
 pub fn Scheme.judge(self, number: [u8]) -> Finding {
   parts = @layout.split(number) else {
@@ -29,5 +40,15 @@ pub fn Scheme.judge(self, number: [u8]) -> Finding {
   misfits = @layout.misfits(parts)
   if not misfits.is_empty() { return :faulty(:wrong_characters(misfits)) }
 
-  :unchecked(parts)
+  if @usual.is_empty() { return :unchecked(parts) }
+  for index in @usual {
+    applied = @check_at(index)
+    if not applied.passes(@letters, parts) { return :faulty(:failed_check(applied.name)) }
+  }
+
+  :valid(parts)
+}
+
+pub fn Scheme.check_at(self, index: Size) -> read Check {
+  @checks.get(index) else panic("compiling made sure that each check that's used exists")
 }
