@@ -77,3 +77,49 @@ test "a number is valid only if it passes its check" {
 test "a country with no check has only unchecked numbers" {
   expect outcome(plain, "PL0070000") == "unchecked PL 007 0000"
 }
+
+test "Spain's published example passes both of its keys" {
+  key = "weights 6 3 7 9 10 5 8 4 2 1 from right\nmodulus 11"
+  replacements = "replace 11 with 0\nreplace 10 with 1"
+  spain = """
+    country Spain
+    field office 8 digits
+    field office_key 1 digits
+    field account_key 1 digits
+    field account 10 digits
+    check office
+      over office
+      {key}
+      expect office_key = 11 - remainder
+      {replacements}
+    check account
+      over account
+      {key}
+      expect account_key = 11 - remainder
+      {replacements}
+    use office account
+    """
+
+  expect outcome(spain, "2100 0418 45 0200051332") == "valid 21000418 4 5 0200051332"
+  expect outcome(spain, "2100 0418 55 0200051332") == `failed_check("office")`
+  expect outcome(spain, "2100 0418 46 0200051332") == `failed_check("account")`
+  expect outcome(spain, "0000 0000 01 1000000000") == "valid 00000000 0 1 1000000000"
+}
+
+test "an ISBN's key may be an X" {
+  isbn = """
+    country ISBN-10
+    field book 9 digits
+    field key 1 digits X
+    letters X=10
+    check main
+      over book
+      weights 1 2 3 4 5 6 7 8 9 from left
+      modulus 11
+      expect key = remainder
+    use main
+    """
+
+  expect outcome(isbn, "0-8044-2957-x") == "valid 080442957 X"
+  expect outcome(isbn, "0-8044-2957-{each(0..10)}") == `failed_check("main")`
+}

@@ -1,7 +1,7 @@
 // Compiles the lines that describe one check.
 
 import ./arithmetic { Formula, Method, Modulus, Side, Weights }
-import ./check { Check, Expected, Letters }
+import ./check { Check, Expected, Key, Letters }
 import ./layout { Field, Layout }
 import ./lines { Amount, BadDescription, Line }
 
@@ -17,7 +17,9 @@ pub type CheckDraft {
 
 pub fn CheckDraft.new(take name: Text, line: Int) -> CheckDraft { CheckDraft { name, line } }
 
-pub fn is_keyword(word: Str) -> Bool { word is "over" | "weights" | "as" | "modulus" | "expect" }
+pub fn is_keyword(word: Str) -> Bool {
+  word is "over" | "weights" | "as" | "modulus" | "expect" | "replace" | "never"
+}
 
 pub fn CheckDraft.read_line(edit self, keyword: Str, edit line: Line, layout: Layout)
     fails BadDescription {
@@ -32,7 +34,14 @@ pub fn CheckDraft.read_line(edit self, keyword: Str, edit line: Line, layout: La
       @modulus = Modulus.of(line.amount("the modulus"))
         else fail line.problem("a modulus has to be at least 2")
     }
-    "expect" if @expected is none => @expected = read_expected(edit line)
+    "expect" if @expected is none => @expected = read_expected(edit line, layout)
+    "replace" | "never" => {
+      if edit @expected is some(:key(key)) {
+        read_replacement(keyword, edit line, edit key)
+      } else {
+        fail line.problem("`{keyword}` belongs below an `expect` line that names a field")
+      }
+    }
     else => fail line.problem("this `{keyword}` clashes with an earlier line of check `{@name}`")
   }
 }
@@ -67,9 +76,36 @@ fn read_weights(edit line: Line) -> Weights fails BadDescription {
 }
 
 // expect remainder 1
-fn read_expected(edit line: Line) -> Expected fails BadDescription {
-  line.demand("remainder")
-  :remainder(line.amount("the remainder"))
+// expect key = remainder
+// expect key = 11 - remainder
+fn read_expected(edit line: Line, layout: Layout) -> Expected fails BadDescription {
+  name = line.word("`remainder` or a field's name")
+  if not line.accept("=") {
+    if name != "remainder" { fail line.problem("expected `=` after `{name}`") }
+    return :remainder(line.amount("the remainder"))
+  }
+
+  var key = Key { field: find_field(layout, name, line), subtract_from: none, replacements: Map() }
+  if not line.accept("remainder") {
+    key.subtract_from = line.amount("`remainder` or a number")
+    line.demand("- remainder")
+  }
+
+  :key(key)
+}
+
+// replace 11 with 0
+// never 10
+fn read_replacement(keyword: Str, edit line: Line, edit key: Key) fails BadDescription {
+  plain = line.amount("a value of the key")
+  if key.replacements.has(plain) { fail line.problem("there's already a line about {plain}") }
+
+  if keyword == "never" {
+    key.replacements[plain] = none
+  } else {
+    line.demand("with")
+    key.replacements[plain] = line.amount("the value to write")
+  }
 }
 
 pub fn CheckDraft.problem(self, message: Str) -> BadDescription {
@@ -84,8 +120,14 @@ pub fn CheckDraft.finish(self, layout: Layout, letters: Letters) -> Check fails 
   expected = @expected else fail @problem("has no `expect` line")
 
   for field in @over { @demand_values(layout.field(field), letters) }
-  if expected is :remainder(wanted) and wanted >= modulus {
-    fail @problem("expects a remainder that isn't below its modulus")
+  match expected {
+    :remainder(wanted) => if wanted >= modulus {
+      fail @problem("expects a remainder that isn't below its modulus")
+    }
+    :key(key) => {
+      @demand_key_field(key, layout, letters)
+      @demand_writable(key, modulus, layout.field(key.field), letters)
+    }
   }
 
   Check { name: @name, over: @over, formula: Formula { method, modulus }, expected }
@@ -97,4 +139,52 @@ fn CheckDraft.demand_values(self, field: Field, letters: Letters) fails BadDescr
       fail @problem("needs a value for the letter {Char(c)}, which `{field.name}` may have")
     }
   }
+}
+
+fn CheckDraft.demand_key_field(self, key: Key, layout: Layout, letters: Letters)
+    fails BadDescription {
+  field = layout.field(key.field)
+  if @over.has(key.field) { fail @problem("can't cover its own key `{field.name}`") }
+
+  // In a longer key, X=10 would let both 0X and 10 pass.
+  is_decimal = field.pattern is :any_of(allowed) and allowed.sorted() == "0123456789".bytes
+  if field.stretch > 0 or (field.size > 1 and not is_decimal) {
+    fail @problem("needs `{field.name}` to be one character, or a fixed number of `digits`")
+  }
+
+  @demand_values(field, letters)
+}
+
+// If a result that the field can't hold were left alone, the author's oversight would reject every
+// real account that has it.
+fn CheckDraft.demand_writable(self, key: Key, modulus: Modulus, field: Field, letters: Letters)
+    fails BadDescription {
+  highest = key.subtract_from else (modulus - 1)
+  lowest = highest - (modulus - 1)
+  if lowest < 0 { fail @problem("could give a negative key") }
+
+  for plain, replacement in key.replacements {
+    if not lowest <= plain <= highest { fail @problem("never gives the key {plain}") }
+    if replacement is some(written) and not can_hold(field, written, letters) {
+      fail @problem("can't write {written} in `{field.name}`")
+    }
+  }
+
+  // However large the modulus, this ends soon: one character has at most 36 values, and a run of
+  // digits that holds one result holds all the lower ones.
+  for plain in reverse lowest..highest + 1 {
+    if key.replacements.has(plain) { continue }
+    if not can_hold(field, plain, letters) {
+      fail @problem(
+        "can't write {plain} in `{field.name}`, so it needs a `replace` or `never` line"
+      )
+    }
+
+    if field.size > 1 { break }
+  }
+}
+
+fn can_hold(field: Field, value: Int, letters: Letters) -> Bool {
+  if field.size > 1 { return "{value}".size <= field.size }
+  field.characters().any(c => check.value_of(letters, c) == value)
 }
