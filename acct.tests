@@ -123,3 +123,43 @@ test "an ISBN's key may be an X" {
   expect outcome(isbn, "0-8044-2957-x") == "valid 080442957 X"
   expect outcome(isbn, "0-8044-2957-{each(0..10)}") == `failed_check("main")`
 }
+
+const veldoria: [u8] = embed "countries/veldoria.txt"
+
+fn in_veldoria(typed: Str) -> Text { outcome(veldoria.utf8_lossy(), typed) }
+
+// The savings check gives this account the key 6, and the modern one gives the keys in the table.
+test in_veldoria {
+  "01 020 004217 X" => "valid 01 020 004217 X"
+  "07 099 004217 7" => "valid 07 099 004217 7"
+  "07 100 004217 6" => "valid 07 100 004217 6"
+  "07 100 004217 4" => `failed_check("savings")`
+  "07 199 004217 6" => "valid 07 199 004217 6"
+  "07 200 004217 6" => `failed_check("modern")`
+  "07 200 004217 0" => "valid 07 200 004217 0"
+  "07 250 004217 6" => "valid 07 250 004217 6"
+  "08 100 004217 6" => `failed_check("modern")`
+  "07 899 004217 8" => "valid 07 899 004217 8"
+}
+
+test "a branch with no known check is unchecked, even if the usual check would pass" {
+  expect in_veldoria("07 900 004217 5") == "unchecked 07 900 004217 5"
+  expect in_veldoria("07 999 004217 {each(0..10)}").starts_with("unchecked")
+}
+
+test "an unchecked branch's numbers still have to fit the layout" {
+  expect in_veldoria("07 900 0O4217 5") == "wrong_characters([6])"
+  expect in_veldoria("07 900 4217 5") == "too_short(11)"
+}
+
+test "a branch that no line covers is unchecked" {
+  partial = "{iban} when branch 100000-199999"
+  expect outcome(partial, "GB82 WEST 1234 5698 7654 32").starts_with("valid")
+  expect outcome(partial, "GB82 WEST 2234 5698 7654 32").starts_with("unchecked")
+}
+
+test "the first exception that applies is the one that counts" {
+  overlapping = "{iban} when bank WEST\nunchecked when branch 123456"
+  expect outcome(overlapping, "GB82 WEST 1234 5698 7654 32").starts_with("valid")
+  expect outcome(overlapping, "GB82 EAST 1234 5698 7654 32").starts_with("unchecked")
+}

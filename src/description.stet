@@ -1,5 +1,7 @@
 // Compiles a country's description. README.md describes the language.
 
+import ./branch_lines
+import ./branches { Branches, Exception }
 import ./check { Check, Letters }
 import ./check_lines { CheckDraft }
 import ./grouping { GroupSize }
@@ -16,6 +18,7 @@ type Draft {
   checks: List<CheckDraft> = [],
   is_in_check: Bool = false,
   usual: List<Size>? = none,
+  exceptions: List<Exception> = [],
 }
 
 pub fn compile(description: [u8]) -> Scheme fails BadDescription {
@@ -47,6 +50,7 @@ fn Draft.read_line(edit self, edit line: Line) fails BadDescription {
     "letters" => @read_letters(edit line)
     "check" => @read_check(edit line)
     "use" => @read_use(edit line)
+    "unchecked" => @read_exception(edit line, [])
     else => fail line.problem("no line begins with `{keyword}`")
   }
 }
@@ -57,16 +61,16 @@ fn Draft.finish(take self) -> Scheme fails BadDescription {
     fail BadDescription { line: 0, message: "there are no fields" }
   }
 
-  usual = @usual else []
+  branches = Branches { exceptions: @exceptions, usual: @usual else [] }
   var checks = List<Check>()
   for index, draft in @checks {
     checks.push(draft.finish(@layout, @letters))
 
     // A forgotten `use` would let every number through as unchecked.
-    if not usual.has(index) { fail draft.problem("isn't named in any `use` line") }
+    if not branches.uses(index) { fail draft.problem("isn't named in any `use` line") }
   }
 
-  Scheme { name, layout: @layout, groups: @groups, letters: @letters, checks, usual }
+  Scheme { name, layout: @layout, groups: @groups, letters: @letters, checks, branches }
 }
 
 // country New Veldoria
@@ -179,15 +183,30 @@ fn Draft.read_check(edit self, edit line: Line) fails BadDescription {
 fn Draft.find_check(self, name: Str) -> Size? { @checks.find_where(draft => draft.name == name) }
 
 // use first second
+// use old when branch 0100-0199
 fn Draft.read_use(edit self, edit line: Line) fails BadDescription {
-  if @usual is not none { fail line.problem("there's already a `use` line") }
-
   var checks = List<Size>()
-  for name in line.rest("a check's name") {
-    checks.push(
-      @find_check(name) else fail line.problem("there's no check `{name}` above this line")
-    )
+  while checks.is_empty() or not (line.is_done() or line.is_next("when")) {
+    name = line.word("a check's name")
+    index = @find_check(name) else fail line.problem("there's no check `{name}` above this line")
+    checks.push_unique(index)
+  }
+
+  if not line.is_done() { return @read_exception(edit line, checks) }
+  if @usual is not none {
+    fail line.problem("there's already a `use` line with no `when`")
   }
 
   @usual = checks
+}
+
+// Reads from `when` to the end of a `use` or an `unchecked` line.
+fn Draft.read_exception(edit self, edit line: Line, take checks: List<Size>) fails BadDescription {
+  line.demand("when")
+  exception = Exception { conditions: branch_lines.read_conditions(edit line, @layout), checks }
+  if @exceptions.any(earlier => earlier.hides(exception)) {
+    fail line.problem("an earlier line covers all these branches, so put this one above it")
+  }
+
+  @exceptions.push(exception)
 }

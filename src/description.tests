@@ -153,3 +153,27 @@ test "a faulty replacement is refused" {
   expect key_refusal("modulus 7; expect b = remainder; replace 1 with 11")
     == "5: check `main` can't write 11 in `b`"
 }
+
+fn branch_refusal(text: Str) -> Text {
+  check_refusal("over a; as one number; modulus 7; expect remainder 0; {text}")
+}
+
+test "a faulty exception is refused" {
+  expect branch_refusal("unchecked") == "10: expected `when`"
+  expect branch_refusal("use main when") == "10: expected a field's name"
+  expect branch_refusal("use main when a 0001 and c") == "10: expected a value or a range of `c`"
+  expect branch_refusal("unchecked when a 100") == "10: `100` doesn't fit `a`, whose length is 4"
+  expect branch_refusal("unchecked when c 00-9X").starts_with("10: `00-9X` doesn't fit")
+  expect branch_refusal("unchecked when c 20-10") == "10: `20-10` runs backward"
+  expect branch_refusal("unchecked when c 20 and c 30") == "10: `c` is named twice"
+  expect branch_refusal("use main") == "11: there's already a `use` line with no `when`"
+  expect refusal("field a 1+ digits\nunchecked when a 1")
+    == "3: `a` varies in length, so it can't pick a branch"
+}
+
+test "an exception that an earlier one hides is refused" {
+  expect branch_refusal("use main when c 10-19 30; unchecked when b X and c 30 12-19")
+    == "11: an earlier line covers all these branches, so put this one above it"
+  expect branch_refusal("use main when c 10-19; unchecked when c 12-20") == "accepted"
+  expect branch_refusal("use main when c 10-19 and b X; unchecked when c 12") == "accepted"
+}

@@ -36,11 +36,15 @@ pub fn Line.word(edit self, wanted: Str) -> Text fails BadDescription {
   word
 }
 
+pub fn Line.is_next(self, keyword: Str) -> Bool {
+  @words.get(@read_count) is some(word) and word == keyword
+}
+
 // Reads the next word only if it's `keyword`.
 pub fn Line.accept(edit self, keyword: Str) -> Bool {
-  is_next = @words.get(@read_count) is some(word) and word == keyword
-  if is_next { @read_count += 1 }
-  is_next
+  if not @is_next(keyword) { return false }
+  @read_count += 1
+  true
 }
 
 // Reads the words of `phrase`, which have to come next.

@@ -1,5 +1,6 @@
 // A compiled description, and what it makes of a number.
 
+import ./branches { Branches }
 import ./check { Check, Letters }
 import ./grouping { GroupSize }
 import ./layout { Layout }
@@ -11,8 +12,7 @@ pub data Scheme {
   groups: List<GroupSize>,
   letters: Letters,
   checks: List<Check>,
-  // The positions in `checks` of those that a number has to pass.
-  usual: List<Size>,
+  branches: Branches,
 }
 
 // Why a number was rejected.
@@ -40,8 +40,9 @@ pub fn Scheme.judge(self, number: [u8]) -> Finding {
   misfits = @layout.misfits(parts)
   if not misfits.is_empty() { return :faulty(:wrong_characters(misfits)) }
 
-  if @usual.is_empty() { return :unchecked(parts) }
-  for index in @usual {
+  applicable = @branches.checks_for(parts)
+  if applicable.is_empty() { return :unchecked(parts) }
+  for index in applicable {
     applied = @check_at(index)
     if not applied.passes(@letters, parts) { return :faulty(:failed_check(applied.name)) }
   }

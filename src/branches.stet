@@ -1,0 +1,62 @@
+// Chooses the checks that apply to a number's branch.
+
+import ./check { part, part_at }
+
+// Both ends are included. They have the field's length, so their order as text is their order as
+// numbers, with no limit on size.
+pub data Range { low: List<u8>, high: List<u8> }
+
+// A field has to be in one of these ranges.
+pub data Condition { field: Size, ranges: List<Range> }
+
+// `checks` has positions in the scheme's checks, and is empty for a branch with no known check.
+pub data Exception { conditions: List<Condition>, checks: List<Size> }
+
+// The first exception that a number meets applies, and `usual` does if it meets none.
+pub data Branches { exceptions: List<Exception>, usual: List<Size> }
+
+pub fn Branches.checks_for(self, parts: [List<u8>]) -> [Size] {
+  claim result == @applicable(parts)
+
+  found = @exceptions.first_where(exception => exception.applies_to(parts)) else return @usual
+  found.checks
+}
+
+fn Exception.applies_to(self, parts: [List<u8>]) -> Bool {
+  claim result == @is_met(parts)
+
+  @conditions.all(condition => {
+    value = part(parts, condition.field)
+    condition.ranges.any(range => range.low[..] <= value <= range.high[..])
+  })
+}
+
+pub fn Branches.uses(self, check: Size) -> Bool {
+  @usual.has(check) or @exceptions.any(exception => exception.checks.has(check))
+}
+
+// Returns true if each condition of this exception is also one of `later`'s, in a narrower form, so
+// that `later` could never apply.
+pub fn Exception.hides(self, later: Exception) -> Bool {
+  @conditions.all(wide => later.conditions.any(narrow => wide.contains(narrow)))
+}
+
+fn Condition.contains(self, other: Condition) -> Bool {
+  @field == other.field
+    and other.ranges.all(
+      inner => @ranges.any(outer => outer.low <= inner.low and inner.high <= outer.high)
+    )
+}
+
+pub spec fn Branches.applicable(self, parts: [List<u8>]) -> [Size] {
+  first = @exceptions.find_where(exception => exception.is_met(parts)) else return @usual
+  @exceptions[first].checks
+}
+
+spec fn Exception.is_met(self, parts: [List<u8>]) -> Bool {
+  every condition in @conditions {
+    any range in condition.ranges {
+      range.low[..] <= part_at(parts, condition.field) <= range.high[..]
+    }
+  }
+}
