@@ -38,6 +38,16 @@ export fn Country.name(self) -> Str { @scheme.name }
 
 // Checks a typed number. Positions in the verdict count from 0, and leave out spacing.
 export fn Country.check(self, typed: [u8]) -> Verdict {
+  claim (result is :valid(_))
+    == (typed.utf8() is some(text) and @scheme.is_valid(typing.characters(text)))
+  claim (result is :unchecked(_))
+    == (typed.utf8() is some(text) and @scheme.is_unchecked(typing.characters(text)))
+
+  // Nothing is corrected, and no zero is dropped or added.
+  claim if result is :valid(account) | :unchecked(account) {
+    typed.utf8() is some(text) and account.spells(typing.characters(text))
+  }
+
   text = typed.utf8() else return :rejected(Rejection { fault: :not_text })
   number = typing.characters(text)
   match @scheme.judge(number) {
@@ -56,13 +66,15 @@ export fn offsets(typed: [u8]) -> List<Size> {
 fn Country.account(self, number: [u8], parts: [List<u8>]) -> Account {
   require parts.size == @scheme.layout.fields.size
 
+  claim if parts.flat_map(part => part) == number { result.spells(number) }
+
   var fields = List<Field>()
   for index, field in @scheme.layout.fields {
     fields.push(Field { name: field.name, value: as_text(parts[index]) })
   }
 
   grouped = if @scheme.groups.is_empty() {
-    parts.join(" ")
+    grouping.by_field(parts)
   } else {
     grouping.in_groups(number, @scheme.groups)
   }
@@ -71,5 +83,24 @@ fn Country.account(self, number: [u8], parts: [List<u8>]) -> Account {
 }
 
 fn as_text(characters: [u8]) -> Text {
+  claim result.bytes == characters
+
   copy characters.utf8() else panic("a number's characters are ASCII")
+}
+
+// Whether the account has just these characters, as a whole, in its fields and in its groups.
+spec fn Account.spells(self, number: [u8]) -> Bool {
+  @number.bytes == number
+    and @fields.flat_map(field => field.value.bytes) == number
+    and @grouped.bytes.filter(c => c != ' ') == number.filter(c => c != ' ')
+}
+
+// Two texts that differ only in their spacing get the same verdict, down to its positions.
+pub proof fn spacing_is_ignored(country: Country, one: Str, other: Str) {
+  require one.char_list().filter(c => not typing.is_spacing(c))
+    == other.char_list().filter(c => not typing.is_spacing(c))
+
+  claim if country.check(one) returns first and country.check(other) returns second {
+    first == second
+  }
 }

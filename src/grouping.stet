@@ -26,3 +26,19 @@ pub fn in_groups(number: [u8], sizes: [GroupSize]) -> List<u8> {
 
   grouped
 }
+
+// Puts a space between the fields.
+pub fn by_field(parts: [List<u8>]) -> List<u8> {
+  claim result.filter(c => c != ' ') == parts.flat_map(part => part).filter(c => c != ' ')
+
+  var grouped = List<u8>()
+  for index, part in parts {
+    invariant grouped.filter(c => c != ' ')
+      == parts[..index].flat_map(done => done).filter(c => c != ' ')
+
+    if index > 0 { grouped.push(' ') }
+    grouped.extend(part)
+  }
+
+  grouped
+}

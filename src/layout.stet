@@ -27,6 +27,8 @@ pub type Layout {
 }
   claim @shortest == @fields.sum(field => field.size)
   claim @stretch == @fields.sum(field => field.stretch)
+  // So a number can be split in only one way.
+  claim @fields.count(field => field.stretch > 0) <= 1
 
 pub type BadField = same_name | second_stretch | too_long
 

@@ -32,6 +32,10 @@ pub type Fault =
 pub type Finding = faulty(Fault) | unchecked(List<List<u8>>) | valid(List<List<u8>>)
 
 pub fn Scheme.judge(self, number: [u8]) -> Finding {
+  claim (result is :valid(_)) == @is_valid(number)
+  claim (result is :unchecked(_)) == @is_unchecked(number)
+  claim if result is :valid(parts) | :unchecked(parts) { @layout.is_split(number, parts) }
+
   parts = @layout.split(number) else {
     if number.size < @layout.shortest { return :faulty(:too_short(@layout.shortest)) }
     return :faulty(:too_long(@layout.shortest + @layout.stretch))
@@ -52,4 +56,19 @@ pub fn Scheme.judge(self, number: [u8]) -> Finding {
 
 pub fn Scheme.check_at(self, index: Size) -> read Check {
   @checks.get(index) else panic("compiling made sure that each check that's used exists")
+}
+
+// The number fits the layout, its branch has a check, and it passes all that the branch has.
+pub spec fn Scheme.is_valid(self, number: [u8]) -> Bool {
+  parts = @layout.split(number) else return false
+  applicable = @branches.applicable(parts)
+  @layout.allows(parts) and applicable.size > 0 and every index in applicable {
+    index < @checks.size and @checks[index].holds(@letters, parts)
+  }
+}
+
+// The number fits the layout, and its branch has no check.
+pub spec fn Scheme.is_unchecked(self, number: [u8]) -> Bool {
+  parts = @layout.split(number) else return false
+  @layout.allows(parts) and @branches.applicable(parts).size == 0
 }

@@ -8,6 +8,9 @@ const foreign: u8 = '?'
 // Spacing is white space, the punctuation that people put between groups, and the invisible spaces
 // that come along with pasted text.
 pub fn is_spacing(c: Char) -> Bool {
+  claim if c is '0'..='9' | 'A'..='Z' | 'a'..='z' { not result }
+  claim if c is ' ' | '\t' | '-' { result }
+
   c.is_space()
     or c is '-' | '.' | '/' | '\u{2010}'..='\u{2015}'
     or c is '\u{200b}' | '\u{2060}' | '\u{feff}'
