@@ -7,6 +7,7 @@ import ./src/description
 import ./src/grouping
 import ./src/lines { BadDescription }
 import ./src/scheme { Fault, Scheme }
+import ./src/slips { Slip }
 import ./src/typing
 
 // One field of a number. Its value is text, so it keeps its leading zeros.
@@ -15,7 +16,9 @@ pub data Field { name: Text, value: Text }
 // A number as it was typed, in capitals. `number` has no spacing, and `grouped` has the country's.
 pub data Account { number: Text, grouped: Text, fields: List<Field> }
 
-pub data Rejection { fault: Fault }
+// `slips` has every place where one slip would explain the fault, in order. It never says what the
+// right character is, since a guess could pay a stranger.
+pub data Rejection { fault: Fault, slips: List<Slip> }
 
 // `rejected` comes first so that a C struct that was only zeroed never reads as a good number.
 pub type Verdict =
@@ -48,10 +51,10 @@ export fn Country.check(self, typed: [u8]) -> Verdict {
     typed.utf8() is some(text) and account.spells(typing.characters(text))
   }
 
-  text = typed.utf8() else return :rejected(Rejection { fault: :not_text })
+  text = typed.utf8() else return :rejected(Rejection { fault: :not_text, slips: [] })
   number = typing.characters(text)
   match @scheme.judge(number) {
-    :faulty(fault) => :rejected(Rejection { fault })
+    :faulty(fault) => :rejected(Rejection { fault, slips: slips.find(@scheme, number) })
     :unchecked(parts) => :unchecked(@account(number, parts))
     :valid(parts) => :valid(@account(number, parts))
   }

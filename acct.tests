@@ -163,3 +163,11 @@ test "the first exception that applies is the one that counts" {
   expect outcome(overlapping, "GB82 WEST 1234 5698 7654 32").starts_with("valid")
   expect outcome(overlapping, "GB82 EAST 1234 5698 7654 32").starts_with("unchecked")
 }
+
+test "a rejection points at the slip" {
+  :rejected(rejection) = Country.compile(iban).check("GB82 WEST 1234 5689 7654 32") else {
+    panic("it wasn't rejected")
+  }
+
+  expect rejection.slips.has(Slip { kind: :swapped, position: 14, is_unchecked: false })
+}
