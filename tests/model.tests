@@ -1,0 +1,233 @@
+// Makes up countries, and compares the library with a slow model that shares no code with it.
+
+import random { Rng }
+import ../acct { Country }
+
+data Column { size: Int, stretch: Int, alphabet: Text }
+
+// With no weights, the values are read as one number. With no key, the remainder is `target`, and
+// with one, the key is `target` less the remainder, or just the remainder if `target` is 0.
+data Sum {
+  over: List<Int>,
+  weights: List<Int>,
+  is_from_right: Bool,
+  adds_digits: Bool,
+  modulus: Int,
+  target: Int,
+  key: Int?,
+}
+
+// An exception for the numbers whose fields are each in a range, as `(field, low, high)`.
+data Rule { ranges: List<(Int, Text, Text)>, sums: List<Int> }
+
+data Land { columns: List<Column>, sums: List<Sum>, rules: List<Rule>, usual: List<Int> }
+
+const letter_values = "A=10 B=3 C=245"
+const every_character = "0123456789ABCZ"
+
+fn pick<T: Copy>(edit rng: Rng, choices: [T]) -> T { copy choices[rng.below(choices.size)] }
+
+fn draw_text(edit rng: Rng, alphabet: Str, size: Int) -> Text {
+  var text = ""
+  for _ in 0..size { text.push_char(pick(edit rng, alphabet.char_list())) }
+  text
+}
+
+// Field 0 is a bank and field 1 a branch. Fields 2 and 3 are the account, and the last two are
+// keys.
+fn draw_land(edit rng: Rng) -> Land {
+  digits = "0123456789"
+  columns: List<Column> = [
+    Column { size: 1, stretch: 0, alphabet: "01A" },
+    Column { size: 2, stretch: 0, alphabet: "0123" },
+    Column { size: 1 + rng.below(3), stretch: rng.below(3), alphabet: "0123456789ABC" },
+    Column { size: 1 + rng.below(3), stretch: 0, alphabet: digits },
+    Column { size: 1, stretch: 0, alphabet: "0123456789A" },
+    Column { size: 2, stretch: 0, alphabet: digits },
+  ]
+
+  sums: List<Sum> = [draw_sum(edit rng), draw_sum(edit rng), draw_sum(edit rng)]
+  rules: List<Rule> = [
+    Rule { ranges: [(0, "A", "A"), (1, "00", "13")], sums: [0, 1] },
+    Rule { ranges: [(1, "12", "2{rng.below(4)}")], sums: [2] },
+    Rule { ranges: [(1, "3{rng.below(4)}", "33")], sums: [] },
+  ]
+
+  Land { columns, sums, rules, usual: copy [0, 2][..rng.below(3)] }
+}
+
+fn draw_sum(edit rng: Rng) -> Sum {
+  key: Int? = if rng.below(2) == 0 { 4 + rng.below(2) } else { none }
+  var over: List<Int> = [0, 1, 2, 3, 4, 5], weights = List<Int>()
+  over.retain(field => field != key)
+  rng.shuffle(edit over)
+  over.truncate(1 + rng.below(over.size))
+  for _ in 0..rng.below(4) { weights.push(rng.below(12)) }
+
+  modulus = pick(edit rng, [2, 3, 7, 10, 11, 13])
+  Sum {
+    over,
+    weights,
+    is_from_right: rng.below(2) == 0,
+    adds_digits: rng.below(2) == 0,
+    modulus,
+    target: if key is none { rng.below(modulus) } else { modulus * rng.below(2) },
+    key,
+  }
+}
+
+fn Land.description(self) -> Text {
+  var lines: List<Text> = ["country Random", "letters {letter_values}"]
+  for index, column in @columns {
+    alphabet = column.alphabet.char_list().map(c => "{c}").join(" ")
+    lines.push("field f{index} {column.size}-{column.size + column.stretch} {alphabet}")
+  }
+
+  for index, sum in @sums { lines.append(["check c{index}"] + sum.lines()) }
+  for rule in @rules {
+    ranges = rule.ranges.map(((field, low, high)) => "f{field} {low}-{high}").join(" and ")
+    lines.push("{use_line(rule.sums)} when {ranges}")
+  }
+
+  if not @usual.is_empty() { lines.push(use_line(@usual)) }
+  lines.join("\n")
+}
+
+fn use_line(sums: [Int]) -> Text {
+  if sums.is_empty() { "unchecked" } else { "use " + sums.map(index => "c{index}").join(" ") }
+}
+
+fn Sum.lines(self) -> List<Text> {
+  side = if @is_from_right { "right" } else { "left" }
+  weights = "{@weights.map(weight => "{weight}").join(" ")} from {side}"
+  var lines: List<Text> = [
+    "over " + @over.map(field => "f{field}").join(" "),
+    "modulus {@modulus}",
+    if @weights.is_empty() {
+      "as one number"
+    } else if @adds_digits {
+      "weights {weights} adding digits"
+    } else {
+      "weights {weights}"
+    },
+  ]
+
+  key = @key else return lines + ["expect remainder {@target}"]
+  lines.push("expect f{key} = {if @target > 0 { "{@target} - " } else { "" }}remainder")
+  highest = if @target > 0 { @target } else { @modulus - 1 }
+  if highest >= 11 { lines.push("replace 11 with 0") }
+  for plain in 12..=highest { lines.push("never {plain}") }
+  lines
+}
+
+table worth(c: Char) -> Int {
+  'A'  => 10
+  'B'  => 3
+  'C'  => 245
+  else => Int(c) - 48
+}
+
+fn Sum.passes(self, fields: [Text]) -> Bool {
+  var values = @over.flat_map(field => fields[field].char_list().map(worth)), remainder = 0
+  if @weights.is_empty() {
+    for digit in values.map(value => "{value}").join("").chars {
+      remainder = (remainder * 10 + worth(digit)) % @modulus
+    }
+  } else {
+    if @is_from_right { values.reverse() }
+    for index, value in values {
+      product = value * @weights[index % @weights.size]
+      remainder += if @adds_digits { "{product}".char_list().sum(worth) } else { product }
+    }
+
+    remainder %= @modulus
+  }
+
+  key = @key else return remainder == @target
+  plain = if @target > 0 { @target - remainder } else { remainder }
+  written = if fields[key] == "A" { some(10) } else { fields[key].to_int() }
+  plain < 12 and written == plain % 11
+}
+
+fn Land.verdict(self, number: Str) -> Text {
+  spare = number.size - @columns.sum(column => column.size)
+  if not 0 <= spare <= @columns[2].stretch { return "rejected" }
+
+  var fields = List<Text>(), start = 0
+  for index, column in @columns {
+    end = start + column.size + if index == 2 { spare } else { 0 }
+    if not number[start..end].bytes.all(c => column.alphabet.bytes.has(c)) { return "rejected" }
+    fields.push(number[start..end])
+    start = end
+  }
+
+  met = @rules.filter(rule => rule.ranges.all(((field, low, high)) => low <= fields[field] <= high))
+  sums = if met.is_empty() { @usual } else { met[0].sums }
+  if sums.is_empty() { return "unchecked" }
+  if sums.all(index => @sums[index].passes(fields)) { "valid" } else { "rejected" }
+}
+
+// Tries every character at every position, and every swap.
+fn Land.slips(self, number: Str) -> List<Text> {
+  var slips = List<Text>()
+  for at in 0..number.size {
+    verdicts = every_character.char_list().map(c => @verdict("{number[..at]}{c}{number[at + 1..]}"))
+    if verdicts.has("valid") {
+      slips.push("wrong {at} valid")
+    } else if verdicts.has("unchecked") {
+      slips.push("wrong {at} unchecked")
+    }
+
+    if at + 1 == number.size { continue }
+    swapped =
+      @verdict("{number[..at]}{number[at + 1..at + 2]}{number[at..at + 1]}{number[at + 2..]}")
+    if swapped != "rejected" { slips.push("swapped {at} {swapped}") }
+  }
+
+  slips
+}
+
+// Most numbers are well formed, and the rest have one character replaced, added or dropped.
+fn Land.draw_number(self, edit rng: Rng) -> Text {
+  var number = ""
+  for column in @columns {
+    size = column.size + rng.below(column.stretch + 1)
+    number += draw_text(edit rng, column.alphabet, size)
+  }
+
+  if rng.below(3) > 0 { return number }
+  at = rng.below(number.size)
+  stray = draw_text(edit rng, every_character, pick(edit rng, [0, 1, 1, 1, 2]))
+  "{number[..at]}{stray}{number[at + 1..]}"
+}
+
+fn with_spacing(edit rng: Rng, number: Str) -> Text {
+  var typed = ""
+  for c in number.chars {
+    typed += "{draw_text(edit rng, " -./\t\u{a0}", rng.below(3))}{c}"
+  }
+
+  typed
+}
+
+test "verdicts and slips agree with the model, however the number is spaced" (seed: u32) {
+  var rng = random.new(seed)
+  land = draw_land(edit rng)
+  country = Country.compile(land.description())
+  for _ in 0..12 {
+    number = land.draw_number(edit rng)
+    verdict = country.check(with_spacing(edit rng, number))
+    expect verdict == country.check(number)
+
+    match verdict {
+      :valid(account) => expect land.verdict(number) == "valid" and account.number == number
+      :unchecked(account) => expect land.verdict(number) == "unchecked" and account.number == number
+      :rejected(rejection) => {
+        expect land.verdict(number) == "rejected"
+        expect land.slips(number) == rejection.slips.map(slip => {
+          "{slip.kind} {slip.position} {if slip.is_unchecked { "unchecked" } else { "valid" }}"
+        })
+      }
+    }
+  }
+}
