@@ -29,6 +29,43 @@ pub fn Formula.remainder(self, values: [Amount]) -> Amount {
   remainder
 }
 
+// A run of values, summed up from both ends. `before[i]` is the remainder of the first i values,
+// and `after[i]` is one step that does the work of all the rest.
+pub type Trace { formula: Formula, before: List<Amount>, after: List<Step> }
+  where before.size == after.size
+
+pub fn Formula.trace(self, values: [Amount]) -> Trace {
+  var before = List<Amount>.filled(values.size + 1, 0)
+  for index, value in values {
+    before[index + 1] = @apply(@step(value, index, values.size), before[index])
+  }
+
+  var after = List.filled(values.size + 1, Step { scale: 1, addend: 0 })
+  for index, value in reverse values {
+    after[index] = @chain(@step(value, index, values.size), after[index + 1])
+  }
+
+  Trace { formula: self, before, after }
+}
+
+// Returns the remainder that the run would have with `written` in place of its values from `start`
+// on.
+pub fn Trace.remainder_with(self, start: Int, written: [Amount]) -> Amount {
+  count = @before.size - 1
+  if not 0 <= start <= count - written.size { panic("an edit stays inside the run") }
+
+  var remainder = @before[start]
+  for offset, value in written {
+    remainder = @formula.apply(@formula.step(value, start + offset, count), remainder)
+  }
+
+  @formula.apply(@after[start + written.size], remainder)
+}
+
+fn Formula.chain(self, first: Step, second: Step) -> Step {
+  Step { scale: @reduce(i128(first.scale) * second.scale), addend: @apply(second, first.addend) }
+}
+
 fn Formula.step(self, value: Amount, index: Size, count: Size) -> Step {
   require index < count
 

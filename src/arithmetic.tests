@@ -27,3 +27,14 @@ test "the largest values don't overflow, however many there are" {
   expect weighted([largest], :left, modulus).remainder(values) == 20_000
   expect weighted([largest], :left, modulus, adds_digits: true).remainder(values) == 32_400
 }
+
+test "a trace gives the remainder of the edited run" (
+  formula: Formula,
+  head: List<Amount>,
+  edits: List<(Amount, Amount)>,
+  tail: List<Amount>,
+) {
+  written = edits.map(pair => pair.1)
+  trace = formula.trace(head + edits.map(pair => pair.0) + tail)
+  expect trace.remainder_with(head.size, written) == formula.remainder(head + written + tail)
+}

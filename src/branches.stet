@@ -31,6 +31,11 @@ fn Exception.applies_to(self, parts: [List<u8>]) -> Bool {
   })
 }
 
+// Returns the fields that `checks_for` looks at.
+pub fn Branches.deciding_fields(self) -> Set<Size> {
+  Set.of(@exceptions.flat_map(exception => exception.conditions.map(condition => condition.field)))
+}
+
 pub fn Branches.uses(self, check: Size) -> Bool {
   @usual.has(check) or @exceptions.any(exception => exception.checks.has(check))
 }

@@ -1,6 +1,7 @@
 // Finds where one slip of the pen would explain why a number was rejected.
 
 import ./scheme { Scheme }
+import ./shortcut { Shortcut }
 
 pub type SlipKind =
   // Another character at this position would mend the number.
@@ -18,14 +19,18 @@ type Outcome = rejected | unchecked | valid
 // A character's position in the number, which field it's in, and its position there.
 data Place { position: Size, field: Size, at: Size }
 
-type Search { scheme: read Scheme, number: [u8] }
+type Search { scheme: read Scheme, number: [u8], shortcut: Shortcut? }
 
 // Returns the slips in order of position, for a number that was rejected.
 pub fn find(scheme: Scheme, number: [u8]) -> List<Slip> {
   // No slip changes a number's length.
   parts = scheme.layout.split(number) else return []
   first_misfit = scheme.layout.misfits(parts).first()
-  search = Search { scheme, number }
+  search = Search {
+    scheme,
+    number,
+    shortcut: if first_misfit is none { Shortcut.new(scheme, parts) } else { none },
+  }
 
   var slips = List<Slip>(), position: Size = 0
   for field, part in parts {
@@ -68,6 +73,10 @@ fn Search.best_replacement(self, place: Place, typed: u8) -> Outcome {
 
 // Judges the number with `written` in place of as many characters.
 fn Search.outcome(self, place: Place, written: [u8]) -> Outcome {
+  if @shortcut is some(quick) and quick.would_pass(place.field, place.at, written) is some(passes) {
+    return if passes { :valid } else { :rejected }
+  }
+
   before = @number.first_items(place.position)
   after = @number.slice(place.position + written.size, @number.size) else {
     panic("an edit stays inside the number")

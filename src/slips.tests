@@ -46,3 +46,9 @@ test "a slip in the branch is judged by the checks of the branch that it leads t
 test "a position that can lead to a valid number isn't marked as unchecked" {
   expect slips_in("{only_1234}; unchecked when a 02 92", "5234") == "0"
 }
+
+test "a long number's slips are found" {
+  long = "field a 1+ digits; check c; over a; as one number; modulus 999999999999999989; expect remainder 0; use c"
+  zeros = "0".repeat(2500)
+  expect slips_in(long, "{zeros}7{zeros}") == "2500"
+}
