@@ -1,0 +1,66 @@
+#!/bin/sh
+# Runs the built teller, whose path is the argument, from the package's folder.
+set -eu
+teller=$1
+scratch=$(mktemp -d)
+trap 'rm -r "$scratch"' EXIT
+
+# Expects this exit status from the teller with these arguments, and standard input as its output.
+expect() {
+  wanted=$1
+  shift
+  status=0
+  "$teller" "$@" > "$scratch/output" 2>&1 || status=$?
+  diff -u - "$scratch/output"
+  [ "$status" = "$wanted" ] || { echo "teller $* exited with $status, not $wanted"; exit 1; }
+}
+
+expect 0 countries/veldoria.txt 01-020-004217-x <<END
+valid: 01 020 004217 X
+  bank       01
+  branch     020
+  account    004217
+  key        X
+END
+
+expect 3 countries/veldoria.txt 079000042175 <<END
+unchecked: 07 900 004217 5
+  bank       07
+  branch     900
+  account    004217
+  key        5
+END
+
+expect 1 countries/marenia.txt "MQ39 SEA0 0001 2354 678" <<END
+rejected: MQ39 SEA0 0001 2354 678
+  it fails the check "whole"
+  maybe wrong    MQ39 SE[A]0 0001 2354 678
+  maybe wrong    MQ39 SEA0 0[0]01 2354 678
+  maybe wrong    MQ39 SEA0 000[1] 2354 678
+  maybe wrong    MQ39 SEA0 0001 2[3]54 678
+  maybe swapped  MQ39 SEA0 0001 23[54] 678
+END
+
+expect 1 countries/veldoria.txt "01 020 0ö4217 X" 12 "01 020 004217 X 000" 079000042175 <<END
+rejected: 01 020 0ö4217 X
+  character 7 isn't allowed there
+  maybe wrong    01 020 0[ö]4217 X
+rejected: 12
+  it needs at least 11 characters
+rejected: 01 020 004217 X 000
+  it may have at most 14 characters
+unchecked: 07 900 004217 5
+  bank       07
+  branch     900
+  account    004217
+  key        5
+END
+
+printf 'country Nowhere\nfield account some digits\n' > "$scratch/bad.txt"
+expect 2 "$scratch/bad.txt" 1 <<END
+$scratch/bad.txt:2: \`some\` isn't a length such as 4, 6-10 or 6+
+END
+
+expect 2 "$scratch/missing.txt" 1 <<END
+$scratch/missing.txt: No such file or directory
+END

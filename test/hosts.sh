@@ -1,0 +1,7 @@
+#!/bin/sh
+# Builds the library and the programs in hosts/c, and runs their tests. It runs in the package's folder.
+set -eu
+
+stet build --lib c acct.stet -o dist/c
+cc -O2 -Wall -Wextra -Werror -iquote dist/c hosts/c/teller.c dist/c/libacct.a -pthread -o dist/teller
+sh hosts/c/teller_tests.sh dist/teller
