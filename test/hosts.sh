@@ -3,5 +3,9 @@
 set -eu
 
 stet build --lib c acct.stet -o dist/c
-cc -O2 -Wall -Wextra -Werror -iquote dist/c hosts/c/teller.c dist/c/libacct.a -pthread -o dist/teller
+for program in teller library_tests; do
+  cc -O2 -Wall -Wextra -Werror -iquote dist/c "hosts/c/$program.c" dist/c/libacct.a -pthread -o "dist/$program"
+done
+
 sh hosts/c/teller_tests.sh dist/teller
+dist/library_tests

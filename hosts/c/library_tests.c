@@ -1,0 +1,149 @@
+// Tests what only a C caller sees: raw bytes, threads, and inputs far larger than any real one.
+#include <pthread.h>
+#include <stdio.h>
+#include <stdlib.h>
+#include <string.h>
+#include "acct.h"
+
+#define EXPECT(condition) ((condition) ? (void)0 : failed(__LINE__, #condition))
+
+static void failed(int line, const char *condition) {
+  printf("library_tests.c:%d: failed: %s\n", line, condition);
+  exit(1);
+}
+
+static acct_Bytes bytes_of(const char *text) { return (acct_Bytes){(const uint8_t *)text, strlen(text)}; }
+
+static acct_Country compile(const char *description) {
+  acct_CountryOrBadDescription made = acct_Country_compile(bytes_of(description));
+  EXPECT(made.kind == acct_CountryOrBadDescription_ok);
+  return made.ok;
+}
+
+static int kind_of(const acct_Country *country, acct_Bytes typed) {
+  acct_Verdict verdict = acct_Country_check(country, typed);
+  int kind = verdict.kind;
+  acct_drop_Verdict(&verdict);
+  return kind;
+}
+
+static bool has_slip(const acct_Verdict *verdict, int kind, int64_t position) {
+  if (verdict->kind != acct_Verdict_rejected) return false;
+  for (size_t i = 0; i < verdict->rejected.slips.size; i++) {
+    const acct_Slip *slip = &verdict->rejected.slips.data[i];
+    if (slip->kind == kind && slip->position == position) return true;
+  }
+  return false;
+}
+
+static const char *const LONGLAND =
+    "country Longland\n"
+    "field branch 2 digits\n"
+    "field account 1+ digits\n"
+    "field key 2 digits\n"
+    "check main\n over branch account\n as one number\n modulus 97\n expect key = 98 - remainder\n"
+    "unchecked when branch 99\n"
+    "use main\n";
+
+// Returns a valid Longland number of this many digits, which the caller frees.
+static char *longland_number(size_t size, unsigned seed) {
+  char *number = malloc(size + 1);
+  EXPECT(number);
+  int remainder = 0;
+  for (size_t i = 0; i < size - 2; i++) {
+    int digit = i < 3 ? 0 : rand_r(&seed) % 10;
+    number[i] = (char)('0' + digit);
+    remainder = (remainder * 10 + digit) % 97;
+  }
+  int key = 98 - remainder;
+  number[size - 2] = (char)('0' + key / 10);
+  number[size - 1] = (char)('0' + key % 10);
+  number[size] = 0;
+  return number;
+}
+
+static void test_raw_bytes(void) {
+  acct_Verdict zeroed = {0};
+  EXPECT(zeroed.kind == acct_Verdict_rejected);
+
+  acct_CountryOrBadDescription empty = acct_Country_compile((acct_Bytes){NULL, 0});
+  EXPECT(empty.kind == acct_CountryOrBadDescription_failed && empty.failed.line == 0);
+  acct_drop_BadDescription(&empty.failed);
+
+  acct_Country country = compile(LONGLAND);
+  EXPECT(kind_of(&country, bytes_of("00 1 97")) == acct_Verdict_valid);
+  EXPECT(kind_of(&country, (acct_Bytes){NULL, 0}) == acct_Verdict_rejected);
+  EXPECT(kind_of(&country, (acct_Bytes){(const uint8_t *)"00197\0", 6}) == acct_Verdict_rejected);
+  EXPECT(kind_of(&country, bytes_of("00\xff" "197")) == acct_Verdict_rejected);
+  acct_drop_Country(&country);
+}
+
+static void test_a_million_digits(void) {
+  enum { SIZE = 1000000 };
+  acct_Country country = compile(LONGLAND);
+  char *number = longland_number(SIZE, 1);
+
+  acct_Verdict verdict = acct_Country_check(&country, bytes_of(number));
+  EXPECT(verdict.kind == acct_Verdict_valid);
+  EXPECT(verdict.valid.number.size == SIZE && memcmp(verdict.valid.number.data, number, SIZE) == 0);
+  acct_drop_Verdict(&verdict);
+
+  size_t at = SIZE / 2;
+  while (number[at] == number[at + 1]) at++;
+  char first = number[at];
+  number[at] = number[at + 1];
+  number[at + 1] = first;
+  verdict = acct_Country_check(&country, bytes_of(number));
+  EXPECT(has_slip(&verdict, acct_SlipKind_swapped, (int64_t)at));
+  acct_drop_Verdict(&verdict);
+
+  free(number);
+  acct_drop_Country(&country);
+}
+
+static void test_thousands_of_exceptions(void) {
+  enum { COUNT = 5000 };
+  char *description = malloc(200 + COUNT * 40), *end = description;
+  EXPECT(description);
+  end += sprintf(end, "country Branchia\nfield branch 5 digits\nfield account 4 digits\ncheck sum\n"
+                      "over account\nweights 1 from left\nmodulus 10\nexpect remainder 0\n");
+  for (int i = 0; i < COUNT; i++) end += sprintf(end, "use sum when branch %05d\n", 2 * i);
+
+  acct_Country country = compile(description);
+  free(description);
+  EXPECT(kind_of(&country, bytes_of("09998 1234")) == acct_Verdict_valid);
+  EXPECT(kind_of(&country, bytes_of("09998 1235")) == acct_Verdict_rejected);
+  EXPECT(kind_of(&country, bytes_of("09997 1234")) == acct_Verdict_unchecked);
+  acct_drop_Country(&country);
+}
+
+static void *check_many(void *country) {
+  for (unsigned seed = 0; seed < 2000; seed++) {
+    char *number = longland_number(20, seed);
+    EXPECT(kind_of(country, bytes_of(number)) == acct_Verdict_valid);
+
+    size_t at = 2 + seed % 18;
+    number[at] = number[at] == '7' ? '1' : '7';
+    acct_Verdict verdict = acct_Country_check(country, bytes_of(number));
+    EXPECT(has_slip(&verdict, acct_SlipKind_wrong, (int64_t)at));
+    acct_drop_Verdict(&verdict);
+    free(number);
+  }
+  return NULL;
+}
+
+static void test_threads_share_a_country(void) {
+  enum { COUNT = 4 };
+  acct_Country country = compile(LONGLAND);
+  pthread_t threads[COUNT];
+  for (int i = 0; i < COUNT; i++) EXPECT(pthread_create(&threads[i], NULL, check_many, &country) == 0);
+  for (int i = 0; i < COUNT; i++) EXPECT(pthread_join(threads[i], NULL) == 0);
+  acct_drop_Country(&country);
+}
+
+int main(void) {
+  test_raw_bytes();
+  test_a_million_digits();
+  test_thousands_of_exceptions();
+  test_threads_share_a_country();
+}
