@@ -49,7 +49,7 @@ test "characters are named singly or by range" {
   expect parse_characters("digits") == copy "0123456789".bytes
   expect parse_characters("X-Z") == copy "XYZ".bytes
   expect parse_characters("X") == copy "X".bytes
-  expect parse_characters(each("0-Z", "Z-A", "a", "AB", "-", "?")) is none
+  expect parse_characters(each("0-Z", "Z-A", "a", "AB", "A-BC", "-", "?")) is none
 }
 
 test "faulty groups are refused" {

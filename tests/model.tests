@@ -231,3 +231,32 @@ test "verdicts and slips agree with the model, however the number is spaced" (se
     }
   }
 }
+
+// Checking trusts what compiling let through, and would panic on a letter with no value, for one.
+test "a garbled description is either refused or safe to use" (seed: u32) {
+  var rng = random.new(seed)
+  land = draw_land(edit rng)
+  numbers = List.filled_by(4, _ => land.draw_number(edit rng))
+  lines = land.description().lines().map(line => line.words().map(word => "{word}"))
+  for _ in 0..10 {
+    var garbled = copy lines
+    at = rng.below(lines.size)
+    match rng.below(4) {
+      0 => _ = garbled.remove(at)
+      1 => garbled.swap(at, rng.below(lines.size))
+      2 => _ = garbled[at].remove(rng.below(lines[at].size))
+      else => garbled[at][rng.below(lines[at].size)] = pick(edit rng, pick(edit rng, lines))
+    }
+
+    country = Country.compile(garbled.map(words => words.join(" ")).join("\n")) catch refusal {
+      expect 0 <= refusal.line <= lines.size
+      continue
+    }
+
+    for number in numbers {
+      if country.check(number) is :valid(account) | :unchecked(account) {
+        expect account.number == number
+      }
+    }
+  }
+}
