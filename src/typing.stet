@@ -27,7 +27,23 @@ fn as_byte(c: Char) -> u8 {
 
 // Returns one byte for each character that isn't spacing, with letters in upper case.
 pub fn characters(typed: Str) -> List<u8> {
-  typed.char_list().filter(c => not is_spacing(c)).map(as_byte)
+  claim result == typed.char_list().filter(c => not is_spacing(c)).map(as_byte)
+
+  // The typed digits are all there, in order, and no others.
+  claim result.filter(c => c is '0'..='9').map(c => Int(c))
+    == typed.char_list().filter(c => c is '0'..='9').map(c => Int(c))
+
+  var number = List<u8>()
+  all = typed.char_list()
+  for index, next in all {
+    invariant number == all[..index].filter(c => not is_spacing(c)).map(as_byte)
+    invariant number.filter(c => c is '0'..='9').map(c => Int(c))
+      == all[..index].filter(c => c is '0'..='9').map(c => Int(c))
+
+    if not is_spacing(next) { number.push(as_byte(next)) }
+  }
+
+  number
 }
 
 // Returns where each of those characters starts in `typed`, in bytes.
