@@ -22,3 +22,15 @@
    others.
 7. A faulty description is refused with its line, and no description or typed text crashes the
    teller's program.
+
+## Other rules
+- A number of the wrong length is never padded or trimmed, and gets no slips.
+- A lookalike, such as O for 0 or a digit of another script, is a wrong character. It's never converted.
+- If a number fails several checks, the fault names the first on its `use` line.
+- A key has to be exactly right. 99 doesn't pass for 02, although both leave the same remainder by 97.
+- An exception can only name fields of fixed length, and its values are written in full, as in `007`.
+  In a range, digits come before letters.
+- A description is refused if a check is never used, if one earlier exception wholly hides a later one,
+  or if a key can have a result that its field can't hold and no `replace` or `never` line mentions.
+- A refusal's line counts from 1. It's the `check` line for a problem with a whole check, and 0 if the
+  description has no name or no fields.

@@ -1,4 +1,143 @@
 # acct
 
-A library for C that compiles a country's account number layout and check digit arithmetic, then
-validates typed numbers and locates likely slips.
+A library for C that checks foreign account numbers. You give it a description of a country's numbers,
+and it compiles that once. Each typed number then comes back split into fields and grouped, or with the
+positions where one wrong or swapped character would explain its failure. It reads no files, keeps no
+state, and makes no payments.
+
+## Build it and try it
+
+    stet release acct.stet --lib c -o dist/c
+    cc -O2 -iquote dist/c hosts/c/teller.c dist/c/libacct.a -pthread -o dist/teller
+    dist/teller countries/marenia.txt "mq39 sea 000012345678" "MQ39 SEA0 0001 2354 678"
+
+```text
+valid: MQ39 SEA0 0001 2345 678
+  country    MQ
+  key        39
+  bank       SEA
+  account    000012345678
+rejected: MQ39 SEA0 0001 2354 678
+  it fails the check "whole"
+  maybe wrong    MQ39 SE[A]0 0001 2354 678
+  maybe wrong    MQ39 SEA0 0[0]01 2354 678
+  maybe wrong    MQ39 SEA0 000[1] 2354 678
+  maybe wrong    MQ39 SEA0 0001 2[3]54 678
+  maybe swapped  MQ39 SEA0 0001 23[54] 678
+```
+
+## Call it from C
+
+```c
+#include <stdio.h>
+#include <string.h>
+#include "acct.h"
+
+static acct_Bytes bytes(const char *text) { return (acct_Bytes){(const uint8_t *)text, strlen(text)}; }
+
+int main(void) {
+  acct_CountryOrBadDescription country = acct_Country_compile(bytes(
+      "country Tinyland\n field account 6 digits\n groups 3\n"
+      "check main\n over account\n weights 1 2 from right adding digits\n"
+      "modulus 10\n expect remainder 0\n use main\n"));
+  if (country.kind == acct_CountryOrBadDescription_failed) {
+    acct_BadDescription *bad = &country.failed;
+    printf("line %d: %.*s\n", (int)bad->line, (int)bad->message.size, bad->message.data);
+    acct_drop_BadDescription(bad);
+    return 1;
+  }
+
+  acct_Verdict verdict = acct_Country_check(&country.ok, bytes("00-42-18"));
+  switch (verdict.kind) {
+    case acct_Verdict_valid:  // This prints "valid 004 218".
+      printf("valid %.*s\n", (int)verdict.valid.grouped.size, verdict.valid.grouped.data);
+      break;
+    case acct_Verdict_unchecked:
+      puts("well formed, but no check is known");
+      break;
+    case acct_Verdict_rejected:
+      printf("rejected, with %zu possible slips\n", verdict.rejected.slips.size);
+      break;
+  }
+
+  acct_drop_Verdict(&verdict);
+  acct_drop_Country(&country.ok);
+}
+```
+
+| Verdict | It means | It holds |
+|-|-|-|
+| `valid` | It fits the layout and passes every check of its branch | `number`, `grouped` and `fields` |
+| `unchecked` | It fits the layout, and its branch has no known check | The same |
+| `rejected` | Anything else | `fault` and `slips` |
+
+- A `fault` is `not_text` (not UTF-8), `too_short`, `too_long`, `wrong_characters` or `failed_check`.
+- A slip has a `position`, and its `kind` is `wrong`, or `swapped` with the next character. It has
+  `is_unchecked` set if mending it only leads to a branch with no check. Slips are in order of position.
+  With one check digit most positions could be to blame, and with two slips the list may mislead.
+- Positions count from 0 and leave out spacing. `acct_offsets` gives each one's byte in the typed text.
+- Spacing is any white space, hyphen, dash, dot, slash or zero-width space. The letters a to z are read
+  as capitals.
+- Text that comes back has a size, and no zero byte after it. Free each result once, with its
+  `acct_drop_` function. Several threads may share a country.
+- Running out of memory aborts the process, unless the call is inside `acct_TRY` (see acct_rt.h).
+
+## Describe a country
+
+countries/ has two examples. A `#` starts a comment, indenting is optional, and a field or a check has
+to be declared above any line that names it. Numbers may have up to 18 digits.
+
+| Line | It says |
+|-|-|
+| `country New Veldoria` | The name, which `acct_Country_name` returns |
+| `field account 8 digits X A-F` | The next field, its length and its characters. `letters` is A-Z. One field may have a length such as `6-10` or `6+` |
+| `field prefix is VL` | A field that's always the same |
+| `groups 3 4` | The sizes of the groups, of which the last repeats. Without it, each field is a group |
+| `letters A-I=1 X=10` | Letters' values, which count up through a range. Each letter that a check can meet needs one |
+| `check main` | Begins a check, whose lines are in the next table |
+| `use main other` | The checks that a number has to pass, unless an exception applies |
+| `use old when bank 07 and branch 100-199 250` | An exception, which replaces the usual checks |
+| `unchecked when branch 900-999` | An exception for branches with no known check |
+
+The first exception that matches applies. A number that no line covers is unchecked.
+
+| A check's line | It says |
+|-|-|
+| `over bank branch account` | The fields that it reads, in this order |
+| `weights 7 3 1 from left` | The total is the sum of each value times its weight. Weights repeat, `from left` or `from right` |
+| `weights 2 1 from right adding digits` | The same, but a product of 14 counts as 1 + 4 |
+| `as one number` | In place of weights, the total is the values written side by side, as in an IBAN |
+| `modulus 11` | What the total is divided by |
+| `expect remainder 0` | The remainder of a good number |
+| `expect key = remainder`, `expect key = 11 - remainder` | Or else the value of the field `key`, which is one character or a fixed number of digits |
+| `replace 11 with 0` | A result that the key writes as another value |
+| `never 10` | A result that no account has |
+
+## What's proved
+
+These hold for every compiled country and every typed text, whenever the call returns.
+
+- A number is called valid exactly when it fits the layout, its branch has a check, and it passes all of
+  that branch's checks. It's called unchecked exactly when it fits and its branch has none. So a failing
+  number is never accepted.
+- Those checks give the same answer as arithmetic with no limit on size, at any length.
+- Two texts that differ only in spacing get the same verdict, with the same fields and slips.
+- The number that comes back has the typed characters, in capitals and in order, with every zero. Its
+  fields join up to it, and its groups add only spaces.
+
+No index or sum in the library can go out of range, apart from two counts of a number's characters,
+which are checked at run time. So are eight assumptions, such as that each checked letter has a value.
+A broken one would abort the call, and no test has broken one through the C interface.
+
+## What's only tested
+
+- That a description is compiled to what it says, and that a faulty one is refused.
+- That slips are all found and all real. They're compared with a model that tries every edit, on random
+  countries.
+- Which fault is named, the fields' names and where each ends, where the groups' spaces fall, byte
+  offsets, and which characters count as spacing, beyond a space, a tab and a hyphen.
+- The C interface, with threads, a number of a million digits, and 5,000 exceptions.
+
+A 19-character number takes about 2 µs to accept, and 35 µs to reject with its slips. A million digits
+take about a second. Compiling compares each pair of exceptions, so 20,000 such lines take 4 seconds,
+and it's quicker to list many branches on one line.
