@@ -21,6 +21,7 @@ pub fn Formula.remainder(self, values: [Amount]) -> Amount {
 
   var remainder: Amount = 0
   for index, value in values {
+    // Reducing at each step loses nothing, which is why no length can overflow.
     invariant remainder == exact_prefix(@method, values, index) % @modulus
 
     remainder = @apply(@step(value, index, values.size), remainder)

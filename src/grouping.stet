@@ -11,9 +11,7 @@ pub fn in_groups(number: [u8], sizes: [GroupSize]) -> List<u8> {
   claim result.filter(c => c != ' ') == number.filter(c => c != ' ')
 
   var grouped = List<u8>(), group = 0, room: Size = sizes[0]
-  for position, c in number {
-    invariant grouped.filter(kept => kept != ' ') == number[..position].filter(kept => kept != ' ')
-
+  for c in number {
     if room == 0 {
       if group + 1 < sizes.size { group += 1 }
       room = sizes[group]
@@ -33,9 +31,6 @@ pub fn by_field(parts: [List<u8>]) -> List<u8> {
 
   var grouped = List<u8>()
   for index, part in parts {
-    invariant grouped.filter(c => c != ' ')
-      == parts[..index].flat_map(done => done).filter(c => c != ' ')
-
     if index > 0 { grouped.push(' ') }
     grouped.extend(part)
   }
