@@ -1,7 +1,9 @@
 // Makes up countries, and compares the library with a slow model that shares no code with it.
 
 import random { Rng }
-import ../acct { Country }
+import ../acct { Account, Country, Field, Rejection, Verdict }
+import ../src/scheme { Fault }
+import ../src/slips { Slip }
 
 data Column { size: Int, stretch: Int, alphabet: Text }
 
@@ -20,7 +22,13 @@ data Sum {
 // An exception for the numbers whose fields are each in a range, as `(field, low, high)`.
 data Rule { ranges: List<(Int, Text, Text)>, sums: List<Int> }
 
-data Land { columns: List<Column>, sums: List<Sum>, rules: List<Rule>, usual: List<Int> }
+data Land {
+  columns: List<Column>,
+  groups: List<Int>,
+  sums: List<Sum>,
+  rules: List<Rule>,
+  usual: List<Int>,
+}
 
 const letter_values = "A=10 B=3 C=245"
 const every_character = "0123456789ABCZ"
@@ -53,7 +61,8 @@ fn draw_land(edit rng: Rng) -> Land {
     Rule { ranges: [(1, "3{rng.below(4)}", "33")], sums: [] },
   ]
 
-  Land { columns, sums, rules, usual: copy [0, 2][..rng.below(3)] }
+  groups = List.filled_by(rng.below(4), _ => 1 + rng.below(5))
+  Land { columns, groups, sums, rules, usual: copy [0, 2][..rng.below(3)] }
 }
 
 fn draw_sum(edit rng: Rng) -> Sum {
@@ -81,6 +90,10 @@ fn Land.description(self) -> Text {
   for index, column in @columns {
     alphabet = column.alphabet.char_list().map(c => "{c}").join(" ")
     lines.push("field f{index} {column.size}-{column.size + column.stretch} {alphabet}")
+  }
+
+  if not @groups.is_empty() {
+    lines.push("groups " + @groups.map(size => "{size}").join(" "))
   }
 
   for index, sum in @sums { lines.append(["check c{index}"] + sum.lines()) }
@@ -149,42 +162,90 @@ fn Sum.passes(self, fields: [Text]) -> Bool {
   plain < 12 and written == plain % 11
 }
 
-fn Land.verdict(self, number: Str) -> Text {
-  spare = number.size - @columns.sum(column => column.size)
-  if not 0 <= spare <= @columns[2].stretch { return "rejected" }
+// What the model makes of a number, before any search for slips.
+type Ruling = faulty(Fault) | unchecked | valid
 
+// Returns each field's characters, for a number whose length fits.
+fn Land.fields(self, number: Str) -> List<Text> {
+  spare = number.size - @columns.sum(column => column.size)
   var fields = List<Text>(), start = 0
-  for index, column in @columns {
-    end = start + column.size + if index == 2 { spare } else { 0 }
-    if not number[start..end].bytes.all(c => column.alphabet.bytes.has(c)) { return "rejected" }
+  for column in @columns {
+    end = start + column.size + if column.stretch > 0 { spare } else { 0 }
     fields.push(number[start..end])
     start = end
   }
 
+  fields
+}
+
+fn Land.ruling(self, number: Str) -> Ruling {
+  shortest = @columns.sum(column => column.size)
+  longest = shortest + @columns.sum(column => column.stretch)
+  if number.size < shortest { return :faulty(:too_short(shortest)) }
+  if number.size > longest { return :faulty(:too_long(longest)) }
+
+  fields = @fields(number)
+  var misfits = List<Size>(), position = 0
+  for index, column in @columns {
+    for c in fields[index].bytes {
+      if not column.alphabet.bytes.has(c) { misfits.push(position) }
+      position += 1
+    }
+  }
+
+  if not misfits.is_empty() { return :faulty(:wrong_characters(misfits)) }
+
   met = @rules.filter(rule => rule.ranges.all(((field, low, high)) => low <= fields[field] <= high))
   sums = if met.is_empty() { @usual } else { met[0].sums }
-  if sums.is_empty() { return "unchecked" }
-  if sums.all(index => @sums[index].passes(fields)) { "valid" } else { "rejected" }
+  for index in sums {
+    if not @sums[index].passes(fields) { return :faulty(:failed_check("c{index}")) }
+  }
+
+  if sums.is_empty() { :unchecked } else { :valid }
 }
 
 // Tries every character at every position, and every swap.
-fn Land.slips(self, number: Str) -> List<Text> {
-  var slips = List<Text>()
-  for at in 0..number.size {
-    verdicts = every_character.char_list().map(c => @verdict("{number[..at]}{c}{number[at + 1..]}"))
-    if verdicts.has("valid") {
-      slips.push("wrong {at} valid")
-    } else if verdicts.has("unchecked") {
-      slips.push("wrong {at} unchecked")
+fn Land.slips(self, number: Str) -> List<Slip> {
+  var slips = List<Slip>()
+  for position in 0..number.size {
+    (before, after) = (number[..position], number[position + 1..])
+    rulings = every_character.char_list().map(c => @ruling("{before}{c}{after}"))
+    if rulings.has(:valid) or rulings.has(:unchecked) {
+      slips.push(Slip { kind: :wrong, position, is_unchecked: not rulings.has(:valid) })
     }
 
-    if at + 1 == number.size { continue }
-    swapped =
-      @verdict("{number[..at]}{number[at + 1..at + 2]}{number[at..at + 1]}{number[at + 2..]}")
-    if swapped != "rejected" { slips.push("swapped {at} {swapped}") }
+    if after.is_empty() { continue }
+    swapped = @ruling("{before}{after[..1]}{number[position..position + 1]}{after[1..]}")
+    if swapped is not :faulty(_) {
+      slips.push(Slip { kind: :swapped, position, is_unchecked: swapped is :unchecked })
+    }
   }
 
   slips
+}
+
+fn Land.account(self, number: Str) -> Account {
+  values = @fields(number)
+  var groups = List<Text>(), rest = number
+  while not @groups.is_empty() and not rest.is_empty() {
+    size = min(@groups[min(groups.size, @groups.size - 1)], rest.size)
+    groups.push(rest[..size])
+    rest = rest[size..]
+  }
+
+  Account {
+    number,
+    grouped: if @groups.is_empty() { values.join(" ") } else { groups.join(" ") },
+    fields: List.filled_by(values.size, index => Field { name: "f{index}", value: values[index] }),
+  }
+}
+
+fn Land.verdict(self, number: Str) -> Verdict {
+  match @ruling(number) {
+    :faulty(fault) => :rejected(Rejection { fault, slips: @slips(number) })
+    :unchecked => :unchecked(@account(number))
+    :valid => :valid(@account(number))
+  }
 }
 
 // Most numbers are well formed, and the rest have one character replaced, added or dropped.
@@ -210,25 +271,15 @@ fn with_spacing(edit rng: Rng, number: Str) -> Text {
   typed
 }
 
-test "verdicts and slips agree with the model, however the number is spaced" (seed: u32) {
+test "the whole verdict agrees with the model, however the number is spaced" (seed: u32) {
   var rng = random.new(seed)
   land = draw_land(edit rng)
   country = Country.compile(land.description())
   for _ in 0..12 {
     number = land.draw_number(edit rng)
-    verdict = country.check(with_spacing(edit rng, number))
-    expect verdict == country.check(number)
-
-    match verdict {
-      :valid(account) => expect land.verdict(number) == "valid" and account.number == number
-      :unchecked(account) => expect land.verdict(number) == "unchecked" and account.number == number
-      :rejected(rejection) => {
-        expect land.verdict(number) == "rejected"
-        expect land.slips(number) == rejection.slips.map(slip => {
-          "{slip.kind} {slip.position} {if slip.is_unchecked { "unchecked" } else { "valid" }}"
-        })
-      }
-    }
+    expected = land.verdict(number)
+    expect country.check(number) == expected
+    expect country.check(with_spacing(edit rng, number)) == expected
   }
 }
 
