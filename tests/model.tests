@@ -1,15 +1,15 @@
-// Makes up countries, and compares the library with a slow model that shares no code with it.
+// A slow model of a country, which shares no code with the library. It writes its own description,
+// and works out its own verdicts.
 
-import random { Rng }
-import ../acct { Account, Country, Field, Rejection, Verdict }
+import ../acct { Account, Field, Rejection, Verdict }
 import ../src/scheme { Fault }
 import ../src/slips { Slip }
 
-data Column { size: Int, stretch: Int, alphabet: Text }
+pub data Column { size: Int, stretch: Int, alphabet: Text }
 
 // With no weights, the values are read as one number. With no key, the remainder is `target`, and
 // with one, the key is `target` less the remainder, or just the remainder if `target` is 0.
-data Sum {
+pub data Sum {
   over: List<Int>,
   weights: List<Int>,
   is_from_right: Bool,
@@ -20,9 +20,9 @@ data Sum {
 }
 
 // An exception for the numbers whose fields are each in a range, as `(field, low, high)`.
-data Rule { ranges: List<(Int, Text, Text)>, sums: List<Int> }
+pub data Rule { ranges: List<(Int, Text, Text)>, sums: List<Int> }
 
-data Land {
+pub data Land {
   columns: List<Column>,
   groups: List<Int>,
   sums: List<Sum>,
@@ -31,61 +31,9 @@ data Land {
 }
 
 const letter_values = "A=10 B=3 C=245"
-const every_character = "0123456789ABCZ"
+pub const every_character = "0123456789ABCZ"
 
-fn pick<T: Copy>(edit rng: Rng, choices: [T]) -> T { copy choices[rng.below(choices.size)] }
-
-fn draw_text(edit rng: Rng, alphabet: Str, size: Int) -> Text {
-  var text = ""
-  for _ in 0..size { text.push_char(pick(edit rng, alphabet.char_list())) }
-  text
-}
-
-// Field 0 is a bank and field 1 a branch. Fields 2 and 3 are the account, and the last two are
-// keys.
-fn draw_land(edit rng: Rng) -> Land {
-  digits = "0123456789"
-  columns: List<Column> = [
-    Column { size: 1, stretch: 0, alphabet: "01A" },
-    Column { size: 2, stretch: 0, alphabet: "0123" },
-    Column { size: 1 + rng.below(3), stretch: rng.below(3), alphabet: "0123456789ABC" },
-    Column { size: 1 + rng.below(3), stretch: 0, alphabet: digits },
-    Column { size: 1, stretch: 0, alphabet: "0123456789A" },
-    Column { size: 2, stretch: 0, alphabet: digits },
-  ]
-
-  sums: List<Sum> = [draw_sum(edit rng), draw_sum(edit rng), draw_sum(edit rng)]
-  rules: List<Rule> = [
-    Rule { ranges: [(0, "A", "A"), (1, "00", "13")], sums: [0, 1] },
-    Rule { ranges: [(1, "12", "2{rng.below(4)}")], sums: [2] },
-    Rule { ranges: [(1, "3{rng.below(4)}", "33")], sums: [] },
-  ]
-
-  groups = List.filled_by(rng.below(4), _ => 1 + rng.below(5))
-  Land { columns, groups, sums, rules, usual: copy [0, 2][..rng.below(3)] }
-}
-
-fn draw_sum(edit rng: Rng) -> Sum {
-  key: Int? = if rng.below(2) == 0 { 4 + rng.below(2) } else { none }
-  var over: List<Int> = [0, 1, 2, 3, 4, 5], weights = List<Int>()
-  over.retain(field => field != key)
-  rng.shuffle(edit over)
-  over.truncate(1 + rng.below(over.size))
-  for _ in 0..rng.below(4) { weights.push(rng.below(12)) }
-
-  modulus = pick(edit rng, [2, 3, 7, 10, 11, 13])
-  Sum {
-    over,
-    weights,
-    is_from_right: rng.below(2) == 0,
-    adds_digits: rng.below(2) == 0,
-    modulus,
-    target: if key is none { rng.below(modulus) } else { modulus * rng.below(2) },
-    key,
-  }
-}
-
-fn Land.description(self) -> Text {
+pub fn Land.description(self) -> Text {
   var lines: List<Text> = ["country Random", "letters {letter_values}"]
   for index, column in @columns {
     alphabet = column.alphabet.char_list().map(c => "{c}").join(" ")
@@ -240,74 +188,10 @@ fn Land.account(self, number: Str) -> Account {
   }
 }
 
-fn Land.verdict(self, number: Str) -> Verdict {
+pub fn Land.verdict(self, number: Str) -> Verdict {
   match @ruling(number) {
     :faulty(fault) => :rejected(Rejection { fault, slips: @slips(number) })
     :unchecked => :unchecked(@account(number))
     :valid => :valid(@account(number))
-  }
-}
-
-// Most numbers are well formed, and the rest have one character replaced, added or dropped.
-fn Land.draw_number(self, edit rng: Rng) -> Text {
-  var number = ""
-  for column in @columns {
-    size = column.size + rng.below(column.stretch + 1)
-    number += draw_text(edit rng, column.alphabet, size)
-  }
-
-  if rng.below(3) > 0 { return number }
-  at = rng.below(number.size)
-  stray = draw_text(edit rng, every_character, pick(edit rng, [0, 1, 1, 1, 2]))
-  "{number[..at]}{stray}{number[at + 1..]}"
-}
-
-fn with_spacing(edit rng: Rng, number: Str) -> Text {
-  var typed = ""
-  for c in number.chars {
-    typed += "{draw_text(edit rng, " -./\t\u{a0}", rng.below(3))}{c}"
-  }
-
-  typed
-}
-
-test "the whole verdict agrees with the model, however the number is spaced" (seed: u32) {
-  var rng = random.new(seed)
-  land = draw_land(edit rng)
-  country = Country.compile(land.description())
-  for _ in 0..12 {
-    number = land.draw_number(edit rng)
-    expected = land.verdict(number)
-    expect country.check(number) == expected
-    expect country.check(with_spacing(edit rng, number)) == expected
-  }
-}
-
-// Checking trusts what compiling let through, and would panic on a letter with no value, for one.
-test "a garbled description is either refused or safe to use" (seed: u32) {
-  var rng = random.new(seed)
-  land = draw_land(edit rng)
-  numbers = List.filled_by(4, _ => land.draw_number(edit rng))
-  lines = land.description().lines().map(line => line.words().map(word => "{word}"))
-  for _ in 0..10 {
-    var garbled = copy lines
-    at = rng.below(lines.size)
-    match rng.below(4) {
-      0 => _ = garbled.remove(at)
-      1 => garbled.swap(at, rng.below(lines.size))
-      2 => _ = garbled[at].remove(rng.below(lines[at].size))
-      else => garbled[at][rng.below(lines[at].size)] = pick(edit rng, pick(edit rng, lines))
-    }
-
-    country = Country.compile(garbled.map(words => words.join(" ")).join("\n")) catch refusal {
-      expect 0 <= refusal.line <= lines.size
-      continue
-    }
-
-    for number in numbers {
-      if country.check(number) is :valid(account) | :unchecked(account) {
-        expect account.number == number
-      }
-    }
   }
 }
