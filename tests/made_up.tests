@@ -2,7 +2,13 @@
 
 import random { Rng }
 import ../acct { Country }
-import ./model { Column, Land, Rule, Sum, every_character }
+import ./model { Column, Key, Land, Rule, Run, Sum, every_character }
+
+const largest = 999_999_999_999_999_999
+
+// A country, and the fields of a number that its checks were chosen to suit. With a large modulus,
+// no number would pass by chance.
+data Trial { land: Land, sample: List<Text> }
 
 fn pick<T: Copy>(edit rng: Rng, choices: [T]) -> T { copy choices[rng.below(choices.size)] }
 
@@ -12,9 +18,29 @@ fn draw_text(edit rng: Rng, alphabet: Str, size: Int) -> Text {
   text
 }
 
+// Most amounts are small, and the rest reach up to 18 digits.
+fn draw_amount(edit rng: Rng) -> Int {
+  match rng.below(8) {
+    0 => largest - rng.below(3)
+    1 => rng.below(10.pow(1 + rng.below(18)))
+    else => rng.below(13)
+  }
+}
+
+fn draw_letters(edit rng: Rng) -> List<Run> {
+  var runs = List<Run>(), low: u8 = 'A'
+  while low <= 'Z' {
+    high = u8(min(low + rng.below(16), 'Z'))
+    runs.push(Run { low, high, first: min(draw_amount(edit rng), largest - (high - low)) })
+    low = high + 1
+  }
+
+  runs
+}
+
 // Field 0 is a bank and field 1 a branch. Fields 2 and 3 are the account, and the last two are
 // keys.
-fn draw_land(edit rng: Rng) -> Land {
+fn draw_trial(edit rng: Rng) -> Trial {
   digits = "0123456789"
   columns: List<Column> = [
     Column { size: 1, stretch: 0, alphabet: "01A" },
@@ -25,7 +51,6 @@ fn draw_land(edit rng: Rng) -> Land {
     Column { size: 2, stretch: 0, alphabet: digits },
   ]
 
-  sums: List<Sum> = [draw_sum(edit rng), draw_sum(edit rng), draw_sum(edit rng)]
   rules: List<Rule> = [
     Rule { ranges: [(0, "A", "A"), (1, "00", "13")], sums: [0, 1] },
     Rule { ranges: [(1, "12", "2{rng.below(4)}")], sums: [2] },
@@ -33,41 +58,103 @@ fn draw_land(edit rng: Rng) -> Land {
   ]
 
   groups = List.filled_by(rng.below(4), _ => 1 + rng.below(5))
-  Land { columns, groups, sums, rules, usual: copy [0, 2][..rng.below(3)] }
+  usual = copy [0, 2][..rng.below(3)]
+  var land = Land { columns, groups, letters: draw_letters(edit rng), sums: [], rules, usual }
+  var sample = draw_fields(edit rng, land)
+  for _ in 0..3 {
+    land.sums.push(draw_sum(edit rng, land, sample))
+    fill_keys(edit rng, land, edit sample)
+  }
+
+  Trial { land, sample }
 }
 
-fn draw_sum(edit rng: Rng) -> Sum {
-  key: Int? = if rng.below(2) == 0 { 4 + rng.below(2) } else { none }
-  var over: List<Int> = [0, 1, 2, 3, 4, 5], weights = List<Int>()
-  over.retain(field => field != key)
+fn draw_sum(edit rng: Rng, land: Land, sample: [Text]) -> Sum {
+  var over = List.filled_by(land.columns.size, field => Int(field))
   rng.shuffle(edit over)
-  over.truncate(1 + rng.below(over.size))
-  for _ in 0..rng.below(4) { weights.push(rng.below(12)) }
+  key_at = over.find_where(field => can_be_key(land.columns[field]))
+  key_field: Int? = if key_at is some(at) and over.size > 1 and rng.below(2) == 0 {
+    over.remove(at)
+  } else {
+    none
+  }
 
-  modulus = pick(edit rng, [2, 3, 7, 10, 11, 13])
-  Sum {
+  over.truncate(1 + rng.below(over.size))
+  var sum = Sum {
     over,
-    weights,
+    weights: List.filled_by(rng.below(5), _ => draw_amount(edit rng)),
     is_from_right: rng.below(2) == 0,
     adds_digits: rng.below(2) == 0,
-    modulus,
-    target: if key is none { rng.below(modulus) } else { modulus * rng.below(2) },
-    key,
+    modulus: max(2, pick(edit rng, [10, 11, 97, draw_amount(edit rng), draw_amount(edit rng)])),
+    answer: :remainder(0),
+  }
+
+  if key_field is some(field) {
+    // A result that the field can't hold needs a line of its own, so there can't be many.
+    sum.modulus = min(sum.modulus, 10.pow(min(land.columns[field].size, 18)) + 3)
+    sum.answer = :key(draw_key(edit rng, land, field, sum.modulus))
+  } else {
+    sum.answer = :remainder(land.remainder(sum, sample))
+  }
+
+  sum
+}
+
+fn can_be_key(column: Column) -> Bool {
+  column.stretch == 0 and (column.size == 1 or column.alphabet == "0123456789")
+}
+
+// Changes each result that the field can't hold, and a few that it can.
+fn draw_key(edit rng: Rng, land: Land, field: Int, modulus: Int) -> Key {
+  top: Int? = if rng.below(2) == 0 { min(modulus - 1 + rng.below(3), largest) } else { none }
+  highest = top else (modulus - 1)
+  var changes = Map<Int, Int?>()
+  for plain in highest + 1 - min(modulus, 13)..=highest {
+    if land.spellings(field, plain).is_empty() or rng.below(10) == 0 {
+      other = land.worth(pick(edit rng, land.columns[field].alphabet.bytes))
+      changes[plain] = if rng.below(2) == 0 { other } else { none }
+    }
+  }
+
+  Key { field, top, changes }
+}
+
+fn draw_fields(edit rng: Rng, land: Land) -> List<Text> {
+  land.columns.map(column => {
+    draw_text(edit rng, column.alphabet, column.size + rng.below(column.stretch + 1))
+  })
+}
+
+fn fill_keys(edit rng: Rng, land: Land, edit fields: List<Text>) {
+  for sum in land.sums {
+    :key(key) = sum.answer else continue
+    keys = land.right_keys(key, land.remainder(sum, fields))
+    if not keys.is_empty() { fields[key.field] = pick(edit rng, keys) }
   }
 }
 
-// Most numbers are well formed, and the rest have one character replaced, added or dropped.
-fn draw_number(edit rng: Rng, land: Land) -> Text {
-  var number = ""
-  for column in land.columns {
-    size = column.size + rng.below(column.stretch + 1)
-    number += draw_text(edit rng, column.alphabet, size)
-  }
+// Starts from a well-formed number, which is often a valid one, and makes up to two slips in it.
+fn Trial.draw_number(self, edit rng: Rng) -> Text {
+  var fields = if rng.below(2) == 0 { @sample } else { draw_fields(edit rng, @land) }
+  if rng.below(4) > 0 { fill_keys(edit rng, @land, edit fields) }
 
-  if rng.below(3) > 0 { return number }
+  var number = fields.join("")
+  for _ in 0..pick(edit rng, [0, 0, 1, 1, 1, 2]) { number = with_slip(edit rng, number) }
+  number
+}
+
+// Replaces a character, swaps two, or adds or drops one.
+fn with_slip(edit rng: Rng, number: Str) -> Text {
+  if number.is_empty() { return "" }
   at = rng.below(number.size)
-  stray = draw_text(edit rng, every_character, pick(edit rng, [0, 1, 1, 1, 2]))
-  "{number[..at]}{stray}{number[at + 1..]}"
+  (before, here, after) = (number[..at], number[at..at + 1], number[at + 1..])
+  stray = draw_text(edit rng, pick(edit rng, ["0123456789", every_character, "?"]), 1)
+  match rng.below(8) {
+    0 => "{before}{after}"
+    1 => "{before}{stray}{here}{after}"
+    2..=4 if not after.is_empty() => "{before}{after[..1]}{here}{after[1..]}"
+    else => "{before}{stray}{after}"
+  }
 }
 
 fn with_spacing(edit rng: Rng, number: Str) -> Text {
@@ -81,11 +168,11 @@ fn with_spacing(edit rng: Rng, number: Str) -> Text {
 
 test "the whole verdict agrees with the model, however the number is spaced" (seed: u32) {
   var rng = random.new(seed)
-  land = draw_land(edit rng)
-  country = Country.compile(land.description())
+  trial = draw_trial(edit rng)
+  country = Country.compile(trial.land.description())
   for _ in 0..12 {
-    number = draw_number(edit rng, land)
-    expected = land.verdict(number)
+    number = trial.draw_number(edit rng)
+    expected = trial.land.verdict(number)
     expect country.check(number) == expected
     expect country.check(with_spacing(edit rng, number)) == expected
   }
@@ -94,9 +181,9 @@ test "the whole verdict agrees with the model, however the number is spaced" (se
 // Checking trusts what compiling let through, and would panic on a letter with no value, for one.
 test "a garbled description is either refused or safe to use" (seed: u32) {
   var rng = random.new(seed)
-  land = draw_land(edit rng)
-  numbers = List.filled_by(4, _ => draw_number(edit rng, land))
-  lines = land.description().lines().map(line => line.words().map(word => "{word}"))
+  trial = draw_trial(edit rng)
+  numbers = List.filled_by(4, _ => trial.draw_number(edit rng))
+  lines = trial.land.description().lines().map(line => line.words().map(word => "{word}"))
   for _ in 0..10 {
     var garbled = copy lines
     at = rng.below(lines.size)

@@ -7,17 +7,23 @@ import ../src/slips { Slip }
 
 pub data Column { size: Int, stretch: Int, alphabet: Text }
 
-// With no weights, the values are read as one number. With no key, the remainder is `target`, and
-// with one, the key is `target` less the remainder, or just the remainder if `target` is 0.
+// The letters from `low` to `high` have values that count up from `first`.
+pub data Run { low: u8, high: u8, first: Int }
+
+// With no weights, the values are read as one number.
 pub data Sum {
   over: List<Int>,
   weights: List<Int>,
   is_from_right: Bool,
   adds_digits: Bool,
   modulus: Int,
-  target: Int,
-  key: Int?,
+  answer: Answer,
 }
+
+pub type Answer = remainder(Int) | key(Key)
+
+// The key is the remainder, or `top` less that. `changes` has the `replace` and `never` lines.
+pub data Key { field: Int, top: Int?, changes: Map<Int, Int?> }
 
 // An exception for the numbers whose fields are each in a range, as `(field, low, high)`.
 pub data Rule { ranges: List<(Int, Text, Text)>, sums: List<Int> }
@@ -25,16 +31,18 @@ pub data Rule { ranges: List<(Int, Text, Text)>, sums: List<Int> }
 pub data Land {
   columns: List<Column>,
   groups: List<Int>,
+  letters: List<Run>,
   sums: List<Sum>,
   rules: List<Rule>,
   usual: List<Int>,
 }
 
-const letter_values = "A=10 B=3 C=245"
-pub const every_character = "0123456789ABCZ"
+pub const every_character = "0123456789ABCDEFGHIJKLMNOPQRSTUVWXYZ"
 
 pub fn Land.description(self) -> Text {
-  var lines: List<Text> = ["country Random", "letters {letter_values}"]
+  var lines: List<Text> = ["country Random"]
+  runs = @letters.map(run => "{Char(run.low)}-{Char(run.high)}={run.first}")
+  for some_runs in runs.chunks(2) { lines.push("letters " + some_runs.join(" ")) }
   for index, column in @columns {
     alphabet = column.alphabet.char_list().map(c => "{c}").join(" ")
     lines.push("field f{index} {column.size}-{column.size + column.stretch} {alphabet}")
@@ -73,41 +81,72 @@ fn Sum.lines(self) -> List<Text> {
     },
   ]
 
-  key = @key else return lines + ["expect remainder {@target}"]
-  lines.push("expect f{key} = {if @target > 0 { "{@target} - " } else { "" }}remainder")
-  highest = if @target > 0 { @target } else { @modulus - 1 }
-  if highest >= 11 { lines.push("replace 11 with 0") }
-  for plain in 12..=highest { lines.push("never {plain}") }
+  match @answer {
+    :remainder(wanted) => lines.push("expect remainder {wanted}")
+    :key(key) => {
+      subtraction = if key.top is some(top) { "{top} - " } else { "" }
+      lines.push("expect f{key.field} = {subtraction}remainder")
+      for plain, change in key.changes {
+        lines.push(
+          if change is some(other) { "replace {plain} with {other}" } else { "never {plain}" }
+        )
+      }
+    }
+  }
+
   lines
 }
 
-table worth(c: Char) -> Int {
-  'A'  => 10
-  'B'  => 3
-  'C'  => 245
-  else => Int(c) - 48
+pub fn Land.worth(self, c: u8) -> Int {
+  run = @letters.first_where(run => run.low <= c <= run.high) else return Int(c - '0')
+  run.first + c - run.low
 }
 
-fn Sum.passes(self, fields: [Text]) -> Bool {
-  var values = @over.flat_map(field => fields[field].char_list().map(worth)), remainder = 0
-  if @weights.is_empty() {
-    for digit in values.map(value => "{value}").join("").chars {
-      remainder = (remainder * 10 + worth(digit)) % @modulus
+pub fn Land.remainder(self, sum: Sum, fields: [Text]) -> Int {
+  var values = sum.over.flat_map(field => fields[field].bytes.map(c => @worth(c))), total: i128 = 0
+  if sum.weights.is_empty() {
+    for digit in values.map(value => "{value}").join("").bytes {
+      total = (total * 10 + (digit - '0')) % sum.modulus
     }
   } else {
-    if @is_from_right { values.reverse() }
+    if sum.is_from_right { values.reverse() }
     for index, value in values {
-      product = value * @weights[index % @weights.size]
-      remainder += if @adds_digits { "{product}".char_list().sum(worth) } else { product }
+      product = i128(value) * sum.weights[index % sum.weights.size]
+      total += if sum.adds_digits {
+        "{product}".bytes.sum(digit => Int(digit - '0'))
+      } else {
+        product
+      }
     }
-
-    remainder %= @modulus
   }
 
-  key = @key else return remainder == @target
-  plain = if @target > 0 { @target - remainder } else { remainder }
-  written = if fields[key] == "A" { some(10) } else { fields[key].to_int() }
-  plain < 12 and written == plain % 11
+  Int(total % sum.modulus)
+}
+
+// Returns each way to write `value` in a key's field.
+pub fn Land.spellings(self, field: Int, value: Int) -> List<Text> {
+  column = @columns[field]
+  if column.size == 1 {
+    return column.alphabet.bytes.filter(c => @worth(c) == value).map(c => "{Char(c)}")
+  }
+
+  digits = value.zero_pad(column.size)
+  if digits.size == column.size { [digits] } else { [] }
+}
+
+// Returns each text that the key's field may have, for a number with this remainder.
+pub fn Land.right_keys(self, key: Key, remainder: Int) -> List<Text> {
+  plain = if key.top is some(top) { top - remainder } else { remainder }
+  change = key.changes.get(plain) else return @spellings(key.field, plain)
+  @spellings(key.field, change else return [])
+}
+
+fn Land.passes(self, sum: Sum, fields: [Text]) -> Bool {
+  remainder = @remainder(sum, fields)
+  match sum.answer {
+    :remainder(wanted) => remainder == wanted
+    :key(key) => @right_keys(key, remainder).has(fields[key.field])
+  }
 }
 
 // What the model makes of a number, before any search for slips.
@@ -146,7 +185,7 @@ fn Land.ruling(self, number: Str) -> Ruling {
   met = @rules.filter(rule => rule.ranges.all(((field, low, high)) => low <= fields[field] <= high))
   sums = if met.is_empty() { @usual } else { met[0].sums }
   for index in sums {
-    if not @sums[index].passes(fields) { return :faulty(:failed_check("c{index}")) }
+    if not @passes(@sums[index], fields) { return :faulty(:failed_check("c{index}")) }
   }
 
   if sums.is_empty() { :unchecked } else { :valid }
