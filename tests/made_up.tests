@@ -2,7 +2,7 @@
 
 import random { Rng }
 import ../acct { Country }
-import ./model { Column, Key, Land, Rule, Run, Sum, every_character }
+import ./model { Column, Condition, Key, Land, Rule, Run, Sum, every_character }
 
 const largest = 999_999_999_999_999_999
 
@@ -38,35 +38,104 @@ fn draw_letters(edit rng: Rng) -> List<Run> {
   runs
 }
 
-// Field 0 is a bank and field 1 a branch. Fields 2 and 3 are the account, and the last two are
-// keys.
+// What a description may call a field's characters, and which those are.
+const alphabets: List<(Text, Text)> = [
+  ("digits", "0123456789"),
+  ("5-9 0-6", "0123456789"),
+  ("digits X", "0123456789X"),
+  ("0-3", "0123"),
+  ("Z 1 A-B", "1ABZ"),
+  ("7", "7"),
+  ("letters", "ABCDEFGHIJKLMNOPQRSTUVWXYZ"),
+  ("letters digits", "0123456789ABCDEFGHIJKLMNOPQRSTUVWXYZ"),
+]
+
+fn draw_column(edit rng: Rng, stretch: Int?) -> Column {
+  size = if rng.below(20) == 0 { 17 + rng.below(5) } else { 1 + rng.below(3) }
+  if stretch == 0 and rng.below(6) == 0 {
+    return Column { size, stretch, characters: draw_text(edit rng, "01AZ", size), words: none }
+  }
+
+  (words, characters) = pick(edit rng, alphabets)
+  Column { size, stretch, characters, words }
+}
+
+// At most one field varies in length, and it may be any of them.
+fn draw_columns(edit rng: Rng) -> List<Column> {
+  count = 1 + rng.below(6)
+  varying = rng.below(count + 2)
+  stretch: Int? = if rng.below(2) == 0 { 1 + rng.below(3) } else { none }
+  List.filled_by(count, field => draw_column(edit rng, if field == varying { stretch } else { 0 }))
+}
+
 fn draw_trial(edit rng: Rng) -> Trial {
-  digits = "0123456789"
-  columns: List<Column> = [
-    Column { size: 1, stretch: 0, alphabet: "01A" },
-    Column { size: 2, stretch: 0, alphabet: "0123" },
-    Column { size: 1 + rng.below(3), stretch: rng.below(3), alphabet: "0123456789ABC" },
-    Column { size: 1 + rng.below(3), stretch: 0, alphabet: digits },
-    Column { size: 1, stretch: 0, alphabet: "0123456789A" },
-    Column { size: 2, stretch: 0, alphabet: digits },
-  ]
+  var land = Land {
+    columns: draw_columns(edit rng),
+    groups: List.filled_by(rng.below(4), _ => 1 + rng.below(5)),
+    letters: draw_letters(edit rng),
+    sums: [],
+    rules: [],
+    usual: [],
+  }
 
-  rules: List<Rule> = [
-    Rule { ranges: [(0, "A", "A"), (1, "00", "13")], sums: [0, 1] },
-    Rule { ranges: [(1, "12", "2{rng.below(4)}")], sums: [2] },
-    Rule { ranges: [(1, "3{rng.below(4)}", "33")], sums: [] },
-  ]
-
-  groups = List.filled_by(rng.below(4), _ => 1 + rng.below(5))
-  usual = copy [0, 2][..rng.below(3)]
-  var land = Land { columns, groups, letters: draw_letters(edit rng), sums: [], rules, usual }
   var sample = draw_fields(edit rng, land)
-  for _ in 0..3 {
+  for _ in 0..rng.below(5) {
+    rule = draw_rule(edit rng, land, sample) else break
+    if not land.rules.any(earlier => land.hides(earlier, rule)) { land.rules.push(rule) }
+  }
+
+  // Each check goes on at least one `use` line. An exception that gets none is an `unchecked` line.
+  for index in 0..pick(edit rng, [0, 1, 1, 2, 2, 3, 3, 4]) {
     land.sums.push(draw_sum(edit rng, land, sample))
     fill_keys(edit rng, land, edit sample)
+    for _ in 0..1 + rng.below(2) {
+      line = rng.below(land.rules.size + 1)
+      edit sums = if line < land.rules.size { land.rules[line].sums } else { land.usual }
+      sums.push_unique(index)
+      rng.shuffle(edit sums)
+    }
   }
 
   Trial { land, sample }
+}
+
+// Returns an exception on one or two fields, which may be keys. It keeps to those that are short
+// enough for the model to list their values.
+fn draw_rule(edit rng: Rng, land: Land, sample: [Text]) -> Rule? {
+  var fields = List.filled_by(land.columns.size, field => Int(field))
+  fields.retain(field => land.columns[field].stretch == 0 and has_few_values(land.columns[field]))
+  if fields.is_empty() { return none }
+  rng.shuffle(edit fields)
+
+  conditions = fields.first_items(1 + rng.below(2)).map(field => {
+    values = land.columns[field].values()
+    ranges = List.filled_by(1 + rng.below(3), _ => draw_range(edit rng, values, sample[field]))
+    Condition { field, ranges }
+  })
+
+  Rule { conditions, sums: [] }
+}
+
+fn has_few_values(column: Column) -> Bool {
+  column.words is none or (column.size <= 3 and column.characters.size.pow(column.size) < 1500)
+}
+
+// Half of the ends are at the sample's value or beside it, so that ranges often touch or overlap.
+fn draw_range(edit rng: Rng, values: [Text], sampled: Text) -> (Text, Text) {
+  middle = values.find(sampled) else panic("the sample is well formed")
+  ends = List
+    .filled_by(2, _ => {
+      at = if rng.below(2) == 0 {
+        middle + rng.below(3) - 1
+      } else {
+        rng.below(values.size + 4) - 2
+      }
+
+      values[at.clamp(0, values.size - 1)]
+    })
+    .sorted()
+
+  (ends[0], ends[1])
 }
 
 fn draw_sum(edit rng: Rng, land: Land, sample: [Text]) -> Sum {
@@ -101,7 +170,7 @@ fn draw_sum(edit rng: Rng, land: Land, sample: [Text]) -> Sum {
 }
 
 fn can_be_key(column: Column) -> Bool {
-  column.stretch == 0 and (column.size == 1 or column.alphabet == "0123456789")
+  column.stretch == 0 and (column.size == 1 or column.characters == "0123456789")
 }
 
 // Changes each result that the field can't hold, and a few that it can.
@@ -111,7 +180,7 @@ fn draw_key(edit rng: Rng, land: Land, field: Int, modulus: Int) -> Key {
   var changes = Map<Int, Int?>()
   for plain in highest + 1 - min(modulus, 13)..=highest {
     if land.spellings(field, plain).is_empty() or rng.below(10) == 0 {
-      other = land.worth(pick(edit rng, land.columns[field].alphabet.bytes))
+      other = land.worth(pick(edit rng, land.columns[field].characters.bytes))
       changes[plain] = if rng.below(2) == 0 { other } else { none }
     }
   }
@@ -121,7 +190,8 @@ fn draw_key(edit rng: Rng, land: Land, field: Int, modulus: Int) -> Key {
 
 fn draw_fields(edit rng: Rng, land: Land) -> List<Text> {
   land.columns.map(column => {
-    draw_text(edit rng, column.alphabet, column.size + rng.below(column.stretch + 1))
+    size = column.size + rng.below((column.stretch else 12) + 1)
+    List.filled_by(size, at => draw_text(edit rng, column.choices(at), 1)).join("")
   })
 }
 
@@ -176,6 +246,25 @@ test "the whole verdict agrees with the model, however the number is spaced" (se
     expect country.check(number) == expected
     expect country.check(with_spacing(edit rng, number)) == expected
   }
+}
+
+// The comparison above would show little if nearly every number were rejected for its layout.
+test "the made-up numbers get every kind of verdict" {
+  var rng = random.new(1), kinds = Map<Text, Int>()
+  for _ in 0..200 {
+    trial = draw_trial(edit rng)
+    match trial.land.verdict(trial.draw_number(edit rng)) {
+      :valid(_) => kinds.increment("valid")
+      :unchecked(_) => kinds.increment("unchecked")
+      :rejected(rejection) => {
+        kinds.increment("{rejection.fault}".cut('(').0)
+        for slip in rejection.slips { kinds.increment("{slip.kind} {slip.is_unchecked}") }
+      }
+    }
+  }
+
+  // Two ways to pass, four faults, and two kinds of slip that each may be marked.
+  expect kinds.size == 10 and kinds.all((_, count) => count >= 3)
 }
 
 // Checking trusts what compiling let through, and would panic on a letter with no value, for one.

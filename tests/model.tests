@@ -5,7 +5,9 @@ import ../acct { Account, Field, Rejection, Verdict }
 import ../src/scheme { Fault }
 import ../src/slips { Slip }
 
-pub data Column { size: Int, stretch: Int, alphabet: Text }
+// `stretch` is none for an open length. A field has any of its `characters`, which the description
+// calls `words`. With no words, it has just those characters, in order.
+pub data Column { size: Int, stretch: Int?, characters: Text, words: Text? }
 
 // The letters from `low` to `high` have values that count up from `first`.
 pub data Run { low: u8, high: u8, first: Int }
@@ -25,8 +27,11 @@ pub type Answer = remainder(Int) | key(Key)
 // The key is the remainder, or `top` less that. `changes` has the `replace` and `never` lines.
 pub data Key { field: Int, top: Int?, changes: Map<Int, Int?> }
 
-// An exception for the numbers whose fields are each in a range, as `(field, low, high)`.
-pub data Rule { ranges: List<(Int, Text, Text)>, sums: List<Int> }
+// A field has to be in one of these ranges.
+pub data Condition { field: Int, ranges: List<(Text, Text)> }
+
+// An exception, for the numbers that meet all of its conditions.
+pub data Rule { conditions: List<Condition>, sums: List<Int> }
 
 pub data Land {
   columns: List<Column>,
@@ -43,23 +48,30 @@ pub fn Land.description(self) -> Text {
   var lines: List<Text> = ["country Random"]
   runs = @letters.map(run => "{Char(run.low)}-{Char(run.high)}={run.first}")
   for some_runs in runs.chunks(2) { lines.push("letters " + some_runs.join(" ")) }
-  for index, column in @columns {
-    alphabet = column.alphabet.char_list().map(c => "{c}").join(" ")
-    lines.push("field f{index} {column.size}-{column.size + column.stretch} {alphabet}")
-  }
-
+  for index, column in @columns { lines.push("field f{index} {column.description()}") }
   if not @groups.is_empty() {
     lines.push("groups " + @groups.map(size => "{size}").join(" "))
   }
 
   for index, sum in @sums { lines.append(["check c{index}"] + sum.lines()) }
   for rule in @rules {
-    ranges = rule.ranges.map(((field, low, high)) => "f{field} {low}-{high}").join(" and ")
-    lines.push("{use_line(rule.sums)} when {ranges}")
+    conditions = rule.conditions.map(condition => condition.description())
+    lines.push("{use_line(rule.sums)} when {conditions.join(" and ")}")
   }
 
   if not @usual.is_empty() { lines.push(use_line(@usual)) }
   lines.join("\n")
+}
+
+fn Column.description(self) -> Text {
+  words = @words else return "is {@characters}"
+  stretch = @stretch else return "{@size}+ {words}"
+  if stretch == 0 { "{@size} {words}" } else { "{@size}-{@size + stretch} {words}" }
+}
+
+fn Condition.description(self) -> Text {
+  ranges = @ranges.map(((low, high)) => if low == high { "{low}" } else { "{low}-{high}" })
+  "f{@field} {ranges.join(" ")}"
 }
 
 fn use_line(sums: [Int]) -> Text {
@@ -97,6 +109,36 @@ fn Sum.lines(self) -> List<Text> {
   lines
 }
 
+// Returns the characters that the field may have at a position.
+pub fn Column.choices(self, at: Int) -> Str {
+  if @words is none { @characters[at..at + 1] } else { @characters }
+}
+
+// Returns every value of a field of fixed length, in order.
+pub fn Column.values(self) -> List<Text> {
+  var values: List<Text> = [""]
+  for at in 0..@size {
+    values = values.flat_map(start => @choices(at).bytes.sorted().map(c => "{start}{Char(c)}"))
+  }
+
+  values
+}
+
+// Whether a field's value meets the conditions on that field, of which there may be none.
+fn Rule.allows(self, field: Int, value: Str) -> Bool {
+  @conditions.all(condition => {
+    condition.field != field or condition.ranges.any(((low, high)) => low <= value <= high)
+  })
+}
+
+// Whether every number that meets `later` would meet `earlier` first.
+pub fn Land.hides(self, earlier: Rule, later: Rule) -> Bool {
+  earlier.conditions.map(condition => condition.field).all(field => {
+    @columns[field].values()
+      .all(value => earlier.allows(field, value) or not later.allows(field, value))
+  })
+}
+
 pub fn Land.worth(self, c: u8) -> Int {
   run = @letters.first_where(run => run.low <= c <= run.high) else return Int(c - '0')
   run.first + c - run.low
@@ -127,7 +169,7 @@ pub fn Land.remainder(self, sum: Sum, fields: [Text]) -> Int {
 pub fn Land.spellings(self, field: Int, value: Int) -> List<Text> {
   column = @columns[field]
   if column.size == 1 {
-    return column.alphabet.bytes.filter(c => @worth(c) == value).map(c => "{Char(c)}")
+    return column.characters.bytes.filter(c => @worth(c) == value).map(c => "{Char(c)}")
   }
 
   digits = value.zero_pad(column.size)
@@ -157,7 +199,7 @@ fn Land.fields(self, number: Str) -> List<Text> {
   spare = number.size - @columns.sum(column => column.size)
   var fields = List<Text>(), start = 0
   for column in @columns {
-    end = start + column.size + if column.stretch > 0 { spare } else { 0 }
+    end = start + column.size + if column.stretch == 0 { 0 } else { spare }
     fields.push(number[start..end])
     start = end
   }
@@ -167,22 +209,22 @@ fn Land.fields(self, number: Str) -> List<Text> {
 
 fn Land.ruling(self, number: Str) -> Ruling {
   shortest = @columns.sum(column => column.size)
-  longest = shortest + @columns.sum(column => column.stretch)
+  longest = shortest + @columns.sum(column => column.stretch else number.size)
   if number.size < shortest { return :faulty(:too_short(shortest)) }
   if number.size > longest { return :faulty(:too_long(longest)) }
 
   fields = @fields(number)
   var misfits = List<Size>(), position = 0
   for index, column in @columns {
-    for c in fields[index].bytes {
-      if not column.alphabet.bytes.has(c) { misfits.push(position) }
+    for at, c in fields[index].bytes {
+      if not column.choices(at).bytes.has(c) { misfits.push(position) }
       position += 1
     }
   }
 
   if not misfits.is_empty() { return :faulty(:wrong_characters(misfits)) }
 
-  met = @rules.filter(rule => rule.ranges.all(((field, low, high)) => low <= fields[field] <= high))
+  met = @rules.filter(rule => every field, value in fields { rule.allows(field, value) })
   sums = if met.is_empty() { @usual } else { met[0].sums }
   for index in sums {
     if not @passes(@sums[index], fields) { return :faulty(:failed_check("c{index}")) }
