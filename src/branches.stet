@@ -25,10 +25,11 @@ pub fn Branches.checks_for(self, parts: [List<u8>]) -> [Size] {
 fn Exception.applies_to(self, parts: [List<u8>]) -> Bool {
   claim result == @is_met(parts)
 
-  @conditions.all(condition => {
-    value = part(parts, condition.field)
-    condition.ranges.any(range => range.low[..] <= value <= range.high[..])
-  })
+  @conditions.all(condition => condition.has(part(parts, condition.field)))
+}
+
+pub fn Condition.has(self, value: [u8]) -> Bool {
+  @ranges.any(range => range.low[..] <= value <= range.high[..])
 }
 
 // Returns the fields that `checks_for` looks at.
@@ -38,19 +39,6 @@ pub fn Branches.deciding_fields(self) -> Set<Size> {
 
 pub fn Branches.uses(self, check: Size) -> Bool {
   @usual.has(check) or @exceptions.any(exception => exception.checks.has(check))
-}
-
-// Returns true if each condition of this exception is also one of `later`'s, in a narrower form, so
-// that `later` could never apply.
-pub fn Exception.hides(self, later: Exception) -> Bool {
-  @conditions.all(wide => later.conditions.any(narrow => wide.contains(narrow)))
-}
-
-fn Condition.contains(self, other: Condition) -> Bool {
-  @field == other.field
-    and other.ranges.all(
-      inner => @ranges.any(outer => outer.low <= inner.low and inner.high <= outer.high)
-    )
 }
 
 pub spec fn Branches.applicable(self, parts: [List<u8>]) -> [Size] {

@@ -5,6 +5,7 @@ import ./branches { Branches, Exception }
 import ./check { Check, Letters }
 import ./check_lines { CheckDraft }
 import ./grouping { GroupSize }
+import ./hiding
 import ./layout { Field, Layout, Pattern }
 import ./lines { Amount, BadDescription, Line, range_ends }
 import ./scheme { Scheme }
@@ -204,7 +205,7 @@ fn Draft.read_use(edit self, edit line: Line) fails BadDescription {
 fn Draft.read_exception(edit self, edit line: Line, take checks: List<Size>) fails BadDescription {
   line.demand("when")
   exception = Exception { conditions: branch_lines.read_conditions(edit line, @layout), checks }
-  if @exceptions.any(earlier => earlier.hides(exception)) {
+  if @exceptions.any(earlier => hiding.hides(@layout, earlier, exception)) {
     fail line.problem("an earlier line covers all these branches, so put this one above it")
   }
 

@@ -267,6 +267,21 @@ test "the made-up numbers get every kind of verdict" {
   expect kinds.size == 10 and kinds.all((_, count) => count >= 3)
 }
 
+test "one more exception is refused just when an earlier one wholly hides it" (seed: u32) {
+  var rng = random.new(seed)
+  trial = draw_trial(edit rng)
+  description = trial.land.description()
+  for _ in 0..5 {
+    rule = draw_rule(edit rng, trial.land, trial.sample) else return
+    longer = "{description}\n{rule.description()}"
+    if trial.land.rules.any(earlier => trial.land.hides(earlier, rule)) {
+      expect Country.compile(longer) fails refusal and refusal.line == longer.lines().size
+    } else {
+      expect Country.compile(longer) succeeds
+    }
+  }
+}
+
 // Checking trusts what compiling let through, and would panic on a letter with no value, for one.
 test "a garbled description is either refused or safe to use" (seed: u32) {
   var rng = random.new(seed)

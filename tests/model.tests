@@ -54,11 +54,7 @@ pub fn Land.description(self) -> Text {
   }
 
   for index, sum in @sums { lines.append(["check c{index}"] + sum.lines()) }
-  for rule in @rules {
-    conditions = rule.conditions.map(condition => condition.description())
-    lines.push("{use_line(rule.sums)} when {conditions.join(" and ")}")
-  }
-
+  for rule in @rules { lines.push(rule.description()) }
   if not @usual.is_empty() { lines.push(use_line(@usual)) }
   lines.join("\n")
 }
@@ -67,6 +63,11 @@ fn Column.description(self) -> Text {
   words = @words else return "is {@characters}"
   stretch = @stretch else return "{@size}+ {words}"
   if stretch == 0 { "{@size} {words}" } else { "{@size}-{@size + stretch} {words}" }
+}
+
+pub fn Rule.description(self) -> Text {
+  conditions = @conditions.map(condition => condition.description())
+  "{use_line(@sums)} when {conditions.join(" and ")}"
 }
 
 fn Condition.description(self) -> Text {
