@@ -51,6 +51,20 @@ export fn Country.check(self, typed: [u8]) -> Verdict {
     typed.utf8() is some(text) and account.spells(typing.characters(text))
   }
 
+  // Each field has its own name and its own characters.
+  claim if result is :valid(account) | :unchecked(account) {
+    typed.utf8() is some(text)
+      and @has_fields(account, @scheme.layout.parts(typing.characters(text)))
+  }
+
+  claim if result is :rejected(rejection) {
+    if typed.utf8() is some(text) {
+      @scheme.has_fault(typing.characters(text), rejection.fault)
+    } else {
+      rejection.fault is :not_text
+    }
+  }
+
   text = typed.utf8() else return :rejected(Rejection { fault: :not_text, slips: [] })
   number = typing.characters(text)
   match @scheme.judge(number) {
@@ -70,6 +84,7 @@ fn Country.account(self, number: [u8], parts: [List<u8>]) -> Account {
   require parts.size == @scheme.layout.fields.size
 
   claim if parts.flat_map(part => part) == number { result.spells(number) }
+  claim @has_fields(result, parts)
 
   var fields = List<Field>()
   for index, field in @scheme.layout.fields {
@@ -96,6 +111,13 @@ spec fn Account.spells(self, number: [u8]) -> Bool {
   @number.bytes == number
     and @fields.flat_map(field => field.value.bytes) == number
     and @grouped.bytes.filter(c => c != ' ') == number.filter(c => c != ' ')
+}
+
+spec fn Country.has_fields(self, account: Account, parts: [List<u8>]) -> Bool {
+  account.fields.size == parts.size == @scheme.layout.fields.size
+    and every index, field in account.fields {
+      field.name == @scheme.layout.fields[index].name and field.value.bytes == parts[index]
+    }
 }
 
 // Two texts that differ only in their spacing get the same verdict, down to its positions.

@@ -1,5 +1,7 @@
 // A country's fields, and how a number is split among them.
 
+part proofs/layout
+
 // Which characters a field may have.
 pub type Pattern = any_of(List<u8>) | exactly(List<u8>)
 
@@ -7,6 +9,8 @@ pub type Pattern = any_of(List<u8>) | exactly(List<u8>)
 pub data Field { name: Text, size: Size, stretch: Size, pattern: Pattern }
 
 pub fn Field.allows(self, at: Size, c: u8) -> Bool {
+  claim result == @permits(at, c)
+
   match @pattern {
     :any_of(allowed) => allowed.has(c)
     :exactly(literal) => at < literal.size and literal[at] == c
@@ -54,8 +58,8 @@ pub fn Layout.add(edit self, take field: Field) fails BadField {
 
 // Returns each field's characters, or none if the number is too short or too long.
 pub fn Layout.split(self, number: [u8]) -> List<List<u8>>? {
-  claim (result is not none) == (@shortest <= number.size <= @shortest + @stretch)
-  claim if result is some(parts) { @is_split(number, parts) }
+  claim (result is not none) == @fits(number.size)
+  claim if result is some(parts) { parts == @parts(number) and @is_split(number, parts) }
 
   if not @shortest <= number.size <= @shortest + @stretch { return none }
 
@@ -64,7 +68,19 @@ pub fn Layout.split(self, number: [u8]) -> List<List<u8>>? {
     invariant start + spare + @fields[index..].sum(rest => rest.size) == number.size
     invariant 0 <= spare <= @fields[index..].sum(rest => rest.stretch)
     invariant parts.flat_map(part => part) == number[..start]
+    invariant start == @start(number.size, index)
+    invariant if @fields[..index].count(f => f.stretch > 0) == 0 {
+      spare == number.size - @shortest
+    }
 
+    invariant parts.size == index and every done in 0..index { parts[done] == @parts(number)[done] }
+
+    prove if field.stretch > 0 {
+      @fields[..index].count(f => f.stretch > 0) == 0
+        and @fields[index + 1..].count(f => f.stretch > 0) == 0
+    }
+
+    prove if field.stretch > 0 { @fields[index + 1..].sum(rest => rest.stretch) == 0 }
     extra = min(spare, field.stretch)
     end = start + field.size + extra
     parts.push(number[start..end])
@@ -72,6 +88,71 @@ pub fn Layout.split(self, number: [u8]) -> List<List<u8>>? {
   }
 
   parts
+}
+
+// Returns the positions in the number of the characters that their fields don't allow.
+pub fn Layout.misfits(self, parts: [List<u8>]) -> List<Size> {
+  spec number = parts.flat_map(part => part)
+
+  require parts.size == @fields.size
+  proved require @fits(number.size) and parts == @parts(number)
+
+  claim result == range_list(0, number.size).filter(position => @is_misfit(number, position))
+  claim result.is_empty() == @allows(parts)
+
+  proof tiles(self, number)
+  var found = List<Size>(), position: Size = 0
+  for index, field in @fields {
+    invariant position == @start(number.size, index)
+    invariant found == range_list(0, position).filter(done => @is_misfit(number, done))
+    invariant found.is_empty() == every done in 0..index { @fields[done].permits_all(parts[done]) }
+
+    for at, c in parts[index] {
+      invariant position == @start(number.size, index) + at
+      invariant found == range_list(0, position).filter(done => @is_misfit(number, done))
+      invariant found.is_empty()
+        == ((every done in 0..index { @fields[done].permits_all(parts[done]) })
+          and every done in 0..at { field.permits(done, parts[index][done]) })
+
+      proof misfit_at(self, number, index, at)
+      if not field.allows(at, c) { found.push(position) }
+      position += 1
+    }
+  }
+
+  found
+}
+
+pub spec fn Field.permits(self, at: Int, c: u8) -> Bool {
+  match @pattern {
+    :any_of(allowed) => allowed.has(c)
+    :exactly(literal) => 0 <= at < literal.size and literal[at] == c
+  }
+}
+
+pub spec fn Field.permits_all(self, part: [u8]) -> Bool {
+  every at, c in part { @permits(at, c) }
+}
+
+// Whether a number may have this many characters.
+pub spec fn Layout.fits(self, size: Int) -> Bool { @shortest <= size <= @shortest + @stretch }
+
+// Where a field starts in a number of this size. The field that stretches has all the spare
+// characters.
+pub spec fn Layout.start(self, size: Int, index: Int) -> Int {
+  if not 0 < index <= @fields.size { return 0 }
+  before = @fields[index - 1]
+  @start(size, index - 1) + before.size + if before.stretch > 0 { size - @shortest } else { 0 }
+}
+
+// Each field's characters, for a number whose size fits.
+pub spec fn Layout.parts(self, number: [u8]) -> [List<u8>] {
+  claim result.size == @fields.size
+
+  range_list(0, @fields.size).map(index => {
+    (start, end) = (@start(number.size, index), @start(number.size, index + 1))
+    if 0 <= start <= end <= number.size { number[start..end] } else { [] }
+  })
 }
 
 // Whether `parts` is all of the number, in order, with a size that suits each field.
@@ -83,30 +164,15 @@ pub spec fn Layout.is_split(self, number: [u8], parts: [List<u8>]) -> Bool {
     }
 }
 
-// Returns the positions in the number of the characters that their fields don't allow.
-pub fn Layout.misfits(self, parts: [List<u8>]) -> List<Size> {
-  require parts.size == @fields.size
-
-  claim result.is_empty() == @allows(parts)
-
-  var found = List<Size>(), position: Size = 0
-  for index, field in @fields {
-    for at, c in parts[index] {
-      if not field.allows(at, c) { found.push(position) }
-      position += 1
-    }
-  }
-
-  found
+pub spec fn Layout.allows(self, parts: [List<u8>]) -> Bool {
+  parts.size == @fields.size and every index, field in @fields { field.permits_all(parts[index]) }
 }
 
-pub spec fn Layout.allows(self, parts: [List<u8>]) -> Bool {
-  parts.size == @fields.size and every index, field in @fields {
-    every at, c in parts[index] {
-      match field.pattern {
-        :any_of(allowed) => allowed.has(c)
-        :exactly(literal) => at < literal.size and literal[at] == c
-      }
-    }
+// Whether the character at this position is in a field that doesn't allow it there.
+pub spec fn Layout.is_misfit(self, number: [u8], position: Int) -> Bool {
+  0 <= position < number.size and any index, field in @fields {
+    start = @start(number.size, index)
+    start <= position < @start(number.size, index + 1)
+      and not field.permits(position - start, number[position])
   }
 }

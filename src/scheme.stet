@@ -34,7 +34,11 @@ pub type Finding = faulty(Fault) | unchecked(List<List<u8>>) | valid(List<List<u
 pub fn Scheme.judge(self, number: [u8]) -> Finding {
   claim (result is :valid(_)) == @is_valid(number)
   claim (result is :unchecked(_)) == @is_unchecked(number)
-  claim if result is :valid(parts) | :unchecked(parts) { @layout.is_split(number, parts) }
+  claim if result is :valid(parts) | :unchecked(parts) {
+    parts == @layout.parts(number) and @layout.is_split(number, parts)
+  }
+
+  claim if result is :faulty(fault) { @has_fault(number, fault) }
 
   parts = @layout.split(number) else {
     if number.size < @layout.shortest { return :faulty(:too_short(@layout.shortest)) }
@@ -60,15 +64,45 @@ pub fn Scheme.check_at(self, index: Size) -> read Check {
 
 // The number fits the layout, its branch has a check, and it passes all that the branch has.
 pub spec fn Scheme.is_valid(self, number: [u8]) -> Bool {
-  parts = @layout.split(number) else return false
+  parts = @layout.parts(number)
   applicable = @branches.applicable(parts)
-  @layout.allows(parts) and applicable.size > 0 and every index in applicable {
-    index < @checks.size and @checks[index].holds(@letters, parts)
-  }
+  @is_well_formed(number)
+    and applicable.size > 0
+    and every index in applicable { @passes(index, parts) }
 }
 
 // The number fits the layout, and its branch has no check.
 pub spec fn Scheme.is_unchecked(self, number: [u8]) -> Bool {
-  parts = @layout.split(number) else return false
-  @layout.allows(parts) and @branches.applicable(parts).size == 0
+  @is_well_formed(number) and @branches.applicable(@layout.parts(number)).size == 0
+}
+
+pub spec fn Scheme.is_well_formed(self, number: [u8]) -> Bool {
+  @layout.fits(number.size) and @layout.allows(@layout.parts(number))
+}
+
+pub spec fn Scheme.passes(self, index: Size, parts: [List<u8>]) -> Bool {
+  index < @checks.size and @checks[index].holds(@letters, parts)
+}
+
+// Whether this is the fault to report. Length comes first, then characters, and then checks.
+pub spec fn Scheme.has_fault(self, number: [u8], fault: Fault) -> Bool {
+  parts = @layout.parts(number)
+  match fault {
+    :not_text => false
+    :too_short(least) => least == @layout.shortest and number.size < least
+    :too_long(most) => most == @layout.shortest + @layout.stretch and number.size > most
+    :wrong_characters(positions) => @layout.fits(number.size)
+      and positions.size > 0
+      and positions
+        == range_list(0, number.size).filter(position => @layout.is_misfit(number, position))
+    :failed_check(name) => {
+      applicable = @branches.applicable(parts)
+      @is_well_formed(number) and any at, index in applicable {
+        index < @checks.size
+          and @checks[index].name == name
+          and not @passes(index, parts)
+          and every earlier in 0..at { @passes(applicable[earlier], parts) }
+      }
+    }
+  }
 }

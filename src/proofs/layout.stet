@@ -1,0 +1,65 @@
+// Lemmas about where a number's fields lie.
+
+part of layout
+
+// The fields lie end to end, and cover the whole number.
+pub proof fn tiles(layout: Layout, number: [u8]) {
+  spec count = layout.fields.size
+
+  require layout.fits(number.size)
+
+  claim layout.start(number.size, count) == number.size
+  claim every index in 0..count {
+    0 <= layout.start(number.size, index) <= layout.start(number.size, index + 1) <= number.size
+      and layout.parts(number)[index]
+        == number[layout.start(number.size, index)..layout.start(number.size, index + 1)]
+  }
+
+  start_as_sum(layout, number.size, count)
+  prove every index in 0..=count { 0 <= layout.start(number.size, index) <= number.size } by {
+    in_order(layout, number.size, 0, index)
+    in_order(layout, number.size, index, count)
+  }
+}
+
+pub proof fn in_order(layout: Layout, size: Int, first: Int, second: Int) {
+  require layout.fits(size), 0 <= first <= second <= layout.fields.size
+
+  claim layout.start(size, first) <= layout.start(size, second)
+
+  if first < second { in_order(layout, size, first, second - 1) }
+}
+
+proof fn start_as_sum(layout: Layout, size: Int, index: Int) {
+  require 0 <= index <= layout.fields.size
+
+  claim layout.start(size, index)
+    == layout.fields[..index].sum(field => field.size)
+      + layout.fields[..index].count(field => field.stretch > 0) * (size - layout.shortest)
+  claim layout.fields[..index].count(field => field.stretch > 0) > 0
+    or layout.fields[..index].sum(field => field.stretch) == 0
+
+  if index > 0 { start_as_sum(layout, size, index - 1) }
+}
+
+// A position is in only one field.
+pub proof fn misfit_at(layout: Layout, number: [u8], index: Int, at: Int) {
+  spec position = layout.start(number.size, index) + at
+
+  require layout.fits(number.size), 0 <= index < layout.fields.size
+  require 0 <= at < layout.parts(number)[index].size
+
+  claim layout.is_misfit(number, position)
+    == not layout.fields[index].permits(at, layout.parts(number)[index][at])
+
+  tiles(layout, number)
+  prove every other in 0..index { layout.start(number.size, other + 1) <= position } by {
+    in_order(layout, number.size, other + 1, index)
+  }
+
+  prove every other in index + 1..layout.fields.size {
+    position < layout.start(number.size, other)
+  } by {
+    in_order(layout, number.size, index + 1, other)
+  }
+}
