@@ -51,10 +51,9 @@ export fn Country.check(self, typed: [u8]) -> Verdict {
     typed.utf8() is some(text) and account.spells(typing.characters(text))
   }
 
-  // Each field has its own name and its own characters.
+  // Each field has its own name and characters, and the spaces fall where the country has them.
   claim if result is :valid(account) | :unchecked(account) {
-    typed.utf8() is some(text)
-      and @has_fields(account, @scheme.layout.parts(typing.characters(text)))
+    typed.utf8() is some(text) and @lays_out(account, typing.characters(text))
   }
 
   claim if result is :rejected(rejection) {
@@ -84,7 +83,7 @@ fn Country.account(self, number: [u8], parts: [List<u8>]) -> Account {
   require parts.size == @scheme.layout.fields.size
 
   claim if parts.flat_map(part => part) == number { result.spells(number) }
-  claim @has_fields(result, parts)
+  claim if parts == @scheme.layout.parts(number) { @lays_out(result, number) }
 
   var fields = List<Field>()
   for index, field in @scheme.layout.fields {
@@ -113,8 +112,10 @@ spec fn Account.spells(self, number: [u8]) -> Bool {
     and @grouped.bytes.filter(c => c != ' ') == number.filter(c => c != ' ')
 }
 
-spec fn Country.has_fields(self, account: Account, parts: [List<u8>]) -> Bool {
-  account.fields.size == parts.size == @scheme.layout.fields.size
+spec fn Country.lays_out(self, account: Account, number: [u8]) -> Bool {
+  parts = @scheme.layout.parts(number)
+  account.grouped.bytes == grouping.laid_out(number, parts, @scheme.groups)
+    and account.fields.size == parts.size
     and every index, field in account.fields {
       field.name == @scheme.layout.fields[index].name and field.value.bytes == parts[index]
     }

@@ -14,3 +14,13 @@ test "offsets count bytes" { expect offsets(" 1\u{a0}é-2") == [1, 4, 7] }
 test "each offset points at its character" (typed: Text) {
   expect offsets(typed).map(offset => characters(typed[offset..])[0]) == characters(typed)
 }
+
+// One more character here would be dropped from a typed number without a word.
+test "nothing else is spacing" {
+  var others = ""
+  for code in 0..=0x10_ffff {
+    if Char.of(u32(code)) is some(c) and is_spacing(c) != c.is_space() { others.push_char(c) }
+  }
+
+  expect others == "-./\u{200b}\u{2010}\u{2011}\u{2012}\u{2013}\u{2014}\u{2015}\u{2060}\u{feff}"
+}
