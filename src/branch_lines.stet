@@ -7,6 +7,10 @@ import ./lines { BadDescription, Line, range_ends }
 
 // bank 012 and branch 0100-0199 0250
 pub fn read_conditions(edit line: Line, layout: Layout) -> List<Condition> fails BadDescription {
+  claim if succeeds {
+    every condition in result { condition.field < layout.fields.size }
+  }
+
   var conditions = List<Condition>()
   loop {
     name = line.word("a field's name")

@@ -41,6 +41,17 @@ pub fn Branches.uses(self, check: Size) -> Bool {
   @usual.has(check) or @exceptions.any(exception => exception.checks.has(check))
 }
 
+// Whether it names only fields and checks that exist.
+pub spec fn Branches.suits(self, field_count: Int, check_count: Int) -> Bool {
+  (every index in @usual { index < check_count })
+    and every exception in @exceptions { exception.suits(field_count, check_count) }
+}
+
+pub spec fn Exception.suits(self, field_count: Int, check_count: Int) -> Bool {
+  (every condition in @conditions { condition.field < field_count })
+    and every index in @checks { index < check_count }
+}
+
 pub spec fn Branches.applicable(self, parts: [List<u8>]) -> [Size] {
   first = @exceptions.find_where(exception => exception.is_met(parts)) else return @usual
   @exceptions[first].checks

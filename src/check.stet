@@ -1,6 +1,7 @@
 // One check on a number: which fields it covers, its arithmetic, and the answer that it expects.
 
 import ./arithmetic { Formula }
+import ./layout { Field }
 import ./lines { Amount }
 
 // The value of each letter that has one.
@@ -74,6 +75,30 @@ pub fn part(parts: [List<u8>], field: Size) -> [u8] {
   claim result == part_at(parts, field)
 
   parts.get(field) else panic("compiling made sure that each field is in the layout")
+}
+
+// Whether the check can be worked out for every number that has these fields. The search for slips
+// also relies on each field being read just once.
+pub spec fn Check.suits(self, fields: [Field], letters: Letters) -> Bool {
+  (every field in @over { field < fields.size and has_values(fields[field], letters) })
+    and has_no_repeats(@over)
+    and if @expected is :key(key) {
+      key.field < fields.size and has_values(fields[key.field], letters)
+    } else {
+      true
+    }
+}
+
+pub spec fn has_values(field: Field, letters: Letters) -> Bool {
+  every c in field.characters() { has_value(letters, c) }
+}
+
+pub spec fn has_value(letters: Letters, c: u8) -> Bool { '0' <= c <= '9' or letters.has(c) }
+
+pub spec fn has_no_repeats(over: [Size]) -> Bool {
+  every second in 0..over.size {
+    every first in 0..second { over[first] != over[second] }
+  }
 }
 
 // What it means to pass a check, in arithmetic that has no limits.

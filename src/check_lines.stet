@@ -23,6 +23,8 @@ pub fn is_keyword(word: Str) -> Bool {
 
 pub fn CheckDraft.read_line(edit self, keyword: Str, edit line: Line, layout: Layout)
     fails BadDescription {
+  claim if (old self).suits(layout.fields.size) { @suits(layout.fields.size) }
+
   match keyword {
     "over" if @over.is_empty() => @over = read_over(edit line, layout)
     "weights" if @method is none => @method = :weighted(read_weights(edit line))
@@ -48,6 +50,10 @@ pub fn CheckDraft.read_line(edit self, keyword: Str, edit line: Line, layout: La
 
 // over bank branch account
 fn read_over(edit line: Line, layout: Layout) -> List<Size> fails BadDescription {
+  claim if succeeds {
+    check.has_no_repeats(result) and every field in result { field < layout.fields.size }
+  }
+
   var over = List<Size>()
   for name in line.rest("the fields that the check covers") {
     field = find_field(layout, name, line)
@@ -114,6 +120,10 @@ pub fn CheckDraft.problem(self, message: Str) -> BadDescription {
 
 // Refuses a check that's incomplete, or that some well-formed number would have no answer for.
 pub fn CheckDraft.finish(self, layout: Layout, letters: Letters) -> Check fails BadDescription {
+  proved require @suits(layout.fields.size)
+
+  claim if succeeds { result.suits(layout.fields, letters) }
+
   if @over.is_empty() { fail @problem("has no `over` line") }
   method = @method else fail @problem("has no `weights` or `as one number` line")
   modulus = @modulus else fail @problem("has no `modulus` line")
@@ -134,6 +144,8 @@ pub fn CheckDraft.finish(self, layout: Layout, letters: Letters) -> Check fails 
 }
 
 fn CheckDraft.demand_values(self, field: Field, letters: Letters) fails BadDescription {
+  claim succeeds == check.has_values(field, letters)
+
   for c in field.characters() {
     if not c.is_digit() and not letters.has(c) {
       fail @problem("needs a value for the letter {Char(c)}, which `{field.name}` may have")
@@ -143,6 +155,10 @@ fn CheckDraft.demand_values(self, field: Field, letters: Letters) fails BadDescr
 
 fn CheckDraft.demand_key_field(self, key: Key, layout: Layout, letters: Letters)
     fails BadDescription {
+  proved require key.field < layout.fields.size
+
+  claim if succeeds { check.has_values(layout.fields[key.field], letters) }
+
   field = layout.field(key.field)
   if @over.has(key.field) { fail @problem("can't cover its own key `{field.name}`") }
 
@@ -187,4 +203,11 @@ fn CheckDraft.demand_writable(self, key: Key, modulus: Modulus, field: Field, le
 fn can_hold(field: Field, value: Int, letters: Letters) -> Bool {
   if field.size > 1 { return "{value}".size <= field.size }
   field.characters().any(c => check.value_of(letters, c) == value)
+}
+
+// Whether it names only fields that exist, and covers none twice.
+pub spec fn CheckDraft.suits(self, field_count: Int) -> Bool {
+  (every field in @over { field < field_count })
+    and check.has_no_repeats(@over)
+    and if @expected is some(:key(key)) { key.field < field_count } else { true }
 }

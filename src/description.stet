@@ -21,6 +21,10 @@ type Draft {
   usual: List<Size>? = none,
   exceptions: List<Exception> = [],
 }
+  // A line can only name the fields and checks above it.
+  claim every draft in @checks { draft.suits(@layout.fields.size) }
+  claim every index in @usual else [] { index < @checks.size }
+  claim every exception in @exceptions { exception.suits(@layout.fields.size, @checks.size) }
 
 pub fn compile(description: [u8]) -> Scheme fails BadDescription {
   var draft = Draft {}, statements = lines.split(description)
@@ -71,7 +75,7 @@ fn Draft.finish(take self) -> Scheme fails BadDescription {
     if not branches.uses(index) { fail draft.problem("isn't named in any `use` line") }
   }
 
-  Scheme { name, layout: @layout, groups: @groups, letters: @letters, checks, branches }
+  Scheme.new(name, @layout, @groups, @letters, checks, branches)
 }
 
 // country New Veldoria
@@ -100,6 +104,8 @@ fn Draft.read_field(edit self, edit line: Line) fails BadDescription {
 }
 
 fn literal_field(name: Str, edit line: Line) -> Field fails BadDescription {
+  claim if succeeds { result.is_plain() }
+
   literal = line.word("the field's characters")
   if not literal.bytes.all(c => c is '0'..='9' | 'A'..='Z') {
     fail line.problem("`{literal}` may only have digits and capital letters")
@@ -109,12 +115,16 @@ fn literal_field(name: Str, edit line: Line) -> Field fails BadDescription {
 }
 
 fn open_field(name: Str, edit line: Line) -> Field fails BadDescription {
+  claim if succeeds { result.is_plain() }
+
   length = line.word("the field's length")
   (size, stretch) =
     parse_length(length) else fail line.problem("`{length}` isn't a length such as 4, 6-10 or 6+")
 
   var allowed = List<u8>()
   for word in line.rest("the field's characters, such as `digits`") {
+    invariant every c in allowed { c is '0'..='9' | 'A'..='Z' }
+
     range = parse_characters(word) else fail line.problem(
       "`{word}` isn't `digits`, `letters`, a character or a range such as A-F"
     )
@@ -137,6 +147,10 @@ fn parse_length(word: Str) -> (Size, Size)? {
 fn parse_size(word: Str) -> GroupSize? { GroupSize.of(try Size.of(try word.to_u64())) }
 
 fn parse_characters(word: Str) -> List<u8>? {
+  claim if result is some(range) {
+    every c in range { c is '0'..='9' | 'A'..='Z' }
+  }
+
   (low, high) = match word {
     "digits" => ("0", "9")
     "letters" => ("A", "Z")
@@ -203,6 +217,8 @@ fn Draft.read_use(edit self, edit line: Line) fails BadDescription {
 
 // Reads from `when` to the end of a `use` or an `unchecked` line.
 fn Draft.read_exception(edit self, edit line: Line, take checks: List<Size>) fails BadDescription {
+  proved require every index in checks { index < @checks.size }
+
   line.demand("when")
   exception = Exception { conditions: branch_lines.read_conditions(edit line, @layout), checks }
   if @exceptions.any(earlier => hiding.hides(@layout, earlier, exception)) {

@@ -33,6 +33,7 @@ pub type Layout {
   claim @stretch == @fields.sum(field => field.stretch)
   // So a number can be split in only one way.
   claim @fields.count(field => field.stretch > 0) <= 1
+  claim every field in @fields { field.is_plain() }
 
 pub type BadField = same_name | second_stretch | too_long
 
@@ -46,6 +47,10 @@ pub fn Layout.field(self, index: Size) -> read Field {
 }
 
 pub fn Layout.add(edit self, take field: Field) fails BadField {
+  proved require field.is_plain()
+
+  claim @fields == if succeeds { old @fields + [field] } else { old @fields }
+
   if @find(field.name) is not none { fail :same_name }
 
   // With two fields that stretch, only spacing could say where one of them ends.
@@ -128,6 +133,11 @@ pub spec fn Field.permits(self, at: Int, c: u8) -> Bool {
     :any_of(allowed) => allowed.has(c)
     :exactly(literal) => 0 <= at < literal.size and literal[at] == c
   }
+}
+
+// Whether all that the field allows are digits and capital letters.
+pub spec fn Field.is_plain(self) -> Bool {
+  every c in @characters() { c is '0'..='9' | 'A'..='Z' }
 }
 
 pub spec fn Field.permits_all(self, part: [u8]) -> Bool {

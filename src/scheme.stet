@@ -5,14 +5,31 @@ import ./check { Check, Letters }
 import ./grouping { GroupSize }
 import ./layout { Layout }
 
-pub data Scheme {
-  name: Text,
-  layout: Layout,
+pub type Scheme {
+  pub readonly name: Text,
+  pub readonly layout: Layout,
   // If this is empty, each field is one group.
-  groups: List<GroupSize>,
-  letters: Letters,
-  checks: List<Check>,
-  branches: Branches,
+  pub readonly groups: List<GroupSize>,
+  pub readonly letters: Letters,
+  pub readonly checks: List<Check>,
+  pub readonly branches: Branches,
+}
+  // Checking a number relies on these, so compiling has to prove them.
+  claim every each in @checks { each.suits(@layout.fields, @letters) }
+  claim @branches.suits(@layout.fields.size, @checks.size)
+
+pub fn Scheme.new(
+  take name: Text,
+  take layout: Layout,
+  take groups: List<GroupSize>,
+  take letters: Letters,
+  take checks: List<Check>,
+  take branches: Branches,
+) -> Scheme {
+  proved require every each in checks { each.suits(layout.fields, letters) }
+  proved require branches.suits(layout.fields.size, checks.size)
+
+  Scheme { name, layout, groups, letters, checks, branches }
 }
 
 // Why a number was rejected.
