@@ -1,5 +1,8 @@
 // Works out the remainder of a run of values, exactly, however long the run is.
 
+part proofs/arithmetic
+
+import ./edits { edited }
 import ./lines { Amount }
 
 pub type Modulus = Amount where it >= 2
@@ -32,34 +35,65 @@ pub fn Formula.remainder(self, values: [Amount]) -> Amount {
 
 // A run of values, summed up from both ends. `before[i]` is the remainder of the first i values,
 // and `after[i]` is one step that does the work of all the rest.
-pub type Trace { formula: Formula, before: List<Amount>, after: List<Step> }
-  where before.size == after.size
+pub type Trace {
+  pub readonly formula: Formula,
+  pub readonly values: ProofOnly<List<Amount>>,
+  before: List<Amount>,
+  after: List<Step>,
+} where before.size == after.size
+  claim @before.size == @values.size + 1
+  claim every index, remainder in @before {
+    remainder == exact_prefix(@formula.method, @values, index) % @formula.modulus
+  }
+  claim every index, step in @after { @formula.does_the_rest(step, @values, index) }
 
 pub fn Formula.trace(self, values: [Amount]) -> Trace {
+  claim result.formula == self and result.values == values
+
   var before = List<Amount>.filled(values.size + 1, 0)
   for index, value in values {
+    invariant before.size == values.size + 1
+    invariant every done in 0..=index {
+      before[done] == exact_prefix(@method, values, done) % @modulus
+    }
+
+    proof step_forward(self, values, index)
     before[index + 1] = @apply(@step(value, index, values.size), before[index])
   }
 
   var after = List.filled(values.size + 1, Step { scale: 1, addend: 0 })
   for index, value in reverse values {
+    invariant after.size == values.size + 1
+    invariant every done in index..=values.size { @does_the_rest(after[done], values, done) }
+
+    proof step_back(self, values, index)
     after[index] = @chain(@step(value, index, values.size), after[index + 1])
   }
 
-  Trace { formula: self, before, after }
+  Trace { formula: self, values: proof_only(values), before, after }
 }
 
 // Returns the remainder that the run would have with `written` in place of its values from `start`
 // on.
 pub fn Trace.remainder_with(self, start: Int, written: [Amount]) -> Amount {
+  claim 0 <= start <= @values.size - written.size
+    and result == exact_total(@formula.method, edited(@values, start, written)) % @formula.modulus
+
   count = @before.size - 1
   if not 0 <= start <= count - written.size { panic("an edit stays inside the run") }
 
+  spec changed = edited(@values, start, written)
+  proof same_start(@formula.method, @values, changed, start)
   var remainder = @before[start]
   for offset, value in written {
+    invariant remainder == exact_prefix(@formula.method, changed, start + offset) % @formula.modulus
+
+    proof step_forward(@formula, changed, start + offset)
     remainder = @formula.apply(@formula.step(value, start + offset, count), remainder)
   }
 
+  proof same_rest(@formula.method, @values, changed, start + written.size)
+  proof ends_meet(@formula, changed, start + written.size)
   @formula.apply(@after[start + written.size], remainder)
 }
 
@@ -69,6 +103,9 @@ fn Formula.chain(self, first: Step, second: Step) -> Step {
 
 fn Formula.step(self, value: Amount, index: Size, count: Size) -> Step {
   require index < count
+
+  claim result.scale == exact_scale(@method, value) % @modulus
+  claim result.addend == exact_addend(@method, value, index, count) % @modulus
 
   match @method {
     :as_number => Step { scale: @reduce(shift(value)), addend: @reduce(value) }
