@@ -34,6 +34,8 @@ pub fn Condition.has(self, value: [u8]) -> Bool {
 
 // Returns the fields that `checks_for` looks at.
 pub fn Branches.deciding_fields(self) -> Set<Size> {
+  claim every field: Size { result.has(field) == @looks_at(field) }
+
   Set.of(@exceptions.flat_map(exception => exception.conditions.map(condition => condition.field)))
 }
 
@@ -62,5 +64,22 @@ spec fn Exception.is_met(self, parts: [List<u8>]) -> Bool {
     any range in condition.ranges {
       range.low[..] <= part_at(parts, condition.field) <= range.high[..]
     }
+  }
+}
+
+pub spec fn Branches.looks_at(self, field: Size) -> Bool {
+  any exception in @exceptions {
+    any condition in exception.conditions { condition.field == field }
+  }
+}
+
+// No other field can change which checks apply.
+pub proof fn same_branch(branches: Branches, parts: [List<u8>], field: Size, changed: [u8]) {
+  require field < parts.size, not branches.looks_at(field)
+
+  claim branches.applicable(parts.with_item_at(field, changed)) == branches.applicable(parts)
+
+  prove every exception in branches.exceptions {
+    exception.is_met(parts.with_item_at(field, changed)) == exception.is_met(parts)
   }
 }

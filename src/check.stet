@@ -1,6 +1,9 @@
 // One check on a number: which fields it covers, its arithmetic, and the answer that it expects.
 
+part proofs/check
+
 import ./arithmetic { Formula }
+import ./edits { edited }
 import ./layout { Field }
 import ./lines { Amount }
 
@@ -107,7 +110,7 @@ pub spec fn Check.holds(self, letters: Letters, parts: [List<u8>]) -> Bool {
   is_expected(@expected, total % @formula.modulus, letters, parts)
 }
 
-spec fn covered_values(over: [Size], letters: Letters, parts: [List<u8>]) -> [Amount] {
+pub spec fn covered_values(over: [Size], letters: Letters, parts: [List<u8>]) -> [Amount] {
   over.flat_map(field => part_at(parts, field).map(c => exact_value(letters, c)))
 }
 
@@ -139,7 +142,7 @@ spec fn key_value(key: [u8], letters: Letters) -> Int {
   key_value(key[..key.size - 1], letters) * 10 + exact_value(letters, last)
 }
 
-spec fn exact_value(letters: Letters, c: u8) -> Amount {
+pub spec fn exact_value(letters: Letters, c: u8) -> Amount {
   if '0' <= c <= '9' { c - '0' } else { letters.get(c) else 0 }
 }
 

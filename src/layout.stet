@@ -2,6 +2,8 @@
 
 part proofs/layout
 
+import ./edits { edited }
+
 // Which characters a field may have.
 pub type Pattern = any_of(List<u8>) | exactly(List<u8>)
 

@@ -63,3 +63,29 @@ pub proof fn misfit_at(layout: Layout, number: [u8], index: Int, at: Int) {
     in_order(layout, number.size, index + 1, other)
   }
 }
+
+// An edit inside one field changes just that field.
+pub proof fn edit_in_field(layout: Layout, number: [u8], field: Int, at: Int, written: [u8]) {
+  spec parts = layout.parts(number)
+  spec position = layout.start(number.size, field) + at
+
+  require layout.fits(number.size), 0 <= field < layout.fields.size
+  require 0 <= at <= parts[field].size - written.size
+
+  claim 0 <= position <= number.size - written.size
+    and layout.parts(edited(number, position, written))
+      == parts.with_item_at(field, edited(parts[field], at, written))
+
+  tiles(layout, number)
+  changed = edited(number, position, written)
+  tiles(layout, changed)
+  prove every other in 0..field { layout.parts(changed)[other] == parts[other] } by {
+    in_order(layout, number.size, other + 1, field)
+  }
+
+  prove every other in field + 1..parts.size { layout.parts(changed)[other] == parts[other] } by {
+    in_order(layout, number.size, field + 1, other)
+  }
+
+  prove layout.parts(changed)[field] == edited(parts[field], at, written)
+}

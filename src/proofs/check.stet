@@ -1,0 +1,56 @@
+// What an edit to one field does to the values that a check covers.
+
+part of check
+
+pub proof fn edit_outside(
+  over: [Size],
+  letters: Letters,
+  parts: [List<u8>],
+  field: Size,
+  changed: [u8],
+) {
+  require field < parts.size, not over.has(field)
+
+  claim covered_values(over, letters, parts.with_item_at(field, changed))
+    == covered_values(over, letters, parts)
+
+  if over.size > 0 {
+    edit_outside(over[..over.size - 1], letters, parts, field, changed)
+  }
+}
+
+// The edit is in the field `over[index]`.
+pub proof fn edit_inside(
+  over: [Size],
+  letters: Letters,
+  parts: [List<u8>],
+  index: Int,
+  at: Int,
+  written: [u8],
+) {
+  require 0 <= index < over.size, has_no_repeats(over), over[index] < parts.size
+  require 0 <= at <= parts[over[index]].size - written.size
+
+  spec field = over[index]
+  spec part = edited(parts[field], at, written)
+  spec values = covered_values(over, letters, parts)
+  spec start = covered_values(over[..index], letters, parts).size + at
+
+  claim start + written.size <= values.size
+    and covered_values(over, letters, parts.with_item_at(field, part))
+      == edited(values, start, written.map(c => exact_value(letters, c)))
+
+  around(over, letters, parts, index)
+  around(over, letters, parts.with_item_at(field, part), index)
+  edit_outside(over[..index], letters, parts, field, part)
+  edit_outside(over[index + 1..], letters, parts, field, part)
+}
+
+pub proof fn around(over: [Size], letters: Letters, parts: [List<u8>], index: Int) {
+  require 0 <= index < over.size
+
+  claim covered_values(over, letters, parts)
+    == covered_values(over[..index], letters, parts)
+      + part_at(parts, over[index]).map(c => exact_value(letters, c))
+      + covered_values(over[index + 1..], letters, parts)
+}
