@@ -56,11 +56,14 @@ export fn Country.check(self, typed: [u8]) -> Verdict {
     typed.utf8() is some(text) and @lays_out(account, typing.characters(text))
   }
 
+  // A rejection names the right fault, and lists every slip that would explain it and no other.
   claim if result is :rejected(rejection) {
     if typed.utf8() is some(text) {
-      @scheme.has_fault(typing.characters(text), rejection.fault)
+      number = typing.characters(text)
+      @scheme.has_fault(number, rejection.fault)
+        and slips.lists_all(@scheme, number, rejection.slips)
     } else {
-      rejection.fault is :not_text
+      rejection.fault is :not_text and rejection.slips.is_empty()
     }
   }
 

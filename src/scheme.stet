@@ -93,6 +93,10 @@ pub spec fn Scheme.is_unchecked(self, number: [u8]) -> Bool {
   @is_well_formed(number) and @branches.applicable(@layout.parts(number)).size == 0
 }
 
+pub spec fn Scheme.rejects(self, number: [u8]) -> Bool {
+  not @is_valid(number) and not @is_unchecked(number)
+}
+
 pub spec fn Scheme.is_well_formed(self, number: [u8]) -> Bool {
   @layout.fits(number.size) and @layout.allows(@layout.parts(number))
 }

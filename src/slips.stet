@@ -1,5 +1,9 @@
 // Finds where one slip of the pen would explain why a number was rejected.
 
+part proofs/slips
+
+import ./edits { edited }
+import ./layout
 import ./scheme { Scheme }
 import ./shortcut { Shortcut }
 
@@ -20,35 +24,65 @@ type Outcome = rejected | unchecked | valid
 data Place { position: Size, field: Size, at: Size }
 
 type Search { scheme: read Scheme, number: [u8], shortcut: Shortcut? }
+  claim @scheme.layout.fits(@number.size) and @scheme.rejects(@number)
+  claim if @shortcut is some(quick) { identical(quick.scheme, @scheme) and quick.number == @number }
 
 // Returns the slips in order of position, for a number that was rejected.
 pub fn find(scheme: Scheme, number: [u8]) -> List<Slip> {
+  proved require scheme.rejects(number)
+
+  claim lists_all(scheme, number, result)
+
   // No slip changes a number's length.
   parts = scheme.layout.split(number) else return []
   first_misfit = scheme.layout.misfits(parts).first()
+  prove if first_misfit is some(misfit) { scheme.layout.is_misfit(number, misfit) }
   search = Search {
     scheme,
     number,
     shortcut: if first_misfit is none { Shortcut.new(scheme, parts) } else { none },
   }
 
+  proof layout.tiles(scheme.layout, number)
   var slips = List<Slip>(), position: Size = 0
   for field, part in parts {
+    invariant position == scheme.layout.start(number.size, field)
+    invariant lists_before(scheme, number, slips, position)
+
     for at, typed in part {
+      invariant position == scheme.layout.start(number.size, field) + at
+      invariant lists_before(scheme, number, slips, position)
+
       place = Place { position, field, at }
       position += 1
 
       // If a character doesn't belong, only an edit that reaches it can help.
-      if first_misfit is some(misfit) and not 0 <= misfit - place.position <= 1 { continue }
-
-      note(edit slips, :wrong, place, search.best_replacement(place, typed))
-      if number.get(position) is some(next) and next != typed {
-        note(edit slips, :swapped, place, search.outcome(place, [next, typed]))
+      if first_misfit is some(misfit) and not 0 <= misfit - place.position <= 1 {
+        proof out_of_reach(scheme, number, place.position, misfit)
+        continue
       }
+
+      search.note_slips(edit slips, place, typed)
     }
   }
 
   slips
+}
+
+// Adds the slips that begin at one place.
+fn Search.note_slips(self, edit slips: List<Slip>, place: Place, typed: u8) {
+  proved require @has(place) and typed == @number[place.position]
+  proved require lists_before(@scheme, @number, slips, place.position)
+
+  claim lists_before(@scheme, @number, slips, place.position + 1)
+
+  note(edit slips, :wrong, place, @best_replacement(place, typed))
+  if @number.get(place.position + 1) is some(next) and next != typed {
+    prove edited(@number, place.position, [next, typed]) == swapped(@number, place.position)
+    note(edit slips, :swapped, place, @outcome(place, [next, typed]))
+  } else {
+    prove place.position + 1 == @number.size or swapped(@number, place.position) == @number
+  }
 }
 
 fn note(edit slips: List<Slip>, kind: SlipKind, place: Place, outcome: Outcome) {
@@ -57,10 +91,24 @@ fn note(edit slips: List<Slip>, kind: SlipKind, place: Place, outcome: Outcome) 
 }
 
 fn Search.best_replacement(self, place: Place, typed: u8) -> Outcome {
+  proved require @has(place) and typed == @number[place.position]
+
+  claim result == best_outcome(@scheme, @number, place.position)
+
   var best = Outcome.rejected
   field = @scheme.layout.field(place.field)
-  for other in field.characters() {
+  characters = field.characters()
+  for index, other in characters {
+    invariant best is :rejected
+      or (best is :unchecked and best_outcome(@scheme, @number, place.position) is not :rejected)
+    invariant every c in characters[..index] {
+      is_no_better(@scheme, @number, place.position, c, best)
+    }
+
+    proof no_use(@scheme, @number, place, other)
     if other == typed or not field.allows(place.at, other) { continue }
+
+    proof one_replacement(@scheme, @number, place.position, other)
     match @outcome(place, [other]) {
       :valid => return :valid
       :unchecked => best = :unchecked
@@ -68,11 +116,16 @@ fn Search.best_replacement(self, place: Place, typed: u8) -> Outcome {
     }
   }
 
+  proof none_is_better(@scheme, @number, place, best)
   best
 }
 
 // Judges the number with `written` in place of as many characters.
 fn Search.outcome(self, place: Place, written: [u8]) -> Outcome {
+  proved require @has(place) and place.position + written.size <= @number.size
+
+  claim result == outcome_of(@scheme, edited(@number, place.position, written))
+
   if @shortcut is some(quick) and quick.would_pass(place.field, place.at, written) is some(passes) {
     return if passes { :valid } else { :rejected }
   }
@@ -82,9 +135,74 @@ fn Search.outcome(self, place: Place, written: [u8]) -> Outcome {
     panic("an edit stays inside the number")
   }
 
-  match @scheme.judge(concat([before, written, after])) {
+  mended = concat([before, written, after])
+  prove mended == edited(@number, place.position, written)
+  match @scheme.judge(mended) {
     :faulty(_) => :rejected
     :unchecked(_) => :unchecked
     :valid(_) => :valid
+  }
+}
+
+// Whether these are all the slips that would explain the number's rejection, and no others, each
+// once and in order.
+pub spec fn lists_all(scheme: Scheme, number: [u8], slips: [Slip]) -> Bool {
+  is_in_order(slips) and every slip: Slip { slips.has(slip) == explains(scheme, number, slip) }
+}
+
+// Whether undoing the slip gives a number that isn't rejected, and it's marked as that deserves.
+spec fn explains(scheme: Scheme, number: [u8], slip: Slip) -> Bool {
+  promised: Outcome = if slip.is_unchecked { :unchecked } else { :valid }
+  match slip.kind {
+    :wrong =>
+      slip.position < number.size and best_outcome(scheme, number, slip.position) == promised
+    :swapped => slip.position + 1 < number.size
+      and outcome_of(scheme, swapped(number, slip.position)) == promised
+  }
+}
+
+// The best that any character at all can do at this position.
+spec fn best_outcome(scheme: Scheme, number: [u8], position: Int) -> Outcome {
+  require 0 <= position < number.size
+
+  if any c: u8 {
+    outcome_of(scheme, number.with_item_at(position, c)) is :valid
+  } {
+    return :valid
+  }
+
+  if any c: u8 {
+    outcome_of(scheme, number.with_item_at(position, c)) is :unchecked
+  } {
+    return :unchecked
+  }
+
+  :rejected
+}
+
+spec fn outcome_of(scheme: Scheme, number: [u8]) -> Outcome {
+  opaque
+
+  if scheme.is_valid(number) {
+    :valid
+  } else if scheme.is_unchecked(number) {
+    :unchecked
+  } else {
+    :rejected
+  }
+}
+
+spec fn swapped(number: [u8], position: Int) -> [u8] {
+  require 0 <= position < number.size - 1
+
+  number.with_item_at(position, number[position + 1]).with_item_at(position + 1, number[position])
+}
+
+// At one position, a wrong character comes before a swap.
+spec fn is_in_order(slips: [Slip]) -> Bool {
+  every at in 1..slips.size {
+    (first, second) = (slips[at - 1], slips[at])
+    first.position < second.position
+      or (first.position == second.position and first.kind is :wrong and second.kind is :swapped)
   }
 }

@@ -89,3 +89,22 @@ pub proof fn edit_in_field(layout: Layout, number: [u8], field: Int, at: Int, wr
 
   prove layout.parts(changed)[field] == edited(parts[field], at, written)
 }
+
+// A number fits the layout just when none of its characters is a misfit.
+pub proof fn misfit_spoils(layout: Layout, number: [u8], position: Int) {
+  require layout.fits(number.size), layout.is_misfit(number, position)
+
+  claim not layout.allows(layout.parts(number))
+
+  tiles(layout, number)
+  prove every index, field in layout.fields {
+    start = layout.start(number.size, index)
+    if start <= position < layout.start(number.size, index + 1)
+        and not field.permits(position - start, number[position]) {
+      not field.permits_all(layout.parts(number)[index])
+    }
+  } by {
+    prove layout.parts(number)[index][position - layout.start(number.size, index)]
+      == number[position]
+  }
+}

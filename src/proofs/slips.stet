@@ -1,0 +1,90 @@
+// Why the edits that the search leaves out couldn't have mended the number.
+
+part of slips
+
+// Whether the place is in the number, and its three parts agree.
+spec fn Search.has(self, place: Place) -> Bool { is_place(@scheme, @number, place) }
+
+spec fn is_place(scheme: Scheme, number: [u8], place: Place) -> Bool {
+  place.field < scheme.layout.fields.size
+    and place.at < scheme.layout.parts(number)[place.field].size
+    and place.position == scheme.layout.start(number.size, place.field) + place.at
+    and place.position < number.size
+}
+
+// The same as `lists_all`, for the slips that begin before `end`.
+spec fn lists_before(scheme: Scheme, number: [u8], slips: [Slip], end: Int) -> Bool {
+  is_in_order(slips) and every slip: Slip {
+    slips.has(slip) == (slip.position < end and explains(scheme, number, slip))
+  }
+}
+
+// It's no use to write the same character again, or one that the field doesn't allow.
+proof fn no_use(scheme: Scheme, number: [u8], place: Place, c: u8) {
+  require scheme.layout.fits(number.size), scheme.rejects(number), is_place(scheme, number, place)
+
+  spec changed = number.with_item_at(place.position, c)
+
+  claim if c == number[place.position]
+      or not scheme.layout.fields[place.field].permits(place.at, c) {
+    outcome_of(scheme, changed) is :rejected
+  }
+
+  prove if c == number[place.position] { changed == number }
+  layout.tiles(scheme.layout, number)
+  layout.tiles(scheme.layout, changed)
+  prove scheme.layout.parts(changed)[place.field][place.at] == c
+}
+
+spec fn is_no_better(scheme: Scheme, number: [u8], position: Int, c: u8, best: Outcome) -> Bool {
+  require 0 <= position < number.size
+
+  outcome = outcome_of(scheme, number.with_item_at(position, c))
+  outcome is :rejected or outcome == best
+}
+
+proof fn one_replacement(scheme: Scheme, number: [u8], position: Int, c: u8) {
+  require 0 <= position < number.size
+
+  spec outcome = outcome_of(scheme, number.with_item_at(position, c))
+
+  claim outcome_of(scheme, edited(number, position, [c])) == outcome
+  claim if outcome is :valid { best_outcome(scheme, number, position) is :valid }
+  claim if outcome is :unchecked { best_outcome(scheme, number, position) is not :rejected }
+
+  prove edited(number, position, [c]) == number.with_item_at(position, c)
+}
+
+// So it's enough to try the field's own characters.
+proof fn none_is_better(scheme: Scheme, number: [u8], place: Place, best: Outcome) {
+  require scheme.layout.fits(number.size), scheme.rejects(number), is_place(scheme, number, place)
+  require best is not :valid
+  require every c in scheme.layout.fields[place.field].characters() {
+    is_no_better(scheme, number, place.position, c, best)
+  }
+
+  claim best_outcome(scheme, number, place.position) is :rejected
+    or best_outcome(scheme, number, place.position) == best
+
+  prove every c: u8 { is_no_better(scheme, number, place.position, c, best) } by {
+    no_use(scheme, number, place, c)
+  }
+}
+
+// An edit that leaves a misfit where it is leaves the number rejected.
+proof fn out_of_reach(scheme: Scheme, number: [u8], position: Size, misfit: Int) {
+  require scheme.layout.fits(number.size), scheme.layout.is_misfit(number, misfit)
+  require position < number.size, not 0 <= misfit - position <= 1
+
+  claim every slip: Slip {
+    slip.position != position or not explains(scheme, number, slip)
+  }
+
+  prove every c: u8 { scheme.rejects(number.with_item_at(position, c)) } by {
+    layout.misfit_spoils(scheme.layout, number.with_item_at(position, c), misfit)
+  }
+
+  if position + 1 < number.size {
+    layout.misfit_spoils(scheme.layout, swapped(number, position), misfit)
+  }
+}
