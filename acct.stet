@@ -1,10 +1,12 @@
 // Checks foreign account numbers for a bank's teller software, which is written in C.
 
-// A panic would end the teller's program.
-must only panic explicitly
+// A panic would end the teller's program, so even each call of `panic` is proved to be out of
+// reach.
+must not panic
 
 import ./src/description
 import ./src/grouping
+import ./src/layout
 import ./src/lines { BadDescription }
 import ./src/scheme { Fault, Scheme }
 import ./src/slips { Slip }
@@ -84,10 +86,12 @@ export fn offsets(typed: [u8]) -> List<Size> {
 
 fn Country.account(self, number: [u8], parts: [List<u8>]) -> Account {
   require parts.size == @scheme.layout.fields.size
+  proved require @scheme.layout.allows(parts) and parts.flat_map(part => part) == number
 
-  claim if parts.flat_map(part => part) == number { result.spells(number) }
+  claim result.spells(number)
   claim if parts == @scheme.layout.parts(number) { @lays_out(result, number) }
 
+  proof layout.only_ascii(@scheme.layout, parts)
   var fields = List<Field>()
   for index, field in @scheme.layout.fields {
     fields.push(Field { name: field.name, value: as_text(parts[index]) })
@@ -99,12 +103,20 @@ fn Country.account(self, number: [u8], parts: [List<u8>]) -> Account {
     grouping.in_groups(number, @scheme.groups)
   }
 
+  prove every c in grouped.filter(c => c != ' ') { c < 128 }
+  prove fields.flat_map(field => field.value.bytes) == number by {
+    flat_map_same(fields, field => field.value.bytes, parts, part => part)
+  }
+
   Account { number: as_text(number), grouped: as_text(grouped), fields }
 }
 
 fn as_text(characters: [u8]) -> Text {
+  proved require every c in characters { c < 128 }
+
   claim result.bytes == characters
 
+  proof utf8_ascii(characters)
   copy characters.utf8() else panic("a number's characters are ASCII")
 }
 

@@ -76,8 +76,9 @@ pub fn Formula.trace(self, values: [Amount]) -> Trace {
 // Returns the remainder that the run would have with `written` in place of its values from `start`
 // on.
 pub fn Trace.remainder_with(self, start: Int, written: [Amount]) -> Amount {
-  claim 0 <= start <= @values.size - written.size
-    and result == exact_total(@formula.method, edited(@values, start, written)) % @formula.modulus
+  proved require 0 <= start <= @values.size - written.size
+
+  claim result == exact_total(@formula.method, edited(@values, start, written)) % @formula.modulus
 
   count = @before.size - 1
   if not 0 <= start <= count - written.size { panic("an edit stays inside the run") }

@@ -16,6 +16,8 @@ pub data Exception { conditions: List<Condition>, checks: List<Size> }
 pub data Branches { exceptions: List<Exception>, usual: List<Size> }
 
 pub fn Branches.checks_for(self, parts: [List<u8>]) -> [Size] {
+  proved require every exception in @exceptions { exception.reads_only(parts.size) }
+
   claim result == @applicable(parts)
 
   found = @exceptions.first_where(exception => exception.applies_to(parts)) else return @usual
@@ -23,6 +25,8 @@ pub fn Branches.checks_for(self, parts: [List<u8>]) -> [Size] {
 }
 
 fn Exception.applies_to(self, parts: [List<u8>]) -> Bool {
+  proved require @reads_only(parts.size)
+
   claim result == @is_met(parts)
 
   @conditions.all(condition => condition.has(part(parts, condition.field)))
@@ -50,8 +54,11 @@ pub spec fn Branches.suits(self, field_count: Int, check_count: Int) -> Bool {
 }
 
 pub spec fn Exception.suits(self, field_count: Int, check_count: Int) -> Bool {
-  (every condition in @conditions { condition.field < field_count })
-    and every index in @checks { index < check_count }
+  @reads_only(field_count) and every index in @checks { index < check_count }
+}
+
+pub spec fn Exception.reads_only(self, field_count: Int) -> Bool {
+  every condition in @conditions { condition.field < field_count }
 }
 
 pub spec fn Branches.applicable(self, parts: [List<u8>]) -> [Size] {

@@ -4,7 +4,7 @@ part proofs/check
 
 import ./arithmetic { Formula }
 import ./edits { edited }
-import ./layout { Field }
+import ./layout { Field, Layout }
 import ./lines { Amount }
 
 // The value of each letter that has one.
@@ -20,6 +20,8 @@ pub type Expected = remainder(Amount) | key(Key)
 pub data Key { field: Size, subtract_from: Amount?, replacements: Map<Amount, Amount?> }
 
 pub fn Check.passes(self, letters: Letters, parts: [List<u8>]) -> Bool {
+  proved require @can_read(letters, parts)
+
   claim result == @holds(letters, parts)
 
   @accepts(@formula.remainder(@values(letters, parts)), letters, parts)
@@ -27,6 +29,8 @@ pub fn Check.passes(self, letters: Letters, parts: [List<u8>]) -> Bool {
 
 // Returns the values of the characters that the check covers.
 pub fn Check.values(self, letters: Letters, parts: [List<u8>]) -> List<Amount> {
+  proved require @can_read(letters, parts)
+
   claim result == covered_values(@over, letters, parts)
 
   var values = List<Amount>()
@@ -39,6 +43,8 @@ pub fn Check.values(self, letters: Letters, parts: [List<u8>]) -> List<Amount> {
 
 // Whether `remainder` is the right one for this number.
 pub fn Check.accepts(self, remainder: Amount, letters: Letters, parts: [List<u8>]) -> Bool {
+  proved require @can_read(letters, parts)
+
   claim result == is_expected(@expected, remainder, letters, parts)
 
   match @expected {
@@ -56,6 +62,8 @@ fn Key.value_for(self, remainder: Amount) -> Int? {
 
 // Whether a key's characters are `wanted`, in decimal.
 fn spells(key: [u8], wanted: Int, letters: Letters) -> Bool {
+  proved require every c in key { has_value(letters, c) }
+
   claim result == (key_value(key, letters) == wanted)
 
   var total: i128 = 0
@@ -68,6 +76,8 @@ fn spells(key: [u8], wanted: Int, letters: Letters) -> Bool {
 }
 
 pub fn value_of(letters: Letters, c: u8) -> Amount {
+  proved require has_value(letters, c)
+
   claim result == exact_value(letters, c)
 
   if c.is_digit() { return Int(c - '0') }
@@ -75,6 +85,8 @@ pub fn value_of(letters: Letters, c: u8) -> Amount {
 }
 
 pub fn part(parts: [List<u8>], field: Size) -> [u8] {
+  proved require field < parts.size
+
   claim result == part_at(parts, field)
 
   parts.get(field) else panic("compiling made sure that each field is in the layout")
@@ -90,6 +102,16 @@ pub spec fn Check.suits(self, fields: [Field], letters: Letters) -> Bool {
     } else {
       true
     }
+}
+
+// Whether each field that the check reads is there, and has only characters with values.
+pub spec fn Check.can_read(self, letters: Letters, parts: [List<u8>]) -> Bool {
+  (every field in @over { is_readable(letters, parts, field) })
+    and if @expected is :key(key) { is_readable(letters, parts, key.field) } else { true }
+}
+
+spec fn is_readable(letters: Letters, parts: [List<u8>], field: Size) -> Bool {
+  field < parts.size and every c in parts[field] { has_value(letters, c) }
 }
 
 pub spec fn has_values(field: Field, letters: Letters) -> Bool {

@@ -175,6 +175,8 @@ fn CheckDraft.demand_key_field(self, key: Key, layout: Layout, letters: Letters)
 // real account that has it.
 fn CheckDraft.demand_writable(self, key: Key, modulus: Modulus, field: Field, letters: Letters)
     fails BadDescription {
+  proved require check.has_values(field, letters)
+
   highest = key.subtract_from else (modulus - 1)
   lowest = highest - (modulus - 1)
   if lowest < 0 { fail @problem("could give a negative key") }
@@ -201,6 +203,8 @@ fn CheckDraft.demand_writable(self, key: Key, modulus: Modulus, field: Field, le
 }
 
 fn can_hold(field: Field, value: Int, letters: Letters) -> Bool {
+  proved require check.has_values(field, letters)
+
   if field.size > 1 { return "{value}".size <= field.size }
   field.characters().any(c => check.value_of(letters, c) == value)
 }

@@ -5,7 +5,7 @@ import ./layout { Field, Layout }
 
 // Whether every well-formed number that meets `later` also meets `earlier`.
 pub fn hides(layout: Layout, earlier: Exception, later: Exception) -> Bool {
-  proved require every wide in earlier.conditions { wide.field < layout.fields.size }
+  proved require earlier.reads_only(layout.fields.size)
 
   earlier.conditions.all(wide => {
     field = layout.field(wide.field)

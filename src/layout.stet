@@ -45,6 +45,8 @@ pub fn Layout.find(self, name: Str) -> Size? { @fields.find_where(field => field
 
 // Returns the field at a position that `find` gave.
 pub fn Layout.field(self, index: Size) -> read Field {
+  proved require index < @fields.size
+
   @fields.get(index) else panic("fields are never removed")
 }
 
@@ -102,7 +104,7 @@ pub fn Layout.misfits(self, parts: [List<u8>]) -> List<Size> {
   spec number = parts.flat_map(part => part)
 
   require parts.size == @fields.size
-  proved require @fits(number.size) and parts == @parts(number)
+  proved require number.size <= Size.largest() and @fits(number.size) and parts == @parts(number)
 
   claim result == range_list(0, number.size).filter(position => @is_misfit(number, position))
   claim result.is_empty() == @allows(parts)

@@ -69,6 +69,7 @@ pub fn Scheme.judge(self, number: [u8]) -> Finding {
   if applicable.is_empty() { return :unchecked(parts) }
   for index in applicable {
     applied = @check_at(index)
+    proof check.reads_any(applied, @layout, @letters, parts)
     if not applied.passes(@letters, parts) { return :faulty(:failed_check(applied.name)) }
   }
 
@@ -76,6 +77,8 @@ pub fn Scheme.judge(self, number: [u8]) -> Finding {
 }
 
 pub fn Scheme.check_at(self, index: Size) -> read Check {
+  proved require index < @checks.size
+
   @checks.get(index) else panic("compiling made sure that each check that's used exists")
 }
 

@@ -57,6 +57,7 @@ pub fn Shortcut.new(scheme: Scheme, parts: [List<u8>]) -> Shortcut {
 
     applied = scheme.check_at(index)
     if applied.expected is :key(key) { deciding.add(key.field) }
+    proof check.reads_any(applied, scheme.layout, scheme.letters, parts)
     checks.push(TracedCheck.new(applied, scheme.letters, parts))
   }
 
@@ -94,6 +95,7 @@ pub fn Shortcut.would_pass(self, field: Size, at: Size, written: [u8]) -> Bool? 
     if not layout_field.allows(at + offset, c) { return false }
   }
 
+  prove every c in written { layout_field.characters().has(c) }
   prove layout_field.permits_all(part)
   prove @scheme.layout.allows(changed)
   for index, traced in @checks {
@@ -103,6 +105,7 @@ pub fn Shortcut.would_pass(self, field: Size, at: Size, written: [u8]) -> Bool? 
 
     prove traced.check.holds(@scheme.letters, changed)
       == @scheme.passes(@scheme.branches.applicable(@parts)[index], changed)
+    proof check.reads_any(traced.check, @scheme.layout, @scheme.letters, @parts)
     if not traced.would_pass(@scheme.letters, @parts, field, at, written) { return false }
   }
 
@@ -110,7 +113,7 @@ pub fn Shortcut.would_pass(self, field: Size, at: Size, written: [u8]) -> Bool? 
 }
 
 fn TracedCheck.new(applied: Check, letters: Letters, parts: [List<u8>]) -> TracedCheck {
-  proved require check.has_no_repeats(applied.over)
+  proved require check.has_no_repeats(applied.over) and applied.can_read(letters, parts)
 
   claim identical(result.check, applied) and result.follows(letters, parts)
 
@@ -141,7 +144,8 @@ fn TracedCheck.would_pass(
   at: Size,
   written: [u8],
 ) -> Bool {
-  proved require @follows(letters, parts)
+  proved require @follows(letters, parts) and @check.can_read(letters, parts)
+  proved require not @check.over.has(field) or every c in written { check.has_value(letters, c) }
   proved require field < parts.size and at + written.size <= parts[field].size
   proved require @check.expected is not :key(key) or key.field != field
 

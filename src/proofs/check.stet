@@ -1,6 +1,17 @@
-// What an edit to one field does to the values that a check covers.
+// Lemmas about the values that a check covers, and what an edit to one field does to them.
 
 part of check
+
+// What compiling made sure of is enough for any well-formed number.
+pub proof fn reads_any(applied: Check, layout: Layout, letters: Letters, parts: [List<u8>]) {
+  require applied.suits(layout.fields, letters), layout.allows(parts)
+
+  claim applied.can_read(letters, parts)
+
+  prove every index, field in layout.fields {
+    every c in parts[index] { field.characters().has(c) }
+  }
+}
 
 pub proof fn edit_outside(
   over: [Size],

@@ -108,3 +108,19 @@ pub proof fn misfit_spoils(layout: Layout, number: [u8], position: Int) {
       == number[position]
   }
 }
+
+pub proof fn only_ascii(layout: Layout, parts: [List<u8>]) {
+  require layout.allows(parts)
+
+  claim every part in parts {
+    every c in part { c < 128 }
+  }
+
+  claim every c in parts.flat_map(part => part) { c < 128 }
+
+  prove every index, part in parts {
+    every c in part { c < 128 }
+  } by {
+    prove layout.fields[index].is_plain()
+  }
+}
