@@ -36,6 +36,8 @@ pub type Country { scheme: Scheme }
 // Compiles a country's description. Text comes in as bytes, here and below, since a Str that wasn't
 // UTF-8 would abort the caller.
 export fn Country.compile(text: [u8]) -> Country fails BadDescription {
+  claim terminates
+
   Country { scheme: description.compile(text) }
 }
 
@@ -43,6 +45,8 @@ export fn Country.name(self) -> Str { @scheme.name }
 
 // Checks a typed number. Positions in the verdict count from 0, and leave out spacing.
 export fn Country.check(self, typed: [u8]) -> Verdict {
+  claim terminates
+
   claim (result is :valid(_))
     == (typed.utf8() is some(text) and @scheme.is_valid(typing.characters(text)))
   claim (result is :unchecked(_))
@@ -81,6 +85,8 @@ export fn Country.check(self, typed: [u8]) -> Verdict {
 // Returns the byte offset in `typed` of each position, so that a screen can mark one. It's empty if
 // the bytes aren't UTF-8.
 export fn offsets(typed: [u8]) -> List<Size> {
+  claim terminates
+
   if typed.utf8() is some(text) { typing.offsets(text) } else { [] }
 }
 
