@@ -151,3 +151,44 @@ pub proof fn spacing_is_ignored(country: Country, one: Str, other: Str) {
     first == second
   }
 }
+
+// If a teller gets one character of a valid number wrong and it's rejected, that position is among
+// the slips, and isn't marked as unchecked.
+pub proof fn a_wrong_character_is_found(
+  country: Country,
+  meant: Str,
+  typed: Str,
+  position: Size,
+  c: u8,
+) {
+  spec right = typing.characters(meant)
+
+  require position < right.size and typing.characters(typed) == right.with_item_at(position, c)
+
+  claim if country.check(meant) returns :valid(_)
+      and country.check(typed) returns :rejected(rejection) {
+    rejection.slips.has(Slip { kind: :wrong, position, is_unchecked: false })
+  }
+
+  slips.undoing_explains(country.scheme, right, position, c)
+}
+
+// So is a swap of two neighbors.
+pub proof fn a_swap_is_found(country: Country, meant: Str, typed: Str, position: Size) {
+  spec right = typing.characters(meant)
+
+  require position + 1 < right.size
+    and typing.characters(typed)
+      == right[..position] + [right[position + 1], right[position]] + right[position + 2..]
+
+  claim if country.check(meant) returns :valid(_)
+      and country.check(typed) returns :rejected(rejection) {
+    rejection.slips.has(Slip { kind: :swapped, position, is_unchecked: false })
+  }
+
+  wrong = typing.characters(typed)
+  prove wrong
+      .with_item_at(position, wrong[position + 1])
+      .with_item_at(position + 1, wrong[position])
+    == right
+}

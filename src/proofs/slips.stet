@@ -88,3 +88,16 @@ proof fn out_of_reach(scheme: Scheme, number: [u8], position: Size, misfit: Int)
     layout.misfit_spoils(scheme.layout, swapped(number, position), misfit)
   }
 }
+
+pub proof fn undoing_explains(scheme: Scheme, right: [u8], position: Size, c: u8) {
+  require position < right.size
+
+  spec typed = right.with_item_at(position, c)
+
+  claim if scheme.is_valid(right) {
+    explains(scheme, typed, Slip { kind: :wrong, position, is_unchecked: false })
+  }
+
+  prove typed.with_item_at(position, right[position]) == right
+  one_replacement(scheme, typed, position, right[position])
+}
