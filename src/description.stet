@@ -1,5 +1,7 @@
 // Compiles a country's description. README.md describes the language.
 
+part proofs/description
+
 import ./branch_lines
 import ./branches { Branches, Exception }
 import ./check { Check, Letters }
@@ -8,6 +10,7 @@ import ./grouping { GroupSize }
 import ./hiding
 import ./layout { Field, Layout, Pattern }
 import ./lines { Amount, BadDescription, Line, range_ends }
+import ./meaning { Word }
 import ./scheme { Scheme }
 
 // What the lines so far have said.
@@ -37,6 +40,8 @@ pub fn compile(description: [u8]) -> Scheme fails BadDescription {
 }
 
 fn Draft.read_line(edit self, edit line: Line) fails BadDescription {
+  proved require line.read_count == 0
+
   keyword = line.word("a keyword")
   if check_lines.is_keyword(keyword) {
     if not @is_in_check or @checks.is_empty() {
@@ -80,6 +85,12 @@ fn Draft.finish(take self) -> Scheme fails BadDescription {
 
 // country New Veldoria
 fn Draft.read_country(edit self, edit line: Line) fails BadDescription {
+  proved require line.read_count == 1
+
+  claim if succeeds {
+    old @name is none and @name is some(name) and meaning.says_name(line.words, name)
+  }
+
   if @name is not none { fail line.problem("there's already a `country` line") }
   @name = line.rest("the country's name").join(" ")
 }
@@ -87,6 +98,14 @@ fn Draft.read_country(edit self, edit line: Line) fails BadDescription {
 // field account 6-10 digits X
 // field country is VL
 fn Draft.read_field(edit self, edit line: Line) fails BadDescription {
+  proved require line.read_count == 1
+
+  claim if succeeds and line.is_done() {
+    @layout.fields.last() is some(added)
+      and @layout.fields == old @layout.fields + [added]
+      and meaning.says_field(line.words, added)
+  }
+
   name = line.word("the field's name")
   field = if line.accept("is") {
     literal_field(name, edit line)
@@ -115,21 +134,35 @@ fn literal_field(name: Str, edit line: Line) -> Field fails BadDescription {
 }
 
 fn open_field(name: Str, edit line: Line) -> Field fails BadDescription {
-  claim if succeeds { result.is_plain() }
+  proved require line.read_count == 2 and name == line.words[1]
+
+  claim if succeeds { result.is_plain() and meaning.says_field(line.words, result) }
 
   length = line.word("the field's length")
   (size, stretch) =
     parse_length(length) else fail line.problem("`{length}` isn't a length such as 4, 6-10 or 6+")
 
   var allowed = List<u8>()
-  for word in line.rest("the field's characters, such as `digits`") {
+  words = line.rest("the field's characters, such as `digits`")
+  for index, word in words {
     invariant every c in allowed { c is '0'..='9' | 'A'..='Z' }
+    invariant meaning.says_characters(words[..index], allowed)
 
     range = parse_characters(word) else fail line.problem(
       "`{word}` isn't `digits`, `letters`, a character or a range such as A-F"
     )
 
-    for c in range { allowed.push_unique(c) }
+    spec before = allowed
+    for at, c in range {
+      invariant every other: u8 {
+        allowed.has(other) == (before.has(other) or range[..at].has(other))
+      }
+
+      allowed.push_unique(c)
+    }
+
+    proof one_more_word(words[..index], word, before, allowed)
+    prove words[..index + 1] == words[..index] + [word]
   }
 
   Field { name, size, stretch, pattern: :any_of(allowed) }
@@ -137,6 +170,8 @@ fn open_field(name: Str, edit line: Line) -> Field fails BadDescription {
 
 // Returns the shortest length, and how much longer the field may be.
 fn parse_length(word: Str) -> (Size, Size)? {
+  claim if result is some((size, stretch)) { meaning.says_length(word, size, stretch) }
+
   if word.strip_suffix("+") is some(shortest) { return (try parse_size(shortest), Size.largest()) }
 
   (low, high) = range_ends(word)
@@ -151,6 +186,15 @@ fn parse_characters(word: Str) -> List<u8>? {
     every c in range { c is '0'..='9' | 'A'..='Z' }
   }
 
+  claim if result is some(range) {
+    every c: u8 { range.has(c) == meaning.names_character(word, c) }
+  }
+
+  claim if result is some(range) {
+    meaning.character_range(word).0.size == 1
+      and every at, c in range { c == meaning.character_range(word).0[0] + at }
+  }
+
   (low, high) = match word {
     "digits" => ("0", "9")
     "letters" => ("A", "Z")
@@ -162,12 +206,27 @@ fn parse_characters(word: Str) -> List<u8>? {
   if not ('0' <= first <= last <= '9' or 'A' <= first <= last <= 'Z') { return none }
 
   var range = List<u8>()
-  for c in first..=last { range.push(c) }
+  for c in first..=last {
+    invariant range.size == c - first and every at, earlier in range { earlier == first + at }
+
+    range.push(c)
+  }
+
+  prove every c: u8 {
+    if first <= c <= last { range[c - first] == c }
+  }
+
   range
 }
 
 // groups 3 4
 fn Draft.read_groups(edit self, edit line: Line) fails BadDescription {
+  proved require line.read_count == 1
+
+  claim if succeeds {
+    (old @groups).size == 0 < @groups.size and meaning.says_groups(line.words, @groups)
+  }
+
   if not @groups.is_empty() { fail line.problem("there's already a `groups` line") }
   for word in line.rest("the groups' sizes") {
     @groups.push(parse_size(word) else fail line.problem("`{word}` isn't a group's size"))
@@ -176,15 +235,42 @@ fn Draft.read_groups(edit self, edit line: Line) fails BadDescription {
 
 // letters A-I=1 X=10
 fn Draft.read_letters(edit self, edit line: Line) fails BadDescription {
-  for word in line.rest("letter values, such as X=10 or A-Z=10") {
-    (named, first_value) = word.cut('=')
-    range = parse_characters(named) else fail line.problem("`{named}` isn't a letter or a range")
-    first = line.to_amount(first_value else fail line.problem("expected `=` in `{word}`"))
-    for offset, c in range {
-      if c.is_digit() { fail line.problem("a digit's value can't be changed") }
-      if @letters.has(c) { fail line.problem("{Char(c)} already has a value") }
-      @letters[c] = Amount.of(first + offset) else fail line.problem("`{word}` passes 18 digits")
+  proved require line.read_count == 1
+
+  claim if succeeds { are_added(line.words[1..], old @letters, @letters) }
+
+  words = line.rest("letter values, such as X=10 or A-Z=10")
+  for index, word in words {
+    invariant are_added(words[..index], old @letters, @letters)
+
+    spec before = @letters
+    add_letters(edit @letters, word, line)
+    proof adding_twice(words[..index], [word], old @letters, before, @letters)
+  }
+}
+
+fn add_letters(edit letters: Letters, word: Str, line: Line) fails BadDescription {
+  claim if succeeds { are_added([word], old letters, letters) }
+
+  (named, first_value) = word.cut('=')
+  range = parse_characters(named) else fail line.problem("`{named}` isn't a letter or a range")
+  first = line.to_amount(first_value else fail line.problem("expected `=` in `{word}`"))
+  for offset, c in range {
+    invariant every done in 0..offset {
+      letters.get(range[done]) is some(value) and value == first + done
     }
+
+    invariant every other: u8 {
+      not (old letters).has(other) or letters.get(other) == (old letters).get(other)
+    }
+
+    invariant every other: u8 {
+      not letters.has(other) or (old letters).has(other) or range.has(other)
+    }
+
+    if c.is_digit() { fail line.problem("a digit's value can't be changed") }
+    if letters.has(c) { fail line.problem("{Char(c)} already has a value") }
+    letters[c] = Amount.of(first + offset) else fail line.problem("`{word}` passes 18 digits")
   }
 }
 

@@ -1,5 +1,7 @@
 // Reads a country's description as lines of words.
 
+import ./meaning
+
 // Why a description was refused. Lines count from 1, and 0 stands for the whole description.
 pub data BadDescription { line: Int, message: Text }
 
@@ -7,16 +9,35 @@ pub data BadDescription { line: Int, message: Text }
 pub type Amount = Int where 0 <= it <= 999_999_999_999_999_999
 
 // A line that isn't blank, and how many of its words have been read.
-pub type Line { pub readonly number: Int, words: List<Text>, read_count: Size = 0 }
+pub type Line {
+  pub readonly number: Int,
+  pub readonly words: List<Text>,
+  pub readonly read_count: Size = 0,
+}
+  claim @read_count <= @words.size
 
 // Splits a description into lines, without the comments, which run from a # to the end of a line.
 pub fn split(description: [u8]) -> List<Line> fails BadDescription {
+  claim if succeeds {
+    result.map(line => line.words) == meaning.statements(description)
+  }
+
+  claim if succeeds {
+    every line in result { line.read_count == 0 }
+  }
+
   var found = List<Line>()
   unmarked = description.strip_prefix("\u{feff}") else description
-  for index, bytes in unmarked.split('\n').list() {
+  all = unmarked.split('\n').list()
+  prove all == unmarked.parts('\n')
+  for index, bytes in all {
+    invariant found.map(line => line.words)
+      == all[..index].map(line => line.cut('#').0.word_list()).filter(words => words.size > 0)
+
     number = index + 1
     text = bytes.cut('#').0.utf8() else fail BadDescription { line: number, message: "not UTF-8" }
     words: List<Text> = text.words().map(word => copy word)
+    prove words == bytes.cut('#').0.word_list()
     if not words.is_empty() { found.push(Line { number, words }) }
   }
 
@@ -56,6 +77,10 @@ pub fn Line.demand(edit self, phrase: Str) fails BadDescription {
 
 // Reads all the words that are left, of which there has to be at least one.
 pub fn Line.rest(edit self, wanted: Str) -> List<Text> fails BadDescription {
+  claim if succeeds {
+    result == @words[old @read_count..] and result.size > 0 and @is_done()
+  }
+
   var words: List<Text> = [@word(wanted)]
   while not @is_done() { words.push(@word(wanted)) }
   words
@@ -67,6 +92,8 @@ pub fn Line.amount(edit self, wanted: Str) -> Amount fails BadDescription {
 }
 
 pub fn Line.to_amount(self, word: Str) -> Amount fails BadDescription {
+  claim if succeeds { meaning.says_number(word, result) }
+
   parse_amount(word) else fail @problem("`{word}` isn't a whole number of up to 18 digits")
 }
 
@@ -79,6 +106,8 @@ pub fn Line.finish(self) fails BadDescription {
 
 // Splits `low-high` into its ends. A word with no dash is both ends.
 pub fn range_ends(word: Str) -> (Str, Str) {
+  claim result.0 == meaning.low_end(word) and result.1 == meaning.high_end(word)
+
   (low, high) = word.cut('-')
   (low, high else low)
 }
