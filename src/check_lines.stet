@@ -1,9 +1,12 @@
 // Compiles the lines that describe one check.
 
+part proofs/check_lines
+
 import ./arithmetic { Formula, Method, Modulus, Side, Weights }
 import ./check { Check, Expected, Key, Letters }
 import ./layout { Field, Layout }
 import ./lines { Amount, BadDescription, Line }
+import ./meaning { Word, Words, of_kind }
 
 // What a `check` line and the lines below it have said so far.
 pub type CheckDraft {
@@ -13,9 +16,13 @@ pub type CheckDraft {
   method: Method? = none,
   modulus: Modulus? = none,
   expected: Expected? = none,
+  // The words of those lines.
+  pub readonly source: ProofOnly<List<Words>>,
 }
 
-pub fn CheckDraft.new(take name: Text, line: Int) -> CheckDraft { CheckDraft { name, line } }
+pub fn CheckDraft.new(take name: Text, line: Line) -> CheckDraft {
+  CheckDraft { name, line: line.number, source: proof_only([line.words]) }
+}
 
 pub fn is_keyword(word: Str) -> Bool {
   word is "over" | "weights" | "as" | "modulus" | "expect" | "replace" | "never"
@@ -23,8 +30,15 @@ pub fn is_keyword(word: Str) -> Bool {
 
 pub fn CheckDraft.read_line(edit self, keyword: Str, edit line: Line, layout: Layout)
     fails BadDescription {
-  claim if (old self).suits(layout.fields.size) { @suits(layout.fields.size) }
+  proved require line.read_count == 1 and keyword == line.words[0]
 
+  claim if (old self).suits(layout.fields.size) { @suits(layout.fields.size) }
+  claim if succeeds { @source == old @source + [line.words] }
+  claim if succeeds and line.is_done() and (old self).is_faithful(layout.names()) {
+    @is_faithful(layout.names())
+  }
+
+  spec before = self
   match keyword {
     "over" if @over.is_empty() => @over = read_over(edit line, layout)
     "weights" if @method is none => @method = :weighted(read_weights(edit line))
@@ -46,16 +60,31 @@ pub fn CheckDraft.read_line(edit self, keyword: Str, edit line: Line, layout: La
     }
     else => fail line.problem("this `{keyword}` clashes with an earlier line of check `{@name}`")
   }
+
+  @source = proof_only(@source + [line.words])
+  proof if line.is_done() and before.is_faithful(layout.names()) {
+    stays_faithful(before, line.words, self, layout.names())
+  }
 }
 
 // over bank branch account
 fn read_over(edit line: Line, layout: Layout) -> List<Size> fails BadDescription {
+  proved require line.read_count == 1
+
+  claim if succeeds {
+    result.size > 0 and meaning.says_over(line.words, layout.names(), result)
+  }
+
   claim if succeeds {
     check.has_no_repeats(result) and every field in result { field < layout.fields.size }
   }
 
   var over = List<Size>()
-  for name in line.rest("the fields that the check covers") {
+  names = line.rest("the fields that the check covers")
+  for at, name in names {
+    invariant over.size == at
+      and every done, field in over { meaning.is_named(layout.names(), field, names[done]) }
+
     field = find_field(layout, name, line)
     if over.has(field) { fail line.problem("`{name}` is named twice") }
     over.push(field)
@@ -65,13 +94,24 @@ fn read_over(edit line: Line, layout: Layout) -> List<Size> fails BadDescription
 }
 
 pub fn find_field(layout: Layout, name: Str, line: Line) -> Size fails BadDescription {
+  claim if succeeds { meaning.is_named(layout.names(), result, name) }
+
   layout.find(name) else fail line.problem("there's no field `{name}` above this line")
 }
 
 // weights 2 1 from right adding digits
 fn read_weights(edit line: Line) -> Weights fails BadDescription {
+  proved require line.read_count == 1 and line.words[0] == "weights"
+
+  claim if succeeds and line.is_done() { meaning.says_method(line.words, :weighted(result)) }
+
   var cycle: List<Amount> = [line.amount("a weight")]
-  while not line.accept("from") { cycle.push(line.amount("`from left` or `from right`")) }
+  while not line.accept("from") {
+    invariant line.read_count == cycle.size + 1
+    invariant every at, weight in cycle { meaning.says_number(line.words[at + 1], weight) }
+
+    cycle.push(line.amount("`from left` or `from right`"))
+  }
 
   start = Side.from_name(line.word("`left` or `right`"))
     else fail line.problem("expected `left` or `right`")
@@ -85,6 +125,13 @@ fn read_weights(edit line: Line) -> Weights fails BadDescription {
 // expect key = remainder
 // expect key = 11 - remainder
 fn read_expected(edit line: Line, layout: Layout) -> Expected fails BadDescription {
+  proved require line.read_count == 1
+
+  claim if succeeds and line.is_done() { meaning.says_expected(line.words, layout.names(), result) }
+  claim if succeeds and result is :key(key) {
+    key.field < layout.fields.size and key.replacements.is_empty()
+  }
+
   name = line.word("`remainder` or a field's name")
   if not line.accept("=") {
     if name != "remainder" { fail line.problem("expected `=` after `{name}`") }
@@ -103,6 +150,12 @@ fn read_expected(edit line: Line, layout: Layout) -> Expected fails BadDescripti
 // replace 11 with 0
 // never 10
 fn read_replacement(keyword: Str, edit line: Line, edit key: Key) fails BadDescription {
+  proved require line.read_count == 1
+    and keyword == line.words[0]
+    and (keyword == "never" or keyword == "replace")
+
+  claim if succeeds and line.is_done() { adds_change(old key, line.words, key) }
+
   plain = line.amount("a value of the key")
   if key.replacements.has(plain) { fail line.problem("there's already a line about {plain}") }
 
@@ -123,6 +176,9 @@ pub fn CheckDraft.finish(self, layout: Layout, letters: Letters) -> Check fails 
   proved require @suits(layout.fields.size)
 
   claim if succeeds { result.suits(layout.fields, letters) }
+  claim if succeeds and @is_faithful(layout.names()) {
+    meaning.says_check(@source, layout.names(), result)
+  }
 
   if @over.is_empty() { fail @problem("has no `over` line") }
   method = @method else fail @problem("has no `weights` or `as one number` line")

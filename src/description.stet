@@ -278,7 +278,7 @@ fn add_letters(edit letters: Letters, word: Str, line: Line) fails BadDescriptio
 fn Draft.read_check(edit self, edit line: Line) fails BadDescription {
   name = line.word("the check's name")
   if @find_check(name) is not none { fail line.problem("there's already a check `{name}`") }
-  @checks.push(CheckDraft.new(name, line.number))
+  @checks.push(CheckDraft.new(name, line))
 }
 
 fn Draft.find_check(self, name: Str) -> Size? { @checks.find_where(draft => draft.name == name) }

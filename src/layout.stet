@@ -190,3 +190,5 @@ pub spec fn Layout.is_misfit(self, number: [u8], position: Int) -> Bool {
       and not field.permits(position - start, number[position])
   }
 }
+
+pub spec fn Layout.names(self) -> [List<u8>] { @fields.map(field => field.name.bytes) }

@@ -70,7 +70,16 @@ pub fn Line.accept(edit self, keyword: Str) -> Bool {
 
 // Reads the words of `phrase`, which have to come next.
 pub fn Line.demand(edit self, phrase: Str) fails BadDescription {
+  spec wanted = phrase.bytes.word_list()
+
+  claim if succeeds {
+    @read_count == old @read_count + wanted.size and @words[old @read_count..@read_count] == wanted
+  }
+
   for keyword in phrase.words() {
+    invariant @read_count >= old @read_count
+      and @words[old @read_count..@read_count] + _rest.remaining() == wanted
+
     if not @accept(keyword) { fail @problem("expected `{phrase}`") }
   }
 }

@@ -1,7 +1,8 @@
 // What a description says, for the claims about compiling. This is README.md's language, stated as
 // facts about the words of each line. None of it runs, and it calls none of the compiler's code.
 
-import ./check { Letters }
+import ./arithmetic { Method }
+import ./check { Check, Expected, Letters }
 import ./grouping { GroupSize }
 import ./layout { Field }
 
@@ -12,6 +13,49 @@ pub type Words = List<Word>
 pub spec fn statements(description: [u8]) -> [Words] {
   unmarked = description.strip_prefix("\u{feff}") else description
   unmarked.parts('\n').map(line => line.cut('#').0.word_list()).filter(words => words.size > 0)
+}
+
+// What a line is about. `usual` is a `use` line with no `when`, and `change` is `replace` or
+// `never`.
+pub type Kind =
+  | name
+  | field
+  | groups
+  | letters
+  | check
+  | over
+  | method
+  | modulus
+  | expected
+  | change
+  | usual
+  | exception
+  | unknown
+
+pub spec fn kind(words: [Word]) -> Kind {
+  keyword = words.first() else return :unknown
+  if keyword == "country" { return :name }
+  if keyword == "field" { return :field }
+  if keyword == "groups" { return :groups }
+  if keyword == "letters" { return :letters }
+  if keyword == "check" { return :check }
+  if keyword == "over" { return :over }
+  if keyword == "weights" or keyword == "as" { return :method }
+  if keyword == "modulus" { return :modulus }
+  if keyword == "expect" { return :expected }
+  if keyword == "replace" or keyword == "never" { return :change }
+  if keyword == "unchecked" { return :exception }
+  if keyword != "use" { return :unknown }
+  if words.size > 2 and words[2..].has("when") { :exception } else { :usual }
+}
+
+pub spec fn of_kind(lines: [Words], wanted: Kind) -> [Words] {
+  lines.filter(words => kind(words) == wanted)
+}
+
+// Whether the line belongs below a `check` line.
+pub spec fn is_check_part(words: [Word]) -> Bool {
+  kind(words) is :over | :method | :modulus | :expected | :change
 }
 
 // country New Veldoria
@@ -82,6 +126,93 @@ pub spec fn gives_values(word: [u8], letters: Letters) -> Bool {
         and says_number(first, value - (Int(c) - Int(character_range(named).0[0])))
     }
   }
+}
+
+// A `check` line and those below it. `fields` has the fields' names.
+pub spec fn says_check(block: [Words], fields: [Word], compiled: Check) -> Bool {
+  block.size > 0
+    and block[0].size == 2
+    and compiled.name == block[0][1]
+    and (of_kind(block, :over) is [over] and says_over(over, fields, compiled.over))
+    and (of_kind(block, :method) is [method] and says_method(method, compiled.formula.method))
+    and (of_kind(block, :modulus) is [modulus] and says_modulus(modulus, compiled.formula.modulus))
+    and (of_kind(block, :expected) is [expected]
+      and says_expected(expected, fields, compiled.expected))
+    and says_changes(of_kind(block, :change), compiled.expected)
+}
+
+// over bank branch account
+pub spec fn says_over(words: [Word], fields: [Word], over: [Size]) -> Bool {
+  words.size == over.size + 1 and every at, index in over { is_named(fields, index, words[at + 1]) }
+}
+
+// weights 2 1 from right adding digits
+// as one number
+pub spec fn says_method(words: [Word], method: Method) -> Bool {
+  :weighted(weights) = method
+    else return words.size == 3 and words[0] == "as" and words[1] == "one" and words[2] == "number"
+
+  end = weights.cycle.size + 1
+  words.size == end + (if weights.adds_digits { 4 } else { 2 })
+    and words[0] == "weights"
+    and (every at, weight in weights.cycle { says_number(words[at + 1], weight) })
+    and words[end] == "from"
+    and (if weights.start is :left { words[end + 1] == "left" } else { words[end + 1] == "right" })
+    and (not weights.adds_digits or (words[end + 2] == "adding" and words[end + 3] == "digits"))
+}
+
+// modulus 11
+pub spec fn says_modulus(words: [Word], modulus: Int) -> Bool {
+  words.size == 2 and says_number(words[1], modulus)
+}
+
+// expect remainder 1
+// expect key = remainder
+// expect key = 11 - remainder
+pub spec fn says_expected(words: [Word], fields: [Word], expected: Expected) -> Bool {
+  match expected {
+    :remainder(wanted) =>
+      words.size == 3 and words[1] == "remainder" and says_number(words[2], wanted)
+    :key(key) => words.size >= 4
+      and is_named(fields, key.field, words[1])
+      and words[2] == "="
+      and words[words.size - 1] == "remainder"
+      and if key.subtract_from is some(top) {
+        words.size == 6 and says_number(words[3], top) and words[4] == "-"
+      } else {
+        words.size == 4
+      }
+  }
+}
+
+// A key has one replacement for each of these lines, and no others.
+pub spec fn says_changes(lines: [Words], expected: Expected) -> Bool {
+  :key(key) = expected else return lines.size == 0
+  changes = key.replacements.entry_list()
+  lines.size == changes.size
+    and every at, change in changes { says_change(lines[at], change.key, change.value) }
+}
+
+// replace 11 with 0
+// never 10
+pub spec fn says_change(words: [Word], plain: Int, written: Int?) -> Bool {
+  words.size >= 2
+    and says_number(words[1], plain)
+    and if written is some(other) {
+      words.size == 4
+        and words[0] == "replace"
+        and words[2] == "with"
+        and says_number(words[3], other)
+    } else {
+      words.size == 2 and words[0] == "never"
+    }
+}
+
+// Whether `index` is the first with this name.
+pub spec fn is_named(names: [Word], index: Int, name: [u8]) -> Bool {
+  0 <= index < names.size
+    and names[index] == name
+    and every earlier in 0..index { names[earlier] != name }
 }
 
 pub spec fn says_number(word: [u8], number: Int) -> Bool {
