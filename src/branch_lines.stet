@@ -4,6 +4,7 @@ import ./branches { Condition, Range }
 import ./check_lines { find_field }
 import ./layout { Field, Layout }
 import ./lines { BadDescription, Line, range_ends }
+import ./meaning { Word }
 
 // bank 012 and branch 0100-0199 0250
 pub fn read_conditions(edit line: Line, layout: Layout) -> List<Condition> fails BadDescription {
@@ -11,30 +12,88 @@ pub fn read_conditions(edit line: Line, layout: Layout) -> List<Condition> fails
     every condition in result { condition.field < layout.fields.size }
   }
 
+  claim if succeeds {
+    line.read_count >= old line.read_count
+      and meaning.says_conditions(
+        line.words[old line.read_count..line.read_count],
+        layout.names(),
+        result,
+      )
+  }
+
   var conditions = List<Condition>()
   loop {
-    name = line.word("a field's name")
-    index = find_field(layout, name, line)
-    field = layout.field(index)
-    if field.stretch > 0 {
-      fail line.problem("`{name}` varies in length, so it can't pick a branch")
+    invariant line.read_count >= old line.read_count
+    invariant if conditions.is_empty() {
+      line.read_count == old line.read_count
+    } else {
+      line.read_count > old line.read_count
+        and line.words[line.read_count - 1] == "and"
+        and meaning.says_conditions(
+          line.words[old line.read_count..line.read_count - 1],
+          layout.names(),
+          conditions,
+        )
     }
 
-    if conditions.any(earlier => earlier.field == index) {
-      fail line.problem("`{name}` is named twice")
-    }
-
-    var ranges: List<Range> = [read_range(edit line, field)]
-    while not line.is_done() and not line.is_next("and") {
-      ranges.push(read_range(edit line, field))
-    }
-
-    conditions.push(Condition { field: index, ranges })
+    spec start = line.read_count
+    spec before = conditions
+    conditions.push(read_condition(edit line, layout, conditions))
+    proof one_more_condition(
+      line.words[old line.read_count..line.read_count],
+      start - old line.read_count,
+      layout.names(),
+      before,
+      conditions[conditions.size - 1],
+    )
     if not line.accept("and") { return conditions }
   }
 }
 
+fn read_condition(edit line: Line, layout: Layout, earlier: [Condition]) -> Condition
+    fails BadDescription {
+  claim if succeeds {
+    line.read_count > old line.read_count
+      and result.field < layout.fields.size
+      and meaning.says_condition(
+        line.words[old line.read_count..line.read_count],
+        layout.names(),
+        result,
+      )
+  }
+
+  name = line.word("a field's name")
+  index = find_field(layout, name, line)
+  field = layout.field(index)
+  if field.stretch > 0 {
+    fail line.problem("`{name}` varies in length, so it can't pick a branch")
+  }
+
+  if earlier.any(condition => condition.field == index) {
+    fail line.problem("`{name}` is named twice")
+  }
+
+  var ranges: List<Range> = [read_range(edit line, field)]
+  while not line.is_done() and not line.is_next("and") {
+    invariant line.read_count == old line.read_count + 1 + ranges.size and ranges.size > 0
+    invariant every at, range in ranges {
+      meaning.says_range(line.words[old line.read_count + 1 + at], range)
+    }
+
+    ranges.push(read_range(edit line, field))
+  }
+
+  Condition { field: index, ranges }
+}
+
 fn read_range(edit line: Line, field: Field) -> Range fails BadDescription {
+  proved require field.is_plain()
+
+  claim if succeeds {
+    line.read_count == old line.read_count + 1
+      and meaning.says_range(line.words[old line.read_count], result)
+  }
+
   word = line.word("a value or a range of `{field.name}`")
   (low, high) = range_ends(word)
   if not is_value(field, low) or not is_value(field, high) {
@@ -42,9 +101,30 @@ fn read_range(edit line: Line, field: Field) -> Range fails BadDescription {
   }
 
   if low > high { fail line.problem("`{word}` runs backward") }
+  prove low.size > 0 or word != "and"
+  prove low.size == 0 or field.permits(0, low[0])
   Range { low: copy low.bytes, high: copy high.bytes }
 }
 
 fn is_value(field: Field, value: [u8]) -> Bool {
   value.size == field.size and every at, c in value { field.allows(at, c) }
+}
+
+proof fn one_more_condition(
+  words: [Word],
+  start: Int,
+  fields: [Word],
+  before: [Condition],
+  last: Condition,
+) {
+  require 0 <= start <= words.size, meaning.says_condition(words[start..], fields, last)
+  require if before.size == 0 {
+    start == 0
+  } else {
+    start > 0
+      and words[start - 1] == "and"
+      and meaning.says_conditions(words[..start - 1], fields, before)
+  }
+
+  claim meaning.says_conditions(words, fields, before + [last])
 }

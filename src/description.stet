@@ -281,18 +281,29 @@ fn Draft.read_check(edit self, edit line: Line) fails BadDescription {
   @checks.push(CheckDraft.new(name, line))
 }
 
-fn Draft.find_check(self, name: Str) -> Size? { @checks.find_where(draft => draft.name == name) }
+fn Draft.find_check(self, name: Str) -> Size? {
+  claim if result is some(index) { meaning.is_named(@check_names(), index, name) }
+
+  @checks.find_where(draft => draft.name == name)
+}
 
 // use first second
 // use old when branch 0100-0199
 fn Draft.read_use(edit self, edit line: Line) fails BadDescription {
-  var checks = List<Size>()
-  while checks.is_empty() or not (line.is_done() or line.is_next("when")) {
-    name = line.word("a check's name")
-    index = @find_check(name) else fail line.problem("there's no check `{name}` above this line")
-    checks.push_unique(index)
+  proved require line.read_count == 1 and line.words[0] == "use"
+
+  claim if succeeds and line.is_done() {
+    if meaning.kind(line.words) is :exception {
+      @usual == old @usual and @adds_exception(old @exceptions, line.words)
+    } else {
+      old @usual is none
+        and @exceptions == old @exceptions
+        and @usual is some(used)
+        and meaning.says_use(line.words, @check_names(), used)
+    }
   }
 
+  checks = @read_check_names(edit line)
   if not line.is_done() { return @read_exception(edit line, checks) }
   if @usual is not none {
     fail line.problem("there's already a `use` line with no `when`")
@@ -301,9 +312,52 @@ fn Draft.read_use(edit self, edit line: Line) fails BadDescription {
   @usual = checks
 }
 
+// Reads the names on a `use` line, up to any `when`.
+fn Draft.read_check_names(self, edit line: Line) -> List<Size> fails BadDescription {
+  proved require line.read_count == 1
+
+  claim if succeeds {
+    every index in result { index < @checks.size }
+  }
+
+  claim if succeeds {
+    meaning.says_use(line.words[..line.read_count], @check_names(), result)
+      and (every at in 2..line.read_count { line.words[at] != "when" })
+      and (line.is_done() or line.words[line.read_count] == "when")
+  }
+
+  var checks = List<Size>()
+  while checks.is_empty() or not (line.is_done() or line.is_next("when")) {
+    invariant line.read_count >= 1 and checks.is_empty() == (line.read_count == 1)
+    invariant meaning.are_named(
+      @check_names(),
+      checks,
+      meaning.once_each(line.words[1..line.read_count]),
+    )
+    invariant every at in 2..line.read_count { line.words[at] != "when" }
+
+    spec before = line.words[1..line.read_count]
+    name = line.word("a check's name")
+    index = @find_check(name) else fail line.problem("there's no check `{name}` above this line")
+    proof one_more_name(@check_names(), checks, before, index, name)
+    prove line.words[1..line.read_count] == before + [name]
+    checks.push_unique(index)
+  }
+
+  checks
+}
+
 // Reads from `when` to the end of a `use` or an `unchecked` line.
 fn Draft.read_exception(edit self, edit line: Line, take checks: List<Size>) fails BadDescription {
   proved require every index in checks { index < @checks.size }
+  proved require line.read_count == meaning.when_at(line.words)
+  proved require if line.words[0] == "unchecked" {
+    checks.size == 0
+  } else {
+    meaning.says_use(line.words[..line.read_count], @check_names(), checks)
+  }
+
+  claim if succeeds and line.is_done() { @adds_exception(old @exceptions, line.words) }
 
   line.demand("when")
   exception = Exception { conditions: branch_lines.read_conditions(edit line, @layout), checks }

@@ -2,6 +2,7 @@
 // facts about the words of each line. None of it runs, and it calls none of the compiler's code.
 
 import ./arithmetic { Method }
+import ./branches { Condition, Exception, Range }
 import ./check { Check, Expected, Letters }
 import ./grouping { GroupSize }
 import ./layout { Field }
@@ -143,7 +144,7 @@ pub spec fn says_check(block: [Words], fields: [Word], compiled: Check) -> Bool 
 
 // over bank branch account
 pub spec fn says_over(words: [Word], fields: [Word], over: [Size]) -> Bool {
-  words.size == over.size + 1 and every at, index in over { is_named(fields, index, words[at + 1]) }
+  words.size > 1 and are_named(fields, over, words[1..])
 }
 
 // weights 2 1 from right adding digits
@@ -206,6 +207,74 @@ pub spec fn says_change(words: [Word], plain: Int, written: Int?) -> Bool {
     } else {
       words.size == 2 and words[0] == "never"
     }
+}
+
+// use first second
+pub spec fn says_use(words: [Word], checks: [Word], used: [Size]) -> Bool {
+  words.size > 1 and are_named(checks, used, once_each(words[1..]))
+}
+
+// use old when bank 07
+// unchecked when branch 900-999
+pub spec fn says_exception(
+  words: [Word],
+  fields: [Word],
+  checks: [Word],
+  exception: Exception,
+) -> Bool {
+  at = when_at(words)
+  0 < at < words.size
+    and words[at] == "when"
+    and (if words[0] == "unchecked" {
+      exception.checks.size == 0
+    } else {
+      says_use(words[..at], checks, exception.checks)
+    })
+    and says_conditions(words[at + 1..], fields, exception.conditions)
+}
+
+// The word after `use` is a check's name, even if it's `when`.
+pub spec fn when_at(words: [Word]) -> Int {
+  if words.size < 2 or words[0] == "unchecked" { return 1 }
+  2 + (words[2..].find_where(word => word == "when") else 0)
+}
+
+// bank 07 and branch 100-199 250
+pub spec fn says_conditions(words: [Word], fields: [Word], conditions: [Condition]) -> Bool {
+  decreases conditions.size
+
+  last = conditions.last() else return false
+  start = words.size - last.ranges.size - 1
+  if start < 0 or not says_condition(words[start..], fields, last) { return false }
+  if conditions.size == 1 { return start == 0 }
+  start > 0
+    and words[start - 1] == "and"
+    and says_conditions(words[..start - 1], fields, conditions[..conditions.size - 1])
+}
+
+// branch 100-199 250
+pub spec fn says_condition(words: [Word], fields: [Word], condition: Condition) -> Bool {
+  words.size == condition.ranges.size + 1 > 1
+    and is_named(fields, condition.field, words[0])
+    and every at, range in condition.ranges { says_range(words[at + 1], range) }
+}
+
+pub spec fn says_range(word: [u8], range: Range) -> Bool {
+  word != "and" and range.low == low_end(word) and range.high == high_end(word)
+}
+
+// The words in order, without any that repeats an earlier one.
+pub spec fn once_each(words: [Word]) -> [Word] {
+  claim every word in words { result.has(word) }
+  claim every word in result { words.has(word) }
+
+  last = words.last() else return []
+  before = words[..words.size - 1]
+  if before.has(last) { once_each(before) } else { once_each(before) + [last] }
+}
+
+pub spec fn are_named(names: [Word], indexes: [Size], wanted: [Word]) -> Bool {
+  indexes.size == wanted.size and every at, index in indexes { is_named(names, index, wanted[at]) }
 }
 
 // Whether `index` is the first with this name.

@@ -35,3 +35,25 @@ proof fn one_more_word(words: [Word], word: [u8], before: [u8], after: [u8]) {
 
   claim meaning.says_characters(words + [word], after)
 }
+
+spec fn Draft.check_names(self) -> [Word] { @checks.map(draft => draft.name.bytes) }
+
+spec fn Draft.adds_exception(self, before: [Exception], words: [Word]) -> Bool {
+  added = @exceptions.last() else return false
+  @exceptions == before + [added]
+    and meaning.says_exception(words, @layout.names(), @check_names(), added)
+}
+
+proof fn one_more_name(names: [Word], used: [Size], words: [Word], index: Size, name: [u8]) {
+  require meaning.are_named(names, used, meaning.once_each(words)),
+    meaning.is_named(names, index, name)
+
+  claim meaning.are_named(
+    names,
+    if used.has(index) { used } else { used + [index] },
+    meaning.once_each(words + [name]),
+  )
+
+  prove used.has(index) == meaning.once_each(words).has(name)
+  prove used.has(index) == words.has(name)
+}
