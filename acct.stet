@@ -8,6 +8,7 @@ import ./src/description
 import ./src/grouping
 import ./src/layout
 import ./src/lines { BadDescription }
+import ./src/meaning
 import ./src/scheme { Fault, Scheme }
 import ./src/slips { Slip }
 import ./src/typing
@@ -37,6 +38,9 @@ pub type Country { scheme: Scheme }
 // UTF-8 would abort the caller.
 export fn Country.compile(text: [u8]) -> Country fails BadDescription {
   claim terminates
+
+  // A description is either refused, or compiled to just what it says.
+  claim if succeeds { meaning.describes(meaning.statements(text), result.scheme) }
 
   Country { scheme: description.compile(text) }
 }

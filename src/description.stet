@@ -3,14 +3,14 @@
 part proofs/description
 
 import ./branch_lines
-import ./branches { Branches, Exception }
+import ./branches { Branches, Condition, Exception }
 import ./check { Check, Letters }
 import ./check_lines { CheckDraft }
 import ./grouping { GroupSize }
 import ./hiding
 import ./layout { Field, Layout, Pattern }
 import ./lines { Amount, BadDescription, Line, range_ends }
-import ./meaning { Word }
+import ./meaning { Word, Words, of_kind }
 import ./scheme { Scheme }
 
 // What the lines so far have said.
@@ -30,17 +30,27 @@ type Draft {
   claim every exception in @exceptions { exception.suits(@layout.fields.size, @checks.size) }
 
 pub fn compile(description: [u8]) -> Scheme fails BadDescription {
+  claim if succeeds { meaning.describes(meaning.statements(description), result) }
+
   var draft = Draft {}, statements = lines.split(description)
-  for edit line in statements {
+  spec said = statements.map(line => line.words)
+  for at, edit line in statements {
+    invariant draft.is_faithful(said[..at])
+
+    spec before = draft
     draft.read_line(edit line)
     line.finish()
+    proof stays_faithful(before, said[..at], line.words, draft)
+    prove said[..at + 1] == said[..at] + [line.words]
   }
 
-  draft.finish()
+  draft.finish(proof_only(said))
 }
 
 fn Draft.read_line(edit self, edit line: Line) fails BadDescription {
   proved require line.read_count == 0
+
+  claim if succeeds and line.is_done() { follows(old self, line.words, self) }
 
   keyword = line.word("a keyword")
   if check_lines.is_keyword(keyword) {
@@ -65,21 +75,33 @@ fn Draft.read_line(edit self, edit line: Line) fails BadDescription {
   }
 }
 
-fn Draft.finish(take self) -> Scheme fails BadDescription {
+// `said` has the words of all the lines.
+fn Draft.finish(take self, said: ProofOnly<List<Words>>) -> Scheme fails BadDescription {
+  proved require @is_faithful(said)
+
+  claim if succeeds { meaning.describes(said, result) }
+
   name = @name else fail BadDescription { line: 0, message: "there's no `country` line" }
   if @layout.fields.is_empty() {
     fail BadDescription { line: 0, message: "there are no fields" }
   }
 
+  spec whole = self
   branches = Branches { exceptions: @exceptions, usual: @usual else [] }
   var checks = List<Check>()
   for index, draft in @checks {
+    invariant checks.size == index and every done, each in checks {
+      each.name == whole.checks[done].name
+        and meaning.says_check(whole.checks[done].source, whole.layout.names(), each)
+    }
+
     checks.push(draft.finish(@layout, @letters))
 
     // A forgotten `use` would let every number through as unchecked.
     if not branches.uses(index) { fail draft.problem("isn't named in any `use` line") }
   }
 
+  prove checks.map(each => each.name.bytes) == whole.check_names()
   Scheme.new(name, @layout, @groups, @letters, checks, branches)
 }
 
@@ -100,11 +122,7 @@ fn Draft.read_country(edit self, edit line: Line) fails BadDescription {
 fn Draft.read_field(edit self, edit line: Line) fails BadDescription {
   proved require line.read_count == 1
 
-  claim if succeeds and line.is_done() {
-    @layout.fields.last() is some(added)
-      and @layout.fields == old @layout.fields + [added]
-      and meaning.says_field(line.words, added)
-  }
+  claim if succeeds and line.is_done() { @adds_field(old @layout.fields, line.words) }
 
   name = line.word("the field's name")
   field = if line.accept("is") {
@@ -276,6 +294,10 @@ fn add_letters(edit letters: Letters, word: Str, line: Line) fails BadDescriptio
 
 // check main
 fn Draft.read_check(edit self, edit line: Line) fails BadDescription {
+  proved require line.read_count == 1 and line.words[0] == "check"
+
+  claim if succeeds and line.is_done() { @adds_check(old @checks, line.words) }
+
   name = line.word("the check's name")
   if @find_check(name) is not none { fail line.problem("there's already a check `{name}`") }
   @checks.push(CheckDraft.new(name, line))

@@ -6,6 +6,7 @@ import ./branches { Condition, Exception, Range }
 import ./check { Check, Expected, Letters }
 import ./grouping { GroupSize }
 import ./layout { Field }
+import ./scheme { Scheme }
 
 pub type Word = List<u8>
 pub type Words = List<Word>
@@ -14,6 +15,69 @@ pub type Words = List<Word>
 pub spec fn statements(description: [u8]) -> [Words] {
   unmarked = description.strip_prefix("\u{feff}") else description
   unmarked.parts('\n').map(line => line.cut('#').0.word_list()).filter(words => words.size > 0)
+}
+
+// Whether the scheme has all that these lines say, and nothing else.
+pub spec fn describes(lines: [Words], compiled: Scheme) -> Bool {
+  fields = compiled.layout.names()
+  checks = compiled.checks.map(each => each.name.bytes)
+  blocks = check_blocks(lines)
+  are_in_place(lines)
+    and (of_kind(lines, :name) is [words] and says_name(words, compiled.name))
+    and says_fields(of_kind(lines, :field), compiled.layout.fields)
+    and says_any_groups(of_kind(lines, :groups), compiled.groups)
+    and says_letters(letter_words(lines), compiled.letters)
+    and blocks.size == compiled.checks.size
+    and (every at, each in compiled.checks { says_check(blocks[at], fields, each) })
+    and says_usual(of_kind(lines, :usual), checks, compiled.branches.usual)
+    and says_exceptions(of_kind(lines, :exception), fields, checks, compiled.branches.exceptions)
+}
+
+// Each line begins with a keyword, and a check's lines come straight after its `check` line.
+pub spec fn are_in_place(lines: [Words]) -> Bool {
+  every at, words in lines {
+    kind(words) is not :unknown
+      and (not is_check_part(words) or (at > 0 and is_in_check(lines[at - 1])))
+  }
+}
+
+// Each `check` line, with the lines that belong to it.
+pub spec fn check_blocks(lines: [Words]) -> [List<Words>] {
+  last = lines.last() else return []
+  blocks = check_blocks(lines[..lines.size - 1])
+  if kind(last) is :check { return blocks + [[last]] }
+  if not is_check_part(last) or blocks.size == 0 { return blocks }
+  blocks.with_item_at(blocks.size - 1, blocks[blocks.size - 1] + [last])
+}
+
+// All that follows `letters`, on any line.
+pub spec fn letter_words(lines: [Words]) -> [Word] {
+  last = lines.last() else return []
+  letter_words(lines[..lines.size - 1]) + if kind(last) is :letters { last[1..] } else { [] }
+}
+
+pub spec fn says_fields(lines: [Words], fields: [Field]) -> Bool {
+  lines.size == fields.size and every at, field in fields { says_field(lines[at], field) }
+}
+
+pub spec fn says_any_groups(lines: [Words], groups: [GroupSize]) -> Bool {
+  if groups.size == 0 { return lines.size == 0 }
+  lines is [words] and says_groups(words, groups)
+}
+
+pub spec fn says_usual(lines: [Words], checks: [Word], usual: [Size]) -> Bool {
+  if lines.size == 0 { return usual.size == 0 }
+  lines is [words] and says_use(words, checks, usual)
+}
+
+pub spec fn says_exceptions(
+  lines: [Words],
+  fields: [Word],
+  checks: [Word],
+  exceptions: [Exception],
+) -> Bool {
+  lines.size == exceptions.size
+    and every at, exception in exceptions { says_exception(lines[at], fields, checks, exception) }
 }
 
 // What a line is about. `usual` is a `use` line with no `when`, and `change` is `replace` or
@@ -58,6 +122,8 @@ pub spec fn of_kind(lines: [Words], wanted: Kind) -> [Words] {
 pub spec fn is_check_part(words: [Word]) -> Bool {
   kind(words) is :over | :method | :modulus | :expected | :change
 }
+
+pub spec fn is_in_check(words: [Word]) -> Bool { kind(words) is :check or is_check_part(words) }
 
 // country New Veldoria
 pub spec fn says_name(words: [Word], name: [u8]) -> Bool {

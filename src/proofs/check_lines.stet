@@ -98,3 +98,10 @@ proof fn stays_faithful(before: CheckDraft, words: [Word], after: CheckDraft, fi
     after.expected,
   )
 }
+
+// A later field doesn't change what a name stands for.
+pub proof fn more_fields(draft: CheckDraft, fields: [Word], more: [Word]) {
+  require draft.is_faithful(fields), fields.is_prefix_of(more)
+
+  claim draft.is_faithful(more)
+}
