@@ -282,7 +282,54 @@ test "one more exception is refused just when an earlier one wholly hides it" (s
   }
 }
 
-// Checking trusts what compiling let through, and would panic on a letter with no value, for one.
+// Returns the line for which a description is refused, or none if it compiles.
+fn refused_line(lines: [Text]) -> Int? {
+  _ = Country.compile(lines.join("\n")) catch refusal { return refusal.line }
+  none
+}
+
+test "a stray word is refused with its line, counting blank lines and comments" (seed: u32) {
+  var rng = random.new(seed), lines = List<Text>()
+  for line in draw_trial(edit rng).land.description().lines() {
+    lines.push(line)
+    if rng.below(3) == 0 { lines.push(pick(edit rng, ["", " \t\r", "# use nothing"])) }
+  }
+
+  expect refused_line(lines) is none
+  for at, line in lines {
+    // Any word may be part of a name.
+    if line.is_blank() or line.starts_with("#") or line.starts_with("country") { continue }
+    var words: List<Text> = line.words().map(word => copy word), faulty = copy lines
+    words.insert(rng.below(words.size + 1), "?")
+    faulty[at] = words.join(" ")
+    expect refused_line(faulty) == at + 1
+  }
+}
+
+test "a check that's never used, or lacks a line that its key needs, is refused" (seed: u32) {
+  var rng = random.new(seed)
+  land = draw_trial(edit rng).land
+  lines: List<Text> = land.description().lines().map(line => copy line)
+  for index, sum in land.sums {
+    check_line = 1 + (lines.find("check c{index}") else panic("each check has a line"))
+    var unused = copy land
+    unused.usual.retain(other => other != index)
+    for edit rule in unused.rules { rule.sums.retain(other => other != index) }
+    expect Country.compile(unused.description()) fails refusal and refusal.line == check_line
+
+    :key(key) = sum.answer else continue
+    for plain, _ in key.changes {
+      var lacking = copy land
+      if edit lacking.sums[index].answer is :key(fewer) { _ = fewer.changes.swap_remove(plain) }
+      if land.spellings(key.field, plain).is_empty() {
+        expect Country.compile(lacking.description()) fails refusal and refusal.line == check_line
+      } else {
+        expect Country.compile(lacking.description()) succeeds
+      }
+    }
+  }
+}
+
 test "a garbled description is either refused or safe to use" (seed: u32) {
   var rng = random.new(seed)
   trial = draw_trial(edit rng)
