@@ -113,7 +113,6 @@ fn Country.account(self, number: [u8], parts: [List<u8>]) -> Account {
     grouping.in_groups(number, @scheme.groups)
   }
 
-  prove every c in grouped.filter(c => c != ' ') { c < 128 }
   prove fields.flat_map(field => field.value.bytes) == number by {
     flat_map_same(fields, field => field.value.bytes, parts, part => part)
   }
@@ -126,7 +125,6 @@ fn as_text(characters: [u8]) -> Text {
 
   claim result.bytes == characters
 
-  proof utf8_ascii(characters)
   copy characters.utf8() else panic("a number's characters are ASCII")
 }
 

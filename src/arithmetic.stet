@@ -53,9 +53,6 @@ pub fn Formula.trace(self, values: [Amount]) -> Trace {
   var before = List<Amount>.filled(values.size + 1, 0)
   for index, value in values {
     invariant before.size == values.size + 1
-    invariant every done in 0..=index {
-      before[done] == exact_prefix(@method, values, done) % @modulus
-    }
 
     proof step_forward(self, values, index)
     before[index + 1] = @apply(@step(value, index, values.size), before[index])
@@ -63,7 +60,6 @@ pub fn Formula.trace(self, values: [Amount]) -> Trace {
 
   var after = List.filled(values.size + 1, Step { scale: 1, addend: 0 })
   for index, value in reverse values {
-    invariant after.size == values.size + 1
     invariant every done in index..=values.size { @does_the_rest(after[done], values, done) }
 
     proof step_back(self, values, index)
@@ -84,12 +80,10 @@ pub fn Trace.remainder_with(self, start: Int, written: [Amount]) -> Amount {
   if not 0 <= start <= count - written.size { panic("an edit stays inside the run") }
 
   spec changed = edited(@values, start, written)
-  proof same_start(@formula.method, @values, changed, start)
   var remainder = @before[start]
   for offset, value in written {
     invariant remainder == exact_prefix(@formula.method, changed, start + offset) % @formula.modulus
 
-    proof step_forward(@formula, changed, start + offset)
     remainder = @formula.apply(@formula.step(value, start + offset, count), remainder)
   }
 

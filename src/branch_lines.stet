@@ -4,7 +4,7 @@ import ./branches { Condition, Range }
 import ./check_lines { find_field }
 import ./layout { Field, Layout }
 import ./lines { BadDescription, Line, range_ends }
-import ./meaning { Word }
+import ./meaning
 
 // bank 012 and branch 0100-0199 0250
 pub fn read_conditions(edit line: Line, layout: Layout) -> List<Condition> fails BadDescription {
@@ -23,7 +23,6 @@ pub fn read_conditions(edit line: Line, layout: Layout) -> List<Condition> fails
 
   var conditions = List<Condition>()
   loop {
-    invariant line.read_count >= old line.read_count
     invariant if conditions.is_empty() {
       line.read_count == old line.read_count
     } else {
@@ -36,16 +35,7 @@ pub fn read_conditions(edit line: Line, layout: Layout) -> List<Condition> fails
         )
     }
 
-    spec start = line.read_count
-    spec before = conditions
     conditions.push(read_condition(edit line, layout, conditions))
-    proof one_more_condition(
-      line.words[old line.read_count..line.read_count],
-      start - old line.read_count,
-      layout.names(),
-      before,
-      conditions[conditions.size - 1],
-    )
     if not line.accept("and") { return conditions }
   }
 }
@@ -76,9 +66,6 @@ fn read_condition(edit line: Line, layout: Layout, earlier: [Condition]) -> Cond
   var ranges: List<Range> = [read_range(edit line, field)]
   while not line.is_done() and not line.is_next("and") {
     invariant line.read_count == old line.read_count + 1 + ranges.size and ranges.size > 0
-    invariant every at, range in ranges {
-      meaning.says_range(line.words[old line.read_count + 1 + at], range)
-    }
 
     ranges.push(read_range(edit line, field))
   }
@@ -101,30 +88,9 @@ fn read_range(edit line: Line, field: Field) -> Range fails BadDescription {
   }
 
   if low > high { fail line.problem("`{word}` runs backward") }
-  prove low.size > 0 or word != "and"
-  prove low.size == 0 or field.permits(0, low[0])
   Range { low: copy low.bytes, high: copy high.bytes }
 }
 
 fn is_value(field: Field, value: [u8]) -> Bool {
   value.size == field.size and every at, c in value { field.allows(at, c) }
-}
-
-proof fn one_more_condition(
-  words: [Word],
-  start: Int,
-  fields: [Word],
-  before: [Condition],
-  last: Condition,
-) {
-  require 0 <= start <= words.size, meaning.says_condition(words[start..], fields, last)
-  require if before.size == 0 {
-    start == 0
-  } else {
-    start > 0
-      and words[start - 1] == "and"
-      and meaning.says_conditions(words[..start - 1], fields, before)
-  }
-
-  claim meaning.says_conditions(words, fields, before + [last])
 }

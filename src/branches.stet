@@ -85,8 +85,4 @@ pub proof fn same_branch(branches: Branches, parts: [List<u8>], field: Size, cha
   require field < parts.size, not branches.looks_at(field)
 
   claim branches.applicable(parts.with_item_at(field, changed)) == branches.applicable(parts)
-
-  prove every exception in branches.exceptions {
-    exception.is_met(parts.with_item_at(field, changed)) == exception.is_met(parts)
-  }
 }

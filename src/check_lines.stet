@@ -108,7 +108,6 @@ fn read_weights(edit line: Line) -> Weights fails BadDescription {
   var cycle: List<Amount> = [line.amount("a weight")]
   while not line.accept("from") {
     invariant line.read_count == cycle.size + 1
-    invariant every at, weight in cycle { meaning.says_number(line.words[at + 1], weight) }
 
     cycle.push(line.amount("`from left` or `from right`"))
   }

@@ -41,7 +41,6 @@ pub fn compile(description: [u8]) -> Scheme fails BadDescription {
     draft.read_line(edit line)
     line.finish()
     proof stays_faithful(before, said[..at], line.words, draft)
-    prove said[..at + 1] == said[..at] + [line.words]
   }
 
   draft.finish(proof_only(said))
@@ -178,9 +177,6 @@ fn open_field(name: Str, edit line: Line) -> Field fails BadDescription {
 
       allowed.push_unique(c)
     }
-
-    proof one_more_word(words[..index], word, before, allowed)
-    prove words[..index + 1] == words[..index] + [word]
   }
 
   Field { name, size, stretch, pattern: :any_of(allowed) }
@@ -224,16 +220,7 @@ fn parse_characters(word: Str) -> List<u8>? {
   if not ('0' <= first <= last <= '9' or 'A' <= first <= last <= 'Z') { return none }
 
   var range = List<u8>()
-  for c in first..=last {
-    invariant range.size == c - first and every at, earlier in range { earlier == first + at }
-
-    range.push(c)
-  }
-
-  prove every c: u8 {
-    if first <= c <= last { range[c - first] == c }
-  }
-
+  for c in first..=last { range.push(c) }
   range
 }
 
@@ -261,9 +248,7 @@ fn Draft.read_letters(edit self, edit line: Line) fails BadDescription {
   for index, word in words {
     invariant are_added(words[..index], old @letters, @letters)
 
-    spec before = @letters
     add_letters(edit @letters, word, line)
-    proof adding_twice(words[..index], [word], old @letters, before, @letters)
   }
 }
 
@@ -350,19 +335,14 @@ fn Draft.read_check_names(self, edit line: Line) -> List<Size> fails BadDescript
 
   var checks = List<Size>()
   while checks.is_empty() or not (line.is_done() or line.is_next("when")) {
-    invariant line.read_count >= 1 and checks.is_empty() == (line.read_count == 1)
     invariant meaning.are_named(
       @check_names(),
       checks,
       meaning.once_each(line.words[1..line.read_count]),
     )
-    invariant every at in 2..line.read_count { line.words[at] != "when" }
 
-    spec before = line.words[1..line.read_count]
     name = line.word("a check's name")
     index = @find_check(name) else fail line.problem("there's no check `{name}` above this line")
-    proof one_more_name(@check_names(), checks, before, index, name)
-    prove line.words[1..line.read_count] == before + [name]
     checks.push_unique(index)
   }
 

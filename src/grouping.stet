@@ -18,7 +18,6 @@ pub fn in_groups(number: [u8], sizes: [GroupSize]) -> List<u8> {
     invariant grouped + cut_up(number[at..], room, sizes[group..])
       == cut_up(number, sizes[0], sizes)
 
-    proof one_step(number[at..], room, sizes[group..])
     if room == 0 {
       if group + 1 < sizes.size { group += 1 }
       room = sizes[group]
@@ -65,21 +64,4 @@ spec fn cut_up(number: [u8], room: Size, sizes: [GroupSize]) -> [u8] {
   if number.size <= room { return number }
   later = if sizes.size > 1 { sizes[1..] } else { sizes }
   number[..room] + [' '] + cut_up(number[room..], later[0], later)
-}
-
-proof fn one_step(number: [u8], room: Size, sizes: [GroupSize]) {
-  spec later = if sizes.size > 1 { sizes[1..] } else { sizes }
-
-  require number.size > 0, sizes.size > 0
-  decreases Int(room == 0)
-
-  claim if room > 0 {
-    cut_up(number, room, sizes) == [number[0]] + cut_up(number[1..], room - 1, sizes)
-  }
-
-  claim if room == 0 {
-    cut_up(number, room, sizes) == [' ', number[0]] + cut_up(number[1..], later[0] - 1, later)
-  }
-
-  if room == 0 { one_step(number, later[0], later) }
 }

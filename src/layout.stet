@@ -113,7 +113,6 @@ pub fn Layout.misfits(self, parts: [List<u8>]) -> List<Size> {
   var found = List<Size>(), position: Size = 0
   for index, field in @fields {
     invariant position == @start(number.size, index)
-    invariant found == range_list(0, position).filter(done => @is_misfit(number, done))
     invariant found.is_empty() == every done in 0..index { @fields[done].permits_all(parts[done]) }
 
     for at, c in parts[index] {

@@ -31,6 +31,7 @@ pub fn split(description: [u8]) -> List<Line> fails BadDescription {
   all = unmarked.split('\n').list()
   prove all == unmarked.parts('\n')
   for index, bytes in all {
+    // The lines so far have given just their own words.
     invariant found.map(line => line.words)
       == all[..index].map(line => line.cut('#').0.word_list()).filter(words => words.size > 0)
 

@@ -43,17 +43,6 @@ pub fn Shortcut.new(scheme: Scheme, parts: [List<u8>]) -> Shortcut {
   applicable = scheme.branches.checks_for(parts)
   for at, index in applicable {
     invariant checks.size == at
-    invariant every done in 0..at {
-      applicable[done] < scheme.checks.size
-        and identical(checks[done].check, scheme.checks[applicable[done]])
-    }
-
-    invariant every traced in checks { traced.follows(scheme.letters, parts) }
-    invariant every traced in checks {
-      traced.check.expected is not :key(key) or deciding.has(key.field)
-    }
-
-    invariant every field: Size { deciding.has(field) or not scheme.branches.looks_at(field) }
 
     applied = scheme.check_at(index)
     if applied.expected is :key(key) { deciding.add(key.field) }
@@ -122,12 +111,7 @@ fn TracedCheck.new(applied: Check, letters: Letters, parts: [List<u8>]) -> Trace
   for index, field in applied.over {
     invariant start == covered_values(applied.over[..index], letters, parts).size
     invariant every other: Size { starts.has(other) == applied.over[..index].has(other) }
-    invariant every done in 0..index {
-      starts.get(applied.over[done]) is some(found)
-        and found == covered_values(applied.over[..done], letters, parts).size
-    }
 
-    proof check.around(applied.over, letters, parts, index)
     starts[field] = start
     start += check.part(parts, field).size
   }

@@ -36,7 +36,6 @@ pub fn find(scheme: Scheme, number: [u8]) -> List<Slip> {
   // No slip changes a number's length.
   parts = scheme.layout.split(number) else return []
   first_misfit = scheme.layout.misfits(parts).first()
-  prove if first_misfit is some(misfit) { scheme.layout.is_misfit(number, misfit) }
   search = Search {
     scheme,
     number,
@@ -51,7 +50,6 @@ pub fn find(scheme: Scheme, number: [u8]) -> List<Slip> {
 
     for at, typed in part {
       invariant position == scheme.layout.start(number.size, field) + at
-      invariant lists_before(scheme, number, slips, position)
 
       place = Place { position, field, at }
       position += 1
@@ -99,8 +97,11 @@ fn Search.best_replacement(self, place: Place, typed: u8) -> Outcome {
   field = @scheme.layout.field(place.field)
   characters = field.characters()
   for index, other in characters {
+    // Some character does at least as well as `best`.
     invariant best is :rejected
       or (best is :unchecked and best_outcome(@scheme, @number, place.position) is not :rejected)
+
+    // None so far does better.
     invariant every c in characters[..index] {
       is_no_better(@scheme, @number, place.position, c, best)
     }
@@ -136,7 +137,6 @@ fn Search.outcome(self, place: Place, written: [u8]) -> Outcome {
   }
 
   mended = concat([before, written, after])
-  prove mended == edited(@number, place.position, written)
   match @scheme.judge(mended) {
     :faulty(_) => :rejected
     :unchecked(_) => :unchecked

@@ -43,20 +43,6 @@ spec fn Formula.does_the_rest(self, step: Step, values: [Amount], index: Int) ->
     and step.addend == rest_addend(@method, values, index) % @modulus
 }
 
-proof fn reducing_is_harmless(a: Int, b: Int, c: Int, modulus: Int) {
-  require a >= 0, b >= 0, c >= 0, modulus > 0
-
-  claim (a % modulus * (b % modulus) + c % modulus) % modulus == (a * b + c) % modulus
-}
-
-proof fn prefix_grows(method: Method, values: [Amount], index: Int) {
-  require 0 <= index < values.size
-
-  claim exact_prefix(method, values, index + 1)
-    == exact_prefix(method, values, index) * exact_scale(method, values[index])
-      + exact_addend(method, values[index], index, values.size)
-}
-
 proof fn step_forward(formula: Formula, values: [Amount], index: Int) {
   spec m = formula.modulus
   spec before = exact_prefix(formula.method, values, index)
@@ -68,9 +54,6 @@ proof fn step_forward(formula: Formula, values: [Amount], index: Int) {
 
   claim (before % m * (scale % m) + addend % m) % m
     == exact_prefix(formula.method, values, index + 1) % m
-
-  prefix_grows(formula.method, values, index)
-  reducing_is_harmless(before, scale, addend, m)
 }
 
 proof fn step_back(formula: Formula, values: [Amount], index: Int) {
@@ -86,9 +69,6 @@ proof fn step_back(formula: Formula, values: [Amount], index: Int) {
   claim scale % m * (later_scale % m) % m == rest_scale(formula.method, values, index) % m
   claim (addend % m * (later_scale % m) + later_addend % m) % m
     == rest_addend(formula.method, values, index) % m
-
-  reducing_is_harmless(scale, later_scale, 0, m)
-  reducing_is_harmless(addend, later_scale, later_addend, m)
 }
 
 proof fn total_splits(method: Method, values: [Amount], index: Int) {
@@ -99,10 +79,7 @@ proof fn total_splits(method: Method, values: [Amount], index: Int) {
     == exact_prefix(method, values, index) * rest_scale(method, values, index)
       + rest_addend(method, values, index)
 
-  if index < values.size {
-    total_splits(method, values, index + 1)
-    prefix_grows(method, values, index)
-  }
+  if index < values.size { total_splits(method, values, index + 1) }
 }
 
 proof fn ends_meet(formula: Formula, values: [Amount], index: Int) {
@@ -116,17 +93,6 @@ proof fn ends_meet(formula: Formula, values: [Amount], index: Int) {
   claim (before % m * (scale % m) + addend % m) % m == exact_total(formula.method, values) % m
 
   total_splits(formula.method, values, index)
-  reducing_is_harmless(before, scale, addend, m)
-}
-
-// An edit changes neither what's before it nor what's after it.
-proof fn same_start(method: Method, one: [Amount], other: [Amount], count: Int) {
-  require 0 <= count <= one.size == other.size
-  require every at in 0..count { one[at] == other[at] }
-
-  claim exact_prefix(method, one, count) == exact_prefix(method, other, count)
-
-  if count > 0 { same_start(method, one, other, count - 1) }
 }
 
 proof fn same_rest(method: Method, one: [Amount], other: [Amount], index: Int) {

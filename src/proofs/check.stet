@@ -7,10 +7,6 @@ pub proof fn reads_any(applied: Check, layout: Layout, letters: Letters, parts: 
   require applied.suits(layout.fields, letters), layout.allows(parts)
 
   claim applied.can_read(letters, parts)
-
-  prove every index, field in layout.fields {
-    every c in parts[index] { field.characters().has(c) }
-  }
 }
 
 pub proof fn edit_outside(
@@ -52,7 +48,6 @@ pub proof fn edit_inside(
       == edited(values, start, written.map(c => exact_value(letters, c)))
 
   around(over, letters, parts, index)
-  around(over, letters, parts.with_item_at(field, part), index)
   edit_outside(over[..index], letters, parts, field, part)
   edit_outside(over[index + 1..], letters, parts, field, part)
 }

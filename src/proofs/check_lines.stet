@@ -87,16 +87,6 @@ proof fn stays_faithful(before: CheckDraft, words: [Word], after: CheckDraft, fi
     of_kind(after.source, wanted)
       == of_kind(before.source, wanted) + if kind == wanted { [words] } else { [] }
   }
-
-  prove has_over(of_kind(after.source, :over), fields, after.over)
-  prove has_method(of_kind(after.source, :method), after.method)
-  prove has_modulus(of_kind(after.source, :modulus), after.modulus)
-  prove has_expected(
-    of_kind(after.source, :expected),
-    of_kind(after.source, :change),
-    fields,
-    after.expected,
-  )
 }
 
 // A later field doesn't change what a name stands for.

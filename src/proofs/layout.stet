@@ -16,10 +16,6 @@ pub proof fn tiles(layout: Layout, number: [u8]) {
   }
 
   start_as_sum(layout, number.size, count)
-  prove every index in 0..=count { 0 <= layout.start(number.size, index) <= number.size } by {
-    in_order(layout, number.size, 0, index)
-    in_order(layout, number.size, index, count)
-  }
 }
 
 pub proof fn in_order(layout: Layout, size: Int, first: Int, second: Int) {
@@ -52,16 +48,7 @@ pub proof fn misfit_at(layout: Layout, number: [u8], index: Int, at: Int) {
   claim layout.is_misfit(number, position)
     == not layout.fields[index].permits(at, layout.parts(number)[index][at])
 
-  tiles(layout, number)
-  prove every other in 0..index { layout.start(number.size, other + 1) <= position } by {
-    in_order(layout, number.size, other + 1, index)
-  }
-
-  prove every other in index + 1..layout.fields.size {
-    position < layout.start(number.size, other)
-  } by {
-    in_order(layout, number.size, index + 1, other)
-  }
+  prove every other in index + 1..layout.fields.size { position < layout.start(number.size, other) }
 }
 
 // An edit inside one field changes just that field.
@@ -86,8 +73,6 @@ pub proof fn edit_in_field(layout: Layout, number: [u8], field: Int, at: Int, wr
   prove every other in field + 1..parts.size { layout.parts(changed)[other] == parts[other] } by {
     in_order(layout, number.size, field + 1, other)
   }
-
-  prove layout.parts(changed)[field] == edited(parts[field], at, written)
 }
 
 // A number fits the layout just when none of its characters is a misfit.
@@ -97,16 +82,6 @@ pub proof fn misfit_spoils(layout: Layout, number: [u8], position: Int) {
   claim not layout.allows(layout.parts(number))
 
   tiles(layout, number)
-  prove every index, field in layout.fields {
-    start = layout.start(number.size, index)
-    if start <= position < layout.start(number.size, index + 1)
-        and not field.permits(position - start, number[position]) {
-      not field.permits_all(layout.parts(number)[index])
-    }
-  } by {
-    prove layout.parts(number)[index][position - layout.start(number.size, index)]
-      == number[position]
-  }
 }
 
 pub proof fn only_ascii(layout: Layout, parts: [List<u8>]) {
@@ -117,10 +92,4 @@ pub proof fn only_ascii(layout: Layout, parts: [List<u8>]) {
   }
 
   claim every c in parts.flat_map(part => part) { c < 128 }
-
-  prove every index, part in parts {
-    every c in part { c < 128 }
-  } by {
-    prove layout.fields[index].is_plain()
-  }
 }

@@ -31,9 +31,7 @@ proof fn no_use(scheme: Scheme, number: [u8], place: Place, c: u8) {
   }
 
   prove if c == number[place.position] { changed == number }
-  layout.tiles(scheme.layout, number)
   layout.tiles(scheme.layout, changed)
-  prove scheme.layout.parts(changed)[place.field][place.at] == c
 }
 
 spec fn is_no_better(scheme: Scheme, number: [u8], position: Int, c: u8, best: Outcome) -> Bool {
@@ -51,8 +49,6 @@ proof fn one_replacement(scheme: Scheme, number: [u8], position: Int, c: u8) {
   claim outcome_of(scheme, edited(number, position, [c])) == outcome
   claim if outcome is :valid { best_outcome(scheme, number, position) is :valid }
   claim if outcome is :unchecked { best_outcome(scheme, number, position) is not :rejected }
-
-  prove edited(number, position, [c]) == number.with_item_at(position, c)
 }
 
 // So it's enough to try the field's own characters.
@@ -98,6 +94,5 @@ pub proof fn undoing_explains(scheme: Scheme, right: [u8], position: Size, c: u8
     explains(scheme, typed, Slip { kind: :wrong, position, is_unchecked: false })
   }
 
-  prove typed.with_item_at(position, right[position]) == right
   one_replacement(scheme, typed, position, right[position])
 }
