@@ -9,6 +9,9 @@
   usually fit, and a teller who picked one could pay a stranger.
 - **Does a slip explain a failure if mending it gives a branch with no check?** Here it does, since
   the customer may bank there. It's marked, because no arithmetic backs it.
+- **Should an exception be refused if it takes several earlier ones together to hide it?** Here it's
+  refused only if a single earlier one does. Otherwise it's accepted and never applies, even if it's
+  an `unchecked` line.
 
 ## Rules that must always hold
 1. A number is called valid only if it fits its country's layout and passes every check of its
@@ -28,6 +31,8 @@
 - A lookalike, such as O for 0 or a digit of another script, is a wrong character. It's never converted.
 - If a number fails several checks, the fault names the first on its `use` line.
 - A key has to be exactly right. 99 doesn't pass for 02, although both leave the same remainder by 97.
+- A key of one character passes with any character that has the right value. So if `A=3`, and the field
+  allows both, A passes for 3.
 - An exception can only name fields of fixed length, and its values are written in full, as in `007`.
   In a range, digits come before letters.
 - A description is refused if a check is never used, if one earlier exception wholly hides a later one,

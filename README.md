@@ -76,8 +76,8 @@ int main(void) {
   `is_unchecked` set if mending it only leads to a branch with no check. Slips are in order of position.
   With one check digit most positions could be to blame, and with two slips the list may mislead.
 - Positions count from 0 and leave out spacing. `acct_offsets` gives each one's byte in the typed text.
-- Spacing is any white space, hyphen, dash, dot, slash or zero-width space. The letters a to z are read
-  as capitals.
+- Spacing is any white space, `-`, `.`, `/`, a dash from U+2010 to U+2015, or one of the invisible U+200B,
+  U+2060 and U+FEFF. The letters a to z are read as capitals.
 - Text that comes back has a size, and no zero byte after it. Free each result once, with its
   `acct_drop_` function. Several threads may share a country.
 - Running out of memory aborts the process, unless the call is inside `acct_TRY` (see acct_rt.h).
@@ -115,28 +115,40 @@ The first exception that matches applies. A number that no line covers is unchec
 
 ## What's proved
 
-These hold for every compiled country and every typed text, whenever the call returns.
+These hold for every description and every typed text. The claims are on the exports in acct.stet.
 
-- A number is called valid exactly when it fits the layout, its branch has a check, and it passes all of
-  that branch's checks. It's called unchecked exactly when it fits and its branch has none. So a failing
-  number is never accepted.
-- Those checks give the same answer as arithmetic with no limit on size, at any length.
-- Two texts that differ only in spacing get the same verdict, with the same fields and slips.
-- The number that comes back has the typed characters, in capitals and in order, with every zero. Its
-  fields join up to it, and its groups add only spaces.
+- **A description that's accepted is compiled to just what it says:** its name, fields, groups, letter
+  values, checks, keys, `use` lines and exceptions. src/meaning.stet states what each line means.
+- **A number is called valid** exactly when it fits the layout, its branch has a check, and it passes all
+  of that branch's checks. It's called unchecked exactly when it fits and its branch has none. So a
+  failing number is never accepted.
+- **Those checks are exact.** They give the same answer as arithmetic with no limit on size, at any length.
+- **Two texts that differ only in spacing** get the same verdict, with the same fields and slips.
+- **The number that comes back** has the typed characters, in capitals and in order, with every zero. Each
+  field has its own name and characters, and the groups' spaces fall where the country has them.
+- **A rejection names the right fault:** the limit that its length breaks, or else every character that
+  doesn't belong, or else the first check that it fails.
+- **A rejection lists every slip, and no other,** once each and in order. A slip is a position where some
+  other character, or a swap with the next, gives a number that isn't rejected. It's marked just when
+  no such number is valid. So if one such slip gets a valid number rejected, it's listed, and unmarked.
+  Bytes that aren't UTF-8 get no slips.
+- **Every call ends, and none panics.** No assumption is left to be checked at run time.
 
-No index or sum in the library can go out of range, apart from two counts of a number's characters,
-which are checked at run time. So are eight assumptions, such as that each checked letter has a value.
-A broken one would abort the call, and no test has broken one through the C interface.
+The proofs don't cover running out of memory, how long a call takes, or the C code around the library.
+They can't tell whether a description is true to its country, or whether src/meaning.stet is true to
+the tables above. A model that's written separately, in tests/, is the second opinion on that.
 
 ## What's only tested
 
-- That a description is compiled to what it says, and that a faulty one is refused.
-- That slips are all found and all real. They're compared with a model that tries every edit, on random
-  countries.
-- Which fault is named, the fields' names and where each ends, where the groups' spaces fall, byte
-  offsets, and which characters count as spacing, beyond a space, a tab and a hyphen.
+- Which descriptions are refused, and with which line and message. That goes both ways: that a good one
+  is accepted, and that a faulty one isn't, such as one with an unused check, a hidden exception, a value
+  of the wrong length or a key that can't be written.
+- Byte offsets, and which characters count as spacing. It's proved only that a space, a tab and a hyphen
+  do, and that a digit or a letter from A to Z doesn't.
 - The C interface, with threads, a number of a million digits, and 5,000 exceptions.
+
+The tests also compare whole verdicts with the model, on random countries that use every kind of line,
+with numbers of up to 18 digits in them.
 
 A 19-character number takes about 2 µs to accept, and 35 µs to reject with its slips. A million digits
 take about a second. Compiling compares each pair of exceptions, so 20,000 such lines take 4 seconds,
