@@ -9,6 +9,15 @@ test "comments, blank lines and a byte order mark are skipped" {
   expect scheme.name == "New Veldoria" and scheme.layout.shortest == 2
 }
 
+test "a line isn't lost after a lone carriage return" {
+  lost = "2: only a line feed may end a line, and this has another kind of break in it"
+  expect refusal("field a 1 digits # closed\runchecked when a 9") == lost
+  expect compile("country A\rfield a 2 digits\nfield b 1 digits") fails BadDescription {
+    line: 1,
+    ..,
+  }
+}
+
 test "only a comment may be in another encoding" {
   expect compile(concat(["country A\nfield a 1 digits #", [0xe9]])) succeeds
   expect compile(concat(["\ncountry ", [0xe9]])) fails BadDescription { line: 2, .. }
