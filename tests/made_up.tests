@@ -306,6 +306,33 @@ test "a stray word is refused with its line, counting blank lines and comments" 
   }
 }
 
+// These are all of Unicode's line breaks, any of which an editor may show as one.
+const line_breaks: List<Text> = [
+  "\n",
+  "\r\n",
+  "\r",
+  "\u{b}",
+  "\u{c}",
+  "\u{85}",
+  "\u{2028}",
+  "\u{2029}",
+]
+
+test "however a line ends, the next one is read or the description is refused there" (seed: u32) {
+  var rng = random.new(seed)
+  description = draw_trial(edit rng).land.description()
+  lines = description.lines().map(line => line + pick(edit rng, ["", " ", " # a note"]))
+  for line_break in line_breaks {
+    count = 1 + rng.below(lines.size - 1)
+    mixed = lines[..count].join("\n") + line_break + lines[count..].join("\n")
+    if line_break.ends_with("\n") {
+      expect Country.compile(mixed) == Country.compile(description)
+    } else {
+      expect Country.compile(mixed) fails refusal and refusal.line == count
+    }
+  }
+}
+
 test "a check that's never used, or lacks a line that its key needs, is refused" (seed: u32) {
   var rng = random.new(seed)
   land = draw_trial(edit rng).land
