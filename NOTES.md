@@ -37,5 +37,7 @@
   In a range, digits come before letters.
 - A description is refused if a check is never used, if one earlier exception wholly hides a later one,
   or if a key can have a result that its field can't hold and no `replace` or `never` line mentions.
+- A line of a description ends with LF or CR LF. One that has another kind of line break in it, such as
+  a lone CR, is refused, even if that's in a comment.
 - A refusal's line counts from 1. It's the `check` line for a problem with a whole check, and 0 if the
   description has no name or no fields.

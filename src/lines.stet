@@ -36,6 +36,13 @@ pub fn split(description: [u8]) -> List<Line> fails BadDescription {
       == all[..index].map(line => line.cut('#').0.word_list()).filter(words => words.size > 0)
 
     number = index + 1
+    if has_other_break(bytes) {
+      fail BadDescription {
+        line: number,
+        message: "only a line feed may end a line, and this has another kind of break in it",
+      }
+    }
+
     text = bytes.cut('#').0.utf8() else fail BadDescription { line: number, message: "not UTF-8" }
     words: List<Text> = text.words().map(word => copy word)
     prove words == bytes.cut('#').0.word_list()
@@ -44,6 +51,12 @@ pub fn split(description: [u8]) -> List<Line> fails BadDescription {
 
   found
 }
+
+// An editor may show any of these as the end of a line. What follows one would then look like a
+// line of its own, but be lost in a comment or in the country's name.
+const other_breaks: List<Text> = ["\r", "\u{b}", "\u{c}", "\u{85}", "\u{2028}", "\u{2029}"]
+
+fn has_other_break(line: [u8]) -> Bool { other_breaks.any(other => line.trim().contains(other)) }
 
 pub fn Line.problem(self, take message: Text) -> BadDescription {
   BadDescription { line: @number, message }
