@@ -64,3 +64,9 @@ END
 expect 2 "$scratch/missing.txt" 1 <<END
 $scratch/missing.txt: No such file or directory
 END
+
+# A verdict that couldn't be written mustn't pass for a good one.
+status=0
+"$teller" countries/veldoria.txt 01-020-004217-x >&- 2> "$scratch/output" || status=$?
+[ "$status" = 2 ] || { echo "teller with no standard output exited with $status, not 2"; exit 1; }
+echo "teller: couldn't write the verdicts" | diff -u - "$scratch/output"
