@@ -133,5 +133,10 @@ int main(int argc, char **argv) {
   }
 
   acct_drop_Country(&country.ok);
+  if (fflush(stdout) != 0 || ferror(stdout)) {
+    fprintf(stderr, "teller: couldn't write the verdicts\n");
+    return CANNOT_RUN;
+  }
+
   return worst;
 }
