@@ -3,6 +3,7 @@
 #include <stdio.h>
 #include <stdlib.h>
 #include <string.h>
+#include <time.h>
 #include "acct.h"
 
 #define EXPECT(condition) ((condition) ? (void)0 : failed(__LINE__, #condition))
@@ -101,6 +102,34 @@ static void test_a_million_digits(void) {
   acct_drop_Country(&country);
 }
 
+static const char *const BRANCHIA =
+    "country Branchia\n"
+    "field bank 5 digits\n"
+    "field branch 5 digits\n"
+    "field account 4 digits\n"
+    "check sum\n over account\n weights 1 from left\n modulus 10\n expect remainder 0\n";
+
+// Compiles Branchia with these lines. The limit is on processor time, and leaves room for a slow machine.
+static void expect_quick_compile(const char *lines) {
+  char *description = malloc(strlen(BRANCHIA) + strlen(lines) + 1);
+  EXPECT(description);
+  sprintf(description, "%s%s", BRANCHIA, lines);
+
+  clock_t start = clock();
+  acct_Country country = compile(description);
+  EXPECT(clock() - start < 5 * CLOCKS_PER_SEC);
+  acct_drop_Country(&country);
+  free(description);
+}
+
+static void test_a_long_list_of_branches(void) {
+  static char lines[200000];
+  char *end = lines + sprintf(lines, "use sum when branch");
+  for (int i = 0; i < 10000; i++) end += sprintf(end, " %05d", i);
+  for (int i = 0; i < 200; i++) end += sprintf(end, "\nunchecked when bank %05d", i);
+  expect_quick_compile(lines);
+}
+
 static void test_thousands_of_exceptions(void) {
   enum { COUNT = 5000 };
   char *description = malloc(200 + COUNT * 40), *end = description;
@@ -144,6 +173,7 @@ static void test_threads_share_a_country(void) {
 int main(void) {
   test_raw_bytes();
   test_a_million_digits();
+  test_a_long_list_of_branches();
   test_thousands_of_exceptions();
   test_threads_share_a_country();
 }
