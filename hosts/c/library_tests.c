@@ -130,6 +130,28 @@ static void test_a_long_list_of_branches(void) {
   expect_quick_compile(lines);
 }
 
+// The first lines list many banks, and each later one overlaps them without being hidden.
+static void test_large_tables_of_every_shape(void) {
+  enum { BANKS = 4000, LATER_LINES = 1000 };
+  static const char *const separators[] = {" ", "\nuse sum when bank "};
+  static const char *const later[] = {
+      "\nunchecked when branch %05d",
+      "\nunchecked when bank 00000-99999 and branch %05d",
+      "\nunchecked when bank 00000-1%04d",
+  };
+
+  static char lines[200000];
+  for (int shape = 0; shape < 24; shape++) {
+    int gap = 1 + shape % 2, shuffle = shape / 2 % 2 ? 1777 : 1;
+    char *end = lines + sprintf(lines, "use sum when bank 00000");
+    for (int i = 1; i < BANKS; i++) {
+      end += sprintf(end, "%s%05d", separators[shape / 4 % 2], i * shuffle % BANKS * gap);
+    }
+    for (int i = 0; i < LATER_LINES; i++) end += sprintf(end, later[shape / 8], i);
+    expect_quick_compile(lines);
+  }
+}
+
 static void test_thousands_of_exceptions(void) {
   enum { COUNT = 5000 };
   char *description = malloc(200 + COUNT * 40), *end = description;
@@ -173,6 +195,7 @@ static void test_threads_share_a_country(void) {
 int main(void) {
   test_raw_bytes();
   test_a_million_digits();
+  test_large_tables_of_every_shape();
   test_a_long_list_of_branches();
   test_thousands_of_exceptions();
   test_threads_share_a_country();
