@@ -207,3 +207,23 @@ test "a condition that every value meets hides an exception that doesn't name it
     "use main when {each("c 01-99", "c 00-98", "b 0-9")}; unchecked when a 0001"
   ) == "accepted"
 }
+
+test "several earlier exceptions may hide one together" {
+  hidden = "12: the lines above cover all these branches, so put this one above them"
+  expect branch_refusal("use main when c 10-14; use main when c 15-19; unchecked when c 12-17")
+    == hidden
+  expect branch_refusal("unchecked when b 0-9; unchecked when b X and c 12; use main when c 12")
+    == hidden
+  expect branch_refusal("use main when c 10-14; use main when c 16-19; unchecked when c 12-17")
+    == "accepted"
+}
+
+test "exceptions that each take a corner hide only what they leave no gap in" {
+  corners = """
+    use main when c 10 and b 0-4; use main when c 10 and b 5-X
+    use main when c 11 and b 0-7; use main when c 11 and b 8-9
+    """
+
+  expect branch_refusal("{corners}; unchecked when c 10-11 and b 0-9").starts_with("14: the lines")
+  expect branch_refusal("{corners}; unchecked when c 10-11") == "accepted"
+}
