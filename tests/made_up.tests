@@ -81,7 +81,7 @@ fn draw_trial(edit rng: Rng) -> Trial {
   var sample = draw_fields(edit rng, land)
   for _ in 0..rng.below(5) {
     rule = draw_rule(edit rng, land, sample) else break
-    if not land.rules.any(earlier => land.hides(earlier, rule)) { land.rules.push(rule) }
+    if land.reaches(rule) { land.rules.push(rule) }
   }
 
   // Each check goes on at least one `use` line. An exception that gets none is an `unchecked` line.
@@ -99,15 +99,15 @@ fn draw_trial(edit rng: Rng) -> Trial {
   Trial { land, sample }
 }
 
-// Returns an exception on one or two fields, which may be keys. It keeps to those that are short
+// Returns an exception on a few fields, which may be keys. It keeps to those that are short
 // enough for the model to list their values.
-fn draw_rule(edit rng: Rng, land: Land, sample: [Text]) -> Rule? {
+fn draw_rule(edit rng: Rng, land: Land, sample: [Text], most_fields: Int = 2) -> Rule? {
   var fields = List.filled_by(land.columns.size, field => Int(field))
   fields.retain(field => land.columns[field].stretch == 0 and has_few_values(land.columns[field]))
   if fields.is_empty() { return none }
   rng.shuffle(edit fields)
 
-  conditions = fields.first_items(1 + rng.below(2)).map(field => {
+  conditions = fields.first_items(1 + rng.below(most_fields)).map(field => {
     values = land.columns[field].values()
     ranges = List.filled_by(1 + rng.below(3), _ => draw_range(edit rng, values, sample[field]))
     Condition { field, ranges }
@@ -267,17 +267,49 @@ test "the made-up numbers get every kind of verdict" {
   expect kinds.size == 10 and kinds.all((_, count) => count >= 3)
 }
 
-test "one more exception is refused just when an earlier one wholly hides it" (seed: u32) {
+test "one more exception is refused just when no number would reach it" (seed: u32) {
   var rng = random.new(seed)
   trial = draw_trial(edit rng)
   description = trial.land.description()
   for _ in 0..5 {
     rule = draw_rule(edit rng, trial.land, trial.sample) else return
     longer = "{description}\n{rule.description()}"
-    if trial.land.rules.any(earlier => trial.land.hides(earlier, rule)) {
-      expect Country.compile(longer) fails refusal and refusal.line == longer.lines().size
-    } else {
+    if trial.land.reaches(rule) {
       expect Country.compile(longer) succeeds
+    } else {
+      expect Country.compile(longer) fails refusal and refusal.line == longer.lines().size
+    }
+  }
+}
+
+// With so few values, exceptions soon crowd each other out, on several fields at once.
+const small_columns: List<Column> = [
+  Column { size: 1, stretch: 0, characters: "0123", words: "0-3" },
+  Column { size: 1, stretch: 0, characters: "1ABZ", words: "Z 1 A-B" },
+  Column { size: 2, stretch: 0, characters: "19A", words: "A 9 1" },
+  Column { size: 2, stretch: 0, characters: "Z0", words: none },
+]
+
+test "in a crowded country, an exception is accepted just if it decides some number" (seed: u32) {
+  var rng = random.new(seed)
+  columns = List.filled_by(1 + rng.below(4), _ => pick(edit rng, small_columns))
+  var land = Land { columns, groups: [], letters: [], sums: [], rules: [], usual: [] }
+
+  // The fields of each number that no exception has taken yet.
+  var left: List<List<Text>> = [[]]
+  for column in columns {
+    left = left.flat_map(fields => column.values().map(value => fields + [value]))
+  }
+
+  for _ in 0..20 {
+    rule = draw_rule(edit rng, land, draw_fields(edit rng, land), most_fields: 4) else return
+    longer = "{land.description()}\n{rule.description()}"
+    if left.any(fields => rule.is_met(fields)) {
+      expect Country.compile(longer) succeeds
+      left.retain(fields => not rule.is_met(fields))
+      land.rules.push(rule)
+    } else {
+      expect Country.compile(longer) fails refusal and refusal.line == longer.lines().size
     }
   }
 }

@@ -132,13 +132,26 @@ fn Rule.allows(self, field: Int, value: Str) -> Bool {
   })
 }
 
-// Whether every number that meets `later` would meet `earlier` first.
-pub fn Land.hides(self, earlier: Rule, later: Rule) -> Bool {
-  earlier.conditions.map(condition => condition.field).all(field => {
-    @columns[field].values()
-      .all(value => earlier.allows(field, value) or not later.allows(field, value))
-  })
+pub fn Rule.is_met(self, fields: [Text]) -> Bool {
+  every field, value in fields { @allows(field, value) }
 }
+
+// Whether some number meets `rule`, and none of the land's own rules. For each way to fill in the
+// fields so far, it keeps which of those rules may still be met.
+pub fn Land.reaches(self, rule: Rule) -> Bool {
+  var ways = Set.of([List.filled_by(@rules.size, index => Int(index))])
+  for field, column in @columns {
+    if not @rules.any(other => other.names(field)) { continue }
+    values = column.values().filter(value => rule.allows(field, value))
+    ways = Set.of(ways.keys().flat_map(way => {
+      values.map(value => way.filter(index => @rules[index].allows(field, value)))
+    }))
+  }
+
+  ways.any(way => way.is_empty())
+}
+
+fn Rule.names(self, field: Int) -> Bool { @conditions.any(condition => condition.field == field) }
 
 pub fn Land.worth(self, c: u8) -> Int {
   run = @letters.first_where(run => run.low <= c <= run.high) else return Int(c - '0')
@@ -225,7 +238,7 @@ fn Land.ruling(self, number: Str) -> Ruling {
 
   if not misfits.is_empty() { return :faulty(:wrong_characters(misfits)) }
 
-  met = @rules.filter(rule => every field, value in fields { rule.allows(field, value) })
+  met = @rules.filter(rule => rule.is_met(fields))
   sums = if met.is_empty() { @usual } else { met[0].sums }
   for index in sums {
     if not @passes(@sums[index], fields) { return :faulty(:failed_check("c{index}")) }
