@@ -9,9 +9,6 @@
   usually fit, and a teller who picked one could pay a stranger.
 - **Does a slip explain a failure if mending it gives a branch with no check?** Here it does, since
   the customer may bank there. It's marked, because no arithmetic backs it.
-- **Should an exception be refused if it takes several earlier ones together to hide it?** Here it's
-  refused only if a single earlier one does. Otherwise it's accepted and never applies, even if it's
-  an `unchecked` line.
 
 ## Rules that must always hold
 1. A number is called valid only if it fits its country's layout and passes every check of its
@@ -35,8 +32,10 @@
   allows both, A passes for 3.
 - An exception can only name fields of fixed length, and its values are written in full, as in `007`.
   In a range, digits come before letters.
-- A description is refused if a check is never used, if one earlier exception wholly hides a later one,
+- A description is refused if a check is never used, if the exceptions above one leave it no number,
   or if a key can have a result that its field can't hold and no `replace` or `never` line mentions.
+- It's also refused if a million steps of search can't tell whether a line ever applies. That takes
+  exceptions that interlock on many fields, or about a million values in a row that are listed singly.
 - A line of a description ends with LF or CR LF. One that has another kind of line break in it, such as
   a lone CR, is refused, even if that's in a comment.
 - A refusal's line counts from 1. It's the `check` line for a problem with a whole check, and 0 if the

@@ -32,7 +32,7 @@ fn Exception.applies_to(self, parts: [List<u8>]) -> Bool {
   @conditions.all(condition => condition.has(part(parts, condition.field)))
 }
 
-pub fn Condition.has(self, value: [u8]) -> Bool {
+fn Condition.has(self, value: [u8]) -> Bool {
   @ranges.any(range => range.low[..] <= value <= range.high[..])
 }
 

@@ -363,9 +363,11 @@ fn Draft.read_exception(edit self, edit line: Line, take checks: List<Size>) fai
 
   line.demand("when")
   exception = Exception { conditions: branch_lines.read_conditions(edit line, @layout), checks }
-  if @exceptions.any(earlier => hiding.hides(@layout, earlier, exception)) {
-    fail line.problem("an earlier line covers all these branches, so put this one above it")
+  match hiding.reach(@layout, @exceptions, exception.conditions) {
+    :reached => @exceptions.push(exception)
+    :hidden =>
+      fail line.problem("the lines above cover all these branches, so put this one above them")
+    :tangled =>
+      fail line.problem("the lines above overlap in too many ways to tell if this one ever applies")
   }
-
-  @exceptions.push(exception)
 }

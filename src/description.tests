@@ -182,7 +182,7 @@ test "a faulty exception is refused" {
 
 test "an exception that an earlier one hides is refused" {
   expect branch_refusal("use main when c 10-19 30; unchecked when b X and c 30 12-19")
-    == "11: an earlier line covers all these branches, so put this one above it"
+    == "11: the lines above cover all these branches, so put this one above them"
   expect branch_refusal("use main when c 10-19; unchecked when c 12-20") == "accepted"
   expect branch_refusal("use main when c 10-19 and b X; unchecked when c 12") == "accepted"
 }
@@ -190,19 +190,20 @@ test "an exception that an earlier one hides is refused" {
 test "ranges that touch hide what lies across them" {
   touching = each("c 10-14 15-19", "c 15-19 10-16", "c 12 13-16 17")
   expect branch_refusal("use main when {touching}; unchecked when c 12-17")
-    .starts_with("11: an earlier")
+    .starts_with("11: the lines above cover")
   expect branch_refusal("use main when c 00-09 10-19; unchecked when c 05-15")
-    .starts_with("11: an earlier")
-  expect branch_refusal("use main when b 0-9 X; unchecked when b 5-X").starts_with("11: an earlier")
+    .starts_with("11: the lines above cover")
+  expect branch_refusal("use main when b 0-9 X; unchecked when b 5-X")
+    .starts_with("11: the lines above cover")
   expect branch_refusal("use main when c 10-14 16-19; unchecked when c 12-17") == "accepted"
 }
 
 test "a condition that every value meets hides an exception that doesn't name its field" {
   always = each("c 00-99", "b X 0-9", "a 0000-4999 5000-9999")
   expect branch_refusal("field d is 7; use main when {always}; unchecked when d 7")
-    .starts_with("12: an earlier")
+    .starts_with("12: the lines above cover")
   expect branch_refusal("field d is 7; use main when d 7; unchecked when c 12")
-    .starts_with("12: an earlier")
+    .starts_with("12: the lines above cover")
   expect branch_refusal(
     "use main when {each("c 01-99", "c 00-98", "b 0-9")}; unchecked when a 0001"
   ) == "accepted"
@@ -224,6 +225,7 @@ test "exceptions that each take a corner hide only what they leave no gap in" {
     use main when c 11 and b 0-7; use main when c 11 and b 8-9
     """
 
-  expect branch_refusal("{corners}; unchecked when c 10-11 and b 0-9").starts_with("14: the lines")
+  expect branch_refusal("{corners}; unchecked when c 10-11 and b 0-9")
+    .starts_with("14: the lines above cover")
   expect branch_refusal("{corners}; unchecked when c 10-11") == "accepted"
 }

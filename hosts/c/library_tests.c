@@ -152,6 +152,45 @@ static void test_large_tables_of_every_shape(void) {
   }
 }
 
+// Each line overlaps all those above it on two fields, and reaches one bank further up or down.
+static void test_nested_exceptions(void) {
+  enum { COUNT = 1500 };
+  static char lines[COUNT * 60];
+  for (int down = 0; down <= 1; down++) {
+    char *end = lines;
+    for (int i = 0; i < COUNT; i++) {
+      end += sprintf(end, "use sum when bank %05d-%05d and branch 00000-%05d\n", down ? COUNT - i : 0,
+                     down ? COUNT : i, COUNT - i);
+    }
+    expect_quick_compile(lines);
+  }
+}
+
+// A number gets past these lines only if its 13 letters all differ, and there are 12 to choose from.
+// Trying every way would take hours.
+static void test_a_puzzle_of_exceptions(void) {
+  enum { LETTERS = 12, FIELDS = LETTERS + 1 };
+  static char description[100000];
+  char *end = description + sprintf(description, "country Puzzle\n");
+  for (int i = 0; i < FIELDS; i++) end += sprintf(end, "field f%d 1 A-%c\n", i, 'A' + LETTERS - 1);
+  end += sprintf(end, "field last 1 digits\n");
+  for (int i = 0; i < FIELDS; i++) {
+    for (int j = 0; j < i; j++) {
+      for (int c = 'A'; c < 'A' + LETTERS; c++) {
+        end += sprintf(end, "unchecked when f%d %c and f%d %c and last 0\n", i, c, j, c);
+      }
+    }
+  }
+  sprintf(end, "unchecked when last 0\n");
+
+  const char *message = "the lines above overlap in too many ways to tell if this one ever applies";
+  acct_CountryOrBadDescription made = acct_Country_compile(bytes_of(description));
+  EXPECT(made.kind == acct_CountryOrBadDescription_failed);
+  EXPECT(made.failed.message.size == strlen(message));
+  EXPECT(memcmp(made.failed.message.data, message, strlen(message)) == 0);
+  acct_drop_BadDescription(&made.failed);
+}
+
 static void test_thousands_of_exceptions(void) {
   enum { COUNT = 5000 };
   char *description = malloc(200 + COUNT * 40), *end = description;
@@ -197,6 +236,8 @@ int main(void) {
   test_a_million_digits();
   test_large_tables_of_every_shape();
   test_a_long_list_of_branches();
+  test_nested_exceptions();
+  test_a_puzzle_of_exceptions();
   test_thousands_of_exceptions();
   test_threads_share_a_country();
 }
