@@ -229,3 +229,11 @@ test "exceptions that each take a corner hide only what they leave no gap in" {
     .starts_with("14: the lines above cover")
   expect branch_refusal("{corners}; unchecked when c 10-11") == "accepted"
 }
+
+test "a check is never used if exceptions take every number from its only `use` line" {
+  all = each("unchecked when c 00-99", "unchecked when b 0-9; unchecked when b X")
+  expect branch_refusal(all)
+    == "5: check `main` is never used, since the exceptions cover every branch"
+  expect branch_refusal("unchecked when c 00-98") == "accepted"
+  expect branch_refusal("unchecked when c 00-98; use main when c 99") == "accepted"
+}
