@@ -84,12 +84,14 @@ fn draw_trial(edit rng: Rng) -> Trial {
     if land.reaches(rule) { land.rules.push(rule) }
   }
 
-  // Each check goes on at least one `use` line. An exception that gets none is an `unchecked` line.
+  // Each check goes on at least one `use` line that some number reaches. An exception that gets
+  // none is an `unchecked` line.
+  line_count = land.rules.size + Int(land.reaches(Rule { conditions: [], sums: [] }))
   for index in 0..pick(edit rng, [0, 1, 1, 2, 2, 3, 3, 4]) {
     land.sums.push(draw_sum(edit rng, land, sample))
     fill_keys(edit rng, land, edit sample)
-    for _ in 0..1 + rng.below(2) {
-      line = rng.below(land.rules.size + 1)
+    for turn in 0..1 + rng.below(2) {
+      line = rng.below(if turn == 0 { line_count } else { land.rules.size + 1 })
       edit sums = if line < land.rules.size { land.rules[line].sums } else { land.usual }
       sums.push_unique(index)
       rng.shuffle(edit sums)
@@ -267,17 +269,20 @@ test "the made-up numbers get every kind of verdict" {
   expect kinds.size == 10 and kinds.all((_, count) => count >= 3)
 }
 
-test "one more exception is refused just when no number would reach it" (seed: u32) {
+test "one more exception is refused just when it or a check would never apply" (seed: u32) {
   var rng = random.new(seed)
   trial = draw_trial(edit rng)
   description = trial.land.description()
   for _ in 0..5 {
     rule = draw_rule(edit rng, trial.land, trial.sample) else return
     longer = "{description}\n{rule.description()}"
-    if trial.land.reaches(rule) {
-      expect Country.compile(longer) succeeds
-    } else {
+    if not trial.land.reaches(rule) {
       expect Country.compile(longer) fails refusal and refusal.line == longer.lines().size
+    } else if Land { ..trial.land, rules: trial.land.rules + [rule] }.idle_sum() is some(index) {
+      expect Country.compile(longer) fails refusal
+        and longer.lines()[refusal.line - 1] == "check c{index}"
+    } else {
+      expect Country.compile(longer) succeeds
     }
   }
 }

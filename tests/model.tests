@@ -151,6 +151,13 @@ pub fn Land.reaches(self, rule: Rule) -> Bool {
   ways.any(way => way.is_empty())
 }
 
+// Returns the first check that no number is put through, in a land whose rules all apply to some.
+pub fn Land.idle_sum(self) -> Int? {
+  usual: List<Int> = if @reaches(Rule { conditions: [], sums: [] }) { @usual } else { [] }
+  used = usual + @rules.flat_map(rule => rule.sums)
+  List.filled_by(@sums.size, index => Int(index)).find_where(index => not used.has(index))
+}
+
 fn Rule.names(self, field: Int) -> Bool { @conditions.any(condition => condition.field == field) }
 
 pub fn Land.worth(self, c: u8) -> Int {
