@@ -32,8 +32,9 @@
   allows both, A passes for 3.
 - An exception can only name fields of fixed length, and its values are written in full, as in `007`.
   In a range, digits come before letters.
-- A description is refused if a check is never used, if the exceptions above one leave it no number,
-  or if a key can have a result that its field can't hold and no `replace` or `never` line mentions.
+- A description is refused if no number would be put through one of its checks, if the exceptions above
+  one leave it no number, or if a key can have a result that its field can't hold and no `replace` or
+  `never` line mentions.
 - It's also refused if a million steps of search can't tell whether a line ever applies. That takes
   exceptions that interlock on many fields, or about a million values in a row that are listed singly.
 - A line of a description ends with LF or CR LF. One that has another kind of line break in it, such as

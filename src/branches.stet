@@ -43,10 +43,6 @@ pub fn Branches.deciding_fields(self) -> Set<Size> {
   Set.of(@exceptions.flat_map(exception => exception.conditions.map(condition => condition.field)))
 }
 
-pub fn Branches.uses(self, check: Size) -> Bool {
-  @usual.has(check) or @exceptions.any(exception => exception.checks.has(check))
-}
-
 // Whether it names only fields and checks that exist.
 pub spec fn Branches.suits(self, field_count: Int, check_count: Int) -> Bool {
   (every index in @usual { index < check_count })

@@ -7,7 +7,7 @@ import ./branches { Branches, Condition, Exception }
 import ./check { Check, Letters }
 import ./check_lines { CheckDraft }
 import ./grouping { GroupSize }
-import ./hiding
+import ./hiding { Reach }
 import ./layout { Field, Layout, Pattern }
 import ./lines { Amount, BadDescription, Line, range_ends }
 import ./meaning { Word, Words, of_kind }
@@ -87,6 +87,7 @@ fn Draft.finish(take self, said: ProofOnly<List<Words>>) -> Scheme fails BadDesc
 
   spec whole = self
   branches = Branches { exceptions: @exceptions, usual: @usual else [] }
+  usual_reach = hiding.reach(@layout, branches.exceptions, [])
   var checks = List<Check>()
   for index, draft in @checks {
     invariant checks.size == index and every done, each in checks {
@@ -95,13 +96,25 @@ fn Draft.finish(take self, said: ProofOnly<List<Words>>) -> Scheme fails BadDesc
     }
 
     checks.push(draft.finish(@layout, @letters))
-
-    // A forgotten `use` would let every number through as unchecked.
-    if not branches.uses(index) { fail draft.problem("isn't named in any `use` line") }
+    demand_use(draft, index, branches, usual_reach)
   }
 
   prove checks.map(each => each.name.bytes) == whole.check_names()
   Scheme.new(name, @layout, @groups, @letters, checks, branches)
+}
+
+// A check that no number is put through would let the failing ones by as unchecked.
+fn demand_use(draft: CheckDraft, index: Size, branches: Branches, usual_reach: Reach)
+    fails BadDescription {
+  // Each exception is known to apply to some number.
+  if branches.exceptions.any(exception => exception.checks.has(index)) { return }
+  if not branches.usual.has(index) { fail draft.problem("isn't named in any `use` line") }
+  match usual_reach {
+    :reached => {}
+    :hidden => fail draft.problem("is never used, since the exceptions cover every branch")
+    :tangled =>
+      fail draft.problem("may never be used, since the exceptions overlap in too many ways")
+  }
 }
 
 // country New Veldoria
