@@ -2,13 +2,19 @@
 
 ## Open questions about the spec
 - **Is a dash, a dot or a slash spacing?** Notes are full of them, so here they are. Fields are
-  found by counting characters, and never by where the spacing falls.
+  found by counting characters, and never by where the spacing falls. So a `/` that's typed for a
+  handwritten 1 or 7 is dropped, and if a field varies in length, the shorter number may still pass.
+- **Should more of what comes with pasted text be spacing?** A soft hyphen, a minus sign (U+2212), a
+  full-width hyphen and the marks for text direction (U+200E and U+200F) aren't. A good number that has
+  one is rejected, often as too long, although the teller may not be able to see why.
 - **Which swaps count as a slip?** Here, only a swap of two neighbors, with any spacing between them
   ignored. A dropped or doubled character isn't located.
 - **Should a slip say what the right character is?** Here it gives only the position. Several numbers
   usually fit, and a teller who picked one could pay a stranger.
 - **Does a slip explain a failure if mending it gives a branch with no check?** Here it does, since
   the customer may bank there. It's marked, because no arithmetic backs it.
+- **Should a range of digits take in values that have letters?** Here it does, in a field that allows
+  both. So `unchecked when branch 900-999` also lets `90A` through, and `91O` with a letter O.
 
 ## Rules that must always hold
 1. A number is called valid only if it fits its country's layout and passes every check of its
@@ -36,7 +42,7 @@
   one leave it no number, or if a key can have a result that its field can't hold and no `replace` or
   `never` line mentions.
 - It's also refused if a million steps of search can't tell whether a line ever applies. That takes
-  exceptions that interlock on many fields, or about a million values in a row that are listed singly.
+  many exceptions that interlock on several fields, or a million values in a row, listed singly.
 - A line of a description ends with LF or CR LF. One that has another kind of line break in it, such as
   a lone CR, is refused, even if that's in a comment.
 - A refusal's line counts from 1. It's the `check` line for a problem with a whole check, and 0 if the

@@ -79,7 +79,8 @@ int main(void) {
 - Spacing is any white space, `-`, `.`, `/`, a dash from U+2010 to U+2015, or one of the invisible U+200B,
   U+2060 and U+FEFF. The letters a to z are read as capitals.
 - Text that comes back has a size, and no zero byte after it. Free each result once, with its
-  `acct_drop_` function. Several threads may share a country.
+  `acct_drop_` function, apart from the name, which lasts as long as its country. Several threads may
+  share a country.
 - Running out of memory aborts the process, unless the call is inside `acct_TRY` (see acct_rt.h).
 
 ## Describe a country
@@ -99,7 +100,8 @@ to be declared above any line that names it. Numbers may have up to 18 digits.
 | `use old when bank 07 and branch 100-199 250` | An exception, which replaces the usual checks |
 | `unchecked when branch 900-999` | An exception for branches with no known check |
 
-The first exception that matches applies. A number that no line covers is unchecked.
+The first exception that matches applies. A number that no line covers is unchecked. A description is
+refused if it has an exception or a check that would never apply.
 
 | A check's line | It says |
 |-|-|
@@ -141,15 +143,18 @@ the tables above. A model that's written separately, in tests/, is the second op
 ## What's only tested
 
 - Which descriptions are refused, and with which line and message. That goes both ways: that a good one
-  is accepted, and that a faulty one isn't, such as one with an unused check, a hidden exception, a value
-  of the wrong length or a key that can't be written.
+  is accepted, and that a faulty one isn't, such as one with an unused check, a hidden exception, a stray
+  line break, a value of the wrong length or a key that can't be written.
 - Byte offsets, and which characters count as spacing. It's proved only that a space, a tab and a hyphen
   do, and that a digit or a letter from A to Z doesn't.
 - The C interface, with threads, a number of a million digits, and 5,000 exceptions.
+- How long compiling takes, for tables of a few thousand branches in many shapes.
 
 The tests also compare whole verdicts with the model, on random countries that use every kind of line,
 with numbers of up to 18 digits in them.
 
 A 19-character number takes about 2 µs to accept, and 35 µs to reject with its slips. A million digits
-take about a second. Compiling compares each pair of exceptions, so 20,000 such lines take 4 seconds,
-and it's quicker to list many branches on one line.
+take a second or a few. Finding slips takes time with the square of the length if a country has thousands
+of fields, or thousands of characters in a key or a branch. Compiling compares each exception with all
+those above it, so 10,000 such lines take up to about 4 seconds, and it's quicker to list many branches
+on one line.
