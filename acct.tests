@@ -171,3 +171,36 @@ test "a rejection points at the slip" {
 
   expect rejection.slips.has(Slip { kind: :swapped, position: 14, is_unchecked: false })
 }
+
+const marenia: [u8] = embed "countries/marenia.txt"
+
+fn in_marenia(typed: Str) -> Text { outcome(marenia.utf8_lossy(), typed) }
+
+test "a good number is valid with the dashes and marks that pasting brings" {
+  pasted = each(
+    "MQ39 SEA0\u{ad}0001 2345 678",
+    "\u{202a}MQ39\u{2212}SEA0\u{ff0d}0001\u{200e}2345 678\u{202c}",
+  )
+
+  expect in_marenia(pasted) == "valid MQ39 SEA0 0001 2345 678"
+}
+
+test "a mark for text direction moves a slip's byte, but not its position" {
+  pasted = "\u{200e}MQ39 SEA0 0001 2354 678"
+  expect Country.compile(marenia).check(pasted) == :rejected(Rejection {
+    fault: :failed_check("whole"),
+    slips: [
+      Slip { kind: :wrong, position: 6, is_unchecked: false },
+      Slip { kind: :wrong, position: 9, is_unchecked: false },
+      Slip { kind: :wrong, position: 11, is_unchecked: false },
+      Slip { kind: :wrong, position: 13, is_unchecked: false },
+      Slip { kind: :swapped, position: 14, is_unchecked: false },
+    ],
+  })
+
+  expect offsets(pasted)[0] == 3
+}
+
+test "the mark that shows digits in reverse order is a wrong character" {
+  expect in_marenia("MQ39 SEA0 0001\u{202e}2345 678") == "wrong_characters([12])"
+}
