@@ -2,7 +2,7 @@
 
 import random { Rng }
 import ../acct { Country }
-import ./model { Column, Condition, Key, Land, Rule, Run, Sum, every_character }
+import ./model { Column, Condition, Key, Land, Rule, Run, Sum, every_character, spacing }
 
 const largest = 999_999_999_999_999_999
 
@@ -231,11 +231,20 @@ fn with_slip(edit rng: Rng, number: Str) -> Text {
 
 fn with_spacing(edit rng: Rng, number: Str) -> Text {
   var typed = ""
-  for c in number.chars {
-    typed += "{draw_text(edit rng, " -./\t\u{a0}", rng.below(3))}{c}"
-  }
+  for c in number.chars { typed += "{draw_text(edit rng, spacing, rng.below(3))}{c}" }
 
   typed
+}
+
+test "a number may have any spacing in it, and no other character that isn't its own" {
+  country = Country.compile("country Pairs\nfield pair 2 digits")
+  var ignored = List<Char>()
+  for code in 0..=0x10_ffff {
+    c = Char.of(u32(code)) else continue
+    if country.check("4{c}2") is :unchecked(_) { ignored.push(c) }
+  }
+
+  expect ignored == spacing.char_list().sorted()
 }
 
 test "the whole verdict agrees with the model, however the number is spaced" (seed: u32) {

@@ -1,6 +1,7 @@
 // A slow model of a country, which shares no code with the library. It writes its own description,
 // and works out its own verdicts.
 
+import unicode
 import ../acct { Account, Field, Rejection, Verdict }
 import ../src/scheme { Fault }
 import ../src/slips { Slip }
@@ -43,6 +44,30 @@ pub data Land {
 }
 
 pub const every_character = "0123456789ABCDEFGHIJKLMNOPQRSTUVWXYZ"
+
+// Every character that's spacing, going by Unicode's own tables.
+pub const spacing: Text = all_spacing()
+
+fn all_spacing() -> Text {
+  classes = ["White_Space", "Dash_Punctuation", "Bidi_Control", "Join_Control"]
+  named = classes.map(name => with_property(name)).join("")
+
+  // U+202E shows digits in reverse order, and U+10D6E is a dash that came after Unicode 14.
+  named.replace("\u{202e}", "").replace("\u{10d6e}", "")
+    + "./\u{ad}\u{2212}\u{200b}\u{2060}\u{feff}"
+}
+
+fn with_property(name: Str) -> Text {
+  var found = ""
+  ranges = unicode.property_ranges(name) else panic("Unicode has this property")
+  for ends in ranges.chunks(2) {
+    for code in ends[0]..=ends[1] {
+      found.push_char(Char.of(u32(code)) else panic("it isn't a surrogate"))
+    }
+  }
+
+  found
+}
 
 pub fn Land.description(self) -> Text {
   var lines: List<Text> = ["country Random"]
