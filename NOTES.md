@@ -1,12 +1,6 @@
 # Notes
 
 ## Open questions about the spec
-- **Is a dash, a dot or a slash spacing?** Notes are full of them, so here they are. Fields are
-  found by counting characters, and never by where the spacing falls. So a `/` that's typed for a
-  handwritten 1 or 7 is dropped, and if a field varies in length, the shorter number may still pass.
-- **Should more of what comes with pasted text be spacing?** A soft hyphen, a minus sign (U+2212), a
-  full-width hyphen and the marks for text direction (U+200E and U+200F) aren't. A good number that has
-  one is rejected, often as too long, although the teller may not be able to see why.
 - **Which swaps count as a slip?** Here, only a swap of two neighbors, with any spacing between them
   ignored. A dropped or doubled character isn't located.
 - **Should a slip say what the right character is?** Here it gives only the position. Several numbers
@@ -19,7 +13,7 @@
 ## Rules that must always hold
 1. A number is called valid only if it fits its country's layout and passes every check of its
    branch. A failing number is never accepted, and no corrected number comes back.
-2. Spacing never changes the verdict.
+2. Spacing never changes the verdict, the fields or the slips.
 3. The number that comes back is the one that was typed, in its fields and in its groups. No leading
    zero is dropped or added.
 4. A well-formed number from a branch with no known check is reported as unchecked, never as valid.
@@ -30,6 +24,8 @@
    teller's program.
 
 ## Other rules
+- A dash, a dot or a slash is spacing. Fields are found by counting characters, and never by where the
+  spacing falls.
 - A number of the wrong length is never padded or trimmed, and gets no slips.
 - A lookalike, such as O for 0 or a digit of another script, is a wrong character. It's never converted.
 - If a number fails several checks, the fault names the first on its `use` line.

@@ -76,8 +76,12 @@ int main(void) {
   `is_unchecked` set if mending it only leads to a branch with no check. Slips are in order of position.
   With one check digit most positions could be to blame, and with two slips the list may mislead.
 - Positions count from 0 and leave out spacing. `acct_offsets` gives each one's byte in the typed text.
-- Spacing is any white space, `-`, `.`, `/`, a dash from U+2010 to U+2015, or one of the invisible U+200B,
-  U+2060 and U+FEFF. The letters a to z are read as capitals.
+- Spacing is any white space, `.`, `/`, any hyphen or dash (Unicode 14's dash punctuation, the soft hyphen
+  U+00AD and the minus sign U+2212), or one of the invisible U+061C, U+200B to U+200F, U+202A to U+202D,
+  U+2060, U+2066 to U+2069 and U+FEFF. Nothing else is. U+202E is a wrong character, because it shows
+  digits in reverse order. The letters a to z are read as capitals.
+- **A slash that's typed for a handwritten 1 or 7 is dropped,** like any spacing. If a field varies in
+  length, the shorter number may still come back valid or unchecked.
 - Text that comes back has a size, and no zero byte after it. Free each result once, with its
   `acct_drop_` function, apart from the name, which lasts as long as its country. Several threads may
   share a country.
@@ -145,8 +149,8 @@ the tables above. A model that's written separately, in tests/, is the second op
 - Which descriptions are refused, and with which line and message. That goes both ways: that a good one
   is accepted, and that a faulty one isn't, such as one with an unused check, a hidden exception, a stray
   line break, a value of the wrong length or a key that can't be written.
-- Byte offsets, and which characters count as spacing. It's proved only that a space, a tab and a hyphen
-  do, and that a digit or a letter from A to Z doesn't.
+- Byte offsets, and which characters count as spacing. Every character is tried, but it's proved only
+  that a space, a tab and a hyphen do, and that a digit, a letter from A to Z and U+202E don't.
 - The C interface, with threads, a number of a million digits, and 5,000 exceptions.
 - How long compiling takes, for tables of a few thousand branches in many shapes.
 

@@ -9,6 +9,13 @@ test "comments, blank lines and a byte order mark are skipped" {
   expect scheme.name == "New Veldoria" and scheme.layout.shortest == 2
 }
 
+test "a typed number's spacing doesn't split a description's words, or a range" {
+  c = each("\u{ad}", "\u{2212}", "\u{ff0d}", "\u{200e}")
+  expect refusal("field{c}a 2 digits") == "2: no line begins with `field{c}a`"
+  expect refusal("field a 2 digits\nunchecked when a 10{c}19")
+    == "3: `10{c}19` doesn't fit `a`, whose length is 2"
+}
+
 test "a line isn't lost after a lone carriage return" {
   lost = "2: only a line feed may end a line, and this has another kind of break in it"
   expect refusal("field a 1 digits # closed\runchecked when a 9") == lost

@@ -22,5 +22,10 @@ test "nothing else is spacing" {
     if Char.of(u32(code)) is some(c) and is_spacing(c) != c.is_space() { others.push_char(c) }
   }
 
-  expect others == "-./\u{200b}\u{2010}\u{2011}\u{2012}\u{2013}\u{2014}\u{2015}\u{2060}\u{feff}"
+  expect others
+    == "-./\u{ad}\u{58a}\u{5be}\u{61c}\u{1400}\u{1806}"
+      + "\u{200b}\u{200c}\u{200d}\u{200e}\u{200f}\u{2010}\u{2011}\u{2012}\u{2013}\u{2014}\u{2015}"
+      + "\u{202a}\u{202b}\u{202c}\u{202d}\u{2060}\u{2066}\u{2067}\u{2068}\u{2069}\u{2212}"
+      + "\u{2e17}\u{2e1a}\u{2e3a}\u{2e3b}\u{2e40}\u{2e5d}\u{301c}\u{3030}\u{30a0}"
+      + "\u{fe31}\u{fe32}\u{fe58}\u{fe63}\u{feff}\u{ff0d}\u{10ead}"
 }
