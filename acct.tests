@@ -204,3 +204,54 @@ test "a mark for text direction moves a slip's byte, but not its position" {
 test "the mark that shows digits in reverse order is a wrong character" {
   expect in_marenia("MQ39 SEA0 0001\u{202e}2345 678") == "wrong_characters([12])"
 }
+
+// Its branches may have letters, and these lines begin at line 10.
+fn mixland(exceptions: Str) -> Text {
+  """
+    country Mixland
+    field branch 3 digits letters
+    field account 3 digits
+    letters A-Z=10
+    check main
+      over branch account
+      weights 1 from left
+      modulus 10
+      expect remainder 0
+    {exceptions}
+    use main
+    """
+}
+
+fn with_unchecked_range(range: Str, typed: Str) -> Text {
+  outcome(mixland("unchecked when branch {range}"), typed)
+}
+
+test with_unchecked_range {
+  "900-999", "910 124" => "unchecked 910 124"
+  "900-999", "91O 124" => `failed_check("main")`
+  "900-999", "90A 001" => "valid 90A 001"
+  "A00-A99", "A42 000" => "unchecked A42 000"
+  "A00-A99", "A4B 000" => `failed_check("main")`
+  "AAA-AZZ", "ABC 000" => "unchecked ABC 000"
+  "AAA-AZZ", "AB1 000" => `failed_check("main")`
+  "900-9ZZ", "910 124" => "unchecked 910 124"
+  "900-9ZZ", "91O 124" => "unchecked 91O 124"
+  "900-9ZZ", "9ZZ 000" => "unchecked 9ZZ 000"
+}
+
+test "a range of digits doesn't hide a branch that has a letter" {
+  below = "use main when branch 90A"
+  expect Country.compile(mixland("unchecked when branch 900-999\n{below}")) succeeds
+  expect Country.compile(mixland("unchecked when branch 900-9ZZ\n{below}")) fails BadDescription {
+    line: 11,
+    ..,
+  }
+}
+
+test "ranges of digits hide one that lies across them, although letters lie between them" {
+  above = "use main when branch 100-199\nuse main when branch 200-299"
+  expect Country.compile(mixland("{above}\nunchecked when branch 150-250")) fails BadDescription {
+    line: 12,
+    ..,
+  }
+}
