@@ -64,10 +64,29 @@ pub spec fn Branches.applicable(self, parts: [List<u8>]) -> [Size] {
 
 spec fn Exception.is_met(self, parts: [List<u8>]) -> Bool {
   every condition in @conditions {
-    any range in condition.ranges {
-      range.low[..] <= part_at(parts, condition.field) <= range.high[..]
+    any range in condition.ranges { range.names(part_at(parts, condition.field)) }
+  }
+}
+
+// The value lies between the ends, has a digit wherever both have one, and a letter wherever both
+// have one.
+spec fn Range.names(self, value: [u8]) -> Bool {
+  @low[..] <= value <= @high[..] and every at, c in value {
+    if at < @low.size and at < @high.size {
+      (if @low[at].is_digit() and @high[at].is_digit() { c.is_digit() })
+        and (if @low[at].is_letter() and @high[at].is_letter() { c.is_letter() })
     }
   }
+}
+
+// A range that's written in digits has all the numbers between its ends, and never a value with a
+// letter in it, such as O for 0.
+pub proof fn digits_name_only_digits(range: Range, value: [u8]) {
+  require range.low.size == range.high.size == value.size
+  require every c in range.low + range.high { c.is_digit() }
+
+  claim range.names(value)
+    == (range.low[..] <= value <= range.high[..] and every c in value { c.is_digit() })
 }
 
 pub spec fn Branches.looks_at(self, field: Size) -> Bool {

@@ -119,7 +119,7 @@ fn draw_rule(edit rng: Rng, land: Land, sample: [Text], most_fields: Int = 2) ->
 }
 
 fn has_few_values(column: Column) -> Bool {
-  column.words is none or (column.size <= 3 and column.characters.size.pow(column.size) < 1500)
+  column.words is none or (column.size <= 5 and column.characters.size.pow(column.size) < 1500)
 }
 
 // Half of the ends are at the sample's value or beside it, so that ranges often touch or overlap.
@@ -304,9 +304,26 @@ const small_columns: List<Column> = [
   Column { size: 2, stretch: 0, characters: "Z0", words: none },
 ]
 
+// With more places, ranges that overlap as text often differ in where they take letters.
+const mixed_columns: List<Column> = [
+  Column { size: 2, stretch: 0, characters: "09AZ", words: "0 9 A Z" },
+  Column { size: 3, stretch: 0, characters: "19A", words: "1 9 A" },
+  Column { size: 3, stretch: 0, characters: "09AZ", words: "0 9 A Z" },
+  Column { size: 5, stretch: 0, characters: "0A", words: "0 A" },
+]
+
 test "in a crowded country, an exception is accepted just if it decides some number" (seed: u32) {
   var rng = random.new(seed)
-  columns = List.filled_by(1 + rng.below(4), _ => pick(edit rng, small_columns))
+  crowd(edit rng, List.filled_by(1 + rng.below(4), _ => pick(edit rng, small_columns)))
+}
+
+test "so it is where ranges have digits in some places and letters in others" (seed: u32) {
+  var rng = random.new(seed)
+  crowd(edit rng, List.filled_by(1 + rng.below(2), _ => pick(edit rng, mixed_columns)))
+}
+
+// Adds exceptions one by one, and expects a refusal of just those that have no number left.
+fn crowd(edit rng: Rng, columns: List<Column>) {
   var land = Land { columns, groups: [], letters: [], sums: [], rules: [], usual: [] }
 
   // The fields of each number that no exception has taken yet.

@@ -153,8 +153,15 @@ pub fn Column.values(self) -> List<Text> {
 // Whether a field's value meets the conditions on that field, of which there may be none.
 fn Rule.allows(self, field: Int, value: Str) -> Bool {
   @conditions.all(condition => {
-    condition.field != field or condition.ranges.any(((low, high)) => low <= value <= high)
+    condition.field != field or condition.ranges.any(((low, high)) => is_in(low, high, value))
   })
+}
+
+// In each place, a value has to be of the same kind as one of the ends.
+fn is_in(low: Str, high: Str, value: Str) -> Bool {
+  low <= value <= high and every at, c in value.bytes {
+    c.is_digit() == low[at].is_digit() or c.is_digit() == high[at].is_digit()
+  }
 }
 
 pub fn Rule.is_met(self, fields: [Text]) -> Bool {
