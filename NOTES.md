@@ -7,8 +7,6 @@
   usually fit, and a teller who picked one could pay a stranger.
 - **Does a slip explain a failure if mending it gives a branch with no check?** Here it does, since
   the customer may bank there. It's marked, because no arithmetic backs it.
-- **Should a range of digits take in values that have letters?** Here it does, in a field that allows
-  both. So `unchecked when branch 900-999` also lets `90A` through, and `91O` with a letter O.
 
 ## Rules that must always hold
 1. A number is called valid only if it fits its country's layout and passes every check of its
@@ -22,6 +20,7 @@
    others.
 7. A faulty description is refused with its line, and no description or typed text crashes the
    teller's program.
+8. An exception applies to just the branches that its ranges name.
 
 ## Other rules
 - A dash, a dot or a slash is spacing. Fields are found by counting characters, and never by where the
@@ -33,7 +32,6 @@
 - A key of one character passes with any character that has the right value. So if `A=3`, and the field
   allows both, A passes for 3.
 - An exception can only name fields of fixed length, and its values are written in full, as in `007`.
-  In a range, digits come before letters.
 - A description is refused if no number would be put through one of its checks, if the exceptions above
   one leave it no number, or if a key can have a result that its field can't hold and no `replace` or
   `never` line mentions.

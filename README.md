@@ -107,6 +107,11 @@ to be declared above any line that names it. Numbers may have up to 18 digits.
 The first exception that matches applies. A number that no line covers is unchecked. A description is
 refused if it has an exception or a check that would never apply.
 
+A value is in a range if it lies between the ends, with digits before letters, and also has a digit in
+each place where both ends have a digit, and a letter in each place where both have a letter. A place
+where one end has a digit and the other a letter takes either. So in a field that allows both, `900-999`
+has `910` but not `91O` with a letter O, and `900-9ZZ` has all that begins with 9.
+
 | A check's line | It says |
 |-|-|
 | `over bank branch account` | The fields that it reads, in this order |

@@ -1,9 +1,10 @@
 // Chooses the checks that apply to a number's branch.
 
 import ./check { part, part_at }
+import ./shapes
 
 // Both ends are included. They have the field's length, so their order as text is their order as
-// numbers, with no limit on size.
+// numbers, with no limit on size. Not all that lies between them is in the range: see `names`.
 pub data Range { low: List<u8>, high: List<u8> }
 
 // A field has to be in one of these ranges.
@@ -32,8 +33,14 @@ fn Exception.applies_to(self, parts: [List<u8>]) -> Bool {
   @conditions.all(condition => condition.has(part(parts, condition.field)))
 }
 
-fn Condition.has(self, value: [u8]) -> Bool {
-  @ranges.any(range => range.low[..] <= value <= range.high[..])
+fn Condition.has(self, value: [u8]) -> Bool { @ranges.any(range => range.has(value)) }
+
+fn Range.has(self, value: [u8]) -> Bool {
+  claim result == @names(value)
+
+  @low[..] <= value <= @high[..] and every at, c in value {
+    shapes.kind_at(@low, @high, at).takes(c)
+  }
 }
 
 // Returns the fields that `checks_for` looks at.
