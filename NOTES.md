@@ -21,6 +21,7 @@
 7. A faulty description is refused with its line, and no description or typed text crashes the
    teller's program.
 8. An exception applies to just the branches that its ranges name.
+9. A description is refused if one of its exceptions can never apply.
 
 ## Other rules
 - A dash, a dot or a slash is spacing. Fields are found by counting characters, and never by where the
@@ -32,11 +33,11 @@
 - A key of one character passes with any character that has the right value. So if `A=3`, and the field
   allows both, A passes for 3.
 - An exception can only name fields of fixed length, and its values are written in full, as in `007`.
-- A description is refused if no number would be put through one of its checks, if the exceptions above
-  one leave it no number, or if a key can have a result that its field can't hold and no `replace` or
-  `never` line mentions.
+- A description is refused if no number would be put through one of its checks, or if a key can have a
+  result that its field can't hold and no `replace` or `never` line mentions.
 - It's also refused if a million steps of search can't tell whether a line ever applies. That takes
-  many exceptions that interlock on several fields, or a million values in a row, listed singly.
+  many exceptions that interlock on several fields, or on some 20 places that each take a digit or a
+  letter, or a million values in a row, listed singly.
 - A line of a description ends with LF or CR LF. One that has another kind of line break in it, such as
   a lone CR, is refused, even if that's in a comment.
 - A refusal's line counts from 1. It's the `check` line for a problem with a whole check, and 0 if the

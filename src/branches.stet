@@ -38,9 +38,8 @@ fn Condition.has(self, value: [u8]) -> Bool { @ranges.any(range => range.has(val
 fn Range.has(self, value: [u8]) -> Bool {
   claim result == @names(value)
 
-  @low[..] <= value <= @high[..] and every at, c in value {
-    shapes.kind_at(@low, @high, at).takes(c)
-  }
+  @low[..] <= value <= @high[..]
+    and every at, c in value { shapes.kind_at(@low, @high, at).takes(c) }
 }
 
 // Returns the fields that `checks_for` looks at.

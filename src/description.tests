@@ -244,3 +244,44 @@ test "a check is never used if exceptions take every number from its only `use` 
   expect branch_refusal("unchecked when c 00-98") == "accepted"
   expect branch_refusal("unchecked when c 00-98; use main when c 99") == "accepted"
 }
+
+// The same for exceptions on two fields of digits and letters. They begin at line 4.
+fn mixed_refusal(size: Int, lines: [Text]) -> Text {
+  fields = "field a {size} digits letters\nfield b {size} digits letters\n"
+  refusal(fields + lines.map(line => "unchecked when {line}").join("\n"))
+}
+
+test "in a long field of digits and letters, ranges of digits hide only digits" {
+  size = each(3, 40)
+  (zeros, nines) = ("0".repeat(size - 2), "9".repeat(size - 2))
+  above: List<Text> = ["a 10{zeros}-19{nines}", "a 20{zeros}-29{nines}"]
+  expect mixed_refusal(size, above + ["a 15{zeros}-25{zeros}"])
+    .starts_with("6: the lines above cover")
+  expect mixed_refusal(size, above + ["a 15{zeros}-15{"Z".repeat(size - 2)}"]) == "accepted"
+}
+
+test "a line for a letter in each place, and one for digits, hide all of a long field" {
+  (zeros, all) = ("0".repeat(40), "Z".repeat(40))
+  var lines = List.filled_by(40, at => "a {zeros[..at]}A{zeros[at + 1..]}-{all}")
+  lines.append(["a {zeros}-{"9".repeat(40)}", "a {zeros}-{all}"])
+  expect mixed_refusal(40, lines).starts_with("45: the lines above cover")
+
+  _ = lines.remove(each(0, 17, 39, 40))
+  expect mixed_refusal(40, lines) == "accepted"
+}
+
+test "a line whose ranges overlap in each of many fields is soon compared with the next" {
+  fields = List.filled_by(40, at => "field f{at} 2 digits letters\n").join("")
+  above = List.filled_by(40, at => "f{at} 00-ZZ 00-99").join(" and ")
+  range = each("00-99", "00-ZZ")
+  below = List.filled_by(40, at => "f{at} {range}").join(" and ")
+  expect refusal("{fields}unchecked when {above}\nunchecked when {below}")
+    .starts_with("43: the lines above cover")
+}
+
+test "ranges on other fields don't tangle the search for a line that's plainly hidden" {
+  fields = List.filled_by(30, at => "field f{at} 3 digits letters\n").join("")
+  ranges = List.filled_by(30, at => "unchecked when f{at} 000-999\n").join("")
+  expect refusal("{fields}field z 1 digits\n{ranges}unchecked when z 0-5\nunchecked when z 3")
+    .starts_with("64: the lines above cover")
+}

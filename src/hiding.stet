@@ -2,9 +2,14 @@
 //
 // It looks for such a number one field at a time, and keeps track of the line's rivals, which are
 // the exceptions that may still take the number first. The number is found once none is left.
+//
+// In a field of digits and letters, a range may have only some of the values between its ends.
+// Where that matters, those with a digit in one place and those with a letter there are searched
+// apart, until each rival's range has either all or none of what's being searched.
 
 import ./branches { Condition, Exception, Range }
 import ./layout { Field, Layout }
+import ./shapes { Kind, Shape }
 
 // `tangled` means that the search gave up.
 pub type Reach = reached | hidden | tangled
@@ -16,130 +21,276 @@ const max_steps = 1_000_000
 // A range that borrows its ends.
 data Span { low: [u8], high: [u8] }
 
-// The values of one field that the line applies to, in order.
-data Wanted { field: Size, spans: List<Span> }
+// The values that have this shape and lie in one of these spans, which are in order.
+data Family { shape: Shape, spans: List<Span> }
+
+// The values of one field that the line applies to.
+data Wanted { field: Size, families: List<Family> }
+
+// As text, this comes after every value.
+const top = "~"
+const whole_field: List<Family> = [Family { shape: Shape {}, spans: [Span { low: "", high: top }] }]
 
 // Some values of a field that a rival's condition has. If `is_final`, the rival names no field
-// after this one, so it takes every number that gets here with one of them.
-data Piece { span: Span, rival: read Exception, is_final: Bool }
+// after this one, so it takes every number that gets here with one of them. `rank` tells the rivals
+// apart.
+data Piece { span: Span, rival: read Exception, rank: Size, is_final: Bool }
 
-// Goes through one field's values in order, a run at a time.
+// A piece that needs this kind of character in a place where the course takes either.
+data Partial { piece: Piece, at: Size, kind: Kind }
+
+// The part of a family that a sweep goes through, which has this shape and ends at `last`.
+data Course { field: read Field, shape: Shape = Shape {}, spans: [Span] = [], last: [u8] = top }
+
+// Goes through one field's values a family at a time, and through a family's in order, a run at a
+// time.
 type Sweep {
   index: Size,
-  field: read Field,
-  // Where the next run may begin, or none after the last.
-  next: List<u8>?,
+  is_mixed: Bool,
+  // The families that it has yet to start on.
+  families: [Family],
+  course: Course,
+  // Where the course's next run begins, or none after the last.
+  next: List<u8>? = none,
   // The rivals that don't name this field.
   others: List<read Exception>,
-  // The pieces that haven't begun yet, with the lowest last, and those that have.
-  waiting: List<Piece>,
-  begun: List<Piece>,
+  // The pieces in order, and how many of them the course has come to.
+  pieces: List<Piece>,
+  passed: Size = 0,
+  // Of those, the ones that have all of its values between their ends, and that have only some.
+  begun: List<Piece> = [],
+  partial: List<Partial> = [],
 }
 
-// A run is either taken, or it's up to the later fields whether one of these rivals takes it.
-type Run = taken | contested(List<read Exception>)
+// A run is taken, or it's up to the later fields whether one of these rivals takes it, or it has to
+// be searched in halves.
+type Run = taken | contested(List<read Exception>) | split(List<Sweep>)
 
 // Looks for a well-formed number that meets these conditions, and none of the `earlier` exceptions.
 pub fn reach(layout: Layout, earlier: [Exception], conditions: [Condition]) -> Reach {
-  wanted = conditions.map(each => Wanted { field: each.field, spans: merged(each.ranges) })
+  wanted = wanted_by(layout, conditions)
   var rivals = List<read Exception>()
   for exception in earlier {
-    if exception.conditions.all(condition => overlaps(condition, wanted)) { rivals.push(exception) }
+    if exception.conditions.all(condition => may_overlap(condition, wanted)) {
+      rivals.push(exception)
+    }
   }
 
-  var sweeps: List<Sweep> = [Sweep.first(layout, 0, rivals) else return :reached]
+  var sweeps: List<Sweep> = [Sweep.first(layout, 0, wanted, rivals) else return :reached]
   for _ in 0..max_steps {
     edit sweep = sweeps.last() else return :hidden
-    next_field = sweep.index + 1
-    match sweep.next_run(wanted) {
+    index = sweep.index
+    match sweep.next_run() {
       none => _ = sweeps.pop()
       some(:taken) => {}
-      some(:contested(left)) =>
-        sweeps.push(Sweep.first(layout, next_field, left) else return :reached)
+      some(:contested(left)) => {
+        // No value has fewer rivals than this one, so it stands for the whole field.
+        if sweep.begun.is_empty() {
+          while sweeps.last() is some(same) and same.index == index { _ = sweeps.pop() }
+        }
+
+        sweeps.push(Sweep.first(layout, index + 1, wanted, left) else return :reached)
+      }
+      some(:split(halves)) => {
+        // A long field would otherwise keep a finished sweep in memory for each of its places.
+        if sweep.next is none and sweep.families.is_empty() { _ = sweeps.pop() }
+        sweeps.append(halves)
+      }
     }
   }
 
   :tangled
 }
 
-// Whether a rival's condition has any value that the line applies to.
-fn overlaps(condition: Condition, wanted: [Wanted]) -> Bool {
-  condition.ranges.any(range => {
-    first_wanted(wanted, condition.field, range.low) is some(value) and value <= range.high[..]
+fn wanted_by(layout: Layout, conditions: [Condition]) -> List<Wanted> {
+  var wanted = List<Wanted>()
+  for index, field in layout.fields {
+    own = conditions.first_where(condition => condition.field == index) else continue
+    is_mixed = shapes.is_mixed(field)
+    by_shape = spans_of(own).group_by(span => span.shape(is_mixed))
+    families = by_shape.map((shape, spans) => Family { shape, spans: merged(spans) })
+    wanted.push(Wanted { field: index, families })
+  }
+
+  wanted
+}
+
+// Whether a rival's condition may have a value that the line applies to, going by the ends alone.
+fn may_overlap(condition: Condition, wanted: [Wanted]) -> Bool {
+  families_of(wanted, condition.field).any(family => {
+    condition.ranges.any(range => {
+      spans_from(family.spans, range.low).first() is some(span) and span.low <= range.high[..]
+    })
   })
 }
 
-// Returns a field's first value from `least` on that the line applies to.
-fn first_wanted(wanted: [Wanted], field: Size, least: [u8]) -> [u8]? {
-  own = wanted.first_where(each => each.field == field) else return least
-  span = try own.spans.get(own.spans.partition_point(span => span.high < least))
-  if span.low > least { span.low } else { least }
+fn families_of(wanted: [Wanted], field: Size) -> [Family] {
+  own = wanted.first_where(each => each.field == field) else return whole_field
+  own.families
 }
 
 // Begins on the first field from `start` on that a rival names. Each rival names one, so this
 // returns none only if there are no rivals.
-fn Sweep.first(layout: Layout, start: Int, rivals: [read Exception]) -> Sweep? {
+fn Sweep.first(layout: Layout, start: Int, wanted: [Wanted], rivals: [read Exception]) -> Sweep? {
   for index, field in layout.fields {
     if index >= start
         and rivals.any(rival => rival.conditions.any(condition => condition.field == index)) {
-      return Sweep.new(index, field, rivals)
+      return Sweep.new(index, field, families_of(wanted, index), rivals)
     }
   }
 
   none
 }
 
-fn Sweep.new(index: Size, field: Field, rivals: [read Exception]) -> Sweep {
-  var others = List<read Exception>(), waiting = List<Piece>()
-  for rival in rivals {
+fn Sweep.new(index: Size, field: Field, families: [Family], rivals: [read Exception]) -> Sweep {
+  is_mixed = shapes.is_mixed(field)
+  var others = List<read Exception>(), pieces = List<Piece>()
+  for rank, rival in rivals {
     if rival.conditions.first_where(condition => condition.field == index) is some(condition) {
       is_final = rival.conditions.all(other => other.field <= index)
 
-      // If a rival's own pieces overlapped, it would be in a run's list twice.
-      for span in merged(condition.ranges) { waiting.push(Piece { span, rival, is_final }) }
+      // In a mixed field, two ranges that overlap may not add up to the one from end to end.
+      spans = if is_mixed { spans_of(condition) } else { merged(spans_of(condition)) }
+      for span in spans { pieces.push(Piece { span, rival, rank, is_final }) }
     } else {
       others.push(rival)
     }
   }
 
-  waiting.sort_with((one, other) => one.span.low > other.span.low)
-  Sweep { index, field, next: lowest_value(field), others, waiting, begun: [] }
+  pieces.sort_with((one, other) => one.span.low < other.span.low)
+  Sweep { index, is_mixed, families, course: Course { field }, others, pieces }
 }
 
 // Returns what becomes of the next run of values. More rivals never make a number easier to reach,
 // so one value stands for its whole run, and that's the one with the fewest.
-fn Sweep.next_run(edit self, wanted: [Wanted]) -> Run? {
-  least = try @next.take()
-  start = try first_wanted(wanted, @index, least)
-  while @waiting.last() is some(piece) and piece.span.low <= start {
-    @begun.push(piece)
-    _ = @waiting.pop()
+fn Sweep.next_run(edit self) -> Run? {
+  start = @next.take() else try @start_family()
+  @move_to(start)
+
+  // Until another piece begins, the rivals only get fewer. So leave out those that end before then,
+  // unless the run may be split, since one half may have no value that late.
+  if @partial.is_empty() {
+    @begun.retain(piece => {
+      after = @course.first_after(piece.span.high) else return true
+      @pieces.get(@passed) is some(coming) and after[..] >= coming.span.low
+    })
   }
 
-  // Until another piece begins, the rivals only get fewer. So leave out those that end before then.
-  @begun.retain(piece => {
-    beyond = next_value(@field, piece.span.high) else return true
-    after = first_wanted(wanted, @index, beyond) else return true
-    @waiting.last() is some(coming) and after >= coming.span.low
-  })
-
   if @begun.filter(piece => piece.is_final).max_by(piece => piece.span.high) is some(longest) {
-    @next = next_value(@field, longest.span.high)
+    @next = @course.first_after(longest.span.high)
     return :taken
   }
 
-  if @begun.min_by(piece => piece.span.high) is some(shortest) {
-    @next = next_value(@field, shortest.span.high)
+  // A rival whose own pieces overlap counts just once, or the work would multiply with each field.
+  var rivals = copy @others, ranks = Set<Size>()
+  for piece in @begun {
+    if not @is_mixed or ranks.add(piece.rank) { rivals.push(piece.rival) }
   }
 
-  var rivals = copy @others
-  for piece in @begun { rivals.push(piece.rival) }
+  undecided = @partial.filter(each => not ranks.has(each.piece.rank))
+  if undecided.max_by(each => each.piece.span.high) is some(longest) {
+    return :split(@split(start, longest))
+  }
+
+  if @begun.min_by(piece => piece.span.high) is some(shortest) {
+    @next = @course.first_after(shortest.span.high)
+  }
+
   :contested(rivals)
 }
 
-// Returns the same values in order, as spans that don't overlap.
-fn merged(ranges: [Range]) -> List<Span> {
-  var sorted = ranges.map(range => Span { low: range.low, high: range.high }), spans = List<Span>()
+// Sets out on the next family, and returns its first value.
+fn Sweep.start_family(edit self) -> List<u8>? {
+  family = try @families.first()
+  @families = @families[1..]
+  @course.shape = family.shape
+  @course.spans = family.spans
+  @passed = 0
+  @begun.clear()
+  @partial.clear()
+  @course.first_from(try lowest_value(@course.field))
+}
+
+// Drops the pieces that end before `start`, and begins those that it has come to.
+fn Sweep.move_to(edit self, start: [u8]) {
+  @begun.retain(piece => piece.span.high >= start)
+  @partial.retain(each => each.piece.span.high >= start)
+  while @pieces.get(@passed) is some(piece) and piece.span.low <= start {
+    @passed += 1
+    if piece.span.high < start { continue }
+    match piece.span.shape(@is_mixed).share_of(@course.shape) {
+      :all => @begun.push(piece)
+      :some_with(at, kind) => @partial.push(Partial { piece, at, kind })
+      :nothing => {}
+    }
+  }
+}
+
+// Hands the values from `start` to the end of a piece over to two new sweeps. The one that's rid of
+// the piece comes last, so that it's searched first.
+fn Sweep.split(edit self, take start: List<u8>, take cause: Partial) -> List<Sweep> {
+  high = cause.piece.span.high
+  @next = @course.first_after(high)
+
+  last = if high < @course.last { high } else { @course.last }
+  var pieces = @begun + @partial.map(each => each.piece)
+  for at in @passed..@pieces.partition_point(piece => piece.span.low <= last) {
+    pieces.push(@pieces[at])
+  }
+
+  var halves = List<Sweep>()
+  for kind in [cause.kind, if cause.kind is :digit { :letter } else { :digit }] {
+    var course = Course { ..@course, last }
+    course.shape.set(cause.at, kind)
+    next = course.first_from(start)
+    halves.push(Sweep {
+      index: @index,
+      is_mixed: true,
+      families: [],
+      course,
+      next,
+      others: @others,
+      pieces,
+    })
+  }
+
+  halves
+}
+
+fn Course.first_from(self, take least: List<u8>) -> List<u8>? {
+  var value = least
+  for span in spans_from(@spans, value) {
+    if span.low > value[..] { value = span.low }
+    if not @shape.has(value) { value = try @shape.value_after(@field, value) }
+    if value[..] > @last { break }
+    if value[..] <= span.high { return value }
+  }
+
+  none
+}
+
+fn Course.first_after(self, value: [u8]) -> List<u8>? {
+  @first_from(try @shape.value_after(@field, value))
+}
+
+fn spans_of(condition: Condition) -> List<Span> {
+  condition.ranges.map(range => Span { low: range.low, high: range.high })
+}
+
+fn Span.shape(self, is_mixed: Bool) -> Shape {
+  if is_mixed { Shape.of_range(@low, @high) } else { Shape {} }
+}
+
+// Leaves out the spans that end before `least`.
+fn spans_from(spans: [Span], least: [u8]) -> [Span] {
+  from spans
+
+  spans[spans.partition_point(span => span.high < least)..]
+}
+
+// Returns all that lies between their ends, in order, as spans that don't overlap.
+fn merged(take unsorted: List<Span>) -> List<Span> {
+  var sorted = unsorted, spans = List<Span>()
   sorted.sort_with((one, other) => one.low < other.low)
   for span in sorted {
     if edit spans.last() is some(last) and span.low <= last.high {
@@ -157,23 +308,4 @@ fn lowest_value(field: Field) -> List<u8>? {
     :exactly(literal) => literal
     :any_of(allowed) => List.filled(field.size, try allowed.min())
   }
-}
-
-// Counts up by one, as an odometer does whose wheels have just the field's characters.
-fn next_value(field: Field, value: [u8]) -> List<u8>? {
-  // An `is` field has only one value.
-  :any_of(allowed) = field.pattern else return none
-  var next = copy value
-  for at, c in reverse value {
-    for higher in c..='Z' {
-      if higher > c and allowed.has(higher) {
-        next[at] = higher
-        return next
-      }
-    }
-
-    next[at] = try allowed.min()
-  }
-
-  none
 }
