@@ -104,16 +104,17 @@ static void test_a_million_digits(void) {
 
 static const char *const BRANCHIA =
     "country Branchia\n"
-    "field bank 5 digits\n"
-    "field branch 5 digits\n"
+    "field bank 5 %s\n"
+    "field branch 5 %s\n"
     "field account 4 digits\n"
-    "check sum\n over account\n weights 1 from left\n modulus 10\n expect remainder 0\n";
+    "check sum\n over account\n weights 1 from left\n modulus 10\n expect remainder 0\n%s";
 
-// Compiles Branchia with these lines. The limit is on processor time, and leaves room for a slow machine.
-static void expect_quick_compile(const char *lines) {
-  char *description = malloc(strlen(BRANCHIA) + strlen(lines) + 1);
+// Compiles Branchia with these characters in its banks and branches, and these lines. The limit is on
+// processor time, and leaves room for a slow machine.
+static void expect_quick_compile(const char *characters, const char *lines) {
+  char *description = malloc(strlen(BRANCHIA) + 2 * strlen(characters) + strlen(lines) + 1);
   EXPECT(description);
-  sprintf(description, "%s%s", BRANCHIA, lines);
+  sprintf(description, BRANCHIA, characters, characters, lines);
 
   clock_t start = clock();
   acct_Country country = compile(description);
@@ -127,7 +128,7 @@ static void test_a_long_list_of_branches(void) {
   char *end = lines + sprintf(lines, "use sum when branch");
   for (int i = 0; i < 10000; i++) end += sprintf(end, " %05d", i);
   for (int i = 0; i < 200; i++) end += sprintf(end, "\nunchecked when bank %05d", i);
-  expect_quick_compile(lines);
+  expect_quick_compile("digits", lines);
 }
 
 // The first lines list many banks, and each later one overlaps them without being hidden.
@@ -148,7 +149,7 @@ static void test_large_tables_of_every_shape(void) {
       end += sprintf(end, "%s%05d", separators[shape / 4 % 2], i * shuffle % BANKS * gap);
     }
     for (int i = 0; i < LATER_LINES; i++) end += sprintf(end, later[shape / 8], i);
-    expect_quick_compile(lines);
+    expect_quick_compile("digits", lines);
   }
 }
 
@@ -162,7 +163,26 @@ static void test_nested_exceptions(void) {
       end += sprintf(end, "use sum when bank %05d-%05d and branch 00000-%05d\n", down ? COUNT - i : 0,
                      down ? COUNT : i, COUNT - i);
     }
-    expect_quick_compile(lines);
+    expect_quick_compile("digits", lines);
+    expect_quick_compile("digits letters", lines);
+  }
+}
+
+// Ranges of digits leave gaps for letters all through them. The later lines either pass over those gaps,
+// or apply to nothing else.
+static void test_a_large_table_of_digits_among_letters(void) {
+  enum { RANGES = 999, LATER_LINES = 500 };
+  static const char *const later[] = {
+      "unchecked when bank 00000-99999 and branch %05d\n",
+      "unchecked when bank 00000-998ZZ and branch %05d\n",
+  };
+
+  static char lines[(RANGES + LATER_LINES) * 60];
+  for (int shape = 0; shape < 2; shape++) {
+    char *end = lines;
+    for (int i = 0; i < RANGES; i++) end += sprintf(end, "use sum when bank %03d00-%03d99\n", i, i);
+    for (int i = 0; i < LATER_LINES; i++) end += sprintf(end, later[shape], i);
+    expect_quick_compile("digits letters", lines);
   }
 }
 
@@ -237,6 +257,7 @@ int main(void) {
   test_large_tables_of_every_shape();
   test_a_long_list_of_branches();
   test_nested_exceptions();
+  test_a_large_table_of_digits_among_letters();
   test_a_puzzle_of_exceptions();
   test_thousands_of_exceptions();
   test_threads_share_a_country();
