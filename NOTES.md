@@ -1,12 +1,7 @@
 # Notes
 
 ## Open questions about the spec
-- **Which swaps count as a slip?** Here, only a swap of two neighbors, with any spacing between them
-  ignored. A dropped or doubled character isn't located.
-- **Should a slip say what the right character is?** Here it gives only the position. Several numbers
-  usually fit, and a teller who picked one could pay a stranger.
-- **Does a slip explain a failure if mending it gives a branch with no check?** Here it does, since
-  the customer may bank there. It's marked, because no arithmetic backs it.
+None.
 
 ## Rules that must always hold
 1. A number is called valid only if it fits its country's layout and passes every check of its
@@ -26,6 +21,12 @@
 ## Other rules
 - A dash, a dot or a slash is spacing. Fields are found by counting characters, and never by where the
   spacing falls.
+- A swap is of two neighbors, with any spacing between them ignored. A dropped or doubled character
+  isn't located.
+- A slip gives only its position, and never the right character. Several numbers usually fit, and a
+  teller who picked one could pay a stranger.
+- A slip that leads only to a branch with no check is listed, since the customer may bank there. It's
+  marked, because no arithmetic backs it.
 - A number of the wrong length is never padded or trimmed, and gets no slips.
 - A lookalike, such as O for 0 or a digit of another script, is a wrong character. It's never converted.
 - If a number fails several checks, the fault names the first on its `use` line.

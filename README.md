@@ -134,6 +134,8 @@ These hold for every description and every typed text. The claims are on the exp
   of that branch's checks. It's called unchecked exactly when it fits and its branch has none. So a
   failing number is never accepted.
 - **Those checks are exact.** They give the same answer as arithmetic with no limit on size, at any length.
+- **An exception applies to just the branches that its ranges name,** by the rule above, unless an earlier
+  one does. So a range never takes in a letter where both of its ends have a digit.
 - **Two texts that differ only in spacing** get the same verdict, with the same fields and slips.
 - **The number that comes back** has the typed characters, in capitals and in order, with every zero. Each
   field has its own name and characters, and the groups' spaces fall where the country has them.
@@ -157,7 +159,7 @@ the tables above. A model that's written separately, in tests/, is the second op
 - Byte offsets, and which characters count as spacing. Every character is tried, but it's proved only
   that a space, a tab and a hyphen do, and that a digit, a letter from A to Z and U+202E don't.
 - The C interface, with threads, a number of a million digits, and 5,000 exceptions.
-- How long compiling takes, for tables of a few thousand branches in many shapes.
+- How long compiling takes, for tables of a few thousand branches in many shapes, with and without letters.
 
 The tests also compare whole verdicts with the model, on random countries that use every kind of line,
 with numbers of up to 18 digits in them.
@@ -166,4 +168,5 @@ A 19-character number takes about 2 µs to accept, and 35 µs to reject with its
 take a second or a few. Finding slips takes time with the square of the length if a country has thousands
 of fields, or thousands of characters in a key or a branch. Compiling compares each exception with all
 those above it, so 10,000 such lines take up to about 4 seconds, and it's quicker to list many branches
-on one line.
+on one line. In a field of digits and letters, it can also take time with the square of the field's
+length, such as 3 seconds for 5,000 characters.
