@@ -11,24 +11,39 @@ None.
    zero is dropped or added.
 4. A well-formed number from a branch with no known check is reported as unchecked, never as valid.
 5. Checks are exact at any length.
-6. A rejection lists every position where one wrong character, or one swap, would explain it, and no
-   others.
+6. If one wrong, swapped, dropped or added character gets a valid number rejected, that slip is listed,
+   unmarked. Dropped and added ones are sought only if at most 100 characters were typed. Nothing is
+   listed that wouldn't mend the number.
 7. A faulty description is refused with its line, and no description or typed text crashes the
    teller's program.
 8. An exception applies to just the branches that its ranges name.
 9. A description is refused if one of its exceptions can never apply.
+10. Lookalikes only decide which slips are likely, and so their order. They never change a verdict, a
+    mark, or which slips are listed.
 
 ## Other rules
 - A dash, a dot or a slash is spacing. Fields are found by counting characters, and never by where the
   spacing falls.
-- A swap is of two neighbors, with any spacing between them ignored. A dropped or doubled character
-  isn't located.
-- A slip gives only its position, and never the right character. Several numbers usually fit, and a
-  teller who picked one could pay a stranger.
+- A swap is of two neighbors, with any spacing between them ignored.
+- A slip never holds the right character. Several numbers usually fit, and a teller who picked one could
+  pay a stranger.
+- A run of equal characters that's one too short or too long is reported once, at its start. Another
+  character may be missing inside the run, but repeating the run's own doesn't make that slip likely.
+- A slip is likely if it's a swap, a lookalike, or a run that's one too short or too long. Unless it's
+  marked, that change has to give a valid number.
+- Unmarked slips come first, then likely ones within each group. Ties go by position, and then in the
+  order wrong, swapped, missing, extra.
+- Spacing doesn't count toward the 100 characters.
+- Bytes that aren't UTF-8 have no positions, so they get no slips of any kind.
+- The teller's program shows a missing character right before the next one, after any spacing. One
+  that's missing at the end comes after all of the typed text.
 - A slip that leads only to a branch with no check is listed, since the customer may bank there. It's
   marked, because no arithmetic backs it.
-- A number of the wrong length is never padded or trimmed, and gets no slips.
-- A lookalike, such as O for 0 or a digit of another script, is a wrong character. It's never converted.
+- A number of the wrong length is never padded or trimmed. It may have missing or extra slips.
+- A lookalike, such as O for 0 or a digit of another script, is a wrong character. It's never converted,
+  even if an `alike` line names it.
+- Two characters are alike only if one `alike` line has both. Like `letters`, such a line ends the check
+  above it.
 - If a number fails several checks, the fault names the first on its `use` line.
 - A key has to be exactly right. 99 doesn't pass for 02, although both leave the same remainder by 97.
 - A key of one character passes with any character that has the right value. So if `A=3`, and the field
