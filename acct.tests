@@ -255,3 +255,27 @@ test "ranges of digits hide one that lies across them, although letters lie betw
     ..,
   }
 }
+
+const tinyland = """
+  country Tinyland
+  field account 6 digits
+  alike 1 7
+  alike 0 O
+  check main
+    over account
+    weights 1 2 from right adding digits
+    modulus 10
+    expect remainder 0
+  use main
+  """
+
+test "a faulty `alike` line is refused with its number" {
+  faulty = each("alike 1", "alike 1 7 1", "alike 17 4", "alike 0 o")
+  expect Country.compile(tinyland.replace("alike 1 7", faulty)) fails BadDescription { line: 3, .. }
+}
+
+test "a lookalike is never read as the character that it looks like" {
+  expect outcome(tinyland, "004218") == "valid 004218"
+  expect outcome(tinyland, "o04218") == "wrong_characters([0])"
+  expect outcome(tinyland, "004278") == `failed_check("main")`
+}

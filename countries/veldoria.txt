@@ -7,6 +7,17 @@ field account 5-8 digits
 field key 1 digits X
 letters X=10
 
+# Characters that are easily taken for each other in handwriting.
+alike 1 7
+alike 0 6
+alike 3 8
+alike 4 9
+alike 0 O D
+alike 1 I L
+alike 2 Z
+alike 5 S
+alike 8 B
+
 check modern
   over bank branch account
   weights 2 3 4 5 6 7 from right

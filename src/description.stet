@@ -10,6 +10,7 @@ import ./grouping { GroupSize }
 import ./hiding { Reach }
 import ./layout { Field, Layout, Pattern }
 import ./lines { Amount, BadDescription, Line, range_ends }
+import ./lookalikes { Lookalikes }
 import ./meaning { Word, Words, of_kind }
 import ./scheme { Scheme }
 
@@ -19,6 +20,7 @@ type Draft {
   layout: Layout = Layout.new(),
   groups: List<GroupSize> = [],
   letters: Letters = Map(),
+  lookalikes: Lookalikes = Lookalikes.new(),
   checks: List<CheckDraft> = [],
   is_in_check: Bool = false,
   usual: List<Size>? = none,
@@ -67,6 +69,7 @@ fn Draft.read_line(edit self, edit line: Line) fails BadDescription {
     "field" => @read_field(edit line)
     "groups" => @read_groups(edit line)
     "letters" => @read_letters(edit line)
+    "alike" => @read_alike(edit line)
     "check" => @read_check(edit line)
     "use" => @read_use(edit line)
     "unchecked" => @read_exception(edit line, [])
@@ -100,7 +103,7 @@ fn Draft.finish(take self, said: ProofOnly<List<Words>>) -> Scheme fails BadDesc
   }
 
   prove checks.map(each => each.name.bytes) == whole.check_names()
-  Scheme.new(name, @layout, @groups, @letters, checks, branches)
+  Scheme.new(name, @layout, @groups, @letters, checks, branches, @lookalikes)
 }
 
 // A check that no number is put through would let the failing ones by as unchecked.
@@ -288,6 +291,27 @@ fn add_letters(edit letters: Letters, word: Str, line: Line) fails BadDescriptio
     if letters.has(c) { fail line.problem("{Char(c)} already has a value") }
     letters[c] = Amount.of(first + offset) else fail line.problem("`{word}` passes 18 digits")
   }
+}
+
+// alike 0 O D
+fn Draft.read_alike(edit self, edit line: Line) fails BadDescription {
+  proved require line.read_count == 1
+
+  claim if succeeds { are_made_alike(line.words, old @lookalikes, @lookalikes) }
+
+  var characters = List<u8>()
+  words = line.rest("characters that look alike, such as 1 7")
+  for word in words {
+    if word.size != 1 or word[0] is not '0'..='9' | 'A'..='Z' {
+      fail line.problem("`{word}` isn't one digit or capital letter")
+    }
+
+    if characters.has(word[0]) { fail line.problem("`{word}` is named twice") }
+    characters.push(word[0])
+  }
+
+  if characters.size < 2 { fail line.problem("expected at least two characters") }
+  @lookalikes.add(characters)
 }
 
 // check main

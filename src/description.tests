@@ -88,6 +88,23 @@ test "faulty letter values are refused" {
   expect refusal("letters A-B={"9".repeat(18)}").ends_with("passes 18 digits")
 }
 
+test "characters are alike in both directions, but only if one line has both" {
+  alike = compile("alike 1 7\ncountry A\nfield a is A\nalike I 1\nalike 7 1").lookalikes
+  expect alike.like('1').sorted() == copy "17I".bytes
+  expect alike.like('7').sorted() == copy "17".bytes
+  expect alike.like('I').sorted() == copy "1I".bytes
+  expect alike.like('A').is_empty()
+}
+
+test "faulty lookalikes are refused" {
+  expect refusal("alike") == "2: expected characters that look alike, such as 1 7"
+  expect refusal("alike 1") == "2: expected at least two characters"
+  expect refusal("alike 1 7 1") == "2: `1` is named twice"
+
+  word = each("17", "o", "0-9", "A-A", "digits", "?", "Ö")
+  expect refusal("alike 0 {word} 4") == "2: `{word}` isn't one digit or capital letter"
+}
+
 // The same for a check whose lines are separated by semicolons, and begin at line 6.
 fn check_refusal(text: Str) -> Text {
   fields = "field a 4 digits\nfield b 1 digits X\nfield c 2 digits"
@@ -103,6 +120,7 @@ test "a check needs each of its lines, once" {
   expect check_refusal("weights 1 from left; as one number")
     == "7: this `as` clashes with an earlier line of check `main`"
   expect check_refusal("groups 2; over a") == "7: `over` belongs below a `check` line"
+  expect check_refusal("alike 1 7; over a") == "7: `over` belongs below a `check` line"
   expect check_refusal("check main") == "6: there's already a check `main`"
 }
 

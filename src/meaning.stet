@@ -6,6 +6,7 @@ import ./branches { Condition, Exception, Range }
 import ./check { Check, Expected, Letters }
 import ./grouping { GroupSize }
 import ./layout { Field }
+import ./lookalikes { Lookalikes }
 import ./scheme { Scheme }
 
 pub type Word = List<u8>
@@ -27,6 +28,7 @@ pub spec fn describes(lines: [Words], compiled: Scheme) -> Bool {
     and says_fields(of_kind(lines, :field), compiled.layout.fields)
     and says_any_groups(of_kind(lines, :groups), compiled.groups)
     and says_letters(letter_words(lines), compiled.letters)
+    and says_lookalikes(of_kind(lines, :alike), compiled.lookalikes)
     and blocks.size == compiled.checks.size
     and (every at, each in compiled.checks { says_check(blocks[at], fields, each) })
     and says_usual(of_kind(lines, :usual), checks, compiled.branches.usual)
@@ -87,6 +89,7 @@ pub type Kind =
   | field
   | groups
   | letters
+  | alike
   | check
   | over
   | method
@@ -103,6 +106,7 @@ pub spec fn kind(words: [Word]) -> Kind {
   if keyword == "field" { return :field }
   if keyword == "groups" { return :groups }
   if keyword == "letters" { return :letters }
+  if keyword == "alike" { return :alike }
   if keyword == "check" { return :check }
   if keyword == "over" { return :over }
   if keyword == "weights" or keyword == "as" { return :method }
@@ -193,6 +197,22 @@ pub spec fn gives_values(word: [u8], letters: Letters) -> Bool {
         and says_number(first, value - (Int(c) - Int(character_range(named).0[0])))
     }
   }
+}
+
+// Two characters are alike just if some one line has both.
+pub spec fn says_lookalikes(lines: [Words], compiled: Lookalikes) -> Bool {
+  every one: u8 {
+    every other: u8 {
+      compiled.like(one).has(other) == any words in lines {
+        lists_character(words, one) and lists_character(words, other)
+      }
+    }
+  }
+}
+
+// alike 0 O D
+pub spec fn lists_character(words: [Word], c: u8) -> Bool {
+  any at in 1..words.size { words[at].size == 1 and words[at][0] == c }
 }
 
 // A `check` line and those below it. `fields` has the fields' names.

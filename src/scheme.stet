@@ -4,6 +4,7 @@ import ./branches { Branches }
 import ./check { Check, Letters }
 import ./grouping { GroupSize }
 import ./layout { Layout }
+import ./lookalikes { Lookalikes }
 
 pub type Scheme {
   pub readonly name: Text,
@@ -13,6 +14,7 @@ pub type Scheme {
   pub readonly letters: Letters,
   pub readonly checks: List<Check>,
   pub readonly branches: Branches,
+  pub readonly lookalikes: Lookalikes,
 }
   // Checking a number relies on these, so compiling has to prove them.
   claim every each in @checks { each.suits(@layout.fields, @letters) }
@@ -25,11 +27,12 @@ pub fn Scheme.new(
   take letters: Letters,
   take checks: List<Check>,
   take branches: Branches,
+  take lookalikes: Lookalikes,
 ) -> Scheme {
   proved require every each in checks { each.suits(layout.fields, letters) }
   proved require branches.suits(layout.fields.size, checks.size)
 
-  Scheme { name, layout, groups, letters, checks, branches }
+  Scheme { name, layout, groups, letters, checks, branches, lookalikes }
 }
 
 // Why a number was rejected.

@@ -38,6 +38,13 @@ fn draw_letters(edit rng: Rng) -> List<Run> {
   runs
 }
 
+// Half of the sets are of digits, which most fields have. Sets often overlap.
+fn draw_alike(edit rng: Rng) -> Text {
+  var characters = pick(edit rng, ["0123456789", every_character]).char_list()
+  rng.shuffle(edit characters)
+  characters.first_items(pick(edit rng, [2, 2, 3, 4, 12])).map(c => "{c}").join("")
+}
+
 // What a description may call a field's characters, and which those are.
 const alphabets: List<(Text, Text)> = [
   ("digits", "0123456789"),
@@ -73,6 +80,7 @@ fn draw_trial(edit rng: Rng) -> Trial {
     columns: draw_columns(edit rng),
     groups: List.filled_by(rng.below(4), _ => 1 + rng.below(5)),
     letters: draw_letters(edit rng),
+    alike: List.filled_by(rng.below(6), _ => draw_alike(edit rng)),
     sums: [],
     rules: [],
     usual: [],
@@ -324,7 +332,7 @@ test "so it is where ranges have digits in some places and letters in others" (s
 
 // Adds exceptions one by one, and expects a refusal of just those that have no number left.
 fn crowd(edit rng: Rng, columns: List<Column>) {
-  var land = Land { columns, groups: [], letters: [], sums: [], rules: [], usual: [] }
+  var land = Land { columns, groups: [], letters: [], alike: [], sums: [], rules: [], usual: [] }
 
   // The fields of each number that no exception has taken yet.
   var left: List<List<Text>> = [[]]

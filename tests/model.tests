@@ -34,10 +34,12 @@ pub data Condition { field: Int, ranges: List<(Text, Text)> }
 // An exception, for the numbers that meet all of its conditions.
 pub data Rule { conditions: List<Condition>, sums: List<Int> }
 
+// `alike` has the characters of each `alike` line.
 pub data Land {
   columns: List<Column>,
   groups: List<Int>,
   letters: List<Run>,
+  alike: List<Text>,
   sums: List<Sum>,
   rules: List<Rule>,
   usual: List<Int>,
@@ -73,6 +75,10 @@ pub fn Land.description(self) -> Text {
   var lines: List<Text> = ["country Random"]
   runs = @letters.map(run => "{Char(run.low)}-{Char(run.high)}={run.first}")
   for some_runs in runs.chunks(2) { lines.push("letters " + some_runs.join(" ")) }
+  for set in @alike {
+    lines.push("alike " + set.char_list().map(c => "{c}").join(" "))
+  }
+
   for index, column in @columns { lines.push("field f{index} {column.description()}") }
   if not @groups.is_empty() {
     lines.push("groups " + @groups.map(size => "{size}").join(" "))

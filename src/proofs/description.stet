@@ -10,6 +10,7 @@ spec fn Draft.is_faithful(self, said: [Words]) -> Bool {
     and meaning.says_fields(of_kind(said, :field), @layout.fields)
     and meaning.says_any_groups(of_kind(said, :groups), @groups)
     and meaning.says_letters(meaning.letter_words(said), @letters)
+    and meaning.says_lookalikes(of_kind(said, :alike), @lookalikes)
     and @has_checks(meaning.check_blocks(said))
     and @has_usual(of_kind(said, :usual))
     and meaning.says_exceptions(
@@ -60,6 +61,11 @@ spec fn follows(before: Draft, words: [Word], after: Draft) -> Bool {
       are_added(words[1..], before.letters, after.letters)
     } else {
       identical(after.letters, before.letters)
+    })
+    and (if kind is :alike {
+      are_made_alike(words, before.lookalikes, after.lookalikes)
+    } else {
+      identical(after.lookalikes, before.lookalikes)
     })
     and (if kind is :usual {
       before.usual is none and after.has_usual([words])
@@ -196,6 +202,17 @@ proof fn adding_twice(
   require are_added(first, before, between), are_added(second, between, after)
 
   claim are_added(first + second, before, after)
+}
+
+// The characters on this line are now alike, and no others that weren't before.
+spec fn are_made_alike(words: [Word], before: Lookalikes, after: Lookalikes) -> Bool {
+  every one: u8 {
+    every other: u8 {
+      after.like(one).has(other)
+        == (before.like(one).has(other)
+          or (meaning.lists_character(words, one) and meaning.lists_character(words, other)))
+    }
+  }
 }
 
 spec fn Draft.check_names(self) -> [Word] { @checks.map(draft => draft.name.bytes) }
