@@ -10,7 +10,7 @@ import ./src/layout
 import ./src/lines { BadDescription }
 import ./src/meaning
 import ./src/scheme { Fault, Scheme }
-import ./src/slips { Slip }
+import ./src/slips { Slip, SlipKind }
 import ./src/typing
 
 // One field of a number. Its value is text, so it keeps its leading zeros.
@@ -19,8 +19,8 @@ pub data Field { name: Text, value: Text }
 // A number as it was typed, in capitals. `number` has no spacing, and `grouped` has the country's.
 pub data Account { number: Text, grouped: Text, fields: List<Field> }
 
-// `slips` has every place where one slip would explain the fault, in order. It never says what the
-// right character is, since a guess could pay a stranger.
+// `slips` has every place where one slip would explain the fault, with unmarked and then likely
+// ones first. It never says what the right character is, since a guess could pay a stranger.
 pub data Rejection { fault: Fault, slips: List<Slip> }
 
 // `rejected` comes first so that a C struct that was only zeroed never reads as a good number.
@@ -144,6 +144,13 @@ spec fn Country.lays_out(self, account: Account, number: [u8]) -> Bool {
     }
 }
 
+// Whether it lists this slip, unmarked.
+spec fn Rejection.points_to(self, kind: SlipKind, position: Int) -> Bool {
+  any slip in @slips {
+    slip.kind == kind and slip.position == position and not slip.is_unchecked
+  }
+}
+
 // Two texts that differ only in their spacing get the same verdict, down to its positions.
 pub proof fn spacing_is_ignored(country: Country, one: Str, other: Str) {
   require one.char_list().filter(c => not typing.is_spacing(c))
@@ -169,13 +176,13 @@ pub proof fn a_wrong_character_is_found(
 
   claim if country.check(meant) returns :valid(_)
       and country.check(typed) returns :rejected(rejection) {
-    rejection.slips.has(Slip { kind: :wrong, position, is_unchecked: false })
+    rejection.points_to(:wrong, position)
   }
 
   slips.undoing_explains(country.scheme, right, position, c)
 }
 
-// So is a swap of two neighbors.
+// So is a swap of two neighbors, which is always likely.
 pub proof fn a_swap_is_found(country: Country, meant: Str, typed: Str, position: Size) {
   spec right = typing.characters(meant)
 
@@ -185,7 +192,7 @@ pub proof fn a_swap_is_found(country: Country, meant: Str, typed: Str, position:
 
   claim if country.check(meant) returns :valid(_)
       and country.check(typed) returns :rejected(rejection) {
-    rejection.slips.has(Slip { kind: :swapped, position, is_unchecked: false })
+    rejection.slips.has(Slip { kind: :swapped, position, is_unchecked: false, is_likely: true })
   }
 
   wrong = typing.characters(typed)

@@ -169,7 +169,12 @@ test "a rejection points at the slip" {
     panic("it wasn't rejected")
   }
 
-  expect rejection.slips.has(Slip { kind: :swapped, position: 14, is_unchecked: false })
+  expect rejection.slips.has(Slip {
+    kind: :swapped,
+    position: 14,
+    is_unchecked: false,
+    is_likely: true,
+  })
 }
 
 const marenia: [u8] = embed "countries/marenia.txt"
@@ -190,11 +195,11 @@ test "a mark for text direction moves a slip's byte, but not its position" {
   expect Country.compile(marenia).check(pasted) == :rejected(Rejection {
     fault: :failed_check("whole"),
     slips: [
-      Slip { kind: :wrong, position: 6, is_unchecked: false },
-      Slip { kind: :wrong, position: 9, is_unchecked: false },
-      Slip { kind: :wrong, position: 11, is_unchecked: false },
-      Slip { kind: :wrong, position: 13, is_unchecked: false },
-      Slip { kind: :swapped, position: 14, is_unchecked: false },
+      Slip { kind: :swapped, position: 14, is_unchecked: false, is_likely: true },
+      Slip { kind: :wrong, position: 6, is_unchecked: false, is_likely: false },
+      Slip { kind: :wrong, position: 9, is_unchecked: false, is_likely: false },
+      Slip { kind: :wrong, position: 11, is_unchecked: false, is_likely: false },
+      Slip { kind: :wrong, position: 13, is_unchecked: false, is_likely: false },
     ],
   })
 
@@ -278,4 +283,48 @@ test "a lookalike is never read as the character that it looks like" {
   expect outcome(tinyland, "004218") == "valid 004218"
   expect outcome(tinyland, "o04218") == "wrong_characters([0])"
   expect outcome(tinyland, "004278") == `failed_check("main")`
+}
+
+// Returns a rejected number's slips in a few words.
+fn slips_of(description: Str, typed: Str) -> Text {
+  :rejected(rejection) = Country.compile(description).check(typed) else panic("it wasn't rejected")
+  rejection.slips
+    .map(slip => {
+      likely = if slip.is_likely { " likely" } else { "" }
+      "{slip.kind} {slip.position}{likely}{if slip.is_unchecked { " marked" } else { "" }}"
+    })
+    .join(", ")
+}
+
+test "a wrong character is likely if its lookalike mends the number, in either direction" {
+  expect slips_of(tinyland, "o04218") == "wrong 0 likely"
+  expect slips_of(tinyland, "004278")
+    == "wrong 4 likely, wrong 0, wrong 1, wrong 2, wrong 3, wrong 5"
+  expect slips_of(tinyland, "000061")
+    == "wrong 5 likely, wrong 0, wrong 1, wrong 2, wrong 3, wrong 4"
+}
+
+test "two characters aren't alike just because each is alike to a third" {
+  chained = "{tinyland}\nalike 1 I"
+  expect slips_of(chained, "0042I8") == "wrong 4 likely"
+  expect slips_of(chained, "00006I") == "wrong 5"
+}
+
+const sumland = """
+  country Sumland
+  field branch 1 digits
+  field account 2 digits
+  alike 4 9
+  check main
+    over branch account
+    weights 1 from left
+    modulus 10
+    expect remainder 0
+  unchecked when branch 9
+  use main
+  """
+
+test "a lookalike that leads to an unchecked branch makes only a marked slip likely" {
+  expect slips_of(sumland, "412") == "wrong 0, wrong 1, wrong 2"
+  expect slips_of(sumland, "447") == "wrong 1 likely, wrong 2, wrong 0 likely marked"
 }

@@ -14,8 +14,8 @@ pub type SlipKind =
   | swapped
 
 // If `is_unchecked`, the mended number is only from a branch with no known check, so no arithmetic
-// points to this slip.
-pub data Slip { kind: SlipKind, position: Size, is_unchecked: Bool }
+// points to this slip. `is_likely` says that people often slip in this way, and is only a hint.
+pub data Slip { kind: SlipKind, position: Size, is_unchecked: Bool, is_likely: Bool }
 
 // What would become of a number after an edit.
 type Outcome = rejected | unchecked | valid
@@ -27,13 +27,23 @@ type Search { scheme: read Scheme, number: [u8], shortcut: Shortcut? }
   claim @scheme.layout.fits(@number.size) and @scheme.rejects(@number)
   claim if @shortcut is some(quick) { identical(quick.scheme, @scheme) and quick.number == @number }
 
-// Returns the slips in order of position, for a number that was rejected.
+// Returns the slips of a number that was rejected, with those to look at first at the front.
 pub fn find(scheme: Scheme, number: [u8]) -> List<Slip> {
   proved require scheme.rejects(number)
 
   claim lists_all(scheme, number, result)
 
-  // No slip changes a number's length.
+  var slips = wrong_or_swapped(scheme, number)
+  slips.sort_by(slip => (slip.is_unchecked, not slip.is_likely, slip.position, Int(slip.kind)))
+  slips
+}
+
+fn wrong_or_swapped(scheme: Scheme, number: [u8]) -> List<Slip> {
+  proved require scheme.rejects(number)
+
+  claim lists_before(scheme, number, result, number.size)
+
+  // Neither changes a number's length.
   parts = scheme.layout.split(number) else return []
   first_misfit = scheme.layout.misfits(parts).first()
   search = Search {
@@ -74,18 +84,20 @@ fn Search.note_slips(self, edit slips: List<Slip>, place: Place, typed: u8) {
 
   claim lists_before(@scheme, @number, slips, place.position + 1)
 
-  note(edit slips, :wrong, place, @best_replacement(place, typed))
+  best = @best_replacement(place, typed)
+  is_likely = best is not :rejected and @is_reached_by_lookalike(place, typed, best)
+  note(edit slips, :wrong, place.position, best, is_likely)
   if @number.get(place.position + 1) is some(next) and next != typed {
     prove edited(@number, place.position, [next, typed]) == swapped(@number, place.position)
-    note(edit slips, :swapped, place, @outcome(place, [next, typed]))
+    note(edit slips, :swapped, place.position, @outcome(place, [next, typed]), true)
   } else {
     prove place.position + 1 == @number.size or swapped(@number, place.position) == @number
   }
 }
 
-fn note(edit slips: List<Slip>, kind: SlipKind, place: Place, outcome: Outcome) {
+fn note(edit slips: List<Slip>, kind: SlipKind, position: Size, outcome: Outcome, is_likely: Bool) {
   if outcome is :rejected { return }
-  slips.push(Slip { kind, position: place.position, is_unchecked: outcome is :unchecked })
+  slips.push(Slip { kind, position, is_unchecked: outcome is :unchecked, is_likely })
 }
 
 fn Search.best_replacement(self, place: Place, typed: u8) -> Outcome {
@@ -121,6 +133,20 @@ fn Search.best_replacement(self, place: Place, typed: u8) -> Outcome {
   best
 }
 
+fn Search.is_reached_by_lookalike(self, place: Place, typed: u8, best: Outcome) -> Bool {
+  proved require @has(place) and typed == @number[place.position] and best is not :rejected
+
+  claim result == has_lookalike(@scheme, @number, place.position, best)
+
+  field = @scheme.layout.field(place.field)
+  for other in @scheme.lookalikes.like(typed) {
+    if other == typed or not field.allows(place.at, other) { continue }
+    if @outcome(place, [other]) == best { return true }
+  }
+
+  false
+}
+
 // Judges the number with `written` in place of as many characters.
 fn Search.outcome(self, place: Place, written: [u8]) -> Outcome {
   proved require @has(place) and place.position + written.size <= @number.size
@@ -150,14 +176,26 @@ pub spec fn lists_all(scheme: Scheme, number: [u8], slips: [Slip]) -> Bool {
   is_in_order(slips) and every slip: Slip { slips.has(slip) == explains(scheme, number, slip) }
 }
 
-// Whether undoing the slip gives a number that isn't rejected, and it's marked as that deserves.
+// Whether undoing the slip gives a number that isn't rejected, and it's marked and called likely
+// as that deserves. Only a change that does as well as the mark promises can make it likely.
 spec fn explains(scheme: Scheme, number: [u8], slip: Slip) -> Bool {
   promised: Outcome = if slip.is_unchecked { :unchecked } else { :valid }
   match slip.kind {
-    :wrong =>
-      slip.position < number.size and best_outcome(scheme, number, slip.position) == promised
+    :wrong => slip.position < number.size
+      and best_outcome(scheme, number, slip.position) == promised
+      and slip.is_likely == has_lookalike(scheme, number, slip.position, promised)
     :swapped => slip.position + 1 < number.size
       and outcome_of(scheme, swapped(number, slip.position)) == promised
+      and slip.is_likely
+  }
+}
+
+// Whether a character that's alike to the one at this position has this outcome in its place.
+spec fn has_lookalike(scheme: Scheme, number: [u8], position: Int, outcome: Outcome) -> Bool {
+  require 0 <= position < number.size
+
+  any c in scheme.lookalikes.like(number[position]) {
+    outcome_of(scheme, number.with_item_at(position, c)) == outcome
   }
 }
 
@@ -198,11 +236,14 @@ spec fn swapped(number: [u8], position: Int) -> [u8] {
   number.with_item_at(position, number[position + 1]).with_item_at(position + 1, number[position])
 }
 
-// At one position, a wrong character comes before a swap.
 spec fn is_in_order(slips: [Slip]) -> Bool {
-  every at in 1..slips.size {
-    (first, second) = (slips[at - 1], slips[at])
-    first.position < second.position
-      or (first.position == second.position and first.kind is :wrong and second.kind is :swapped)
-  }
+  every at in 1..slips.size { comes_before(slips[at - 1], slips[at]) }
+}
+
+// No slip comes before itself, so a list that's in order has none twice.
+spec fn comes_before(first: Slip, second: Slip) -> Bool {
+  if first.is_unchecked != second.is_unchecked { return second.is_unchecked }
+  if first.is_likely != second.is_likely { return first.is_likely }
+  if first.position != second.position { return first.position < second.position }
+  first.kind is :wrong and second.kind is :swapped
 }

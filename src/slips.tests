@@ -40,7 +40,7 @@ test "a character that doesn't belong is a slip if replacing or swapping it mend
 test "a slip in the branch is judged by the checks of the branch that it leads to" {
   other = "check d; over b; as one number; modulus 100; expect remainder 77"
   expect slips_in("{only_1234}; {other}; use d when a 15 21", "1277") == "0-1 1"
-  expect slips_in("{only_1234}; unchecked when a 92", "1235") == "0? 3"
+  expect slips_in("{only_1234}; unchecked when a 92", "1235") == "3 0?"
 }
 
 test "a position that can lead to a valid number isn't marked as unchecked" {

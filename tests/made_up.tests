@@ -270,20 +270,23 @@ test "the whole verdict agrees with the model, however the number is spaced" (se
 // The comparison above would show little if nearly every number were rejected for its layout.
 test "the made-up numbers get every kind of verdict" {
   var rng = random.new(1), kinds = Map<Text, Int>()
-  for _ in 0..200 {
+  for _ in 0..1000 {
     trial = draw_trial(edit rng)
     match trial.land.verdict(trial.draw_number(edit rng)) {
       :valid(_) => kinds.increment("valid")
       :unchecked(_) => kinds.increment("unchecked")
       :rejected(rejection) => {
         kinds.increment("{rejection.fault}".cut('(').0)
-        for slip in rejection.slips { kinds.increment("{slip.kind} {slip.is_unchecked}") }
+        for slip in rejection.slips {
+          kinds.increment("{slip.kind} {slip.is_unchecked} {slip.is_likely}")
+        }
       }
     }
   }
 
-  // Two ways to pass, four faults, and two kinds of slip that each may be marked.
-  expect kinds.size == 10 and kinds.all((_, count) => count >= 3)
+  // Two ways to pass, four faults, and two kinds of slip that each may be marked. A wrong
+  // character may be likely or not.
+  expect kinds.size == 12 and kinds.all((_, count) => count >= 3)
 }
 
 test "one more exception is refused just when it or a check would never apply" (seed: u32) {

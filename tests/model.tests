@@ -4,7 +4,7 @@
 import unicode
 import ../acct { Account, Field, Rejection, Verdict }
 import ../src/scheme { Fault }
-import ../src/slips { Slip }
+import ../src/slips { Slip, SlipKind }
 
 // `stretch` is none for an open length. A field has any of its `characters`, which the description
 // calls `words`. With no words, it has just those characters, in order.
@@ -292,24 +292,44 @@ fn Land.ruling(self, number: Str) -> Ruling {
   if sums.is_empty() { :unchecked } else { :valid }
 }
 
-// Tries every character at every position, and every swap.
+// One way to undo a slip: the number that it gives, and whether it's a common slip.
+data Change { number: Text, is_common: Bool }
+
+fn Land.are_alike(self, one: Char, other: Char) -> Bool {
+  @alike.any(set => set.char_list().has(one) and set.char_list().has(other))
+}
+
+// Returns all the changes that a slip of this kind stands for.
+fn Land.changes(self, number: Str, kind: SlipKind, position: Int) -> List<Change> {
+  (before, rest) = (number[..position], number[position..])
+  match kind {
+    :wrong => every_character.char_list().map(c => {
+      Change { number: "{before}{c}{rest[1..]}", is_common: @are_alike(c, Char(rest[0])) }
+    })
+    :swapped => {
+      if rest.size < 2 { return [] }
+      [Change { number: "{before}{rest[1..2]}{rest[..1]}{rest[2..]}", is_common: true }]
+    }
+  }
+}
+
+// Tries every change at every position.
 fn Land.slips(self, number: Str) -> List<Slip> {
   var slips = List<Slip>()
   for position in 0..number.size {
-    (before, after) = (number[..position], number[position + 1..])
-    rulings = every_character.char_list().map(c => @ruling("{before}{c}{after}"))
-    if rulings.has(:valid) or rulings.has(:unchecked) {
-      slips.push(Slip { kind: :wrong, position, is_unchecked: not rulings.has(:valid) })
-    }
-
-    if after.is_empty() { continue }
-    swapped = @ruling("{before}{after[..1]}{number[position..position + 1]}{after[1..]}")
-    if swapped is not :faulty(_) {
-      slips.push(Slip { kind: :swapped, position, is_unchecked: swapped is :unchecked })
+    for kind in [SlipKind.wrong, SlipKind.swapped] {
+      mends =
+        @changes(number, kind, position).filter(change => @ruling(change.number) is not :faulty(_))
+      if mends.is_empty() { continue }
+      valid = mends.filter(change => @ruling(change.number) is :valid)
+      is_likely = (if valid.is_empty() { mends } else { valid }).any(change => change.is_common)
+      slips.push(Slip { kind, position, is_unchecked: valid.is_empty(), is_likely })
     }
   }
 
-  slips
+  likely_first = slips.filter(slip => slip.is_likely) + slips.filter(slip => not slip.is_likely)
+  likely_first.filter(slip => not slip.is_unchecked)
+    + likely_first.filter(slip => slip.is_unchecked)
 }
 
 fn Land.account(self, number: Str) -> Account {

@@ -76,8 +76,9 @@ static void print_slip(const acct_Slip *slip, const char *typed, const acct_IntL
   int end = (int)offsets->data[slip->position + is_swap] + 1;
   while ((typed[end] & 0xc0) == 0x80) end++;  // Take in the rest of a UTF-8 character.
 
-  printf("  maybe %-7s  %.*s[%.*s]%s%s\n", is_swap ? "swapped" : "wrong", start, typed, end - start,
-         typed + start, typed + end, slip->is_unchecked ? "  (from a branch with no check)" : "");
+  printf("  maybe %-7s  %.*s[%.*s]%s%s%s\n", is_swap ? "swapped" : "wrong", start, typed, end - start,
+         typed + start, typed + end, slip->is_likely ? "  (likely)" : "",
+         slip->is_unchecked ? "  (from a branch with no check)" : "");
 }
 
 static int check_number(const acct_Country *country, const char *typed) {

@@ -34,11 +34,11 @@ END
 expect 1 countries/marenia.txt "MQ39 SEA0 0001 2354 678" <<END
 rejected: MQ39 SEA0 0001 2354 678
   it fails the check "whole"
+  maybe swapped  MQ39 SEA0 0001 23[54] 678  (likely)
   maybe wrong    MQ39 SE[A]0 0001 2354 678
   maybe wrong    MQ39 SEA0 0[0]01 2354 678
   maybe wrong    MQ39 SEA0 000[1] 2354 678
   maybe wrong    MQ39 SEA0 0001 2[3]54 678
-  maybe swapped  MQ39 SEA0 0001 23[54] 678
 END
 
 expect 1 countries/veldoria.txt "01 020 0ö4217 X" 12 "01 020 004217 X 000" 079000042175 <<END

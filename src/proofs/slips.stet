@@ -12,10 +12,16 @@ spec fn is_place(scheme: Scheme, number: [u8], place: Place) -> Bool {
     and place.position < number.size
 }
 
-// The same as `lists_all`, for the slips that begin before `end`.
+// The same as `lists_all`, in any order, for the slips that begin before `end`.
 spec fn lists_before(scheme: Scheme, number: [u8], slips: [Slip], end: Int) -> Bool {
-  is_in_order(slips) and every slip: Slip {
+  is_once_each(slips) and every slip: Slip {
     slips.has(slip) == (slip.position < end and explains(scheme, number, slip))
+  }
+}
+
+spec fn is_once_each(slips: [Slip]) -> Bool {
+  every second in 0..slips.size {
+    every first in 0..second { slips[first] != slips[second] }
   }
 }
 
@@ -90,8 +96,10 @@ pub proof fn undoing_explains(scheme: Scheme, right: [u8], position: Size, c: u8
 
   spec typed = right.with_item_at(position, c)
 
+  spec is_likely = has_lookalike(scheme, typed, position, :valid)
+
   claim if scheme.is_valid(right) {
-    explains(scheme, typed, Slip { kind: :wrong, position, is_unchecked: false })
+    explains(scheme, typed, Slip { kind: :wrong, position, is_unchecked: false, is_likely })
   }
 
   one_replacement(scheme, typed, position, right[position])
