@@ -196,10 +196,14 @@ test "a mark for text direction moves a slip's byte, but not its position" {
     fault: :failed_check("whole"),
     slips: [
       Slip { kind: :swapped, position: 14, is_unchecked: false, is_likely: true },
+      Slip { kind: :missing, position: 5, is_unchecked: false, is_likely: false },
       Slip { kind: :wrong, position: 6, is_unchecked: false, is_likely: false },
+      Slip { kind: :missing, position: 6, is_unchecked: false, is_likely: false },
       Slip { kind: :wrong, position: 9, is_unchecked: false, is_likely: false },
+      Slip { kind: :missing, position: 10, is_unchecked: false, is_likely: false },
       Slip { kind: :wrong, position: 11, is_unchecked: false, is_likely: false },
       Slip { kind: :wrong, position: 13, is_unchecked: false, is_likely: false },
+      Slip { kind: :missing, position: 19, is_unchecked: false, is_likely: false },
     ],
   })
 
@@ -327,4 +331,74 @@ const sumland = """
 test "a lookalike that leads to an unchecked branch makes only a marked slip likely" {
   expect slips_of(sumland, "412") == "wrong 0, wrong 1, wrong 2"
   expect slips_of(sumland, "447") == "wrong 1 likely, wrong 2, wrong 0 likely marked"
+}
+
+test "a branch is judged afresh once a character is put in or taken out" {
+  expect slips_of(sumland, "94") == "missing 0, missing 1 likely marked, missing 2 marked"
+  expect slips_of(sumland, "9551") == "extra 1 likely marked, extra 3 marked"
+}
+
+fn slips_in_marenia(typed: Str) -> Text { slips_of(marenia.utf8_lossy(), typed) }
+
+test "lookalikes bring a slip to the front, and change nothing else" {
+  typed = "MQ39 SEA0 0007 2345 678"
+  rest = "wrong 12, missing 14, missing 15, wrong 16, missing 16, wrong 18"
+  expect in_marenia(typed) == `failed_check("whole")`
+  expect slips_in_marenia(typed) == "wrong 11 likely, missing 5, missing 6, {rest}"
+
+  bare = marenia.utf8_lossy().replace("\nalike", "\n# alike")
+  expect outcome(bare, typed) == `failed_check("whole")`
+  expect slips_of(bare, typed) == "missing 5, missing 6, wrong 11, {rest}"
+}
+
+test "a dropped or a doubled character is found, whatever the fault" {
+  expect in_marenia("MQ39 SEA0 001 2345 678") == "too_short(19)"
+  expect slips_in_marenia("MQ39 SEA0 001 2345 678") == "missing 7 likely, missing 10, missing 12"
+  expect in_marenia("MMQ39 SEA0 0001 2345 678") == "wrong_characters([1, 2, 4])"
+  expect slips_in_marenia("MMQ39 SEA0 0001 2345 678") == "extra 0 likely"
+}
+
+test "at one position, a wrong character comes before a missing one" {
+  expect slips_in_marenia("MQ39 SEA0 0001 2354 678")
+    == "swapped 14 likely, missing 5, wrong 6, missing 6, wrong 9, missing 10, wrong 11, wrong 13, missing 19"
+}
+
+// Returns the fault and the slips, where an account has this length.
+fn in_tinyland(length: Str, typed: Str) -> (Text, Text) {
+  description = tinyland.replace("6 digits", "{length} digits")
+  (outcome(description, typed), slips_of(description, typed))
+}
+
+test in_tinyland {
+  "6", "04218"   => ("too_short(6)", "missing 0 likely, missing 2 likely, missing 4, missing 5")
+  "6", "0004218" => ("too_long(6)", "extra 0 likely")
+  "6", "00421?8" => ("too_long(6)", "extra 5")
+  "6", "0042"    => ("too_short(6)", "")
+  "6", "OO4218"  => ("wrong_characters([0, 1])", "")
+}
+
+test "missing and extra characters are sought in up to 100 typed ones, not counting spacing" {
+  zero = each("0", "0 ")
+  expect in_tinyland("99", zero.repeat(100)) == ("too_long(99)", "extra 0 likely")
+  expect in_tinyland("101", zero.repeat(100)) == ("too_short(101)", "missing 0 likely")
+  expect in_tinyland("100", zero.repeat(101)) == ("too_long(100)", "")
+  expect in_tinyland("102", zero.repeat(101)) == ("too_short(102)", "")
+  expect in_tinyland("101", "O" + zero.repeat(100)) == ("wrong_characters([0])", "wrong 0 likely")
+}
+
+test "a run's own character doesn't count inside the run, even to make a slip likely" {
+  // A 5 mends this number anywhere, and so does an F, whose value is the same.
+  fives = """
+    country Fives
+    field account 4 digits F
+    letters F=5
+    check main
+      over account
+      weights 1 from left
+      modulus 10
+      expect remainder 0
+    use main
+    """
+
+  expect slips_of(fives, "555") == "missing 0 likely, missing 1, missing 2, missing 3"
 }

@@ -65,12 +65,18 @@ pub fn Layout.add(edit self, take field: Field) fails BadField {
   @fields.push(field)
 }
 
+pub fn Layout.allows_size(self, size: Int) -> Bool {
+  claim result == @fits(size)
+
+  @shortest <= size <= @shortest + @stretch
+}
+
 // Returns each field's characters, or none if the number is too short or too long.
 pub fn Layout.split(self, number: [u8]) -> List<List<u8>>? {
   claim (result is not none) == @fits(number.size)
   claim if result is some(parts) { parts == @parts(number) and @is_split(number, parts) }
 
-  if not @shortest <= number.size <= @shortest + @stretch { return none }
+  if not @allows_size(number.size) { return none }
 
   var parts = List<List<u8>>(), start = 0, spare = number.size - @shortest
   for index, field in @fields {

@@ -12,10 +12,22 @@ pub type SlipKind =
   | wrong
   // Swapping the character at this position with the next would mend it.
   | swapped
+  // Putting in a character just before this position would mend it. The position may be the
+  // number's length, which is its end and has no offset.
+  | missing
+  // Taking out the character at this position would mend it.
+  | extra
 
 // If `is_unchecked`, the mended number is only from a branch with no known check, so no arithmetic
 // points to this slip. `is_likely` says that people often slip in this way, and is only a hint.
 pub data Slip { kind: SlipKind, position: Size, is_unchecked: Bool, is_likely: Bool }
+
+// A missing or an extra character moves all those after it, so each try judges the whole number.
+// They're sought only in numbers of up to this length.
+const longest_to_resize = 100
+
+// No field allows any others.
+const every_character = "0123456789ABCDEFGHIJKLMNOPQRSTUVWXYZ"
 
 // What would become of a number after an edit.
 type Outcome = rejected | unchecked | valid
@@ -34,6 +46,7 @@ pub fn find(scheme: Scheme, number: [u8]) -> List<Slip> {
   claim lists_all(scheme, number, result)
 
   var slips = wrong_or_swapped(scheme, number)
+  if number.size <= longest_to_resize { slips.append(missing_or_extra(scheme, number)) }
   slips.sort_by(slip => (slip.is_unchecked, not slip.is_likely, slip.position, Int(slip.kind)))
   slips
 }
@@ -162,8 +175,68 @@ fn Search.outcome(self, place: Place, written: [u8]) -> Outcome {
     panic("an edit stays inside the number")
   }
 
-  mended = concat([before, written, after])
-  match @scheme.judge(mended) {
+  judge(@scheme, concat([before, written, after]))
+}
+
+fn missing_or_extra(scheme: Scheme, number: [u8]) -> List<Slip> {
+  proved require number.size <= longest_to_resize
+
+  claim lists_resizings(scheme, number, result, number.size + 1)
+
+  var slips = List<Slip>()
+  for position in 0..number.size + 1 {
+    invariant lists_resizings(scheme, number, slips, position)
+
+    note_resizings(edit slips, scheme, number, position)
+  }
+
+  slips
+}
+
+// Adds any missing character before one position, and any extra one at it.
+fn note_resizings(edit slips: List<Slip>, scheme: Scheme, number: [u8], position: Size) {
+  proved require position <= number.size <= longest_to_resize
+  proved require lists_resizings(scheme, number, slips, position)
+
+  claim lists_resizings(scheme, number, slips, position + 1)
+
+  (before, rest) = (number[..position], number[position..])
+  best = best_insertion(scheme, before, rest)
+
+  // A run that's one too short or too long is reported only at its start.
+  if rest.first() is some(typed) and before.last() != typed {
+    is_run_short = judge(scheme, concat([before, [typed], rest])) == best
+    note(edit slips, :missing, position, best, is_run_short)
+
+    without = judge(scheme, concat([before, rest[1..]]))
+    note(edit slips, :extra, position, without, rest.get(1) == typed)
+  } else {
+    note(edit slips, :missing, position, best, false)
+  }
+}
+
+fn best_insertion(scheme: Scheme, before: [u8], after: [u8]) -> Outcome {
+  claim result == best_inserted(scheme, before + after, before.size)
+
+  if not scheme.layout.allows_size(before.size + 1 + after.size) { return :rejected }
+
+  var best = Outcome.rejected
+  for c in every_character.bytes {
+    if before.last() == c { continue }
+    match judge(scheme, concat([before, [c], after])) {
+      :valid => return :valid
+      :unchecked => best = :unchecked
+      :rejected => {}
+    }
+  }
+
+  best
+}
+
+fn judge(scheme: Scheme, number: [u8]) -> Outcome {
+  claim result == outcome_of(scheme, number)
+
+  match scheme.judge(number) {
     :faulty(_) => :rejected
     :unchecked(_) => :unchecked
     :valid(_) => :valid
@@ -180,13 +253,22 @@ pub spec fn lists_all(scheme: Scheme, number: [u8], slips: [Slip]) -> Bool {
 // as that deserves. Only a change that does as well as the mark promises can make it likely.
 spec fn explains(scheme: Scheme, number: [u8], slip: Slip) -> Bool {
   promised: Outcome = if slip.is_unchecked { :unchecked } else { :valid }
+  at = slip.position
   match slip.kind {
-    :wrong => slip.position < number.size
-      and best_outcome(scheme, number, slip.position) == promised
-      and slip.is_likely == has_lookalike(scheme, number, slip.position, promised)
-    :swapped => slip.position + 1 < number.size
-      and outcome_of(scheme, swapped(number, slip.position)) == promised
+    :wrong => at < number.size
+      and best_outcome(scheme, number, at) == promised
+      and slip.is_likely == has_lookalike(scheme, number, at, promised)
+    :swapped => at + 1 < number.size
+      and outcome_of(scheme, swapped(number, at)) == promised
       and slip.is_likely
+    :missing => at <= number.size <= 100
+      and best_inserted(scheme, number, at) == promised
+      and slip.is_likely
+        == (at < number.size and is_insertion(scheme, number, at, number[at], promised))
+    :extra => at < number.size <= 100
+      and not is_after(number, at, number[at])
+      and outcome_of(scheme, number.without(at)) == promised
+      and slip.is_likely == (at + 1 < number.size and number[at + 1] == number[at])
   }
 }
 
@@ -218,6 +300,28 @@ spec fn best_outcome(scheme: Scheme, number: [u8], position: Int) -> Outcome {
   :rejected
 }
 
+// The best that any character at all can do when it's put in before this position.
+spec fn best_inserted(scheme: Scheme, number: [u8], position: Int) -> Outcome {
+  require 0 <= position <= number.size
+
+  if any c: u8 { is_insertion(scheme, number, position, c, :valid) } { return :valid }
+  if any c: u8 { is_insertion(scheme, number, position, c, :unchecked) } { return :unchecked }
+  :rejected
+}
+
+// Whether putting in `c` counts at this position, and has this outcome.
+spec fn is_insertion(scheme: Scheme, number: [u8], position: Int, c: u8, outcome: Outcome) -> Bool {
+  require 0 <= position <= number.size
+
+  not is_after(number, position, c)
+    and outcome_of(scheme, number[..position] + [c] + number[position..]) == outcome
+}
+
+// Whether `c` is the character just before this position.
+pub spec fn is_after(number: [u8], position: Int, c: u8) -> Bool {
+  0 < position <= number.size and number[position - 1] == c
+}
+
 spec fn outcome_of(scheme: Scheme, number: [u8]) -> Outcome {
   opaque
 
@@ -245,5 +349,10 @@ spec fn comes_before(first: Slip, second: Slip) -> Bool {
   if first.is_unchecked != second.is_unchecked { return second.is_unchecked }
   if first.is_likely != second.is_likely { return first.is_likely }
   if first.position != second.position { return first.position < second.position }
-  first.kind is :wrong and second.kind is :swapped
+  match first.kind {
+    :wrong => second.kind is :swapped | :missing | :extra
+    :swapped => second.kind is :missing | :extra
+    :missing => second.kind is :extra
+    :extra => false
+  }
 }

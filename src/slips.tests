@@ -1,14 +1,20 @@
 import ./description
 import ./typing
 
-// Lists the slips as words, where "3" is a wrong character, "3-4" a swap, and "?" marks a slip that
-// only leads to an unchecked branch.
+// Lists the slips as words, where "3" is a wrong character, "3-4" a swap, "^3" a missing character
+// and "x3" an extra one, and "?" marks a slip that only leads to an unchecked branch.
 fn slips_in(lines: Str, typed: Str) -> Text {
   scheme = description.compile("country Test\n{lines.replace("; ", "\n")}")
   find(scheme, typing.characters(typed))
     .map(slip => {
-      swap = if slip.kind is :swapped { "-{slip.position + 1}" } else { "" }
-      "{slip.position}{swap}{if slip.is_unchecked { "?" } else { "" }}"
+      word = match slip.kind {
+        :wrong => "{slip.position}"
+        :swapped => "{slip.position}-{slip.position + 1}"
+        :missing => "^{slip.position}"
+        :extra => "x{slip.position}"
+      }
+
+      "{word}{if slip.is_unchecked { "?" } else { "" }}"
     })
     .join(" ")
 }
@@ -27,8 +33,18 @@ test "a swap is located, even across fields and spacing" {
   expect slips_in(only_1234, "1243") == "2-3"
 }
 
+test "a missing or an extra character is located, at either end or between fields" {
+  expect slips_in(only_1234, "234") == "^0"
+  expect slips_in(only_1234, "12 4") == "^2"
+  expect slips_in(only_1234, "123") == "^3"
+  expect slips_in(only_1234, "é1234") == "x0"
+  expect slips_in(only_1234, "12 234") == "x1"
+  expect slips_in(only_1234, "12345") == "x4"
+  expect slips_in("field a 1 letters", " ") == "^0?"
+}
+
 test "nothing is offered when one slip isn't enough" {
-  expect slips_in(only_1234, each("9934", "3214", "123", "12345", "1O3O", "1O35")) == ""
+  expect slips_in(only_1234, each("9934", "3214", "12", "123456", "1O3O", "1O35")) == ""
 }
 
 test "a character that doesn't belong is a slip if replacing or swapping it mends the number" {

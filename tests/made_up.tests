@@ -223,16 +223,17 @@ fn Trial.draw_number(self, edit rng: Rng) -> Text {
   number
 }
 
-// Replaces a character, swaps two, or adds or drops one.
+// Replaces a character, swaps two, or adds, doubles or drops one.
 fn with_slip(edit rng: Rng, number: Str) -> Text {
   if number.is_empty() { return "" }
   at = rng.below(number.size)
   (before, here, after) = (number[..at], number[at..at + 1], number[at + 1..])
   stray = draw_text(edit rng, pick(edit rng, ["0123456789", every_character, "?"]), 1)
-  match rng.below(8) {
+  match rng.below(9) {
     0 => "{before}{after}"
     1 => "{before}{stray}{here}{after}"
     2..=4 if not after.is_empty() => "{before}{after[..1]}{here}{after[1..]}"
+    5 => "{before}{here}{here}{after}"
     else => "{before}{stray}{after}"
   }
 }
@@ -284,9 +285,9 @@ test "the made-up numbers get every kind of verdict" {
     }
   }
 
-  // Two ways to pass, four faults, and two kinds of slip that each may be marked. A wrong
-  // character may be likely or not.
-  expect kinds.size == 12 and kinds.all((_, count) => count >= 3)
+  // Two ways to pass, four faults, and four kinds of slip that each may be marked. All but a
+  // swap may be likely or not.
+  expect kinds.size == 20 and kinds.all((_, count) => count >= 3)
 }
 
 test "one more exception is refused just when it or a check would never apply" (seed: u32) {

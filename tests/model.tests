@@ -302,6 +302,8 @@ fn Land.are_alike(self, one: Char, other: Char) -> Bool {
 // Returns all the changes that a slip of this kind stands for.
 fn Land.changes(self, number: Str, kind: SlipKind, position: Int) -> List<Change> {
   (before, rest) = (number[..position], number[position..])
+  if rest.is_empty() and kind is not :missing { return [] }
+  if number.size > 100 and kind is :missing | :extra { return [] }
   match kind {
     :wrong => every_character.char_list().map(c => {
       Change { number: "{before}{c}{rest[1..]}", is_common: @are_alike(c, Char(rest[0])) }
@@ -310,14 +312,21 @@ fn Land.changes(self, number: Str, kind: SlipKind, position: Int) -> List<Change
       if rest.size < 2 { return [] }
       [Change { number: "{before}{rest[1..2]}{rest[..1]}{rest[2..]}", is_common: true }]
     }
+    :missing => every_character.char_list().filter(c => not before.ends_with("{c}")).map(c => {
+      Change { number: "{before}{c}{rest}", is_common: rest.starts_with("{c}") }
+    })
+    :extra => {
+      if before.ends_with(rest[..1]) { return [] }
+      [Change { number: "{before}{rest[1..]}", is_common: rest[1..].starts_with(rest[..1]) }]
+    }
   }
 }
 
 // Tries every change at every position.
 fn Land.slips(self, number: Str) -> List<Slip> {
   var slips = List<Slip>()
-  for position in 0..number.size {
-    for kind in [SlipKind.wrong, SlipKind.swapped] {
+  for position in 0..=number.size {
+    for kind in [SlipKind.wrong, SlipKind.swapped, SlipKind.missing, SlipKind.extra] {
       mends =
         @changes(number, kind, position).filter(change => @ruling(change.number) is not :faulty(_))
       if mends.is_empty() { continue }

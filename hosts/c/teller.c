@@ -69,14 +69,24 @@ static void print_fault(const acct_Fault *fault) {
   }
 }
 
-// Prints the typed text with the slip in brackets.
-static void print_slip(const acct_Slip *slip, const char *typed, const acct_IntList *offsets) {
-  bool is_swap = slip->kind == acct_SlipKind_swapped;
-  int start = (int)offsets->data[slip->position];
-  int end = (int)offsets->data[slip->position + is_swap] + 1;
-  while ((typed[end] & 0xc0) == 0x80) end++;  // Take in the rest of a UTF-8 character.
+static const char *const SLIP_NAMES[] = {
+    [acct_SlipKind_wrong] = "wrong",
+    [acct_SlipKind_swapped] = "swapped",
+    [acct_SlipKind_missing] = "missing",
+    [acct_SlipKind_extra] = "extra",
+};
 
-  printf("  maybe %-7s  %.*s[%.*s]%s%s%s\n", is_swap ? "swapped" : "wrong", start, typed, end - start,
+// Prints the typed text with the slip in brackets, which are empty for a missing character.
+static void print_slip(const acct_Slip *slip, const char *typed, const acct_IntList *offsets) {
+  // A character that's missing at the end has no offset.
+  int start = (size_t)slip->position < offsets->size ? (int)offsets->data[slip->position] : (int)strlen(typed);
+  int end = start;
+  if (slip->kind != acct_SlipKind_missing) {
+    end = (int)offsets->data[slip->position + (slip->kind == acct_SlipKind_swapped)] + 1;
+    while ((typed[end] & 0xc0) == 0x80) end++;  // Take in the rest of a UTF-8 character.
+  }
+
+  printf("  maybe %-7s  %.*s[%.*s]%s%s%s\n", SLIP_NAMES[slip->kind], start, typed, end - start,
          typed + start, typed + end, slip->is_likely ? "  (likely)" : "",
          slip->is_unchecked ? "  (from a branch with no check)" : "");
 }

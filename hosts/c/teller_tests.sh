@@ -35,10 +35,36 @@ expect 1 countries/marenia.txt "MQ39 SEA0 0001 2354 678" <<END
 rejected: MQ39 SEA0 0001 2354 678
   it fails the check "whole"
   maybe swapped  MQ39 SEA0 0001 23[54] 678  (likely)
+  maybe missing  MQ39 S[]EA0 0001 2354 678
   maybe wrong    MQ39 SE[A]0 0001 2354 678
+  maybe missing  MQ39 SE[]A0 0001 2354 678
   maybe wrong    MQ39 SEA0 0[0]01 2354 678
+  maybe missing  MQ39 SEA0 00[]01 2354 678
   maybe wrong    MQ39 SEA0 000[1] 2354 678
   maybe wrong    MQ39 SEA0 0001 2[3]54 678
+  maybe missing  MQ39 SEA0 0001 2354 678[]
+END
+
+expect 1 countries/marenia.txt "MQ39 SEA0 001 2345 678" "MQ399 SEA0 0001 2345 678" <<END
+rejected: MQ39 SEA0 001 2345 678
+  it needs at least 19 characters
+  maybe missing  MQ39 SEA[]0 001 2345 678  (likely)
+  maybe missing  MQ39 SEA0 00[]1 2345 678
+  maybe missing  MQ39 SEA0 001 2[]345 678
+rejected: MQ399 SEA0 0001 2345 678
+  character 5 isn't allowed there
+  maybe extra    MQ3[9]9 SEA0 0001 2345 678  (likely)
+END
+
+# Nothing at all was typed, so there are no offsets.
+printf 'country Single\nfield account 1 digits\n' > "$scratch/single.txt"
+expect 1 "$scratch/single.txt" "" 77 <<END
+rejected: 
+  it needs at least 1 characters
+  maybe missing  []  (from a branch with no check)
+rejected: 77
+  it may have at most 1 characters
+  maybe extra    [7]7  (likely)  (from a branch with no check)
 END
 
 expect 1 countries/veldoria.txt "01 020 0ö4217 X" 12 "01 020 004217 X 000" 079000042175 <<END

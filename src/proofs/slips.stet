@@ -12,10 +12,19 @@ spec fn is_place(scheme: Scheme, number: [u8], place: Place) -> Bool {
     and place.position < number.size
 }
 
-// The same as `lists_all`, in any order, for the slips that begin before `end`.
+// The same as `lists_all`, in any order, for the wrong and swapped characters before `end`.
 spec fn lists_before(scheme: Scheme, number: [u8], slips: [Slip], end: Int) -> Bool {
   is_once_each(slips) and every slip: Slip {
-    slips.has(slip) == (slip.position < end and explains(scheme, number, slip))
+    slips.has(slip)
+      == (slip.kind is :wrong | :swapped and slip.position < end and explains(scheme, number, slip))
+  }
+}
+
+// The same for missing and extra ones.
+spec fn lists_resizings(scheme: Scheme, number: [u8], slips: [Slip], end: Int) -> Bool {
+  is_once_each(slips) and every slip: Slip {
+    slips.has(slip)
+      == (slip.kind is :missing | :extra and slip.position < end and explains(scheme, number, slip))
   }
 }
 
@@ -79,7 +88,9 @@ proof fn out_of_reach(scheme: Scheme, number: [u8], position: Size, misfit: Int)
   require position < number.size, not 0 <= misfit - position <= 1
 
   claim every slip: Slip {
-    slip.position != position or not explains(scheme, number, slip)
+    slip.kind is :missing | :extra
+      or slip.position != position
+      or not explains(scheme, number, slip)
   }
 
   prove every c: u8 { scheme.rejects(number.with_item_at(position, c)) } by {
