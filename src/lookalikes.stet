@@ -20,8 +20,21 @@ pub fn Lookalikes.add(edit self, characters: [u8]) {
     }
   }
 
-  for c in characters {
-    edit known = @by_character.get_or_insert(c, [])
-    for other in characters { known.push_unique(other) }
+  for at, c in characters {
+    invariant every one: u8 {
+      every other: u8 {
+        @like(one).has(other)
+          == ((old self).like(one).has(other)
+            or (characters[..at].has(one) and characters.has(other)))
+      }
+    }
+
+    @by_character[c] = union(@like(c), characters)
   }
+}
+
+fn union(known: [u8], added: [u8]) -> List<u8> {
+  claim every c: u8 { result.has(c) == (known.has(c) or added.has(c)) }
+
+  known + added.filter(c => not known.has(c))
 }

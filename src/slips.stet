@@ -201,7 +201,7 @@ fn note_resizings(edit slips: List<Slip>, scheme: Scheme, number: [u8], position
   claim lists_resizings(scheme, number, slips, position + 1)
 
   (before, rest) = (number[..position], number[position..])
-  best = best_insertion(scheme, before, rest)
+  best = best_insertion(scheme, number, position)
 
   // A run that's one too short or too long is reported only at its start.
   if rest.first() is some(typed) and before.last() != typed {
@@ -215,19 +215,38 @@ fn note_resizings(edit slips: List<Slip>, scheme: Scheme, number: [u8], position
   }
 }
 
-fn best_insertion(scheme: Scheme, before: [u8], after: [u8]) -> Outcome {
-  claim result == best_inserted(scheme, before + after, before.size)
+fn best_insertion(scheme: Scheme, number: [u8], position: Size) -> Outcome {
+  proved require position <= number.size <= longest_to_resize
 
-  if not scheme.layout.allows_size(before.size + 1 + after.size) { return :rejected }
+  claim result == best_inserted(scheme, number, position)
 
+  if not scheme.layout.allows_size(number.size + 1) { return :rejected }
+
+  (before, rest) = (number[..position], number[position..])
   var best = Outcome.rejected
-  for c in every_character.bytes {
+  for index, c in every_character.bytes {
+    // Some character does as well as `best`.
+    invariant best is :rejected
+      or (best is :unchecked
+        and any other: u8 { is_insertion(scheme, number, position, other, :unchecked) })
+
+    // None so far does better.
+    invariant every other in every_character.bytes[..index] {
+      inserts_no_better(scheme, number, position, other, best)
+    }
+
     if before.last() == c { continue }
-    match judge(scheme, concat([before, [c], after])) {
+    outcome = judge(scheme, concat([before, [c], rest]))
+    prove is_insertion(scheme, number, position, c, outcome)
+    match outcome {
       :valid => return :valid
       :unchecked => best = :unchecked
       :rejected => {}
     }
+  }
+
+  prove every c: u8 { inserts_no_better(scheme, number, position, c, best) } by {
+    no_use_inserting(scheme, number, position, c)
   }
 
   best

@@ -84,6 +84,36 @@ pub proof fn misfit_spoils(layout: Layout, number: [u8], position: Int) {
   tiles(layout, number)
 }
 
+// A number that fits the layout has only digits and capital letters.
+pub proof fn only_plain(layout: Layout, number: [u8], position: Int) {
+  require layout.fits(number.size), layout.allows(layout.parts(number)), 0 <= position < number.size
+
+  claim number[position] is '0'..='9' | 'A'..='Z'
+
+  tiles(layout, number)
+  prove every end in 0..=layout.fields.size {
+    position >= layout.start(number.size, end) or number[position] is '0'..='9' | 'A'..='Z'
+  } by {
+    plain_before(layout, number, position, end)
+  }
+}
+
+proof fn plain_before(layout: Layout, number: [u8], position: Int, end: Int) {
+  require layout.fits(number.size), layout.allows(layout.parts(number)), 0 <= position < number.size
+  require 0 <= end <= layout.fields.size
+
+  claim position >= layout.start(number.size, end) or number[position] is '0'..='9' | 'A'..='Z'
+
+  if end > 0 {
+    tiles(layout, number)
+    plain_before(layout, number, position, end - 1)
+    at = position - layout.start(number.size, end - 1)
+    prove if 0 <= at and position < layout.start(number.size, end) {
+      layout.parts(number)[end - 1][at] == number[position]
+    }
+  }
+}
+
 pub proof fn only_ascii(layout: Layout, parts: [List<u8>]) {
   require layout.allows(parts)
 

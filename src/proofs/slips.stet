@@ -102,6 +102,33 @@ proof fn out_of_reach(scheme: Scheme, number: [u8], position: Size, misfit: Int)
   }
 }
 
+spec fn inserts_no_better(
+  scheme: Scheme,
+  number: [u8],
+  position: Int,
+  c: u8,
+  best: Outcome,
+) -> Bool {
+  require 0 <= position <= number.size
+
+  not is_insertion(scheme, number, position, c, :valid)
+    and (best is :unchecked or not is_insertion(scheme, number, position, c, :unchecked))
+}
+
+// It's no use to put in anything but a digit or a capital letter.
+proof fn no_use_inserting(scheme: Scheme, number: [u8], position: Int, c: u8) {
+  require 0 <= position <= number.size
+
+  spec longer = number[..position] + [c] + number[position..]
+
+  claim every_character.bytes.has(c) or outcome_of(scheme, longer) is :rejected
+
+  if scheme.is_well_formed(longer) {
+    layout.only_plain(scheme.layout, longer, position)
+    prove longer[position] == c
+  }
+}
+
 pub proof fn undoing_explains(scheme: Scheme, right: [u8], position: Size, c: u8) {
   require position < right.size
 
