@@ -5,6 +5,7 @@
 must not panic
 
 import ./src/description
+import ./src/edits
 import ./src/grouping
 import ./src/layout
 import ./src/lines { BadDescription }
@@ -200,4 +201,64 @@ pub proof fn a_swap_is_found(country: Country, meant: Str, typed: Str, position:
       .with_item_at(position, wrong[position + 1])
       .with_item_at(position + 1, wrong[position])
     == right
+}
+
+// So is a character that was dropped, at the start of its run, if at most 100 are left.
+pub proof fn a_dropped_character_is_found(
+  country: Country,
+  meant: Str,
+  typed: Str,
+  position: Size,
+) {
+  spec right = typing.characters(meant)
+
+  require position < right.size <= 101 and typing.characters(typed) == right.without(position)
+
+  claim if country.check(meant) returns :valid(_)
+      and country.check(typed) returns :rejected(rejection) {
+    rejection.points_to(:missing, edits.run_start(right, position))
+  }
+
+  edits.any_of_a_run(right, position)
+  slips.putting_back_explains(country.scheme, right, edits.run_start(right, position))
+}
+
+// So is any character that was added, at the start of its run, if that makes at most 100.
+pub proof fn an_added_character_is_found(country: Country, meant: Str, typed: Str, position: Size) {
+  spec wrong = typing.characters(typed)
+
+  require position < wrong.size <= 100 and typing.characters(meant) == wrong.without(position)
+
+  claim if country.check(meant) returns :valid(_)
+      and country.check(typed) returns :rejected(rejection) {
+    rejection.points_to(:extra, edits.run_start(wrong, position))
+  }
+
+  edits.any_of_a_run(wrong, position)
+  slips.taking_out_explains(country.scheme, wrong, edits.run_start(wrong, position))
+}
+
+// Two countries that differ only in their lookalikes give the same verdict, with the same fault,
+// slips and marks. So all that may differ is which slips are likely, and their order.
+pub proof fn lookalikes_only_rank_slips(one: Country, other: Country, typed: [u8]) {
+  require one.scheme.judges_as(other.scheme) and one.scheme.groups == other.scheme.groups
+
+  claim if one.check(typed) returns first and other.check(typed) returns second {
+    if first is :rejected(mine) {
+      second is :rejected(theirs)
+        and mine.fault == theirs.fault
+        and slips.are_among(mine.slips, theirs.slips)
+        and slips.are_among(theirs.slips, mine.slips)
+    } else {
+      first == second
+    }
+  }
+
+  if typed.utf8() is some(text)
+      and one.check(typed) returns :rejected(mine)
+      and other.check(typed) returns :rejected(theirs) {
+    number = typing.characters(text)
+    slips.same_slips(one.scheme, other.scheme, number, mine.slips, theirs.slips)
+    slips.same_slips(other.scheme, one.scheme, number, theirs.slips, mine.slips)
+  }
 }

@@ -14,3 +14,24 @@ pub spec fn edited<T: Exact>(items: [T], start: Int, written: [T]) -> [T] {
 
   items[..start] + written + items[start + written.size..]
 }
+
+// Where the run of equal characters that has this position begins.
+pub spec fn run_start(number: [u8], position: Int) -> Int {
+  require 0 <= position < number.size
+
+  claim 0 <= result <= position and (result == 0 or number[result - 1] != number[result])
+  claim every at in result..=position { number[at] == number[position] }
+
+  if position > 0 and number[position - 1] == number[position] {
+    run_start(number, position - 1)
+  } else {
+    position
+  }
+}
+
+// It makes no difference which character of a run is taken out.
+pub proof fn any_of_a_run(number: [u8], position: Int) {
+  require 0 <= position < number.size
+
+  claim number.without(run_start(number, position)) == number.without(position)
+}

@@ -111,6 +111,14 @@ pub spec fn Scheme.passes(self, index: Size, parts: [List<u8>]) -> Bool {
   index < @checks.size and @checks[index].holds(@letters, parts)
 }
 
+// Whether the two have the same layout, letter values, checks and branches.
+pub spec fn Scheme.judges_as(self, other: Scheme) -> Bool {
+  identical(@layout, other.layout)
+    and identical(@letters, other.letters)
+    and identical(@checks, other.checks)
+    and identical(@branches, other.branches)
+}
+
 // Whether this is the fault to report. Length comes first, then characters, and then checks.
 pub spec fn Scheme.has_fault(self, number: [u8], fault: Fault) -> Bool {
   parts = @layout.parts(number)

@@ -268,6 +268,13 @@ pub spec fn lists_all(scheme: Scheme, number: [u8], slips: [Slip]) -> Bool {
   is_in_order(slips) and every slip: Slip { slips.has(slip) == explains(scheme, number, slip) }
 }
 
+// Whether each slip is among the others with the same mark, likely or not.
+pub spec fn are_among(slips: [Slip], others: [Slip]) -> Bool {
+  every slip in slips {
+    others.has(Slip { ..slip, is_likely: true }) or others.has(Slip { ..slip, is_likely: false })
+  }
+}
+
 // Whether undoing the slip gives a number that isn't rejected, and it's marked and called likely
 // as that deserves. Only a change that does as well as the mark promises can make it likely.
 spec fn explains(scheme: Scheme, number: [u8], slip: Slip) -> Bool {
@@ -337,7 +344,7 @@ spec fn is_insertion(scheme: Scheme, number: [u8], position: Int, c: u8, outcome
 }
 
 // Whether `c` is the character just before this position.
-pub spec fn is_after(number: [u8], position: Int, c: u8) -> Bool {
+spec fn is_after(number: [u8], position: Int, c: u8) -> Bool {
   0 < position <= number.size and number[position - 1] == c
 }
 

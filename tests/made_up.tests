@@ -1,7 +1,7 @@
 // Makes up countries and numbers, and compares the library with the model on them.
 
 import random { Rng }
-import ../acct { Country }
+import ../acct { Country, Verdict }
 import ./model { Column, Condition, Key, Land, Rule, Run, Sum, every_character, spacing }
 
 const largest = 999_999_999_999_999_999
@@ -268,7 +268,28 @@ test "the whole verdict agrees with the model, however the number is spaced" (se
   }
 }
 
-// The comparison above would show little if nearly every number were rejected for its layout.
+test "without its `alike` lines, a country gives the same verdicts, slips and marks" (seed: u32) {
+  var rng = random.new(seed)
+  trial = draw_trial(edit rng)
+  country = Country.compile(trial.land.description())
+  bare = Country.compile(Land { ..trial.land, alike: [] }.description())
+  for _ in 0..6 {
+    number = trial.draw_number(edit rng)
+    expect unranked(country.check(number)) == unranked(bare.check(number))
+  }
+}
+
+// Leaves out which slips are likely, and their order.
+fn unranked(take verdict: Verdict) -> Verdict {
+  if edit verdict is :rejected(rejection) {
+    for edit slip in rejection.slips { slip.is_likely = false }
+    rejection.slips.sort_by(slip => (slip.position, Int(slip.kind)))
+  }
+
+  verdict
+}
+
+// The comparisons above would show little if nearly every number were rejected for its layout.
 test "the made-up numbers get every kind of verdict" {
   var rng = random.new(1), kinds = Map<Text, Int>()
   for _ in 0..1000 {

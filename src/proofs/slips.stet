@@ -142,3 +142,77 @@ pub proof fn undoing_explains(scheme: Scheme, right: [u8], position: Size, c: u8
 
   one_replacement(scheme, typed, position, right[position])
 }
+
+pub proof fn putting_back_explains(scheme: Scheme, right: [u8], position: Size) {
+  require position < right.size <= 101, not is_after(right, position, right[position])
+
+  spec typed = right.without(position)
+  spec is_likely =
+    position < typed.size and is_insertion(scheme, typed, position, typed[position], :valid)
+
+  claim if scheme.is_valid(right) {
+    explains(scheme, typed, Slip { kind: :missing, position, is_unchecked: false, is_likely })
+  }
+
+  prove typed[..position] + [right[position]] + typed[position..] == right
+  prove if scheme.is_valid(right) {
+    is_insertion(scheme, typed, position, right[position], :valid)
+  }
+}
+
+pub proof fn taking_out_explains(scheme: Scheme, typed: [u8], position: Size) {
+  require position < typed.size <= 100, not is_after(typed, position, typed[position])
+
+  spec is_likely = position + 1 < typed.size and typed[position + 1] == typed[position]
+
+  claim if scheme.is_valid(typed.without(position)) {
+    explains(scheme, typed, Slip { kind: :extra, position, is_unchecked: false, is_likely })
+  }
+}
+
+pub proof fn same_slips(one: Scheme, other: Scheme, number: [u8], mine: [Slip], theirs: [Slip]) {
+  require one.judges_as(other), lists_all(one, number, mine), lists_all(other, number, theirs)
+
+  claim are_among(mine, theirs)
+
+  prove every slip in mine {
+    theirs.has(Slip { ..slip, is_likely: true }) or theirs.has(Slip { ..slip, is_likely: false })
+  } by {
+    explains_both(one, other, number, slip)
+  }
+}
+
+proof fn explains_both(one: Scheme, other: Scheme, number: [u8], slip: Slip) {
+  require one.judges_as(other), explains(one, number, slip)
+
+  claim explains(other, number, Slip { ..slip, is_likely: true })
+    or explains(other, number, Slip { ..slip, is_likely: false })
+
+  at = slip.position
+  match slip.kind {
+    :wrong => {
+      prove every c: u8 {
+        outcome_of(one, number.with_item_at(at, c)) == outcome_of(other, number.with_item_at(at, c))
+      } by {
+        same_outcome(one, other, number.with_item_at(at, c))
+      }
+    }
+    :swapped => same_outcome(one, other, swapped(number, at))
+    :missing => {
+      prove every c: u8 {
+        is_insertion(one, number, at, c, :valid) == is_insertion(other, number, at, c, :valid)
+          and is_insertion(one, number, at, c, :unchecked)
+            == is_insertion(other, number, at, c, :unchecked)
+      } by {
+        same_outcome(one, other, number[..at] + [c] + number[at..])
+      }
+    }
+    :extra => same_outcome(one, other, number.without(at))
+  }
+}
+
+proof fn same_outcome(one: Scheme, other: Scheme, number: [u8]) {
+  require one.judges_as(other)
+
+  claim outcome_of(one, number) == outcome_of(other, number)
+}
