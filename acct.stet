@@ -258,6 +258,8 @@ pub proof fn lookalikes_only_rank_slips(one: Country, other: Country, typed: [u8
       and one.check(typed) returns :rejected(mine)
       and other.check(typed) returns :rejected(theirs) {
     number = typing.characters(text)
+
+    // Neither list has a slip that the other lacks.
     slips.same_slips(one.scheme, other.scheme, number, mine.slips, theirs.slips)
     slips.same_slips(other.scheme, one.scheme, number, theirs.slips, mine.slips)
   }

@@ -184,11 +184,7 @@ fn missing_or_extra(scheme: Scheme, number: [u8]) -> List<Slip> {
   claim lists_resizings(scheme, number, result, number.size + 1)
 
   var slips = List<Slip>()
-  for position in 0..number.size + 1 {
-    invariant lists_resizings(scheme, number, slips, position)
-
-    note_resizings(edit slips, scheme, number, position)
-  }
+  for position in 0..number.size + 1 { note_resizings(edit slips, scheme, number, position) }
 
   slips
 }

@@ -91,13 +91,10 @@ pub proof fn only_plain(layout: Layout, number: [u8], position: Int) {
   claim number[position] is '0'..='9' | 'A'..='Z'
 
   tiles(layout, number)
-  prove every end in 0..=layout.fields.size {
-    position >= layout.start(number.size, end) or number[position] is '0'..='9' | 'A'..='Z'
-  } by {
-    plain_before(layout, number, position, end)
-  }
+  plain_before(layout, number, position, layout.fields.size)
 }
 
+// The same for the characters before field `end`.
 proof fn plain_before(layout: Layout, number: [u8], position: Int, end: Int) {
   require layout.fits(number.size), layout.allows(layout.parts(number)), 0 <= position < number.size
   require 0 <= end <= layout.fields.size
@@ -107,10 +104,6 @@ proof fn plain_before(layout: Layout, number: [u8], position: Int, end: Int) {
   if end > 0 {
     tiles(layout, number)
     plain_before(layout, number, position, end - 1)
-    at = position - layout.start(number.size, end - 1)
-    prove if 0 <= at and position < layout.start(number.size, end) {
-      layout.parts(number)[end - 1][at] == number[position]
-    }
   }
 }
 

@@ -123,10 +123,7 @@ proof fn no_use_inserting(scheme: Scheme, number: [u8], position: Int, c: u8) {
 
   claim every_character.bytes.has(c) or outcome_of(scheme, longer) is :rejected
 
-  if scheme.is_well_formed(longer) {
-    layout.only_plain(scheme.layout, longer, position)
-    prove longer[position] == c
-  }
+  if scheme.is_well_formed(longer) { layout.only_plain(scheme.layout, longer, position) }
 }
 
 pub proof fn undoing_explains(scheme: Scheme, right: [u8], position: Size, c: u8) {
@@ -154,7 +151,6 @@ pub proof fn putting_back_explains(scheme: Scheme, right: [u8], position: Size) 
     explains(scheme, typed, Slip { kind: :missing, position, is_unchecked: false, is_likely })
   }
 
-  prove typed[..position] + [right[position]] + typed[position..] == right
   prove if scheme.is_valid(right) {
     is_insertion(scheme, typed, position, right[position], :valid)
   }
@@ -199,6 +195,7 @@ proof fn explains_both(one: Scheme, other: Scheme, number: [u8], slip: Slip) {
     }
     :swapped => same_outcome(one, other, swapped(number, at))
     :missing => {
+      // Each character that can be put in does as well in one country as in the other.
       prove every c: u8 {
         is_insertion(one, number, at, c, :valid) == is_insertion(other, number, at, c, :valid)
           and is_insertion(one, number, at, c, :unchecked)
