@@ -42,6 +42,7 @@ static const char *const LONGLAND =
     "field branch 2 digits\n"
     "field account 1+ digits\n"
     "field key 2 digits\n"
+    "alike 1 7\n"
     "check main\n over branch account\n as one number\n modulus 97\n expect key = 98 - remainder\n"
     "unchecked when branch 99\n"
     "use main\n";
@@ -99,6 +100,61 @@ static void test_a_million_digits(void) {
   acct_drop_Verdict(&verdict);
 
   free(number);
+  acct_drop_Country(&country);
+}
+
+// Takes a 1 for a 7 near the end, so that the slip has to be sorted past very many others.
+static void test_a_million_digits_slips_are_ranked(void) {
+  enum { SIZE = 1000000 };
+  acct_Country country = compile(LONGLAND);
+  char *number = longland_number(SIZE, 2), *one = strchr(number + SIZE - 1000, '1');
+  EXPECT(one);
+  *one = '7';
+
+  acct_Verdict verdict = acct_Country_check(&country, bytes_of(number));
+  EXPECT(verdict.kind == acct_Verdict_rejected);
+  bool is_found = false;
+  int64_t previous = -1;
+  for (size_t i = 0; i < verdict.rejected.slips.size; i++) {
+    const acct_Slip *slip = &verdict.rejected.slips.data[i];
+    EXPECT(slip->kind == acct_SlipKind_wrong || slip->kind == acct_SlipKind_swapped);
+    int64_t rank = ((slip->is_unchecked * 2 + !slip->is_likely) * SIZE + slip->position) * 2 + slip->kind;
+    EXPECT(rank > previous);
+    previous = rank;
+    is_found |= slip->kind == acct_SlipKind_wrong && slip->position == one - number && slip->is_likely;
+  }
+  EXPECT(is_found);
+
+  acct_drop_Verdict(&verdict);
+  free(number);
+  acct_drop_Country(&country);
+}
+
+static bool has_longland_key(const char *number) {
+  size_t key_at = strlen(number) - 2;
+  int remainder = 0;
+  for (size_t i = 0; i < key_at; i++) remainder = (remainder * 10 + number[i] - '0') % 97;
+  return atoi(number + key_at) == 98 - remainder;
+}
+
+// Drops each digit of a number in turn, and doubles each of another, so that 100 are typed.
+static void test_the_longest_numbers_that_are_resized(void) {
+  acct_Country country = compile(LONGLAND);
+  for (int is_doubled = 0; is_doubled <= 1; is_doubled++) {
+    char *number = longland_number(is_doubled ? 99 : 101, 3), typed[200];
+    for (int at = 0; number[at]; at++) {
+      sprintf(typed, "%.*s%s", at + is_doubled, number, number + at + !is_doubled);
+      int start = at;
+      while (start > 0 && number[start - 1] == number[at]) start--;
+
+      // The check misses a leading zero more or less, and one in 97 of the other slips.
+      acct_Verdict verdict = acct_Country_check(&country, bytes_of(typed));
+      int kind = is_doubled ? acct_SlipKind_extra : acct_SlipKind_missing;
+      EXPECT(has_longland_key(typed) ? verdict.kind == acct_Verdict_valid : has_slip(&verdict, kind, start));
+      acct_drop_Verdict(&verdict);
+    }
+    free(number);
+  }
   acct_drop_Country(&country);
 }
 
@@ -254,6 +310,8 @@ static void test_threads_share_a_country(void) {
 int main(void) {
   test_raw_bytes();
   test_a_million_digits();
+  test_a_million_digits_slips_are_ranked();
+  test_the_longest_numbers_that_are_resized();
   test_large_tables_of_every_shape();
   test_a_long_list_of_branches();
   test_nested_exceptions();
