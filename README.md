@@ -2,8 +2,8 @@
 
 A library for C that checks foreign account numbers. You give it a description of a country's numbers,
 and it compiles that once. Each typed number then comes back split into fields and grouped, or with the
-positions where one wrong or swapped character would explain its failure. It reads no files, keeps no
-state, and makes no payments.
+positions where one wrong, swapped, missing or extra character would explain its failure, likeliest first.
+It reads no files, keeps no state, and makes no payments.
 
 ## Build it and try it
 
@@ -19,11 +19,15 @@ valid: MQ39 SEA0 0001 2345 678
   account    000012345678
 rejected: MQ39 SEA0 0001 2354 678
   it fails the check "whole"
+  maybe swapped  MQ39 SEA0 0001 23[54] 678  (likely)
+  maybe missing  MQ39 S[]EA0 0001 2354 678
   maybe wrong    MQ39 SE[A]0 0001 2354 678
+  maybe missing  MQ39 SE[]A0 0001 2354 678
   maybe wrong    MQ39 SEA0 0[0]01 2354 678
+  maybe missing  MQ39 SEA0 00[]01 2354 678
   maybe wrong    MQ39 SEA0 000[1] 2354 678
   maybe wrong    MQ39 SEA0 0001 2[3]54 678
-  maybe swapped  MQ39 SEA0 0001 23[54] 678
+  maybe missing  MQ39 SEA0 0001 2354 678[]
 ```
 
 ## Call it from C
@@ -72,9 +76,6 @@ int main(void) {
 | `rejected` | Anything else | `fault` and `slips` |
 
 - A `fault` is `not_text` (not UTF-8), `too_short`, `too_long`, `wrong_characters` or `failed_check`.
-- A slip has a `position`, and its `kind` is `wrong`, or `swapped` with the next character. It has
-  `is_unchecked` set if mending it only leads to a branch with no check. Slips are in order of position.
-  With one check digit most positions could be to blame, and with two slips the list may mislead.
 - Positions count from 0 and leave out spacing. `acct_offsets` gives each one's byte in the typed text.
 - Spacing is any white space, `.`, `/`, any hyphen or dash (Unicode 14's dash punctuation, the soft hyphen
   U+00AD and the minus sign U+2212), or one of the invisible U+061C, U+200B to U+200F, U+202A to U+202D,
@@ -86,6 +87,39 @@ int main(void) {
   `acct_drop_` function, apart from the name, which lasts as long as its country. Several threads may
   share a country.
 - Running out of memory aborts the process, unless the call is inside `acct_TRY` (see acct_rt.h).
+
+## Slips
+
+A change *mends* a number if the result isn't rejected. The result is judged afresh, so its fields, its
+branch and its checks may differ. A slip has a `kind` and a `position` in the typed number, and never
+holds a character.
+
+| `kind` | What would mend the number | `is_likely` is set if |
+|-|-|-|
+| `wrong` | Another character at the position | One that's alike to the typed one mends it |
+| `swapped` | Swapping that character with the next | Always |
+| `missing` | Putting in one character just before the position | Repeating the one at the position mends it |
+| `extra` | Taking out that character | It equals the next one |
+
+- **"Likely" is only a hint, to check against the customer's note.** Any slip in the list may be the real
+  one. With one check digit most positions could be to blame, and with two slips the list may mislead.
+- A slip is *marked*, with `is_unchecked`, if every change that it stands for leads only to a branch with
+  no check. If it isn't marked, only a change that gives a valid number can make it likely.
+- Unmarked slips come before marked ones, and within each of those, likely ones come first. Ties go by
+  position, and then in the order of the table.
+- A run of equal characters that's one too short or too long is reported once, at its start. So a
+  character that equals the one before a position doesn't count as missing or extra there.
+- Missing and extra characters are sought whatever the fault, but **only if the typed number has at most
+  100 characters,** without its spacing. Wrong and swapped ones are found at any length. Bytes that aren't
+  UTF-8 get no slips.
+- **A `missing` slip's position may equal the number's length,** which means at the end. `acct_offsets` has
+  no entry for that, so test for it before you index:
+
+```c
+acct_IntList offsets = acct_offsets(typed);
+size_t byte = (size_t)slip->position < offsets.size ? (size_t)offsets.data[slip->position] : typed.size;
+acct_drop_IntList(&offsets);
+```
 
 ## Describe a country
 
@@ -99,6 +133,7 @@ to be declared above any line that names it. Numbers may have up to 18 digits.
 | `field prefix is VL` | A field that's always the same |
 | `groups 3 4` | The sizes of the groups, of which the last repeats. Without it, each field is a group |
 | `letters A-I=1 X=10` | Letters' values, which count up through a range. Each letter that a check can meet needs one |
+| `alike 0 O D` | Two or more different digits or capital letters that handwriting confuses. No field need allow them |
 | `check main` | Begins a check, whose lines are in the next table |
 | `use main other` | The checks that a number has to pass, unless an exception applies |
 | `use old when bank 07 and branch 100-199 250` | An exception, which replaces the usual checks |
@@ -106,6 +141,9 @@ to be declared above any line that names it. Numbers may have up to 18 digits.
 
 The first exception that matches applies. A number that no line covers is unchecked. A description is
 refused if it has an exception or a check that would never apply.
+
+There may be any number of `alike` lines. Two characters are alike, in both directions, if some one line
+has both, so `alike 1 7` and `alike 1 I` don't make 7 and I alike. They only decide which slips are likely.
 
 A value is in a range if it lies between the ends, with digits before letters, and also has a digit in
 each place where both ends have a digit, and a letter in each place where both have a letter. A place
@@ -129,7 +167,7 @@ has `910` but not `91O` with a letter O, and `900-9ZZ` has all that begins with 
 These hold for every description and every typed text. The claims are on the exports in acct.stet.
 
 - **A description that's accepted is compiled to just what it says:** its name, fields, groups, letter
-  values, checks, keys, `use` lines and exceptions. src/meaning.stet states what each line means.
+  values, lookalikes, checks, keys, `use` lines and exceptions. src/meaning.stet states what each line means.
 - **A number is called valid** exactly when it fits the layout, its branch has a check, and it passes all
   of that branch's checks. It's called unchecked exactly when it fits and its branch has none. So a
   failing number is never accepted.
@@ -141,10 +179,12 @@ These hold for every description and every typed text. The claims are on the exp
   field has its own name and characters, and the groups' spaces fall where the country has them.
 - **A rejection names the right fault:** the limit that its length breaks, or else every character that
   doesn't belong, or else the first check that it fails.
-- **A rejection lists every slip, and no other,** once each and in order. A slip is a position where some
-  other character, or a swap with the next, gives a number that isn't rejected. It's marked just when
-  no such number is valid. So if one such slip gets a valid number rejected, it's listed, and unmarked.
-  Bytes that aren't UTF-8 get no slips.
+- **A rejection lists every slip, and no other,** once each. Which are marked, which are likely, their
+  order and the limit of 100 are all as Slips says above. So nothing is listed that wouldn't mend the number.
+- **If one wrong, swapped, dropped or added character gets a valid number rejected,** that slip is listed,
+  and unmarked. A dropped or added one is listed at the start of its run, if at most 100 were typed.
+- **Two compiled countries that differ only in their lookalikes** give the same verdicts, faults, slips and
+  marks. Only which slips are likely, and their order, can differ.
 - **Every call ends, and none panics.** No assumption is left to be checked at run time.
 
 The proofs don't cover running out of memory, how long a call takes, or the C code around the library.
@@ -155,18 +195,22 @@ the tables above. A model that's written separately, in tests/, is the second op
 
 - Which descriptions are refused, and with which line and message. That goes both ways: that a good one
   is accepted, and that a faulty one isn't, such as one with an unused check, a hidden exception, a stray
-  line break, a value of the wrong length or a key that can't be written.
+  line break, a value of the wrong length, a faulty `alike` line or a key that can't be written.
 - Byte offsets, and which characters count as spacing. Every character is tried, but it's proved only
   that a space, a tab and a hyphen do, and that a digit, a letter from A to Z and U+202E don't.
-- The C interface, with threads, a number of a million digits, and 5,000 exceptions.
+- The C interface, with threads, a number of a million digits, and 5,000 exceptions, and what the teller's
+  program prints.
 - How long compiling takes, for tables of a few thousand branches in many shapes, with and without letters.
 
 The tests also compare whole verdicts with the model, on random countries that use every kind of line,
 with numbers of up to 18 digits in them.
 
-A 19-character number takes about 2 µs to accept, and 35 µs to reject with its slips. A million digits
-take a second or a few. Finding slips takes time with the square of the length if a country has thousands
-of fields, or thousands of characters in a key or a branch. Compiling compares each exception with all
-those above it, so 10,000 such lines take up to about 4 seconds, and it's quicker to list many branches
-on one line. In a field of digits and letters, it can also take time with the square of the field's
-length, such as 3 seconds for 5,000 characters.
+A 19-character number takes about 2 µs to accept, and up to about 0.5 ms to reject with its slips. Nearly
+all of that is the search for a missing character, which takes 3 ms for 100 characters, or 0.2 s if the
+country also has 5,000 exceptions. A million digits take a second or a few. Finding slips takes time with
+the square of the length if a country has thousands of fields, or thousands of characters in a key or a
+branch.
+
+Compiling compares each exception with all those above it, so 10,000 such lines take up to about 4
+seconds, and it's quicker to list many branches on one line. In a field of digits and letters, it can
+also take time with the square of the field's length, such as 3 seconds for 5,000 characters.
