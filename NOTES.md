@@ -1,7 +1,15 @@
 # Notes
 
 ## Open questions about the spec
-None.
+Neither question arises in Marenia or Veldoria.
+
+1. **What if a number may itself begin with a label's letters?** Say the label is `KTO`, and `KTO12345` is
+   an account, or a slip for `KTA12345`. The ticket would take the label off, and might accept `12345`,
+   which is a stranger's. That breaks rules 1, 3, 4 and 6, so rule 13 gives such a text the answer that
+   it had before there were labels. The price is that a real label there stays in the number, and its
+   slips aren't sought apart from it, unless a colon follows. Should such a description be refused instead?
+2. **What if a number may begin with the end of a longer label?** With `ACCOUNT` and `ACCOUNT NO`, the text
+   `ACCOUNT NO93…` loses its `NO`, since the ticket says that the longest is taken. `ACCOUNT: NO93…` doesn't.
 
 ## Rules that must always hold
 1. A number is called valid only if it fits its country's layout and passes every check of its
@@ -20,10 +28,19 @@ None.
 9. A description is refused if one of its exceptions can never apply.
 10. Lookalikes only decide which slips are likely, and so their order. They never change a verdict, a
     mark, or which slips are listed.
+11. Where a label is taken, the number is what follows it and its colon, and gets the verdict, fault and
+    slips that it would get alone. The label doesn't come back, and no fault or slip points into it.
+12. In a country with no `label` line, all of the typed text is the number.
+13. Letters with no colon after them aren't taken as a label if the whole text fits the layout. Nor are
+    they if the rest would be rejected, and one slip would make the whole text a valid number.
 
 ## Other rules
 - A dash, a dot or a slash is spacing. Fields are found by counting characters, and never by where the
   spacing falls.
+- Spacing doesn't count in a label or around it, so `ACCOUNTNO12…` and `I.B.A.N. : MQ…` have labels.
+- A label's colon is the ASCII one. Right after a label it's never a slip, and anywhere else it's a wrong
+  character.
+- A label may be given twice. Like `letters`, a `label` line ends the check above it.
 - A swap is of two neighbors, with any spacing between them ignored.
 - A slip never holds the right character. Several numbers usually fit, and a teller who picked one could
   pay a stranger.
@@ -33,7 +50,7 @@ None.
   marked, that change has to give a valid number.
 - Unmarked slips come first, then likely ones within each group. Ties go by position, and then in the
   order wrong, swapped, missing, extra.
-- Spacing doesn't count toward the 100 characters.
+- Spacing doesn't count toward the 100 characters, and nor does a label or its colon.
 - Bytes that aren't UTF-8 have no positions, so they get no slips of any kind.
 - The teller's program shows a missing character right before the next one, after any spacing. One
   that's missing at the end comes after all of the typed text.
