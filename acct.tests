@@ -402,3 +402,14 @@ test "a run's own character doesn't count inside the run, even to make a slip li
 
   expect slips_of(fives, "555") == "missing 0 likely, missing 1, missing 2, missing 3"
 }
+
+const longland = "country Longland\nfield account 99 digits\nlabel ACCT"
+
+test "a faulty `label` line is refused with its number" {
+  faulty = each("label", "label acct", "label NO1", "label ACCT:")
+  expect Country.compile(longland) succeeds
+  expect Country.compile(longland.replace("label ACCT", faulty)) fails BadDescription {
+    line: 3,
+    ..,
+  }
+}

@@ -7,6 +7,7 @@ field bank 3 letters
 field account 12-24 digits letters
 groups 4
 letters A-Z=10
+label IBAN
 
 # Characters that are easily taken for each other in handwriting.
 alike 1 7

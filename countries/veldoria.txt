@@ -6,6 +6,9 @@ field branch 3 digits
 field account 5-8 digits
 field key 1 digits X
 letters X=10
+label ACCOUNT
+label ACCOUNT NO
+label KTO
 
 # Characters that are easily taken for each other in handwriting.
 alike 1 7

@@ -21,6 +21,7 @@ type Draft {
   groups: List<GroupSize> = [],
   letters: Letters = Map(),
   lookalikes: Lookalikes = Lookalikes.new(),
+  labels: List<Text> = [],
   checks: List<CheckDraft> = [],
   is_in_check: Bool = false,
   usual: List<Size>? = none,
@@ -70,6 +71,7 @@ fn Draft.read_line(edit self, edit line: Line) fails BadDescription {
     "groups" => @read_groups(edit line)
     "letters" => @read_letters(edit line)
     "alike" => @read_alike(edit line)
+    "label" => @read_label(edit line)
     "check" => @read_check(edit line)
     "use" => @read_use(edit line)
     "unchecked" => @read_exception(edit line, [])
@@ -103,7 +105,7 @@ fn Draft.finish(take self, said: ProofOnly<List<Words>>) -> Scheme fails BadDesc
   }
 
   prove checks.map(each => each.name.bytes) == whole.check_names()
-  Scheme.new(name, @layout, @groups, @letters, checks, branches, @lookalikes)
+  Scheme.new(name, @layout, @groups, @letters, checks, branches, @lookalikes, @labels)
 }
 
 // A check that no number is put through would let the failing ones by as unchecked.
@@ -312,6 +314,22 @@ fn Draft.read_alike(edit self, edit line: Line) fails BadDescription {
 
   if characters.size < 2 { fail line.problem("expected at least two characters") }
   @lookalikes.add(characters)
+}
+
+// label ACCOUNT NO
+fn Draft.read_label(edit self, edit line: Line) fails BadDescription {
+  proved require line.read_count == 1
+
+  claim if succeeds { @adds_label(old @labels, line.words) }
+
+  words = line.rest("a label, such as IBAN")
+  for word in words {
+    if not word.bytes.all(c => c is 'A'..='Z') {
+      fail line.problem("`{word}` may only have the capital letters A to Z")
+    }
+  }
+
+  @labels.push(words.join(""))
 }
 
 // check main

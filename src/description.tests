@@ -105,6 +105,18 @@ test "faulty lookalikes are refused" {
   expect refusal("alike 0 {word} 4") == "2: `{word}` isn't one digit or capital letter"
 }
 
+test "a label's words are run together, and its line may come anywhere or twice" {
+  scheme = compile("label KTO\ncountry A\nfield a is A\nlabel ACCOUNT \tNO # ours\nlabel KTO")
+  expect scheme.labels == ["KTO", "ACCOUNTNO", "KTO"]
+}
+
+test "a faulty label is refused" {
+  expect refusal(each("label", "label # IBAN")) == "2: expected a label, such as IBAN"
+
+  word = each("no", "NO1", "NO:", "NO.", "A-Z", "@", "[", "Ö")
+  expect refusal("label ACCOUNT {word} X") == "2: `{word}` may only have the capital letters A to Z"
+}
+
 // The same for a check whose lines are separated by semicolons, and begin at line 6.
 fn check_refusal(text: Str) -> Text {
   fields = "field a 4 digits\nfield b 1 digits X\nfield c 2 digits"
@@ -121,6 +133,7 @@ test "a check needs each of its lines, once" {
     == "7: this `as` clashes with an earlier line of check `main`"
   expect check_refusal("groups 2; over a") == "7: `over` belongs below a `check` line"
   expect check_refusal("alike 1 7; over a") == "7: `over` belongs below a `check` line"
+  expect check_refusal("label IBAN; over a") == "7: `over` belongs below a `check` line"
   expect check_refusal("check main") == "6: there's already a check `main`"
 }
 

@@ -29,6 +29,7 @@ pub spec fn describes(lines: [Words], compiled: Scheme) -> Bool {
     and says_any_groups(of_kind(lines, :groups), compiled.groups)
     and says_letters(letter_words(lines), compiled.letters)
     and says_lookalikes(of_kind(lines, :alike), compiled.lookalikes)
+    and says_labels(of_kind(lines, :label), compiled.labels)
     and blocks.size == compiled.checks.size
     and (every at, each in compiled.checks { says_check(blocks[at], fields, each) })
     and says_usual(of_kind(lines, :usual), checks, compiled.branches.usual)
@@ -90,6 +91,7 @@ pub type Kind =
   | groups
   | letters
   | alike
+  | label
   | check
   | over
   | method
@@ -107,6 +109,7 @@ pub spec fn kind(words: [Word]) -> Kind {
   if keyword == "groups" { return :groups }
   if keyword == "letters" { return :letters }
   if keyword == "alike" { return :alike }
+  if keyword == "label" { return :label }
   if keyword == "check" { return :check }
   if keyword == "over" { return :over }
   if keyword == "weights" or keyword == "as" { return :method }
@@ -213,6 +216,17 @@ pub spec fn says_lookalikes(lines: [Words], compiled: Lookalikes) -> Bool {
 // alike 0 O D
 pub spec fn lists_character(words: [Word], c: u8) -> Bool {
   any at in 1..words.size { words[at].size == 1 and words[at][0] == c }
+}
+
+pub spec fn says_labels(lines: [Words], labels: [Text]) -> Bool {
+  lines.size == labels.size and every at, label in labels { says_label(lines[at], label) }
+}
+
+// label ACCOUNT NO
+pub spec fn says_label(words: [Word], label: [u8]) -> Bool {
+  words.size > 1 and label == words[1..].join("") and every word in words[1..] {
+    every c in word { 'A' <= c <= 'Z' }
+  }
 }
 
 // A `check` line and those below it. `fields` has the fields' names.

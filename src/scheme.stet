@@ -15,6 +15,8 @@ pub type Scheme {
   pub readonly checks: List<Check>,
   pub readonly branches: Branches,
   pub readonly lookalikes: Lookalikes,
+  // Each has its words run together, since spacing doesn't count in a typed text.
+  pub readonly labels: List<Text>,
 }
   // Checking a number relies on these, so compiling has to prove them.
   claim every each in @checks { each.suits(@layout.fields, @letters) }
@@ -28,11 +30,12 @@ pub fn Scheme.new(
   take checks: List<Check>,
   take branches: Branches,
   take lookalikes: Lookalikes,
+  take labels: List<Text>,
 ) -> Scheme {
   proved require every each in checks { each.suits(layout.fields, letters) }
   proved require branches.suits(layout.fields.size, checks.size)
 
-  Scheme { name, layout, groups, letters, checks, branches, lookalikes }
+  Scheme { name, layout, groups, letters, checks, branches, lookalikes, labels }
 }
 
 // Why a number was rejected.

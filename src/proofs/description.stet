@@ -11,6 +11,7 @@ spec fn Draft.is_faithful(self, said: [Words]) -> Bool {
     and meaning.says_any_groups(of_kind(said, :groups), @groups)
     and meaning.says_letters(meaning.letter_words(said), @letters)
     and meaning.says_lookalikes(of_kind(said, :alike), @lookalikes)
+    and meaning.says_labels(of_kind(said, :label), @labels)
     and @has_checks(meaning.check_blocks(said))
     and @has_usual(of_kind(said, :usual))
     and meaning.says_exceptions(
@@ -67,6 +68,11 @@ spec fn follows(before: Draft, words: [Word], after: Draft) -> Bool {
     } else {
       identical(after.lookalikes, before.lookalikes)
     })
+    and (if kind is :label {
+      after.adds_label(before.labels, words)
+    } else {
+      after.labels == before.labels
+    })
     and (if kind is :usual {
       before.usual is none and after.has_usual([words])
     } else {
@@ -89,6 +95,11 @@ spec fn follows(before: Draft, words: [Word], after: Draft) -> Bool {
 spec fn Draft.adds_field(self, before: [Field], words: [Word]) -> Bool {
   added = @layout.fields.last() else return false
   @layout.fields == before + [added] and meaning.says_field(words, added)
+}
+
+spec fn Draft.adds_label(self, before: [Text], words: [Word]) -> Bool {
+  added = @labels.last() else return false
+  @labels == before + [added] and meaning.says_label(words, added)
 }
 
 spec fn Draft.adds_check(self, before: [CheckDraft], words: [Word]) -> Bool {
