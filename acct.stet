@@ -7,6 +7,7 @@ must not panic
 import ./src/description
 import ./src/edits
 import ./src/grouping
+import ./src/labels
 import ./src/layout
 import ./src/lines { BadDescription }
 import ./src/meaning
@@ -17,7 +18,8 @@ import ./src/typing
 // One field of a number. Its value is text, so it keeps its leading zeros.
 pub data Field { name: Text, value: Text }
 
-// A number as it was typed, in capitals. `number` has no spacing, and `grouped` has the country's.
+// A number as it was typed, in capitals and without any label. `number` has no spacing, and
+// `grouped` has the country's.
 pub data Account { number: Text, grouped: Text, fields: List<Field> }
 
 // `slips` has every place where one slip would explain the fault, with unmarked and then likely
@@ -48,40 +50,47 @@ export fn Country.compile(text: [u8]) -> Country fails BadDescription {
 
 export fn Country.name(self) -> Str { @scheme.name }
 
-// Checks a typed number. Positions in the verdict count from 0, and leave out spacing.
+// Checks a typed number, which may have a label in front. Positions in the verdict count from 0 at
+// the start of the text, and leave out spacing.
 export fn Country.check(self, typed: [u8]) -> Verdict {
   claim terminates
 
   claim (result is :valid(_))
-    == (typed.utf8() is some(text) and @scheme.is_valid(typing.characters(text)))
+    == (typed.utf8() is some(text) and @scheme.is_valid(@number_in(typing.characters(text))))
   claim (result is :unchecked(_))
-    == (typed.utf8() is some(text) and @scheme.is_unchecked(typing.characters(text)))
+    == (typed.utf8() is some(text) and @scheme.is_unchecked(@number_in(typing.characters(text))))
 
-  // Nothing is corrected, and no zero is dropped or added.
+  // Nothing is corrected, no zero is dropped or added, and no label comes back.
   claim if result is :valid(account) | :unchecked(account) {
-    typed.utf8() is some(text) and account.spells(typing.characters(text))
+    typed.utf8() is some(text) and account.spells(@number_in(typing.characters(text)))
   }
 
   // Each field has its own name and characters, and the spaces fall where the country has them.
   claim if result is :valid(account) | :unchecked(account) {
-    typed.utf8() is some(text) and @lays_out(account, typing.characters(text))
+    typed.utf8() is some(text) and @lays_out(account, @number_in(typing.characters(text)))
   }
 
   // A rejection names the right fault, and lists every slip that would explain it and no other.
+  // None of its positions is in the label.
   claim if result is :rejected(rejection) {
     if typed.utf8() is some(text) {
-      number = typing.characters(text)
-      @scheme.has_fault(number, rejection.fault)
-        and slips.lists_all(@scheme, number, rejection.slips)
+      start = labels.start_of(@scheme, typing.characters(text))
+      number = @number_in(typing.characters(text))
+      rejection.is_past(start)
+        and @scheme.has_fault(number, rejection.counted_from(start).fault)
+        and slips.lists_all(@scheme, number, rejection.counted_from(start).slips)
     } else {
       rejection.fault is :not_text and rejection.slips.is_empty()
     }
   }
 
   text = typed.utf8() else return :rejected(Rejection { fault: :not_text, slips: [] })
-  number = typing.characters(text)
+  characters = typing.characters(text)
+  start = labels.number_start(@scheme, characters)
+  number = characters[start..]
   match @scheme.judge(number) {
-    :faulty(fault) => :rejected(Rejection { fault, slips: slips.find(@scheme, number) })
+    :faulty(fault) =>
+      :rejected(Rejection { fault, slips: slips.find(@scheme, number) }.after(start))
     :unchecked(parts) => :unchecked(@account(number, parts))
     :valid(parts) => :valid(@account(number, parts))
   }
@@ -121,12 +130,64 @@ fn Country.account(self, number: [u8], parts: [List<u8>]) -> Account {
   Account { number: as_text(number), grouped: as_text(grouped), fields }
 }
 
+// Moves each position past a label of this many characters.
+fn Rejection.after(take self, start: Size) -> Rejection {
+  proved require @ends_by(Size.largest() - start)
+
+  claim result.is_past(start) and result.counted_from(start) == old self
+
+  Rejection {
+    fault: match take @fault {
+      :wrong_characters(positions) => :wrong_characters(positions.map(position => position + start))
+      other => other
+    },
+    slips: @slips.map(slip => Slip { ..slip, position: slip.position + start }),
+  }
+}
+
 fn as_text(characters: [u8]) -> Text {
   proved require every c in characters { c < 128 }
 
   claim result.bytes == characters
 
   copy characters.utf8() else panic("a number's characters are ASCII")
+}
+
+// The typed characters, without any label and its colon.
+spec fn Country.number_in(self, typed: [u8]) -> [u8] { typed[labels.start_of(@scheme, typed)..] }
+
+// Whether no position is before `start`.
+spec fn Rejection.is_past(self, start: Int) -> Bool {
+  (every slip in @slips { slip.position >= start })
+    and if @fault is :wrong_characters(positions) {
+      every at in positions { at >= start }
+    } else {
+      true
+    }
+}
+
+// Whether no position is after `end`.
+spec fn Rejection.ends_by(self, end: Int) -> Bool {
+  (every slip in @slips { slip.position <= end })
+    and if @fault is :wrong_characters(positions) {
+      every at in positions { at <= end }
+    } else {
+      true
+    }
+}
+
+// The same rejection, with 0 for the position `start`.
+spec fn Rejection.counted_from(self, start: Int) -> Rejection {
+  require 0 <= start and @is_past(start)
+
+  Rejection {
+    fault: if @fault is :wrong_characters(positions) {
+      :wrong_characters(positions.map(position => position - start))
+    } else {
+      @fault
+    },
+    slips: @slips.map(slip => Slip { ..slip, position: slip.position - start }),
+  }
 }
 
 // Whether the account has just these characters, as a whole, in its fields and in its groups.

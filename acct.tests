@@ -413,3 +413,58 @@ test "a faulty `label` line is refused with its number" {
     ..,
   }
 }
+
+test "a number with a label in front comes back without it" {
+  country = Country.compile(marenia)
+  verdict = country.check(each("IBAN MQ39 SEA0 0001 2345 678", "iban: mq39 sea 000012345678"))
+  expect verdict is :valid(Account { number: "MQ39SEA000012345678", .. })
+  expect verdict == country.check("MQ39 SEA0 0001 2345 678")
+}
+
+test "spacing doesn't count in a label, or around it" {
+  label = each("IBAN", "I.B.A.N. : ", "\u{feff} IBAN\u{a0}:")
+  expect in_marenia("{label}MQ39SEA000012345678") == "valid MQ39 SEA0 0001 2345 678"
+  expect in_veldoria("ACCOUNTNO123450012348") == "valid 12 345 001234 8"
+}
+
+test "positions take in the label and its colon, and lengths don't" {
+  expect in_marenia("IBAN: MQ39 SEA0 0001 2354 678") == `failed_check("whole")`
+  expect slips_in_marenia("IBAN: MQ39 SEA0 0001 2354 678")
+    == "swapped 19 likely, missing 10, wrong 11, missing 11, wrong 14, missing 15, wrong 16, wrong 18, missing 24"
+  expect in_marenia("IBAN MQ39 SEA0 001 2345 678") == "too_short(19)"
+  expect slips_in_marenia("IBAN MQ39 SEA0 001 2345 678")
+    == "missing 11 likely, missing 14, missing 16"
+  expect in_marenia("IBAN:") == "too_short(19)"
+  expect slips_in_marenia("IBAN:") == ""
+  expect offsets("IBAN: MQ") == [0, 1, 2, 3, 4, 6, 7]
+}
+
+test "a country takes the longest of its own labels" {
+  label = each("Account", "Account no.", "Kto.:")
+  expect in_veldoria("{label} 12-345-001234-8") == "valid 12 345 001234 8"
+  expect in_veldoria("KTO 12-900-001234-5") == "unchecked 12 900 001234 5"
+  expect in_veldoria("Kto 12-345-O01234-8") == "wrong_characters([8])"
+  expect slips_of(veldoria.utf8_lossy(), "Kto 12-345-O01234-8") == "wrong 8 likely"
+  expect in_veldoria("IBAN 12-345-001234-8") == "too_long(14)"
+  expect slips_of(veldoria.utf8_lossy(), "IBAN 12-345-001234-8") == ""
+}
+
+// Returns the fault and the slips of a valid Marenian number that has this in front.
+fn behind(front: Str) -> (Text, Text) {
+  typed = "{front} MQ39 SEA0 0001 2345 678"
+  (in_marenia(typed), slips_in_marenia(typed))
+}
+
+test behind {
+  "IBAM"         => ("wrong_characters([0, 1, 2, 3, 6])", "")
+  "IBAN IBAN"    => ("wrong_characters([4, 5, 6, 7, 10])", "")
+  "IBAN::"       => ("wrong_characters([5, 6, 7, 9])", "extra 5")
+  "IBAN\u{ff1a}" => ("wrong_characters([4, 5, 6, 8])", "extra 4")
+  ":"            => ("wrong_characters([0, 1, 2, 4])", "extra 0")
+}
+
+test "a label doesn't count toward the 100 characters" {
+  expect outcome(longland, "ACCT {"0".repeat(100)}") == "too_long(99)"
+  expect slips_of(longland, "ACCT {"0".repeat(100)}") == "extra 4 likely marked"
+  expect slips_of(longland.replace("99", "100"), "ACCT {"0".repeat(101)}") == ""
+}

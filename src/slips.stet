@@ -13,7 +13,7 @@ pub type SlipKind =
   // Swapping the character at this position with the next would mend it.
   | swapped
   // Putting in a character just before this position would mend it. The position may be the
-  // number's length, which is its end and has no offset.
+  // end of the typed text, which has no offset.
   | missing
   // Taking out the character at this position would mend it.
   | extra

@@ -56,6 +56,33 @@ rejected: MQ399 SEA0 0001 2345 678
   maybe extra    MQ3[9]9 SEA0 0001 2345 678  (likely)
 END
 
+expect 1 countries/marenia.txt "iban: mq39 sea 000012345678" "IBAN: MQ39 SEA0 0001 2354 678" "IBAN:" <<END
+valid: MQ39 SEA0 0001 2345 678
+  country    MQ
+  key        39
+  bank       SEA
+  account    000012345678
+rejected: IBAN: MQ39 SEA0 0001 2354 678
+  it fails the check "whole"
+  maybe swapped  IBAN: MQ39 SEA0 0001 23[54] 678  (likely)
+  maybe missing  IBAN: MQ39 S[]EA0 0001 2354 678
+  maybe wrong    IBAN: MQ39 SE[A]0 0001 2354 678
+  maybe missing  IBAN: MQ39 SE[]A0 0001 2354 678
+  maybe wrong    IBAN: MQ39 SEA0 0[0]01 2354 678
+  maybe missing  IBAN: MQ39 SEA0 00[]01 2354 678
+  maybe wrong    IBAN: MQ39 SEA0 000[1] 2354 678
+  maybe wrong    IBAN: MQ39 SEA0 0001 2[3]54 678
+  maybe missing  IBAN: MQ39 SEA0 0001 2354 678[]
+rejected: IBAN:
+  it needs at least 19 characters
+END
+
+expect 1 countries/veldoria.txt "Kto 12-345-O01234-8" <<END
+rejected: Kto 12-345-O01234-8
+  character 9 isn't allowed there
+  maybe wrong    Kto 12-345-[O]01234-8  (likely)
+END
+
 # Nothing at all was typed, so there are no offsets.
 printf 'country Single\nfield account 1 digits\n' > "$scratch/single.txt"
 expect 1 "$scratch/single.txt" "" 77 <<END
