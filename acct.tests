@@ -468,3 +468,51 @@ test "a label doesn't count toward the 100 characters" {
   expect slips_of(longland, "ACCT {"0".repeat(100)}") == "extra 4 likely marked"
   expect slips_of(longland.replace("99", "100"), "ACCT {"0".repeat(101)}") == ""
 }
+
+// Its numbers may begin with its label. K, T and O add up to 73, and K, T and 0 to 49.
+const clashland = """
+  country Clashland
+  field bank 2 digits letters
+  field account 2-6 digits letters
+  letters A-Z=10
+  label KTO
+  check main
+    over bank account
+    weights 1 from left
+    modulus 73
+    expect remainder 10
+  unchecked when bank 99
+  use main
+  """
+
+test "a good number keeps the letters that look like a label" {
+  expect outcome(clashland, "1234") == "valid 12 34"
+  expect outcome(clashland, "KTO 1234") == "valid KT O1234"
+  expect outcome(clashland.replace("bank 99", "bank KT"), "KTO 1234") == "unchecked KT O1234"
+  expect outcome("{plain}\nlabel PL", "PL 007 0000") == "unchecked PL 007 0000"
+}
+
+test "a failing number isn't accepted by losing the letters that look like a label" {
+  expect outcome(clashland, "KT0 9970") == `failed_check("main")`
+  expect outcome(clashland, "KT0 9970 9") == "valid KT 099709"
+  expect outcome(clashland, "9970 9") == "unchecked 99 709"
+  expect outcome(clashland, "KTO 9970 9") == `failed_check("main")`
+}
+
+test "a slip is still found if it spells a label" {
+  digital = clashland.replace("2-6 digits letters", "6 digits")
+  expect outcome(digital, "KT0 99709") == "valid KT 099709"
+  expect outcome(digital, "KTO 99709") == "wrong_characters([2])"
+  expect slips_of(digital, "KTO 99709") == "wrong 2"
+  expect slips_of(digital, "KTO 099709") == "extra 2"
+
+  // No slip makes all of this valid, so it has a label.
+  expect outcome(digital, "KTO 99999") == "too_short(8)"
+}
+
+test "a colon makes sure of a label, and so does a good number that leaves no room for one" {
+  expect outcome(clashland, "KTO: 1234") == "valid 12 34"
+  expect outcome(clashland, "KTO: 1235") == `failed_check("main")`
+  expect outcome(clashland, "KTO 001234") == "valid 00 1234"
+  expect outcome("{tinyland}\nlabel N", "N 004218") == "valid 004218"
+}
