@@ -268,6 +268,84 @@ test "the whole verdict agrees with the model, however the number is spaced" (se
   }
 }
 
+// A label often begins with another, or with the letters that one of the numbers begins with.
+fn draw_labels(edit rng: Rng, numbers: [Text]) -> List<Text> {
+  var labels = List<Text>()
+  for _ in 0..1 + rng.below(4) {
+    word = draw_text(edit rng, "ABNOZ", 1 + rng.below(4))
+    opening = pick(edit rng, numbers).first_bytes(1 + rng.below(3))
+    labels.push(match rng.below(3) {
+      0 if not labels.is_empty() => "{pick(edit rng, labels)} {word}"
+      1 if not opening.is_empty() and opening.bytes.all(c => c.is_letter()) => "{opening}"
+      else => word
+    })
+  }
+
+  rng.shuffle(edit labels)
+  labels
+}
+
+// Returns a country with labels, and texts that may have a label or two, a colon or two, or a slip
+// in any of those.
+fn draw_labeled(edit rng: Rng) -> (Land, List<Text>) {
+  trial = draw_trial(edit rng)
+  numbers = List.filled_by(6, _ => trial.draw_number(edit rng))
+  land = Land { ..trial.land, labels: draw_labels(edit rng, numbers) }
+  texts = numbers.map(number => {
+    label = pick(edit rng, land.labels).replace(" ", "")
+    front: Text = match rng.below(8) {
+      0 | 1 => ""
+      2 => "{label}{label}"
+      3 => with_slip(edit rng, label)
+      else => label
+    }
+
+    "{front}{pick(edit rng, ["", "", "", ":", ":", "::"])}{number}"
+  })
+
+  (land, texts)
+}
+
+test "the whole verdict agrees with the model where a country has labels" (seed: u32) {
+  var rng = random.new(seed)
+  (land, texts) = draw_labeled(edit rng)
+  country = Country.compile(land.description())
+  for typed in texts {
+    expected = land.verdict(typed)
+    expect country.check(typed) == expected
+    expect country.check(with_spacing(edit rng, typed.lower_ascii())) == expected
+  }
+}
+
+test "labels never change a number that passed, or hide a slip that led to one" (seed: u32) {
+  var rng = random.new(seed)
+  (land, texts) = draw_labeled(edit rng)
+  country = Country.compile(land.description())
+  bare = Country.compile(Land { ..land, labels: [] }.description())
+  for typed in texts.filter(text => not text.has(':')) {
+    (before, now) = (bare.check(typed), country.check(typed))
+    if before is not :rejected(_) { expect now == before }
+    if before is :rejected(rejection)
+        and now is :rejected(_)
+        and rejection.slips.any(slip => not slip.is_unchecked) {
+      expect now == before
+    }
+  }
+}
+
+test "the made-up texts have labels that are taken and left, with each verdict" {
+  var rng = random.new(1), kinds = Map<(Bool, Text), Int>()
+  for _ in 0..200 {
+    (land, texts) = draw_labeled(edit rng)
+    for typed in texts {
+      if not land.labels.any(label => typed.starts_with(label.replace(" ", ""))) { continue }
+      kinds.increment((land.label_of(typed).is_empty(), "{land.verdict(typed)}".cut('(').0))
+    }
+  }
+
+  expect kinds.size == 6 and kinds.all((_, count) => count >= 3)
+}
+
 test "without its `alike` lines, a country gives the same verdicts, slips and marks" (seed: u32) {
   var rng = random.new(seed)
   trial = draw_trial(edit rng)

@@ -34,7 +34,7 @@ pub data Condition { field: Int, ranges: List<(Text, Text)> }
 // An exception, for the numbers that meet all of its conditions.
 pub data Rule { conditions: List<Condition>, sums: List<Int> }
 
-// `alike` has the characters of each `alike` line.
+// `alike` has the characters of each `alike` line, and `labels` the words of each `label` line.
 pub data Land {
   columns: List<Column>,
   groups: List<Int>,
@@ -43,6 +43,7 @@ pub data Land {
   sums: List<Sum>,
   rules: List<Rule>,
   usual: List<Int>,
+  labels: List<Text> = [],
 }
 
 pub const every_character = "0123456789ABCDEFGHIJKLMNOPQRSTUVWXYZ"
@@ -79,6 +80,7 @@ pub fn Land.description(self) -> Text {
     lines.push("alike " + set.char_list().map(c => "{c}").join(" "))
   }
 
+  for label in @labels { lines.push("label {label}") }
   for index, column in @columns { lines.push("field f{index} {column.description()}") }
   if not @groups.is_empty() {
     lines.push("groups " + @groups.map(size => "{size}").join(" "))
@@ -357,7 +359,33 @@ fn Land.account(self, number: Str) -> Account {
   }
 }
 
-pub fn Land.verdict(self, number: Str) -> Verdict {
+// Returns the label and any colon that the text begins with, or nothing.
+pub fn Land.label_of(self, typed: Str) -> Text {
+  spellings = @labels.map(label => label.replace(" ", "")).flat_map(label => ["{label}:", label])
+  label =
+    spellings.filter(label => typed.starts_with(label)).max_by(label => label.size) else return ""
+  if label.ends_with(":") { return label }
+
+  // The older rules come first, for a text that may be just a number.
+  if @ruling(typed) is :valid | :unchecked | :faulty(:failed_check(_)) { return "" }
+  if @ruling(typed[label.size..]) is not :faulty(_) { return label }
+  if @slips(typed).all(slip => slip.is_unchecked) { label } else { "" }
+}
+
+pub fn Land.verdict(self, typed: Str) -> Verdict {
+  skipped = @label_of(typed).size
+  var verdict = @verdict_alone(typed[skipped..])
+  if edit verdict is :rejected(rejection) {
+    for edit slip in rejection.slips { slip.position += skipped }
+    if edit rejection.fault is :wrong_characters(positions) {
+      for edit position in positions { position += skipped }
+    }
+  }
+
+  verdict
+}
+
+fn Land.verdict_alone(self, number: Str) -> Verdict {
   match @ruling(number) {
     :faulty(fault) => :rejected(Rejection { fault, slips: @slips(number) })
     :unchecked => :unchecked(@account(number))
