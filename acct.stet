@@ -180,6 +180,15 @@ spec fn Rejection.ends_by(self, end: Int) -> Bool {
 spec fn Rejection.counted_from(self, start: Int) -> Rejection {
   require 0 <= start and @is_past(start)
 
+  claim every slip in result.slips {
+    slip.position + start <= Size.largest()
+      and @slips.has(Slip { ..slip, position: slip.position + start })
+  }
+
+  claim every slip in @slips {
+    result.slips.has(Slip { ..slip, position: slip.position - start })
+  }
+
   Rejection {
     fault: if @fault is :wrong_characters(positions) {
       :wrong_characters(positions.map(position => position - start))
@@ -223,45 +232,126 @@ pub proof fn spacing_is_ignored(country: Country, one: Str, other: Str) {
   }
 }
 
+// Behind a label, a number gets the answer that it gets alone, with its positions moved along.
+pub proof fn a_label_only_moves_positions(country: Country, labeled: Str, alone: Str) {
+  spec start = labels.start_of(country.scheme, typing.characters(labeled))
+
+  require typing.characters(labeled)[start..] == typing.characters(alone)
+  require labels.start_of(country.scheme, typing.characters(alone)) == 0
+
+  claim if country.check(labeled) returns first and country.check(alone) returns second {
+    if first is :rejected(mine) {
+      mine.is_past(start) and second is :rejected(theirs) and mine.counted_from(start) == theirs
+    } else {
+      first == second
+    }
+  }
+}
+
+// Nothing is taken off a text that fits the layout, or off any text if the country has no labels.
+// So such a text can't pass as a shorter number.
+pub proof fn a_number_is_never_cut_short(country: Country, typed: Str) {
+  spec whole = typing.characters(typed)
+
+  require country.scheme.is_well_formed(whole) or country.scheme.labels.is_empty()
+
+  claim country.number_in(whole) == whole
+  claim if country.check(typed) returns :valid(account) | :unchecked(account) {
+    account.spells(whole)
+  }
+
+  if labels.has_colon(country.scheme, whole) {
+    layout.only_plain(country.scheme.layout, whole, labels.longest(country.scheme.labels, whole))
+  }
+}
+
+// Whether a number that starts here is searched for slips. It's either behind the label that's
+// taken, or it's all of the text, even if that begins with a label's letters. Only a colon rules
+// that out.
+spec fn Country.may_start_at(self, typed: [u8], start: Int) -> Bool {
+  start == labels.start_of(@scheme, typed) or (start == 0 and not labels.has_colon(@scheme, typed))
+}
+
+// An unmarked slip of the number that starts here is listed, so no label hides it.
+proof fn is_listed(country: Country, typed: Str, start: Size) {
+  spec whole = typing.characters(typed)
+
+  require country.may_start_at(whole, start)
+
+  claim if country.check(typed) returns :rejected(rejection) {
+    every slip: Slip {
+      if not slip.is_unchecked and slips.explains(country.scheme, whole[start..], slip) {
+        rejection.slips.has(Slip { ..slip, position: start + slip.position })
+      }
+    }
+  }
+
+  prove whole[0..] == whole
+  prove if country.scheme.rejects(country.number_in(whole))
+      and slips.is_nearly_valid(country.scheme, whole[start..]) {
+    labels.start_of(country.scheme, whole) == start
+  }
+}
+
 // If a teller gets one character of a valid number wrong and it's rejected, that position is among
 // the slips, and isn't marked as unchecked.
 pub proof fn a_wrong_character_is_found(
   country: Country,
   meant: Str,
   typed: Str,
+  start: Size,
   position: Size,
   c: u8,
 ) {
-  spec right = typing.characters(meant)
+  spec right = country.number_in(typing.characters(meant))
 
-  require position < right.size and typing.characters(typed) == right.with_item_at(position, c)
+  require country.may_start_at(typing.characters(typed), start)
+  require position < right.size
+    and typing.characters(typed)[start..] == right.with_item_at(position, c)
 
   claim if country.check(meant) returns :valid(_)
       and country.check(typed) returns :rejected(rejection) {
-    rejection.points_to(:wrong, position)
+    rejection.points_to(:wrong, start + position)
   }
 
+  is_listed(country, typed, start)
   slips.undoing_explains(country.scheme, right, position, c)
 }
 
 // So is a swap of two neighbors, which is always likely.
-pub proof fn a_swap_is_found(country: Country, meant: Str, typed: Str, position: Size) {
-  spec right = typing.characters(meant)
+pub proof fn a_swap_is_found(
+  country: Country,
+  meant: Str,
+  typed: Str,
+  start: Size,
+  position: Size,
+) {
+  spec right = country.number_in(typing.characters(meant))
 
+  require country.may_start_at(typing.characters(typed), start)
   require position + 1 < right.size
-    and typing.characters(typed)
+    and typing.characters(typed)[start..]
       == right[..position] + [right[position + 1], right[position]] + right[position + 2..]
 
   claim if country.check(meant) returns :valid(_)
       and country.check(typed) returns :rejected(rejection) {
-    rejection.slips.has(Slip { kind: :swapped, position, is_unchecked: false, is_likely: true })
+    rejection.slips.has(Slip {
+      kind: :swapped,
+      position: start + position,
+      is_unchecked: false,
+      is_likely: true,
+    })
   }
 
-  wrong = typing.characters(typed)
+  is_listed(country, typed, start)
+  wrong = typing.characters(typed)[start..]
   prove wrong
       .with_item_at(position, wrong[position + 1])
       .with_item_at(position + 1, wrong[position])
     == right
+
+  swap = Slip { kind: :swapped, position, is_unchecked: false, is_likely: true }
+  prove if country.scheme.is_valid(right) { slips.explains(country.scheme, wrong, swap) }
 }
 
 // So is a character that was dropped, at the start of its run, if at most 100 are left.
@@ -269,32 +359,46 @@ pub proof fn a_dropped_character_is_found(
   country: Country,
   meant: Str,
   typed: Str,
+  start: Size,
   position: Size,
 ) {
-  spec right = typing.characters(meant)
+  spec right = country.number_in(typing.characters(meant))
 
-  require position < right.size <= 101 and typing.characters(typed) == right.without(position)
+  require country.may_start_at(typing.characters(typed), start)
+  require position < right.size <= 101
+    and typing.characters(typed)[start..] == right.without(position)
 
   claim if country.check(meant) returns :valid(_)
       and country.check(typed) returns :rejected(rejection) {
-    rejection.points_to(:missing, edits.run_start(right, position))
+    rejection.points_to(:missing, start + edits.run_start(right, position))
   }
 
+  is_listed(country, typed, start)
   edits.any_of_a_run(right, position)
   slips.putting_back_explains(country.scheme, right, edits.run_start(right, position))
 }
 
 // So is any character that was added, at the start of its run, if that makes at most 100.
-pub proof fn an_added_character_is_found(country: Country, meant: Str, typed: Str, position: Size) {
-  spec wrong = typing.characters(typed)
+pub proof fn an_added_character_is_found(
+  country: Country,
+  meant: Str,
+  typed: Str,
+  start: Size,
+  position: Size,
+) {
+  require country.may_start_at(typing.characters(typed), start)
 
-  require position < wrong.size <= 100 and typing.characters(meant) == wrong.without(position)
+  spec wrong = typing.characters(typed)[start..]
+
+  require position < wrong.size <= 100
+    and country.number_in(typing.characters(meant)) == wrong.without(position)
 
   claim if country.check(meant) returns :valid(_)
       and country.check(typed) returns :rejected(rejection) {
-    rejection.points_to(:extra, edits.run_start(wrong, position))
+    rejection.points_to(:extra, start + edits.run_start(wrong, position))
   }
 
+  is_listed(country, typed, start)
   edits.any_of_a_run(wrong, position)
   slips.taking_out_explains(country.scheme, wrong, edits.run_start(wrong, position))
 }
@@ -303,6 +407,7 @@ pub proof fn an_added_character_is_found(country: Country, meant: Str, typed: St
 // slips and marks. So all that may differ is which slips are likely, and their order.
 pub proof fn lookalikes_only_rank_slips(one: Country, other: Country, typed: [u8]) {
   require one.scheme.judges_as(other.scheme) and one.scheme.groups == other.scheme.groups
+  require one.scheme.labels == other.scheme.labels
 
   claim if one.check(typed) returns first and other.check(typed) returns second {
     if first is :rejected(mine) {
@@ -315,13 +420,19 @@ pub proof fn lookalikes_only_rank_slips(one: Country, other: Country, typed: [u8
     }
   }
 
+  if typed.utf8() is some(text) {
+    labels.same_start(one.scheme, other.scheme, typing.characters(text))
+  }
+
   if typed.utf8() is some(text)
       and one.check(typed) returns :rejected(mine)
       and other.check(typed) returns :rejected(theirs) {
-    number = typing.characters(text)
+    start = labels.start_of(one.scheme, typing.characters(text))
+    number = typing.characters(text)[start..]
+    (my_slips, their_slips) = (mine.counted_from(start).slips, theirs.counted_from(start).slips)
 
     // Neither list has a slip that the other lacks.
-    slips.same_slips(one.scheme, other.scheme, number, mine.slips, theirs.slips)
-    slips.same_slips(other.scheme, one.scheme, number, theirs.slips, mine.slips)
+    slips.same_slips(one.scheme, other.scheme, number, my_slips, their_slips)
+    slips.same_slips(other.scheme, one.scheme, number, their_slips, my_slips)
   }
 }

@@ -63,3 +63,13 @@ pub spec fn longest(labels: [Text], typed: [u8]) -> Int {
   others = longest(labels[..labels.size - 1], typed)
   if last.bytes.is_prefix_of(typed) { max(others, last.size) } else { others }
 }
+
+// Lookalikes have no say in whether a label is taken.
+pub proof fn same_start(one: Scheme, other: Scheme, typed: [u8]) {
+  require one.judges_as(other), one.labels == other.labels
+
+  claim start_of(one, typed) == start_of(other, typed)
+
+  slips.nearly_valid_in_both(one, other, typed)
+  slips.nearly_valid_in_both(other, one, typed)
+}

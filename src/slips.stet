@@ -287,7 +287,7 @@ pub spec fn are_among(slips: [Slip], others: [Slip]) -> Bool {
 
 // Whether undoing the slip gives a number that isn't rejected, and it's marked and called likely
 // as that deserves. Only a change that does as well as the mark promises can make it likely.
-spec fn explains(scheme: Scheme, number: [u8], slip: Slip) -> Bool {
+pub spec fn explains(scheme: Scheme, number: [u8], slip: Slip) -> Bool {
   promised: Outcome = if slip.is_unchecked { :unchecked } else { :valid }
   at = slip.position
   match slip.kind {
