@@ -286,7 +286,7 @@ proof fn is_listed(country: Country, typed: Str, start: Size) {
     }
   }
 
-  prove whole[0..] == whole
+  // A label is left on a text that's rejected, if one slip would make all of that text valid.
   prove if country.scheme.rejects(country.number_in(whole))
       and slips.is_nearly_valid(country.scheme, whole[start..]) {
     labels.start_of(country.scheme, whole) == start
@@ -345,11 +345,6 @@ pub proof fn a_swap_is_found(
 
   is_listed(country, typed, start)
   wrong = typing.characters(typed)[start..]
-  prove wrong
-      .with_item_at(position, wrong[position + 1])
-      .with_item_at(position + 1, wrong[position])
-    == right
-
   swap = Slip { kind: :swapped, position, is_unchecked: false, is_likely: true }
   prove if country.scheme.is_valid(right) { slips.explains(country.scheme, wrong, swap) }
 }
@@ -399,6 +394,8 @@ pub proof fn an_added_character_is_found(
   }
 
   is_listed(country, typed, start)
+
+  // It's the same slip wherever in its run the character was added.
   edits.any_of_a_run(wrong, position)
   slips.taking_out_explains(country.scheme, wrong, edits.run_start(wrong, position))
 }

@@ -70,6 +70,7 @@ pub proof fn same_start(one: Scheme, other: Scheme, typed: [u8]) {
 
   claim start_of(one, typed) == start_of(other, typed)
 
+  // One slip would make the text valid in both countries, or in neither.
   slips.nearly_valid_in_both(one, other, typed)
   slips.nearly_valid_in_both(other, one, typed)
 }
