@@ -130,6 +130,41 @@ static void test_a_million_digits_slips_are_ranked(void) {
   acct_drop_Country(&country);
 }
 
+// Gives Longland the labels from IBAN AAAA on, and puts the last in front of a million digits.
+static void test_a_million_digits_behind_one_of_many_labels(void) {
+  enum { SIZE = 1000000, LABELS = 26 * 26 * 26 };
+  char *description = malloc(strlen(LONGLAND) + LABELS * 20), *typed = malloc(SIZE + 20);
+  EXPECT(description && typed);
+  char *end = description + sprintf(description, "%s", LONGLAND);
+  for (int i = 0; i < LABELS; i++) {
+    end += sprintf(end, "label IBAN A%c%c%c\n", 'A' + i / 26 / 26, 'A' + i / 26 % 26, 'A' + i % 26);
+  }
+  acct_Country country = compile(description);
+  char *number = longland_number(SIZE, 4);
+
+  for (int has_colon = 0; has_colon <= 1; has_colon++) {
+    int size = sprintf(typed, "iban azzz%s %s", has_colon ? ":" : "", number);
+    acct_Verdict verdict = acct_Country_check(&country, bytes_of(typed));
+    EXPECT(verdict.kind == acct_Verdict_valid);
+    EXPECT(verdict.valid.number.size == SIZE && memcmp(verdict.valid.number.data, number, SIZE) == 0);
+    acct_drop_Verdict(&verdict);
+
+    int at = SIZE / 2;
+    typed[size - SIZE + at] = number[at] == '7' ? '1' : '7';
+    verdict = acct_Country_check(&country, bytes_of(typed));
+    EXPECT(has_slip(&verdict, acct_SlipKind_wrong, 8 + has_colon + at));
+    for (size_t i = 0; i < verdict.rejected.slips.size; i++) {
+      EXPECT(verdict.rejected.slips.data[i].position >= 8 + has_colon);
+    }
+    acct_drop_Verdict(&verdict);
+  }
+
+  free(number);
+  free(typed);
+  free(description);
+  acct_drop_Country(&country);
+}
+
 static bool has_longland_key(const char *number) {
   size_t key_at = strlen(number) - 2;
   int remainder = 0;
@@ -311,6 +346,7 @@ int main(void) {
   test_raw_bytes();
   test_a_million_digits();
   test_a_million_digits_slips_are_ranked();
+  test_a_million_digits_behind_one_of_many_labels();
   test_the_longest_numbers_that_are_resized();
   test_large_tables_of_every_shape();
   test_a_long_list_of_branches();
