@@ -76,7 +76,8 @@ int main(void) {
 | `rejected` | Anything else | `fault` and `slips` |
 
 - A `fault` is `not_text` (not UTF-8), `too_short`, `too_long`, `wrong_characters` or `failed_check`.
-- Positions count from 0 and leave out spacing. `acct_offsets` gives each one's byte in the typed text.
+- Positions count from 0 at the start of the typed text, and leave out spacing. `acct_offsets` gives each
+  one's byte in that text.
 - Spacing is any white space, `.`, `/`, any hyphen or dash (Unicode 14's dash punctuation, the soft hyphen
   U+00AD and the minus sign U+2212), or one of the invisible U+061C, U+200B to U+200F, U+202A to U+202D,
   U+2060, U+2066 to U+2069 and U+FEFF. Nothing else is. U+202E is a wrong character, because it shows
@@ -88,10 +89,25 @@ int main(void) {
   share a country.
 - Running out of memory aborts the process, unless the call is inside `acct_TRY` (see acct_rt.h).
 
+## Labels
+
+A typed text may begin with one of its country's labels, as in `IBAN: MQ39 SEA0 0001 2345 678`. The rest is
+the number, and gets the verdict, fault and slips that it would get alone.
+
+- A label may be in capitals or not, with any spacing, and with or without one `:` after it. If several
+  fit, the longest is taken. Only one is taken, and only in front. A misspelt label is no label.
+- The label doesn't come back in `number`, `grouped` or `fields`, and no fault or slip points into it.
+- **Positions take in the label and its colon,** so they still match `acct_offsets`. The lengths in
+  `too_short` and `too_long`, and the limit of 100, are of the number alone.
+- **Letters that could be the number's own aren't taken as a label,** since what's left could be a
+  stranger's number. So with no colon, all of the text is the number if it fits the layout, or if the rest
+  would be rejected and one slip would make all of it valid. If a country's numbers can begin like its
+  labels, have tellers type the colon. Marenia's and Veldoria's can't.
+
 ## Slips
 
 A change *mends* a number if the result isn't rejected. The result is judged afresh, so its fields, its
-branch and its checks may differ. A slip has a `kind` and a `position` in the typed number, and never
+branch and its checks may differ. A slip has a `kind` and a `position` in the typed text, and never
 holds a character.
 
 | `kind` | What would mend the number | `is_likely` is set if |
@@ -110,10 +126,10 @@ holds a character.
 - A run of equal characters that's one too short or too long is reported once, at its start. So a
   character that equals the one before a position doesn't count as missing or extra there.
 - Missing and extra characters are sought whatever the fault, but **only if the typed number has at most
-  100 characters,** without its spacing. Wrong and swapped ones are found at any length. Bytes that aren't
-  UTF-8 get no slips.
-- **A `missing` slip's position may equal the number's length,** which means at the end. `acct_offsets` has
-  no entry for that, so test for it before you index:
+  100 characters,** without its spacing or label. Wrong and swapped ones are found at any length. Bytes
+  that aren't UTF-8 get no slips.
+- **A `missing` slip's position may be one past the last character,** which means at the end.
+  `acct_offsets` has no entry for that, so test for it before you index:
 
 ```c
 acct_IntList offsets = acct_offsets(typed);
@@ -134,6 +150,7 @@ to be declared above any line that names it. Numbers may have up to 18 digits.
 | `groups 3 4` | The sizes of the groups, of which the last repeats. Without it, each field is a group |
 | `letters A-I=1 X=10` | Letters' values, which count up through a range. Each letter that a check can meet needs one |
 | `alike 0 O D` | Two or more different digits or capital letters that handwriting confuses. No field need allow them |
+| `label ACCOUNT NO` | A label that may be typed before a number: one or more words in the capitals A to Z. There may be any number of these lines |
 | `check main` | Begins a check, whose lines are in the next table |
 | `use main other` | The checks that a number has to pass, unless an exception applies |
 | `use old when bank 07 and branch 100-199 250` | An exception, which replaces the usual checks |
@@ -165,9 +182,15 @@ has `910` but not `91O` with a letter O, and `900-9ZZ` has all that begins with 
 ## What's proved
 
 These hold for every description and every typed text. The claims are on the exports in acct.stet.
+The *number* is what's left of the text once any label is taken.
 
 - **A description that's accepted is compiled to just what it says:** its name, fields, groups, letter
-  values, lookalikes, checks, keys, `use` lines and exceptions. src/meaning.stet states what each line means.
+  values, lookalikes, labels, checks, keys, `use` lines and exceptions. src/meaning.stet states what each
+  line means.
+- **A label is taken just as Labels says above,** and the number behind it gets the answer that it would get
+  alone, with its positions moved along. So a label that's taken never comes back, and no fault or slip
+  points into it.
+- **Nothing is taken off a text that fits the layout,** or off any text in a country with no `label` line.
 - **A number is called valid** exactly when it fits the layout, its branch has a check, and it passes all
   of that branch's checks. It's called unchecked exactly when it fits and its branch has none. So a
   failing number is never accepted.
@@ -183,6 +206,9 @@ These hold for every description and every typed text. The claims are on the exp
   order and the limit of 100 are all as Slips says above. So nothing is listed that wouldn't mend the number.
 - **If one wrong, swapped, dropped or added character gets a valid number rejected,** that slip is listed,
   and unmarked. A dropped or added one is listed at the start of its run, if at most 100 were typed.
+  That holds behind a label that's taken, and for a number that's typed alone, even if the slip spells a
+  label. It doesn't if the text then begins with a label and a colon, or if a typed label is left on or
+  runs into a longer one.
 - **Two compiled countries that differ only in their lookalikes** give the same verdicts, faults, slips and
   marks. Only which slips are likely, and their order, can differ.
 - **Every call ends, and none panics.** No assumption is left to be checked at run time.
@@ -195,11 +221,11 @@ the tables above. A model that's written separately, in tests/, is the second op
 
 - Which descriptions are refused, and with which line and message. That goes both ways: that a good one
   is accepted, and that a faulty one isn't, such as one with an unused check, a hidden exception, a stray
-  line break, a value of the wrong length, a faulty `alike` line or a key that can't be written.
+  line break, a value of the wrong length, a faulty `alike` or `label` line or a key that can't be written.
 - Byte offsets, and which characters count as spacing. Every character is tried, but it's proved only
   that a space, a tab and a hyphen do, and that a digit, a letter from A to Z and U+202E don't.
-- The C interface, with threads, a number of a million digits, and 5,000 exceptions, and what the teller's
-  program prints.
+- The C interface, with threads, a number of a million digits, 5,000 exceptions and 17,000 labels, and what
+  the teller's program prints.
 - How long compiling takes, for tables of a few thousand branches in many shapes, with and without letters.
 
 The tests also compare whole verdicts with the model, on random countries that use every kind of line,
@@ -209,7 +235,7 @@ A 19-character number takes about 2 µs to accept, and up to about 0.5 ms to rej
 all of that is the search for a missing character, which takes 3 ms for 100 characters, or 0.2 s if the
 country also has 5,000 exceptions. A million digits take a second or a few. Finding slips takes time with
 the square of the length if a country has thousands of fields, or thousands of characters in a key or a
-branch.
+branch. Behind a label with no colon, a rejection can take twice as long, since both readings are searched.
 
 Compiling compares each exception with all those above it, so 10,000 such lines take up to about 4
 seconds, and it's quicker to list many branches on one line. In a field of digits and letters, it can
