@@ -99,10 +99,15 @@ the number, and gets the verdict, fault and slips that it would get alone.
 - The label doesn't come back in `number`, `grouped` or `fields`, and no fault or slip points into it.
 - **Positions take in the label and its colon,** so they still match `acct_offsets`. The lengths in
   `too_short` and `too_long`, and the limit of 100, are of the number alone.
-- **Letters that could be the number's own aren't taken as a label,** since what's left could be a
-  stranger's number. So with no colon, all of the text is the number if it fits the layout, or if the rest
-  would be rejected and one slip would make all of it valid. If a country's numbers can begin like its
-  labels, have tellers type the colon. Marenia's and Veldoria's can't.
+- With no colon, a label's letters stay in the number in two cases: if the whole text fits the layout, or
+  if the rest would be rejected and one slip would make the whole text valid.
+- **If a country's numbers can begin like its labels, the wrong account may be accepted.** Marenia's and
+  Veldoria's can't. In such a country:
+  - A real label may stay in the number, as when `KTO 123482` comes back as `KTO123482`. Or a longer label
+    may take the number's first letters, as `ACCOUNT NO` does in `ACCOUNT NO93…`. A colon after the label
+    prevents both.
+  - A slip that spells a label may be taken for one. `KT 018000`, typed with a letter O for its first zero,
+    comes back as `18000` if that's a good number too.
 
 ## Slips
 
@@ -182,14 +187,15 @@ has `910` but not `91O` with a letter O, and `900-9ZZ` has all that begins with 
 ## What's proved
 
 These hold for every description and every typed text. The claims are on the exports in acct.stet.
-The *number* is what's left of the text once any label is taken.
+The *number* is what's left of the text once any label is taken. That may not be the number that the
+customer meant, if a country's numbers can begin like its labels (see Labels).
 
 - **A description that's accepted is compiled to just what it says:** its name, fields, groups, letter
   values, lookalikes, labels, checks, keys, `use` lines and exceptions. src/meaning.stet states what each
   line means.
-- **A label is taken just as Labels says above,** and the number behind it gets the answer that it would get
-  alone, with its positions moved along. So a label that's taken never comes back, and no fault or slip
-  points into it.
+- **A label is taken just as Labels says above.** Once taken, it never comes back, and no fault or slip
+  points into it. The number behind it gets the answer that it would get alone, with its positions moved
+  along, except that a second label isn't taken.
 - **Nothing is taken off a text that fits the layout,** or off any text in a country with no `label` line.
 - **A number is called valid** exactly when it fits the layout, its branch has a check, and it passes all
   of that branch's checks. It's called unchecked exactly when it fits and its branch has none. So a
@@ -205,10 +211,9 @@ The *number* is what's left of the text once any label is taken.
 - **A rejection lists every slip, and no other,** once each. Which are marked, which are likely, their
   order and the limit of 100 are all as Slips says above. So nothing is listed that wouldn't mend the number.
 - **If one wrong, swapped, dropped or added character gets a valid number rejected,** that slip is listed,
-  and unmarked. A dropped or added one is listed at the start of its run, if at most 100 were typed.
-  That holds behind a label that's taken, and for a number that's typed alone, even if the slip spells a
-  label. It doesn't if the text then begins with a label and a colon, or if a typed label is left on or
-  runs into a longer one.
+  and unmarked. A dropped or added one is listed at the start of its run, if the typed number has at most
+  100 characters. This covers a number behind a label, if just that label is taken off. It also covers a
+  number with no label, unless the slip makes it begin with a label and a colon.
 - **Two compiled countries that differ only in their lookalikes** give the same verdicts, faults, slips and
   marks. Only which slips are likely, and their order, can differ.
 - **Every call ends, and none panics.** No assumption is left to be checked at run time.
