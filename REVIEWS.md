@@ -50,3 +50,55 @@ Refusing such a description would rule them out (NOTES.md, questions 1 and 2). S
    a million steps in NOTES.md.
 5. **A slash for a 1 can give another valid account,** as README.md warns and the owner has already
    accepted. In Veldoria, `12-345-002001-4` is valid, and `12-345-00200/-4` is valid as `12 345 00200 4`.
+
+## 2027-01-07, second review after labels (41138ca)
+
+**One bug found: a good table can take minutes to compile.** I found no wrong verdict and no crash.
+
+### Bug: 9,900 exceptions on three fields take over two and a half minutes
+**Input.** Some branches have no check, each bank has an old and a new range of branches, and other banks
+go by the type of account. Save what this Python prints as table.txt, and run
+`dist/teller table.txt "9999 9998 99 000000"`.
+
+    print("country Tableland\nfield bank 4 digits\nfield branch 4 digits")
+    print("field type 2 digits\nfield account 6 digits")
+    for name, weight in ("old", 1), ("new", 3):
+        print(f"check {name}\nover account\nweights {weight} from left\nmodulus 10\nexpect remainder 0")
+    for n in range(3000):
+        print(f"unchecked when branch {n * 1777 % 3000 * 3:04}")
+    for n in range(3400):
+        print(f"use old when bank {n:04} and branch 0000-4999")
+        print(f"use new when bank {n:04} and branch 5000-9999")
+    for n in range(100):
+        print(f"use old when type {n:02}")
+
+**The right answer** is `valid`, within seconds. README.md says that 10,000 exceptions "take up to about 4
+seconds". The same table takes 3.5 seconds without its last 100 lines, and 2.5 without the two for bank 0000.
+
+**What it did.** The released library said `valid` after 157 seconds, all of them processor time. The
+teller's program compiles on every run, so it would wait that long each time.
+- With the unchecked branches in order, it took 69 seconds.
+- With them all on one line, as README.md advises, it took 105 seconds, or 34 in order.
+- A like table whose banks begin at 0001 took 55 seconds, with `bank 0001-4999 and type N` in its last lines.
+
+Item 4 of the review above is a table that's refused at the search's limit. These are accepted, so that
+limit doesn't bound the time.
+
+### What I tried
+All of it went through the released C library.
+- The time to compile ten shapes of table, of 3,000 to 10,000 lines on three fields, with and without letters.
+- 12,000 checks with a key, over many moduli, key fields, letter values and `replace` and `never` lines. Each
+  was accepted or refused as listing every result calls for, and 297,000 verdicts matched plain arithmetic.
+- Running out of memory inside `acct_TRY`, at 3,750 limits, while compiling and checking. Each call returned
+  or reported the lack of memory, and the shared country still worked.
+- 4,000 short-lived threads with 96 KB stacks, and verdicts that outlive their country and their thread.
+  Memory stayed level, and the address and thread sanitizers, on the C side, reported nothing.
+- Descriptions as an editor might leave them: CR LF, UTF-16, no-break spaces, en dashes, commas, and two
+  files joined. Each was read rightly or refused with its line.
+- Texts with near-labels such as `Account №`, a number pasted twice, and a word after the number.
+
+### For the owner
+1. **A word after a Marenian number can be accepted as part of the account.** `MQ93 SEA0 0001 2345 773` is
+   valid. So is `IBAN: MQ93 SEA0 0001 2345 773 EUR`, as the account `000012345773EUR`. That happened to 51 of
+   5,000 valid numbers, or about 1 in 97. It follows the rules, since the account takes letters and varies in
+   length. But labels invite tellers to paste whole lines, and README.md doesn't warn of it.
