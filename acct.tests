@@ -516,3 +516,30 @@ test "a colon makes sure of a label, and so does a good number that leaves no ro
   expect outcome(clashland, "KTO 001234") == "valid 00 1234"
   expect outcome("{tinyland}\nlabel N", "N 004218") == "valid 004218"
 }
+
+// Compiles these lines, which semicolons separate, as those from 2 on. Returns the line of the
+// label that's refused.
+fn clashing_line(lines: Str) -> Int? {
+  _ = Country.compile("country Labeland\n{lines.replace("; ", "\n")}") catch refusal {
+    expect refusal.message.contains("a number could be taken for")
+    return refusal.line
+  }
+
+  none
+}
+
+test "a label is refused if one slip in a number would spell it" {
+  expect clashing_line("field bank 2 digits letters; field account 3-6 digits; label KTO") == 4
+}
+
+const norway = "field country is NO; field account 13 digits"
+
+test "a label is refused if it would take the start of a number that's behind a shorter one" {
+  expect clashing_line("field account 6-12 digits letters; label ACCOUNT; label ACCOUNT NO") == 3
+  expect clashing_line("{norway}; label IBAN; label IBAN NO") == 5
+  expect clashing_line("{norway}; label IBAN NO; label IBAN") == 4
+}
+
+test "a label is refused if it could come back as part of the number" {
+  expect clashing_line("field account 6-12 digits letters; label KTO") == 3
+}
