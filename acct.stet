@@ -265,6 +265,27 @@ pub proof fn a_number_is_never_cut_short(country: Country, typed: Str) {
   }
 }
 
+// Whether a customer who meant this number might have typed these characters for it.
+spec fn Country.could_mean(self, typed: [u8], meant: [u8]) -> Bool {
+  @scheme.is_well_formed(meant) and edits.is_within_one_slip(meant, typed)
+}
+
+// A number with at most one slip never loses its first characters to a label.
+pub proof fn no_label_takes_a_number(country: Country, meant: [u8], typed: [u8]) {
+  require country.could_mean(typed, meant)
+
+  claim country.number_in(typed) == typed
+}
+
+// Behind any of its country's labels, such a number is read whole, and without the label.
+pub proof fn just_the_label_is_taken(country: Country, label: Str, meant: [u8], typed: [u8]) {
+  require country.could_mean(typed, meant)
+  require any own in country.scheme.labels { own == label }
+
+  claim country.number_in(label.bytes + [':'] + typed) == typed
+  claim typed.first() == ':' or country.number_in(label.bytes + typed) == typed
+}
+
 // Whether a number that starts here is searched for slips. It's either behind the label that's
 // taken, or it's all of the text, even if that begins with a label's letters. Only a colon rules
 // that out.

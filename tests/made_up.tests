@@ -333,6 +333,87 @@ test "labels never change a number that passed, or hide a slip that led to one" 
   }
 }
 
+// With so few letters, a label often comes within a slip or two of how a number begins.
+const lettered_columns: List<Column> = [
+  Column { size: 1, stretch: 0, characters: "AB", words: "A-B" },
+  Column { size: 1, stretch: 0, characters: "1Z", words: "1 Z" },
+  Column { size: 2, stretch: 0, characters: "BZ", words: "B Z" },
+  Column { size: 1, stretch: 0, characters: "0123", words: "0-3" },
+  Column { size: 1, stretch: 0, characters: "N", words: "N" },
+  Column { size: 3, stretch: 0, characters: "ZAN", words: none },
+]
+
+fn draw_lettered(edit rng: Rng) -> Land {
+  var columns = List.filled_by(1 + rng.below(4), _ => pick(edit rng, lettered_columns))
+  if edit columns.get(rng.below(4)) is some(column) and column.words is not none {
+    column.stretch = if rng.below(3) == 0 { none } else { 1 + rng.below(3) }
+  }
+
+  var land = Land { columns, groups: [], letters: [], alike: [], sums: [], rules: [], usual: [] }
+  for _ in 0..1 + rng.below(3) {
+    var word = draw_fields(edit rng, land).join("").first_bytes(2 + rng.below(6)) + "N"
+    for _ in 0..1 + rng.below(4) { word = with_slip(edit rng, word) }
+    word = word.char_list().map(c => if c is 'A'..='Z' { "{c}" } else { "O" }).join("")
+    if word.is_empty() { continue }
+    shorter = if land.labels.is_empty() or rng.below(2) == 0 {
+      ""
+    } else {
+      pick(edit rng, land.labels)
+    }
+
+    land.labels.push("{shorter} {word}".trim())
+    if rng.below(8) == 0 { land.labels.push(pick(edit rng, land.labels)) }
+  }
+
+  rng.shuffle(edit land.labels)
+  land
+}
+
+test "a description is refused at the first label that clashes, and only then" (seed: u32) {
+  var rng = random.new(seed)
+  for _ in 0..20 {
+    land = draw_lettered(edit rng)
+
+    // The labels come straight after the `country` line.
+    expect refused_line(land.description().lines().map(line => copy line))
+      == land.refused_label().map(index => index + 2)
+  }
+}
+
+test "a number with a slip keeps its start, and a label in front of it is lost" (seed: u32) {
+  var rng = random.new(seed)
+  for _ in 0..20 {
+    land = draw_lettered(edit rng)
+    country = Country.compile(land.description()) catch _ { continue }
+    bare = Country.compile(Land { ..land, labels: [] }.description())
+    for _ in 0..5 {
+      typed = with_slip(edit rng, draw_fields(edit rng, land).join(""))
+      expect country.check(typed) == bare.check(typed)
+      for label in land.labels {
+        if bare.check(typed) is :rejected(_) {
+          expect country.check("{label} {typed}") is :rejected(_)
+        } else {
+          expect country.check("{label} {typed}") == bare.check(typed)
+        }
+      }
+    }
+  }
+}
+
+test "the made-up labels are accepted, refused for themselves, and refused for their ends" {
+  var rng = random.new(1), kinds = Map<Text, Int>()
+  for _ in 0..1000 {
+    land = draw_lettered(edit rng)
+    kinds.increment(match land.refused_label() {
+      none => "accepted"
+      some(at) if Land { ..land, labels: [land.labels[at]] }.refused_label() is none => "end"
+      some(_) => "itself"
+    })
+  }
+
+  expect kinds.size == 3 and kinds.all((_, count) => count >= 50)
+}
+
 test "the made-up texts have labels that are taken and left, with each verdict" {
   var rng = random.new(1), kinds = Map<(Bool, Text), Int>()
   for _ in 0..200 {

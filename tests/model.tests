@@ -359,6 +359,48 @@ fn Land.account(self, number: Str) -> Account {
   }
 }
 
+// Whether some well-formed number begins with these characters, where `*` stands for any.
+fn Land.may_begin(self, start: Str) -> Bool {
+  for spare in 0..=start.size {
+    places = @columns.flat_map(column => {
+      size = column.size + min(spare, column.stretch else spare)
+      List.filled_by(size, at => "{column.choices(at)}*")
+    })
+
+    if start.size <= places.size and every at, c in start.bytes { places[at].bytes.has(c) } {
+      return true
+    }
+  }
+
+  false
+}
+
+// Tries every way to mend a text that begins with these letters.
+fn Land.clashes(self, letters: Str) -> Bool {
+  var starts: List<Text> = [letters]
+  for at in 0..letters.size {
+    (before, here, after) = (letters[..at], letters[at..at + 1], letters[at + 1..])
+    next = if after.is_empty() { "*" } else { after[..1] }
+    starts.append([
+      "{before}*{after}",
+      "{before}{next}{here}{after.trim_prefix(next)}",
+      "{before}*{here}{after}",
+      "{before}{after}",
+    ])
+  }
+
+  starts.any(start => @may_begin(start))
+}
+
+// Returns the first label that a number could be taken for.
+pub fn Land.refused_label(self) -> Size? {
+  all = @labels.map(label => label.replace(" ", ""))
+  all.find_where(label => {
+    @clashes(label)
+      or all.any(other => other != label and label.strip_prefix(other) is some(rest) and @clashes(rest))
+  })
+}
+
 // Returns the label and any colon that the text begins with, or nothing.
 pub fn Land.label_of(self, typed: Str) -> Text {
   spellings = @labels.map(label => label.replace(" ", "")).flat_map(label => ["{label}:", label])
