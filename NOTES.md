@@ -1,15 +1,7 @@
 # Notes
 
 ## Open questions about the spec
-Neither question arises in Marenia or Veldoria.
-
-1. **What if a number may itself begin with a label's letters?** Say the label is `KTO`, and `KTO12345` is
-   an account, or a slip for `KTA12345`. The ticket would take the label off, and might accept `12345`,
-   which is a stranger's. That breaks rules 1, 3, 4 and 6, so rule 13 gives such a text the answer that
-   it had before there were labels. The price is that a real label there stays in the number, and its
-   slips aren't sought apart from it, unless a colon follows. Should such a description be refused instead?
-2. **What if a number may begin with the end of a longer label?** With `ACCOUNT` and `ACCOUNT NO`, the text
-   `ACCOUNT NO93…` loses its `NO`, since the ticket says that the longest is taken. `ACCOUNT: NO93…` doesn't.
+None.
 
 ## Rules that must always hold
 1. A number is called valid only if it fits its country's layout and passes every check of its
@@ -31,8 +23,9 @@ Neither question arises in Marenia or Veldoria.
 11. Where a label is taken, the number is what follows it and its colon, and gets the verdict, fault and
     slips that it would get alone. The label doesn't come back, and no fault or slip points into it.
 12. In a country with no `label` line, all of the typed text is the number.
-13. Letters with no colon after them aren't taken as a label if the whole text fits the layout. Nor are
-    they if the rest would be rejected, and one slip would make the whole text a valid number.
+13. A number with at most one slip in its letters and digits never loses its first characters to a label,
+    and a label typed in front of it never comes back. A description whose labels would allow either is
+    refused, by the rule in README.md.
 
 ## Other rules
 - A dash, a dot or a slash is spacing. Fields are found by counting characters, and never by where the

@@ -99,15 +99,21 @@ the number, and gets the verdict, fault and slips that it would get alone.
 - The label doesn't come back in `number`, `grouped` or `fields`, and no fault or slip points into it.
 - **Positions take in the label and its colon,** so they still match `acct_offsets`. The lengths in
   `too_short` and `too_long`, and the limit of 100, are of the number alone.
-- With no colon, a label's letters stay in the number in two cases: if the whole text fits the layout, or
-  if the rest would be rejected and one slip would make the whole text valid.
-- **If a country's numbers can begin like its labels, the wrong account may be accepted.** Marenia's and
-  Veldoria's can't. In such a country:
-  - A real label may stay in the number, as when `KTO 123482` comes back as `KTO123482`. Or a longer label
-    may take the number's first letters, as `ACCOUNT NO` does in `ACCOUNT NO93…`. A colon after the label
-    prevents both.
-  - A slip that spells a label may be taken for one. `KT 018000`, typed with a letter O for its first zero,
-    comes back as `18000` if that's a good number too.
+
+**A description is refused if a number could be taken for one of its labels,** since the typed text couldn't
+settle what was meant.
+
+- Some letters *clash* with a layout if a text that begins with them could fit the layout, as it stands or
+  with one wrong, swapped, missing or extra character mended. Checks, exceptions and the limit of 100 don't
+  count here. So a single letter always clashes.
+- A label is refused if its letters clash. It's also refused if it's another of the country's labels with
+  more letters after it, and those further letters clash. So if numbers begin with NO, `IBAN` may have
+  `IBAN NUMBER` beside it, but not `IBAN NO`. Spacing doesn't count, and a label may be given twice.
+- The order of the lines makes no difference to which labels are refused. The refusal gives the first line
+  with such a label. A description that has some other fault too is refused for that one.
+- **So a country whose numbers begin with any letters can have few labels or none. There, a word that's
+  typed in front is read as part of the number.** With `field account 6-12 digits letters`, `KTO 123482` is
+  the account `KTO123482`.
 
 ## Slips
 
@@ -155,7 +161,7 @@ to be declared above any line that names it. Numbers may have up to 18 digits.
 | `groups 3 4` | The sizes of the groups, of which the last repeats. Without it, each field is a group |
 | `letters A-I=1 X=10` | Letters' values, which count up through a range. Each letter that a check can meet needs one |
 | `alike 0 O D` | Two or more different digits or capital letters that handwriting confuses. No field need allow them |
-| `label ACCOUNT NO` | A label that may be typed before a number: one or more words in the capitals A to Z. There may be any number of these lines |
+| `label ACCOUNT NO` | A label that may be typed before a number: one or more words in the capitals A to Z. There may be any number of these lines, but none that a number could be taken for (see Labels) |
 | `check main` | Begins a check, whose lines are in the next table |
 | `use main other` | The checks that a number has to pass, unless an exception applies |
 | `use old when bank 07 and branch 100-199 250` | An exception, which replaces the usual checks |
@@ -187,8 +193,7 @@ has `910` but not `91O` with a letter O, and `900-9ZZ` has all that begins with 
 ## What's proved
 
 These hold for every description and every typed text. The claims are on the exports in acct.stet.
-The *number* is what's left of the text once any label is taken. That may not be the number that the
-customer meant, if a country's numbers can begin like its labels (see Labels).
+The *number* is what's left of the text once any label is taken.
 
 - **A description that's accepted is compiled to just what it says:** its name, fields, groups, letter
   values, lookalikes, labels, checks, keys, `use` lines and exceptions. src/meaning.stet states what each
@@ -196,7 +201,9 @@ customer meant, if a country's numbers can begin like its labels (see Labels).
 - **A label is taken just as Labels says above.** Once taken, it never comes back, and no fault or slip
   points into it. The number behind it gets the answer that it would get alone, with its positions moved
   along, except that a second label isn't taken.
-- **Nothing is taken off a text that fits the layout,** or off any text in a country with no `label` line.
+- **A number with at most one slip never loses its first characters to a label.** If one of the country's
+  labels is typed in front of it, just that label and any colon are taken, so the label never comes back.
+  Nothing is taken off any text in a country with no `label` line.
 - **A number is called valid** exactly when it fits the layout, its branch has a check, and it passes all
   of that branch's checks. It's called unchecked exactly when it fits and its branch has none. So a
   failing number is never accepted.
@@ -212,8 +219,8 @@ customer meant, if a country's numbers can begin like its labels (see Labels).
   order and the limit of 100 are all as Slips says above. So nothing is listed that wouldn't mend the number.
 - **If one wrong, swapped, dropped or added character gets a valid number rejected,** that slip is listed,
   and unmarked. A dropped or added one is listed at the start of its run, if the typed number has at most
-  100 characters. This covers a number behind a label, if just that label is taken off. It also covers a
-  number with no label, unless the slip makes it begin with a label and a colon.
+  100 characters. This covers a number with no label, and one behind a label, unless the slip is a colon
+  straight after a label that has none.
 - **Two compiled countries that differ only in their lookalikes** give the same verdicts, faults, slips and
   marks. Only which slips are likely, and their order, can differ.
 - **Every call ends, and none panics.** No assumption is left to be checked at run time.
@@ -227,6 +234,7 @@ the tables above. A model that's written separately, in tests/, is the second op
 - Which descriptions are refused, and with which line and message. That goes both ways: that a good one
   is accepted, and that a faulty one isn't, such as one with an unused check, a hidden exception, a stray
   line break, a value of the wrong length, a faulty `alike` or `label` line or a key that can't be written.
+  It's proved that no accepted label clashes, but only tested that no other is refused.
 - Byte offsets, and which characters count as spacing. Every character is tried, but it's proved only
   that a space, a tab and a hyphen do, and that a digit, a letter from A to Z and U+202E don't.
 - The C interface, with threads, a number of a million digits, 5,000 exceptions and 17,000 labels, and what
@@ -240,7 +248,7 @@ A 19-character number takes about 2 µs to accept, and up to about 0.5 ms to rej
 all of that is the search for a missing character, which takes 3 ms for 100 characters, or 0.2 s if the
 country also has 5,000 exceptions. A million digits take a second or a few. Finding slips takes time with
 the square of the length if a country has thousands of fields, or thousands of characters in a key or a
-branch. Behind a label with no colon, a rejection can take twice as long, since both readings are searched.
+branch.
 
 Compiling compares each exception with all those above it, so 10,000 such lines take up to about 4
 seconds, and it's quicker to list many branches on one line. In a field of digits and letters, it can

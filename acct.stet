@@ -260,9 +260,7 @@ pub proof fn a_number_is_never_cut_short(country: Country, typed: Str) {
     account.spells(whole)
   }
 
-  if labels.has_colon(country.scheme, whole) {
-    layout.only_plain(country.scheme.layout, whole, labels.longest(country.scheme.labels, whole))
-  }
+  if country.scheme.is_well_formed(whole) { no_label_takes_a_number(country, whole, whole) }
 }
 
 // Whether a customer who meant this number might have typed these characters for it.
@@ -287,19 +285,20 @@ pub proof fn just_the_label_is_taken(country: Country, label: Str, meant: [u8], 
 }
 
 // Whether a number that starts here is searched for slips. It's either behind the label that's
-// taken, or it's all of the text, even if that begins with a label's letters. Only a colon rules
-// that out.
+// taken, or it's all of the text.
 spec fn Country.may_start_at(self, typed: [u8], start: Int) -> Bool {
-  start == labels.start_of(@scheme, typed) or (start == 0 and not labels.has_colon(@scheme, typed))
+  start == labels.start_of(@scheme, typed) or start == 0
 }
 
-// An unmarked slip of the number that starts here is listed, so no label hides it.
-proof fn is_listed(country: Country, typed: Str, start: Size) {
+// If the text from `start` on is a valid number with a slip, its unmarked slips are listed. So no
+// label hides them.
+proof fn is_listed(country: Country, meant: [u8], typed: Str, start: Size, position: Size) {
   spec whole = typing.characters(typed)
 
   require country.may_start_at(whole, start)
+  require position <= meant.size and edits.has_slip_at(meant, whole[start..], position)
 
-  claim if country.check(typed) returns :rejected(rejection) {
+  claim if country.scheme.is_valid(meant) and country.check(typed) returns :rejected(rejection) {
     every slip: Slip {
       if not slip.is_unchecked and slips.explains(country.scheme, whole[start..], slip) {
         rejection.slips.has(Slip { ..slip, position: start + slip.position })
@@ -307,10 +306,8 @@ proof fn is_listed(country: Country, typed: Str, start: Size) {
     }
   }
 
-  // A label is left on a text that's rejected, if one slip would make all of that text valid.
-  prove if country.scheme.rejects(country.number_in(whole))
-      and slips.is_nearly_valid(country.scheme, whole[start..]) {
-    labels.start_of(country.scheme, whole) == start
+  if country.scheme.is_valid(meant) and start == 0 {
+    no_label_takes_a_number(country, meant, whole)
   }
 }
 
@@ -335,7 +332,7 @@ pub proof fn a_wrong_character_is_found(
     rejection.points_to(:wrong, start + position)
   }
 
-  is_listed(country, typed, start)
+  is_listed(country, right, typed, start, position)
   slips.undoing_explains(country.scheme, right, position, c)
 }
 
@@ -364,7 +361,7 @@ pub proof fn a_swap_is_found(
     })
   }
 
-  is_listed(country, typed, start)
+  is_listed(country, right, typed, start, position)
   wrong = typing.characters(typed)[start..]
   swap = Slip { kind: :swapped, position, is_unchecked: false, is_likely: true }
   prove if country.scheme.is_valid(right) { slips.explains(country.scheme, wrong, swap) }
@@ -389,7 +386,7 @@ pub proof fn a_dropped_character_is_found(
     rejection.points_to(:missing, start + edits.run_start(right, position))
   }
 
-  is_listed(country, typed, start)
+  is_listed(country, right, typed, start, position)
   edits.any_of_a_run(right, position)
   slips.putting_back_explains(country.scheme, right, edits.run_start(right, position))
 }
@@ -414,7 +411,7 @@ pub proof fn an_added_character_is_found(
     rejection.points_to(:extra, start + edits.run_start(wrong, position))
   }
 
-  is_listed(country, typed, start)
+  is_listed(country, wrong.without(position), typed, start, position)
 
   // It's the same slip wherever in its run the character was added.
   edits.any_of_a_run(wrong, position)
@@ -436,10 +433,6 @@ pub proof fn lookalikes_only_rank_slips(one: Country, other: Country, typed: [u8
     } else {
       first == second
     }
-  }
-
-  if typed.utf8() is some(text) {
-    labels.same_start(one.scheme, other.scheme, typing.characters(text))
   }
 
   if typed.utf8() is some(text)

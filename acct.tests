@@ -469,54 +469,6 @@ test "a label doesn't count toward the 100 characters" {
   expect slips_of(longland.replace("99", "100"), "ACCT {"0".repeat(101)}") == ""
 }
 
-// Its numbers may begin with its label. K, T and O add up to 73, and K, T and 0 to 49.
-const clashland = """
-  country Clashland
-  field bank 2 digits letters
-  field account 2-6 digits letters
-  letters A-Z=10
-  label KTO
-  check main
-    over bank account
-    weights 1 from left
-    modulus 73
-    expect remainder 10
-  unchecked when bank 99
-  use main
-  """
-
-test "a good number keeps the letters that look like a label" {
-  expect outcome(clashland, "1234") == "valid 12 34"
-  expect outcome(clashland, "KTO 1234") == "valid KT O1234"
-  expect outcome(clashland.replace("bank 99", "bank KT"), "KTO 1234") == "unchecked KT O1234"
-  expect outcome("{plain}\nlabel PL", "PL 007 0000") == "unchecked PL 007 0000"
-}
-
-test "a failing number isn't accepted by losing the letters that look like a label" {
-  expect outcome(clashland, "KT0 9970") == `failed_check("main")`
-  expect outcome(clashland, "KT0 9970 9") == "valid KT 099709"
-  expect outcome(clashland, "9970 9") == "unchecked 99 709"
-  expect outcome(clashland, "KTO 9970 9") == `failed_check("main")`
-}
-
-test "a slip is still found if it spells a label" {
-  digital = clashland.replace("2-6 digits letters", "6 digits")
-  expect outcome(digital, "KT0 99709") == "valid KT 099709"
-  expect outcome(digital, "KTO 99709") == "wrong_characters([2])"
-  expect slips_of(digital, "KTO 99709") == "wrong 2"
-  expect slips_of(digital, "KTO 099709") == "extra 2"
-
-  // No slip makes all of this valid, so it has a label.
-  expect outcome(digital, "KTO 99999") == "too_short(8)"
-}
-
-test "a colon makes sure of a label, and so does a good number that leaves no room for one" {
-  expect outcome(clashland, "KTO: 1234") == "valid 12 34"
-  expect outcome(clashland, "KTO: 1235") == `failed_check("main")`
-  expect outcome(clashland, "KTO 001234") == "valid 00 1234"
-  expect outcome("{tinyland}\nlabel N", "N 004218") == "valid 004218"
-}
-
 // Compiles these lines, which semicolons separate, as those from 2 on. Returns the line of the
 // label that's refused.
 fn clashing_line(lines: Str) -> Int? {
@@ -542,4 +494,76 @@ test "a label is refused if it would take the start of a number that's behind a 
 
 test "a label is refused if it could come back as part of the number" {
   expect clashing_line("field account 6-12 digits letters; label KTO") == 3
+  expect clashing_line("field bank 2 digits letters; field account 2-6 digits letters; label KTO")
+    == 4
+  expect clashing_line("field country is PL; field branch 3 digits; label PL") == 4
+  expect clashing_line("field account 6 digits; label N") == 3
+}
+
+fn with_prefix_xyz(label: Str) -> Int? {
+  clashing_line("field prefix is XYZ; field account 6 digits; label {label}")
+}
+
+test with_prefix_xyz {
+  "XY"    => some(4)
+  "XAZ"   => some(4)
+  "YXZ"   => some(4)
+  "YZ"    => some(4)
+  "AXYZ"  => some(4)
+  "XYZA"  => some(4)
+  "A"     => some(4)
+  "AB"    => none
+  "ZYX"   => none
+  "XYZAB" => none
+}
+
+test "a label that's two slips from a number is taken only where it's typed" {
+  description = "country A\nfield prefix is XYZ\nfield account 6 digits\nlabel XYZAB"
+  expect outcome(description, each("XYZAB XYZ123456", "XYZ123456")) == "unchecked XYZ 123456"
+}
+
+test "a label may be another with more letters, if those don't clash, and may be given twice" {
+  lines = "country Norway; {norway}; label IBAN; label IBAN NUMBER; label IBAN"
+  typed = "{each("IBAN", "IBAN number")} NO93 8601 1117 947"
+  expect outcome(lines.replace("; ", "\n"), typed) == "unchecked NO 9386011117947"
+}
+
+test "a label is compared with every shorter one, and not just the next" {
+  expect clashing_line("field a is NOXY; label IBAN; label IBAN NOXY") == 4
+  expect clashing_line("field a is NOXY; label IBAN NOXY; label IBAN NO; label IBAN") == 3
+  expect clashing_line("field a is NOXY; label IBAN NOXY; label IBAN NO") is none
+}
+
+test "a label is compared with the fields below it, at each of their lengths" {
+  fields = "field bank 1-2 letters; field account 4 digits"
+  expect clashing_line("label KTO; {fields}") == 2
+  expect outcome("country A; label IBAN; {fields}".replace("; ", "\n"), "IBAN AB1234")
+    == "unchecked AB 1234"
+
+  expect clashing_line("label AAAAAAZZ; field a 1+ A; field b is ZZ") == 2
+  expect clashing_line("label AAAAAAZZ; field a 1-3 A; field b is ZZ") is none
+  expect clashing_line("label KTO; field a {Size.largest()} letters") == 2
+}
+
+test "checks and exceptions have no say in whether a label clashes" {
+  lines = mixland(each("", "unchecked when branch K00-KZZ")).replace("country Mixland\n", "")
+  expect clashing_line("label KTO; {lines}") == 2
+  expect clashing_line("label N; field account 200 digits") == 2
+}
+
+test "Veldoria may have one more label, unless that's another with a single letter after it" {
+  description = veldoria.utf8_lossy()
+  expect Country.compile("{description}label KTO NR") succeeds
+  expect Country.compile("{description}label KTO N") fails refusal
+    and refusal.line == description.lines().size + 1
+}
+
+test "any other fault is reported before a label that clashes" {
+  fault = each("feild b 1 digits", "check main", "unchecked when a A", "label a")
+  expect Country.compile(
+    "country A\nlabel K\nfield a 1 letters\nunchecked when a A-C\n{fault}"
+  ) fails BadDescription { line: 5, .. }
+
+  expect Country.compile("label K\nfield a 1 letters") fails BadDescription { line: 0, .. }
+  expect Country.compile("country A\nlabel K") fails BadDescription { line: 0, .. }
 }

@@ -6,6 +6,7 @@ import ./branch_lines
 import ./branches { Branches, Condition, Exception }
 import ./check { Check, Letters }
 import ./check_lines { CheckDraft }
+import ./clashes
 import ./grouping { GroupSize }
 import ./hiding { Reach }
 import ./layout { Field, Layout, Pattern }
@@ -22,6 +23,7 @@ type Draft {
   letters: Letters = Map(),
   lookalikes: Lookalikes = Lookalikes.new(),
   labels: List<Text> = [],
+  label_lines: List<Int> = [],
   checks: List<CheckDraft> = [],
   is_in_check: Bool = false,
   usual: List<Size>? = none,
@@ -31,6 +33,8 @@ type Draft {
   claim every draft in @checks { draft.suits(@layout.fields.size) }
   claim every index in @usual else [] { index < @checks.size }
   claim every exception in @exceptions { exception.suits(@layout.fields.size, @checks.size) }
+  claim @label_lines.size == @labels.size
+  claim every label in @labels { not label.bytes.has(':') }
 
 pub fn compile(description: [u8]) -> Scheme fails BadDescription {
   claim if succeeds { meaning.describes(meaning.statements(description), result) }
@@ -102,6 +106,14 @@ fn Draft.finish(take self, said: ProofOnly<List<Words>>) -> Scheme fails BadDesc
 
     checks.push(draft.finish(@layout, @letters))
     demand_use(draft, index, branches, usual_reach)
+  }
+
+  // This comes last, so that any other fault is the one that's reported.
+  if clashes.first_unsafe(@layout, @labels) is some(at) {
+    fail BadDescription {
+      line: @label_lines[at],
+      message: "a number could be taken for this label",
+    }
   }
 
   prove checks.map(each => each.name.bytes) == whole.check_names()
@@ -330,6 +342,7 @@ fn Draft.read_label(edit self, edit line: Line) fails BadDescription {
   }
 
   @labels.push(words.join(""))
+  @label_lines.push(line.number)
 }
 
 // check main

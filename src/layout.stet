@@ -71,6 +71,23 @@ pub fn Layout.allows_size(self, size: Int) -> Bool {
   @shortest <= size <= @shortest + @stretch
 }
 
+// Whether a number may have `c` at this position, if it has `spare` more characters than the
+// shortest.
+pub fn Layout.allows_at(self, spare: Size, position: Size, c: u8) -> Bool {
+  claim result == @takes(spare, position, c)
+
+  var at = position
+  for index, field in @fields {
+    invariant @takes(spare, position, c) == takes_from(@fields[index..], spare, at, c)
+
+    size = field.size + if field.stretch > 0 { spare } else { 0 }
+    if at < size { return field.allows(at, c) }
+    at -= size
+  }
+
+  false
+}
+
 // Returns each field's characters, or none if the number is too short or too long.
 pub fn Layout.split(self, number: [u8]) -> List<List<u8>>? {
   claim (result is not none) == @fits(number.size)
@@ -194,6 +211,16 @@ pub spec fn Layout.is_misfit(self, number: [u8], position: Int) -> Bool {
     start <= position < @start(number.size, index + 1)
       and not field.permits(position - start, number[position])
   }
+}
+
+pub spec fn Layout.takes(self, spare: Int, position: Int, c: u8) -> Bool {
+  takes_from(@fields, spare, position, c)
+}
+
+spec fn takes_from(fields: [Field], spare: Int, at: Int, c: u8) -> Bool {
+  field = fields.first() else return false
+  size = field.size + if field.stretch > 0 { spare } else { 0 }
+  if at < size { field.permits(at, c) } else { takes_from(fields[1..], spare, at - size, c) }
 }
 
 pub spec fn Layout.names(self) -> [List<u8>] { @fields.map(field => field.name.bytes) }

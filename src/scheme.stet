@@ -2,6 +2,7 @@
 
 import ./branches { Branches }
 import ./check { Check, Letters }
+import ./clashes
 import ./grouping { GroupSize }
 import ./layout { Layout }
 import ./lookalikes { Lookalikes }
@@ -21,6 +22,8 @@ pub type Scheme {
   // Checking a number relies on these, so compiling has to prove them.
   claim every each in @checks { each.suits(@layout.fields, @letters) }
   claim @branches.suits(@layout.fields.size, @checks.size)
+  claim clashes.are_safe(@layout, @labels)
+  claim every label in @labels { not label.bytes.has(':') }
 
 pub fn Scheme.new(
   take name: Text,
@@ -34,6 +37,8 @@ pub fn Scheme.new(
 ) -> Scheme {
   proved require every each in checks { each.suits(layout.fields, letters) }
   proved require branches.suits(layout.fields.size, checks.size)
+  proved require clashes.are_safe(layout, labels)
+  proved require every label in labels { not label.bytes.has(':') }
 
   Scheme { name, layout, groups, letters, checks, branches, lookalikes, labels }
 }

@@ -51,15 +51,6 @@ pub fn find(scheme: Scheme, number: [u8]) -> List<Slip> {
   slips
 }
 
-// Whether one slip would make a number that was rejected valid.
-pub fn has_unmarked(scheme: Scheme, number: [u8]) -> Bool {
-  proved require scheme.rejects(number)
-
-  claim result == is_nearly_valid(scheme, number)
-
-  find(scheme, number).any(slip => not slip.is_unchecked)
-}
-
 fn wrong_or_swapped(scheme: Scheme, number: [u8]) -> List<Slip> {
   proved require scheme.rejects(number)
 
@@ -271,11 +262,6 @@ fn judge(scheme: Scheme, number: [u8]) -> Outcome {
 // once and in order.
 pub spec fn lists_all(scheme: Scheme, number: [u8], slips: [Slip]) -> Bool {
   is_in_order(slips) and every slip: Slip { slips.has(slip) == explains(scheme, number, slip) }
-}
-
-// Whether undoing some slip gives a valid number.
-pub spec fn is_nearly_valid(scheme: Scheme, number: [u8]) -> Bool {
-  any slip: Slip { not slip.is_unchecked and explains(scheme, number, slip) }
 }
 
 // Whether each slip is among the others with the same mark, likely or not.

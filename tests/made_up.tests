@@ -285,14 +285,16 @@ fn draw_labels(edit rng: Rng, numbers: [Text]) -> List<Text> {
   labels
 }
 
-// Returns a country with labels, and texts that may have a label or two, a colon or two, or a slip
-// in any of those.
+// Returns a country with those labels that it may have. Its texts may have a label or two, even one
+// that it may not have, a colon or two, or a slip in any of those.
 fn draw_labeled(edit rng: Rng) -> (Land, List<Text>) {
   trial = draw_trial(edit rng)
   numbers = List.filled_by(6, _ => trial.draw_number(edit rng))
-  land = Land { ..trial.land, labels: draw_labels(edit rng, numbers) }
+  labels = draw_labels(edit rng, numbers)
+  var land = Land { ..trial.land, labels }
+  while land.refused_label() is some(at) { _ = land.labels.remove(at) }
   texts = numbers.map(number => {
-    label = pick(edit rng, land.labels).replace(" ", "")
+    label = pick(edit rng, labels).replace(" ", "")
     front: Text = match rng.below(8) {
       0 | 1 => ""
       2 => "{label}{label}"
@@ -414,17 +416,16 @@ test "the made-up labels are accepted, refused for themselves, and refused for t
   expect kinds.size == 3 and kinds.all((_, count) => count >= 50)
 }
 
-test "the made-up texts have labels that are taken and left, with each verdict" {
-  var rng = random.new(1), kinds = Map<(Bool, Text), Int>()
+test "the made-up texts have labels, with each verdict" {
+  var rng = random.new(1), kinds = Map<Text, Int>()
   for _ in 0..200 {
     (land, texts) = draw_labeled(edit rng)
     for typed in texts {
-      if not land.labels.any(label => typed.starts_with(label.replace(" ", ""))) { continue }
-      kinds.increment((land.label_of(typed).is_empty(), "{land.verdict(typed)}".cut('(').0))
+      if not land.label_of(typed).is_empty() { kinds.increment("{land.verdict(typed)}".cut('(').0) }
     }
   }
 
-  expect kinds.size == 6 and kinds.all((_, count) => count >= 3)
+  expect kinds.size == 3 and kinds.all((_, count) => count >= 3)
 }
 
 test "without its `alike` lines, a country gives the same verdicts, slips and marks" (seed: u32) {

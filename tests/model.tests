@@ -397,21 +397,16 @@ pub fn Land.refused_label(self) -> Size? {
   all = @labels.map(label => label.replace(" ", ""))
   all.find_where(label => {
     @clashes(label)
-      or all.any(other => other != label and label.strip_prefix(other) is some(rest) and @clashes(rest))
+      or all.any(
+        other => other != label and label.strip_prefix(other) is some(rest) and @clashes(rest)
+      )
   })
 }
 
 // Returns the label and any colon that the text begins with, or nothing.
 pub fn Land.label_of(self, typed: Str) -> Text {
   spellings = @labels.map(label => label.replace(" ", "")).flat_map(label => ["{label}:", label])
-  label =
-    spellings.filter(label => typed.starts_with(label)).max_by(label => label.size) else return ""
-  if label.ends_with(":") { return label }
-
-  // The older rules come first, for a text that may be just a number.
-  if @ruling(typed) is :valid | :unchecked | :faulty(:failed_check(_)) { return "" }
-  if @ruling(typed[label.size..]) is not :faulty(_) { return label }
-  if @slips(typed).all(slip => slip.is_unchecked) { label } else { "" }
+  spellings.filter(label => typed.starts_with(label)).max_by(label => label.size) else ""
 }
 
 pub fn Land.verdict(self, typed: Str) -> Verdict {

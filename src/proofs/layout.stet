@@ -116,3 +116,31 @@ pub proof fn only_ascii(layout: Layout, parts: [List<u8>]) {
 
   claim every c in parts.flat_map(part => part) { c < 128 }
 }
+
+// A number's own characters are taken where it has them. Near its start, so they are with fewer to
+// spare.
+pub proof fn takes_its_own(layout: Layout, number: [u8], spare: Int, position: Int) {
+  require layout.fits(number.size), layout.allows(layout.parts(number)), 0 <= position < number.size
+  require spare == number.size - layout.shortest or position < spare < number.size - layout.shortest
+
+  claim layout.takes(spare, position, number[position])
+
+  takes_its_own_from(layout, number, spare, position, 0)
+}
+
+// The same for the fields from `index` on.
+proof fn takes_its_own_from(layout: Layout, number: [u8], spare: Int, position: Int, index: Int) {
+  spec at = position - layout.start(number.size, index)
+
+  require layout.fits(number.size), layout.allows(layout.parts(number)), 0 <= position < number.size
+  require spare == number.size - layout.shortest or position < spare < number.size - layout.shortest
+  require 0 <= index <= layout.fields.size, at >= 0
+  decreases layout.fields.size - index
+
+  claim takes_from(layout.fields[index..], spare, at, number[position])
+
+  tiles(layout, number)
+  if position >= layout.start(number.size, index + 1) {
+    takes_its_own_from(layout, number, spare, position, index + 1)
+  }
+}

@@ -178,18 +178,6 @@ pub proof fn same_slips(one: Scheme, other: Scheme, number: [u8], mine: [Slip], 
   }
 }
 
-pub proof fn nearly_valid_in_both(one: Scheme, other: Scheme, number: [u8]) {
-  require one.judges_as(other)
-
-  claim if is_nearly_valid(one, number) { is_nearly_valid(other, number) }
-
-  prove every slip: Slip {
-    if not slip.is_unchecked and explains(one, number, slip) { is_nearly_valid(other, number) }
-  } by {
-    if explains(one, number, slip) { explains_both(one, other, number, slip) }
-  }
-}
-
 proof fn explains_both(one: Scheme, other: Scheme, number: [u8], slip: Slip) {
   require one.judges_as(other), explains(one, number, slip)
 
