@@ -277,6 +277,106 @@ static void test_a_large_table_of_digits_among_letters(void) {
   }
 }
 
+static const char *const TABLELAND =
+    "country Tableland\n"
+    "field bank 4 digits\nfield branch 4 digits\nfield type 2 digits\n"
+    "field account 6 digits\n"
+    "check old\n over account\n weights 1 from left\n modulus 10\n expect remainder 0\n"
+    "check new\n over account\n weights 3 from left\n modulus 10\n expect remainder 0\n";
+
+// A large description, which a test writes a line at a time.
+static struct {
+  char text[4000000];
+  size_t size;
+} table;
+
+#define ADD(...) (table.size += (size_t)sprintf(table.text + table.size, __VA_ARGS__))
+
+// Compiles the table, and empties it. The limit is on processor time.
+static acct_CountryOrBadDescription compile_table(void) {
+  clock_t start = clock();
+  acct_CountryOrBadDescription made = acct_Country_compile(bytes_of(table.text));
+  EXPECT(clock() - start < 10 * CLOCKS_PER_SEC);
+  table.size = 0;
+  return made;
+}
+
+static acct_Country accepted_table(void) {
+  acct_CountryOrBadDescription made = compile_table();
+  EXPECT(made.kind == acct_CountryOrBadDescription_ok);
+  return made.ok;
+}
+
+static const char *const HIDDEN = "the lines above cover all these branches, so put this one above them";
+
+static bool spells(const void *data, size_t size, const char *text) {
+  return size == strlen(text) && memcmp(data, text, size) == 0;
+}
+
+static void expect_refused_table(int line, const char *message) {
+  acct_CountryOrBadDescription made = compile_table();
+  EXPECT(made.kind == acct_CountryOrBadDescription_failed && made.failed.line == line);
+  EXPECT(spells(made.failed.message.data, made.failed.message.size, message));
+  acct_drop_BadDescription(&made.failed);
+}
+
+static bool fails_check(const acct_Country *country, const char *typed, const char *name) {
+  acct_Verdict verdict = acct_Country_check(country, bytes_of(typed));
+  const acct_Fault *fault = &verdict.rejected.fault;
+  bool fails = verdict.kind == acct_Verdict_rejected && fault->kind == acct_Fault_failed_check &&
+               spells(fault->failed_check.data, fault->failed_check.size, name);
+  acct_drop_Verdict(&verdict);
+  return fails;
+}
+
+// Some branches have no check, many banks have an old and a new range of branches, and the other banks
+// go by the type of account.
+static void write_banks_by_branch(void) {
+  ADD("%s", TABLELAND);
+  for (int i = 0; i < 3000; i++) ADD("unchecked when branch %04d\n", 3 * (1777 * i % 3000));
+  for (int i = 0; i < 3400; i++) {
+    ADD("use old when bank %04d and branch 0000-4999\n", i);
+    ADD("use new when bank %04d and branch 5000-9999\n", i);
+  }
+  for (int i = 0; i < 100; i++) ADD("use old when type %02d\n", i);
+}
+
+static void test_a_table_of_banks_by_branch(void) {
+  write_banks_by_branch();
+  acct_Country country = accepted_table();
+  EXPECT(kind_of(&country, bytes_of("9999 9998 99 000000")) == acct_Verdict_valid);
+  EXPECT(kind_of(&country, bytes_of("0001 0003 00 000001")) == acct_Verdict_unchecked);
+  EXPECT(fails_check(&country, "0001 5000 00 000001", "new"));
+  acct_drop_Country(&country);
+
+  write_banks_by_branch();
+  ADD("unchecked when bank 9999 and type 07\n");
+  expect_refused_table(9916, HIDDEN);
+}
+
+// Many banks have old and new types of account, and some types have no check at many branches.
+static void write_banks_by_type(const char *last_condition) {
+  ADD("%s", TABLELAND);
+  for (int i = 0; i < 1000; i++) {
+    ADD("use old when bank %04d and type 00-49\n", i);
+    ADD("use new when bank %04d and type 50-99\n", i);
+    ADD("unchecked when branch %04d and type 00-10\n", i);
+  }
+  ADD("unchecked when %s\nuse new\n", last_condition);
+}
+
+static void test_a_table_of_banks_by_type(void) {
+  write_banks_by_type("type 00");
+  acct_Country country = accepted_table();
+  EXPECT(kind_of(&country, bytes_of("5000 5000 00 000001")) == acct_Verdict_unchecked);
+  EXPECT(kind_of(&country, bytes_of("5000 5000 01 000019")) == acct_Verdict_valid);
+  EXPECT(fails_check(&country, "0001 5000 00 000001", "old"));
+  acct_drop_Country(&country);
+
+  write_banks_by_type("bank 0000-0999 and type 00");
+  expect_refused_table(3016, HIDDEN);
+}
+
 // A number gets past these lines only if its 13 letters all differ, and there are 12 to choose from.
 // Trying every way would take hours.
 static void test_a_puzzle_of_exceptions(void) {
@@ -352,6 +452,8 @@ int main(void) {
   test_a_long_list_of_branches();
   test_nested_exceptions();
   test_a_large_table_of_digits_among_letters();
+  test_a_table_of_banks_by_type();
+  test_a_table_of_banks_by_branch();
   test_a_puzzle_of_exceptions();
   test_thousands_of_exceptions();
   test_threads_share_a_country();
