@@ -331,25 +331,25 @@ static bool fails_check(const acct_Country *country, const char *typed, const ch
 
 // Some branches have no check, many banks have an old and a new range of branches, and the other banks
 // go by the type of account.
-static void write_banks_by_branch(void) {
+static void write_banks_by_branch(int types) {
   ADD("%s", TABLELAND);
   for (int i = 0; i < 3000; i++) ADD("unchecked when branch %04d\n", 3 * (1777 * i % 3000));
   for (int i = 0; i < 3400; i++) {
     ADD("use old when bank %04d and branch 0000-4999\n", i);
     ADD("use new when bank %04d and branch 5000-9999\n", i);
   }
-  for (int i = 0; i < 100; i++) ADD("use old when type %02d\n", i);
+  for (int i = 0; i < types; i++) ADD("use old when type %02d\n", i);
 }
 
 static void test_a_table_of_banks_by_branch(void) {
-  write_banks_by_branch();
+  write_banks_by_branch(100);
   acct_Country country = accepted_table();
   EXPECT(kind_of(&country, bytes_of("9999 9998 99 000000")) == acct_Verdict_valid);
   EXPECT(kind_of(&country, bytes_of("0001 0003 00 000001")) == acct_Verdict_unchecked);
   EXPECT(fails_check(&country, "0001 5000 00 000001", "new"));
   acct_drop_Country(&country);
 
-  write_banks_by_branch();
+  write_banks_by_branch(100);
   ADD("unchecked when bank 9999 and type 07\n");
   expect_refused_table(9916, HIDDEN);
 }
@@ -377,29 +377,160 @@ static void test_a_table_of_banks_by_type(void) {
   expect_refused_table(3016, HIDDEN);
 }
 
-// A number gets past these lines only if its 13 letters all differ, and there are 12 to choose from.
-// Trying every way would take hours.
-static void test_a_puzzle_of_exceptions(void) {
-  enum { LETTERS = 12, FIELDS = LETTERS + 1 };
-  static char description[100000];
-  char *end = description + sprintf(description, "country Puzzle\n");
-  for (int i = 0; i < FIELDS; i++) end += sprintf(end, "field f%d 1 A-%c\n", i, 'A' + LETTERS - 1);
-  end += sprintf(end, "field last 1 digits\n");
-  for (int i = 0; i < FIELDS; i++) {
-    for (int j = 0; j < i; j++) {
-      for (int c = 'A'; c < 'A' + LETTERS; c++) {
-        end += sprintf(end, "unchecked when f%d %c and f%d %c and last 0\n", i, c, j, c);
+enum { MOST_FIELDS = 5, MOST_LINES = 10000, VALUES = 10000 };
+
+// A field's values are dealt out to `keys` lines or pairs of lines, apart from two shares that are left
+// as holes. A number with a line's own key, and holes in its other fields, gets past all the other lines.
+typedef struct {
+  int keys, holes[2];
+} Dealt;
+
+static int share(const Dealt *field, int key) { return field->keys ? key * VALUES / field->keys : key; }
+
+static int between(unsigned *seed, int low, int high) { return low + rand_r(seed) % (high - low + 1); }
+
+static char drawn[MOST_LINES][160];
+static int drawn_count;
+
+static void shuffle_drawn(unsigned *seed, int start) {
+  for (int i = start; i < drawn_count; i++) {
+    char line[sizeof drawn[0]];
+    int other = between(seed, start, i);
+    strcpy(line, drawn[i]);
+    memmove(drawn[i], drawn[other], sizeof line);
+    strcpy(drawn[other], line);
+  }
+}
+
+// Draws the lines for one field's keys. They may halve a second field, and each other field is left out,
+// named whole or named in part. Returns whether they leave no number between the holes.
+static bool draw_block(unsigned *seed, const Dealt *fields, int count, int own) {
+  int start = drawn_count, halved = between(seed, 0, count - 1), styles[MOST_FIELDS];
+  bool is_sparse = between(seed, 0, 3) == 0, is_backward = between(seed, 0, 1), cuts_vary = between(seed, 0, 1);
+  bool is_tight = !is_sparse;
+  for (int f = 0; f < count; f++) {
+    styles[f] = f == own || f == halved ? 0 : between(seed, 0, 3);
+    is_tight &= styles[f] != 3;
+  }
+
+  const Dealt *field = &fields[own];
+  for (int i = 0; i < field->keys; i++) {
+    int key = is_backward ? field->keys - 1 - i : i, low = share(field, key), cut = VALUES / 2;
+    if (key == field->holes[0] || key == field->holes[1]) continue;
+    const Dealt *second = &fields[halved];
+    if (cuts_vary) cut = between(seed, share(second, second->holes[0]) + 1, share(second, second->holes[1]));
+    for (int half = 0; half < (halved == own ? 1 : 2); half++) {
+      char *end = drawn[drawn_count++];
+      end += sprintf(end, "f%d %04d-%04d", own, low, is_sparse ? low : share(field, key + 1) - 1);
+      if (halved != own) end += sprintf(end, " and f%d %04d-%04d", halved, half * cut, (half ? VALUES : cut) - 1);
+      for (int f = 0; f < count; f++) {
+        int hole = share(&fields[f], fields[f].holes[between(seed, 0, 1)]);
+        if (styles[f] == 2) end += sprintf(end, " and f%d 0000-9999", f);
+        if (styles[f] == 3) {
+          int from = between(seed, 0, hole), to = between(seed, hole, VALUES - 1);
+          end += sprintf(end, " and f%d %04d-%04d %04d", f, from, to, between(seed, 0, VALUES - 1));
+        }
       }
     }
   }
-  sprintf(end, "unchecked when last 0\n");
 
-  const char *message = "the lines above overlap in too many ways to tell if this one ever applies";
-  acct_CountryOrBadDescription made = acct_Country_compile(bytes_of(description));
-  EXPECT(made.kind == acct_CountryOrBadDescription_failed);
-  EXPECT(made.failed.message.size == strlen(message));
-  EXPECT(memcmp(made.failed.message.data, message, strlen(message)) == 0);
-  acct_drop_BadDescription(&made.failed);
+  if (between(seed, 0, 1)) shuffle_drawn(seed, start);
+  return is_tight;
+}
+
+// Writes a table of thousands of lines that all apply. Fills `hidden` with the conditions of one more
+// line that wouldn't, and returns its number.
+static int write_drawn_table(unsigned seed, char *hidden) {
+  int count = between(&seed, 2, MOST_FIELDS), blocks = between(&seed, 2, count), first = between(&seed, 0, count - 1);
+  const char *characters = between(&seed, 0, 2) ? "digits" : "digits letters";
+  Dealt fields[MOST_FIELDS];
+  ADD("country Drawn\n");
+  for (int f = 0, left = MOST_LINES / 2; f < count; f++) {
+    int most = left - 100 * (blocks - 1 - f), keys = f >= blocks ? 0 : f == blocks - 1 ? most : between(&seed, 100, most);
+    int shares = keys ? keys : VALUES, low_hole = between(&seed, 0, shares / 2 - 2);
+    fields[f] = (Dealt){keys, {low_hole, between(&seed, shares / 2 + 1, shares - 1)}};
+    left -= keys;
+    ADD("field f%d 4 %s\n", (first + f) % count, characters);
+  }
+
+  drawn_count = 0;
+  int tight = -1;
+  for (int i = 0, turn = between(&seed, 0, blocks - 1); i < blocks; i++) {
+    if (draw_block(&seed, fields, count, (turn + i) % blocks)) tight = (turn + i) % blocks;
+  }
+
+  if (between(&seed, 0, 2) == 0) shuffle_drawn(&seed, 0);
+  for (int i = 0; i < drawn_count; i++) ADD("unchecked when %s\n", drawn[i]);
+
+  strcpy(hidden, drawn[drawn_count / 2]);
+  for (int f = 0; f < count && tight >= 0; f++) {
+    int low = f == tight ? share(&fields[f], fields[f].holes[0] + 1) : 0;
+    int end = f == tight ? share(&fields[f], fields[f].holes[1]) : VALUES;
+    hidden += sprintf(hidden, "%sf%d %04d-%04d", f ? " and " : "", f, low, end - 1);
+  }
+  return 1 + count + drawn_count + 1;
+}
+
+static void test_drawn_tables(void) {
+  for (unsigned seed = 0; seed < 20; seed++) {
+    char hidden[sizeof drawn[0]];
+    write_drawn_table(seed, hidden);
+    acct_Country country = accepted_table();
+    acct_drop_Country(&country);
+
+    int line = write_drawn_table(seed, hidden);
+    ADD("unchecked when %s\n", hidden);
+    expect_refused_table(line, HIDDEN);
+  }
+}
+
+// A number whose `last` is 0000 gets past these lines only if its letters all differ, and it has one more
+// than there are to choose from. With 12 letters, trying every way would take hours.
+static void write_puzzle(int letters) {
+  for (int i = 0; i <= letters; i++) ADD("field f%d 1 A-%c\n", i, 'A' + letters - 1);
+  ADD("field last 4 digits\n");
+  for (int i = 0; i <= letters; i++) {
+    for (int j = 0; j < i; j++) {
+      for (int c = 'A'; c < 'A' + letters; c++) {
+        ADD("unchecked when f%d %c and f%d %c and last 0000-8999\n", i, c, j, c);
+      }
+    }
+  }
+}
+
+static int lines_in_table(void) {
+  int count = 0;
+  for (size_t i = 0; i < table.size; i++) count += table.text[i] == '\n';
+  return count;
+}
+
+static const char *const TANGLED = "the lines above overlap in too many ways to tell if this one ever applies";
+
+static void test_a_puzzle_of_exceptions(void) {
+  ADD("country Puzzle\n");
+  write_puzzle(12);
+  ADD("unchecked when last 0000\n");
+  expect_refused_table(lines_in_table(), TANGLED);
+}
+
+// Giving up is as quick below a large table, and a line above the puzzle is still found to be hidden.
+static void test_a_puzzle_below_a_table(void) {
+  for (int is_hidden = 0; is_hidden <= 1; is_hidden++) {
+    write_banks_by_branch(99);
+    if (is_hidden) ADD("unchecked when bank 9999 and type 07\n");
+    write_puzzle(12);
+    ADD("unchecked when last 0000\n");
+    expect_refused_table(is_hidden ? 9915 : lines_in_table(), is_hidden ? HIDDEN : TANGLED);
+  }
+}
+
+// However many lines it could give up on, it does so once, and blames the first.
+static void test_thousands_of_lines_behind_a_puzzle(void) {
+  ADD("country Puzzle\n");
+  write_puzzle(12);
+  int first = lines_in_table() + 1;
+  for (int i = 0; i < 9000; i++) ADD("unchecked when last %04d\n", i);
+  expect_refused_table(first, TANGLED);
 }
 
 static void test_thousands_of_exceptions(void) {
@@ -454,7 +585,10 @@ int main(void) {
   test_a_large_table_of_digits_among_letters();
   test_a_table_of_banks_by_type();
   test_a_table_of_banks_by_branch();
+  test_drawn_tables();
   test_a_puzzle_of_exceptions();
+  test_a_puzzle_below_a_table();
+  test_thousands_of_lines_behind_a_puzzle();
   test_thousands_of_exceptions();
   test_threads_share_a_country();
 }
