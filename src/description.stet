@@ -8,7 +8,7 @@ import ./check { Check, Letters }
 import ./check_lines { CheckDraft }
 import ./clashes
 import ./grouping { GroupSize }
-import ./hiding { Reach }
+import ./hiding { Doubt }
 import ./layout { Field, Layout, Pattern }
 import ./lines { Amount, BadDescription, Line, range_ends }
 import ./lookalikes { Lookalikes }
@@ -28,12 +28,13 @@ type Draft {
   is_in_check: Bool = false,
   usual: List<Size>? = none,
   exceptions: List<Exception> = [],
+  exception_lines: List<Int> = [],
 }
   // A line can only name the fields and checks above it.
   claim every draft in @checks { draft.suits(@layout.fields.size) }
   claim every index in @usual else [] { index < @checks.size }
   claim every exception in @exceptions { exception.suits(@layout.fields.size, @checks.size) }
-  claim @label_lines.size == @labels.size
+  claim @label_lines.size == @labels.size and @exception_lines.size == @exceptions.size
   claim every label in @labels { not label.bytes.has(':') }
 
 pub fn compile(description: [u8]) -> Scheme fails BadDescription {
@@ -45,8 +46,15 @@ pub fn compile(description: [u8]) -> Scheme fails BadDescription {
     invariant draft.is_faithful(said[..at])
 
     spec before = draft
-    draft.read_line(edit line)
-    line.finish()
+    {
+      draft.read_line(edit line)
+      line.finish()
+    } catch problem {
+      // An exception above this line may be at fault too, and then that comes first.
+      _ = draft.demand_reach()
+      fail problem
+    }
+
     proof stays_faithful(before, said[..at], line.words, draft)
   }
 
@@ -89,6 +97,7 @@ fn Draft.finish(take self, said: ProofOnly<List<Words>>) -> Scheme fails BadDesc
 
   claim if succeeds { meaning.describes(said, result) }
 
+  usual_doubt = @demand_reach()
   name = @name else fail BadDescription { line: 0, message: "there's no `country` line" }
   if @layout.fields.is_empty() {
     fail BadDescription { line: 0, message: "there are no fields" }
@@ -96,7 +105,6 @@ fn Draft.finish(take self, said: ProofOnly<List<Words>>) -> Scheme fails BadDesc
 
   spec whole = self
   branches = Branches { exceptions: @exceptions, usual: @usual else [] }
-  usual_reach = hiding.reach(@layout, branches.exceptions, [])
   var checks = List<Check>()
   for index, draft in @checks {
     invariant checks.size == index and every done, each in checks {
@@ -105,7 +113,7 @@ fn Draft.finish(take self, said: ProofOnly<List<Words>>) -> Scheme fails BadDesc
     }
 
     checks.push(draft.finish(@layout, @letters))
-    demand_use(draft, index, branches, usual_reach)
+    demand_use(draft, index, branches, usual_doubt)
   }
 
   // This comes last, so that any other fault is the one that's reported.
@@ -120,14 +128,28 @@ fn Draft.finish(take self, said: ProofOnly<List<Words>>) -> Scheme fails BadDesc
   Scheme.new(name, @layout, @groups, @letters, checks, branches, @lookalikes, @labels)
 }
 
+// Refuses the first exception that may never apply. If there's none, returns any doubt that a
+// number is left for the usual checks.
+fn Draft.demand_reach(self) -> Doubt? fails BadDescription {
+  unreached = try hiding.first_unreached(@layout, @exceptions)
+  line = @exception_lines.get(unreached.line) else return unreached.doubt
+  fail BadDescription {
+    line,
+    message: match unreached.doubt {
+      :hidden => "the lines above cover all these branches, so put this one above them"
+      :tangled => "the lines above overlap in too many ways to tell if this one ever applies"
+    },
+  }
+}
+
 // A check that no number is put through would let the failing ones by as unchecked.
-fn demand_use(draft: CheckDraft, index: Size, branches: Branches, usual_reach: Reach)
+fn demand_use(draft: CheckDraft, index: Size, branches: Branches, usual_doubt: Doubt?)
     fails BadDescription {
   // Each exception is known to apply to some number.
   if branches.exceptions.any(exception => exception.checks.has(index)) { return }
   if not branches.usual.has(index) { fail draft.problem("isn't named in any `use` line") }
-  match usual_reach {
-    :reached => {}
+  doubt = usual_doubt else return
+  match doubt {
     :hidden => fail draft.problem("is never used, since the exceptions cover every branch")
     :tangled =>
       fail draft.problem("may never be used, since the exceptions overlap in too many ways")
@@ -430,12 +452,7 @@ fn Draft.read_exception(edit self, edit line: Line, take checks: List<Size>) fai
   claim if succeeds and line.is_done() { @adds_exception(old @exceptions, line.words) }
 
   line.demand("when")
-  exception = Exception { conditions: branch_lines.read_conditions(edit line, @layout), checks }
-  match hiding.reach(@layout, @exceptions, exception.conditions) {
-    :reached => @exceptions.push(exception)
-    :hidden =>
-      fail line.problem("the lines above cover all these branches, so put this one above them")
-    :tangled =>
-      fail line.problem("the lines above overlap in too many ways to tell if this one ever applies")
-  }
+  conditions = branch_lines.read_conditions(edit line, @layout)
+  @exceptions.push(Exception { conditions, checks })
+  @exception_lines.push(line.number)
 }

@@ -316,3 +316,16 @@ test "ranges on other fields don't tangle the search for a line that's plainly h
   expect refusal("{fields}field z 1 digits\n{ranges}unchecked when z 0-5\nunchecked when z 3")
     .starts_with("64: the lines above cover")
 }
+
+test "a hidden exception is reported before any fault below it, or in the whole description" {
+  fault = each("feild", "unchecked when c 100", "unchecked when c 15", "check other", "label N")
+  expect branch_refusal("use main when c 10-19; unchecked when c 12; {fault}")
+    .starts_with("11: the lines above cover")
+  expect compile("field a 1 digits\nunchecked when a 1\nunchecked when a 1") fails BadDescription {
+    line: 3,
+    ..,
+  }
+
+  expect branch_refusal("feild; use main when c 10-19; unchecked when c 12")
+    .starts_with("10: no line")
+}

@@ -12,7 +12,10 @@ import ./layout { Field, Layout }
 import ./shapes { Kind, Shape }
 
 // `tangled` means that the search gave up.
-pub type Reach = reached | hidden | tangled
+pub type Doubt = hidden | tangled
+
+// `line` is an exception's index, or one past the last for the numbers that meet none of them.
+pub data Unreached { line: Size, doubt: Doubt }
 
 // Exceptions on dozens of fields can spell out a puzzle that would take years to search. A table of
 // branches takes only a few steps for each range in it.
@@ -66,8 +69,18 @@ type Sweep {
 // be searched in halves.
 type Run = taken | contested(List<read Exception>) | split(List<Sweep>)
 
+pub fn first_unreached(layout: Layout, exceptions: [Exception]) -> Unreached? {
+  for line, exception in exceptions {
+    if doubt_of(layout, exceptions[..line], exception.conditions) is some(doubt) {
+      return Unreached { line, doubt }
+    }
+  }
+
+  Unreached { line: exceptions.size, doubt: try doubt_of(layout, exceptions, []) }
+}
+
 // Looks for a well-formed number that meets these conditions, and none of the `earlier` exceptions.
-pub fn reach(layout: Layout, earlier: [Exception], conditions: [Condition]) -> Reach {
+fn doubt_of(layout: Layout, earlier: [Exception], conditions: [Condition]) -> Doubt? {
   wanted = wanted_by(layout, conditions)
   var rivals = List<read Exception>()
   for exception in earlier {
@@ -76,7 +89,7 @@ pub fn reach(layout: Layout, earlier: [Exception], conditions: [Condition]) -> R
     }
   }
 
-  var sweeps: List<Sweep> = [Sweep.first(layout, 0, wanted, rivals) else return :reached]
+  var sweeps: List<Sweep> = [Sweep.first(layout, 0, wanted, rivals) else return none]
   for _ in 0..max_steps {
     edit sweep = sweeps.last() else return :hidden
     index = sweep.index
@@ -89,7 +102,7 @@ pub fn reach(layout: Layout, earlier: [Exception], conditions: [Condition]) -> R
           while sweeps.last() is some(same) and same.index == index { _ = sweeps.pop() }
         }
 
-        sweeps.push(Sweep.first(layout, index + 1, wanted, left) else return :reached)
+        sweeps.push(Sweep.first(layout, index + 1, wanted, left) else return none)
       }
       some(:split(halves)) => {
         // A long field would otherwise keep a finished sweep in memory for each of its places.
