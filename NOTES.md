@@ -26,6 +26,7 @@ None.
 13. A number with at most one slip in its letters and digits never loses its first characters to a label,
     and a label typed in front of it never comes back. A description whose labels would allow either is
     refused, by the rule in README.md.
+14. A description with up to 10,000 exceptions, of a few ranges each, is accepted or refused within seconds.
 
 ## Other rules
 - A dash, a dot or a slash is spacing. Fields are found by counting characters, and never by where the
@@ -61,9 +62,9 @@ None.
 - An exception can only name fields of fixed length, and its values are written in full, as in `007`.
 - A description is refused if no number would be put through one of its checks, or if a key can have a
   result that its field can't hold and no `replace` or `never` line mentions.
-- It's also refused if a million steps of search can't tell whether a line ever applies. That takes
-  many exceptions that interlock on several fields, or on some 20 places that each take a digit or a
-  letter, or a million values in a row, listed singly.
+- It's also refused if the search can't tell within its limit whether a line ever applies. The limit is
+  150 million steps for the whole description, and not a time, so it's the same on every machine. The line
+  that's named is the first in doubt. If the steps ran out on many hard lines, it may be an easy one.
 - A line of a description ends with LF or CR LF. One that has another kind of line break in it, such as
   a lone CR, is refused, even if that's in a comment.
 - A refusal's line counts from 1. It's the `check` line for a problem with a whole check, and 0 if the

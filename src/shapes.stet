@@ -55,14 +55,14 @@ pub fn Shape.set(edit self, at: Size, kind: Kind) {
   @kinds[at] = kind
 }
 
-// `some_with` has the first place where a value may be of the wrong kind, and the kind that it
+// `some_with` has the last place where a value may be of the wrong kind, and the kind that it
 // needs.
 pub type Share = all | nothing | some_with(Size, Kind)
 
 // Returns how many of the values with another shape have this one too.
 pub fn Shape.share_of(self, values: Shape) -> Share {
   var share = Share.all
-  for at, kind in reverse @kinds {
+  for at, kind in @kinds {
     if kind is :either or kind == values.kind(at) { continue }
     if values.kind(at) is not :either { return :nothing }
     share = :some_with(at, kind)
