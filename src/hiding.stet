@@ -109,9 +109,38 @@ fn Search.run_alone(edit self, line: Size, steps: Size) -> Doubt? {
   }
 
   var pending: List<Region> = [Region.new(values, @terms, line, line)]
-  @run(edit pending, steps)
-  if not @open.has(line) { return none }
-  if pending.is_empty() { :hidden } else { :tangled }
+  floor = max(@budget.left - steps, 0)
+  for _ in 0..steps {
+    invariant values.size == @values.size
+      and every region in pending { region.values.size == values.size }
+
+    if @budget.left <= floor or not @open.has(line) { break }
+    region = pending.pop() else break
+    values = region.values
+    pending.append(region.search(edit @open, edit @budget))
+  }
+
+  if @open.has(line) {
+    return if pending.is_empty() { :hidden } else { :tangled }
+  }
+
+  // A gap that lets one line of a table through often lets many by that differ from it on one axis.
+  if @open.first_from(0) is some(first) and first < line {
+    for term in own {
+      if @budget.left > 0 { @run_along(values, term.axis) }
+    }
+  }
+
+  none
+}
+
+// Spends a few turns on all the lines, among these values and any on one axis.
+fn Search.run_along(edit self, take values: List<Values>, axis: Size) {
+  proved require axis < values.size == @values.size
+
+  values[axis] = @values[axis]
+  var pending: List<Region> = [Region.new(values, @terms, 0, @last_line)]
+  @run(edit pending, 3 * @turn())
 }
 
 // Searches regions until none is left, or it has taken this many steps. Each takes at least one.

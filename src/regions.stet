@@ -23,12 +23,19 @@ data Part {
 }
 
 // Entries and parts are in the order of their lines. A cover is out of date if its axis is stale.
-pub type Region { values: List<Values>, entries: List<Entry>, parts: List<Part>, stale: BitSet }
+pub type Region {
+  pub readonly values: List<Values>,
+  entries: List<Entry>,
+  parts: List<Part>,
+  stale: BitSet,
+}
   claim every part in @parts { part.term.axis < @values.size }
 
 // Seeks the lines from `first` to `last` among these values.
 pub fn Region.new(take values: List<Values>, terms: [Term], first: Size, last: Size) -> Region {
   proved require every term in terms { term.axis < values.size }
+
+  claim result.values.size == old values.size
 
   var parts = List<Part>()
   for term in terms {
@@ -50,6 +57,8 @@ pub fn Region.first_sought(self, open: BitSet) -> Size? {
 // Takes each line that it finds a number for out of `open`. Returns the smaller regions where the
 // other lines may still have one, with the first to search at the end.
 pub fn Region.search(take self, edit open: BitSet, edit budget: Budget) -> List<Region> {
+  claim every region in result { region.values.size == old @values.size }
+
   budget.spend(4 + @entries.size / 8)
   if @first_sought(open) is none { return [] }
   rest = @sift(edit open, edit budget) else return []
@@ -59,6 +68,8 @@ pub fn Region.search(take self, edit open: BitSet, edit budget: Budget) -> List<
 // Leaves out the lines that miss the region, and the terms that have all of it. A line has a number
 // here if all that's left above it are bands, once their values are removed.
 fn Region.sift(take self, edit open: BitSet, edit budget: Budget) -> Region? {
+  claim if result is some(rest) { rest.values.size == old @values.size }
+
   var values = take @values, stale = take @stale, narrowed = BitSet.new()
   var entries = List<Entry>(), parts = List<Part>(), done: Size = 0, is_seeking = false
   budget.spend(@parts.size / 2)
@@ -117,6 +128,8 @@ fn Region.seeking(take self, is_wanted: fn(Size) -> Bool) -> Region? {
 }
 
 fn Region.split(take self, edit budget: Budget) -> List<Region> {
+  claim every region in result { region.values.size == old @values.size }
+
   budget.spend(@parts.size / 4)
   for values in @values { budget.spend(values.steps()) }
 
@@ -138,6 +151,8 @@ fn Region.split(take self, edit budget: Budget) -> List<Region> {
 
 fn Region.split_on(take self, axis: Size, tally: Tally, edit budget: Budget) -> List<Region> {
   proved require axis < @values.size
+
+  claim every region in result { region.values.size == old @values.size }
 
   var untouched = copy @values[axis], naming = BitSet.new(), edges = List<Size>()
   for part in @parts {

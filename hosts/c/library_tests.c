@@ -484,6 +484,17 @@ static void test_drawn_tables(void) {
   }
 }
 
+// In these, several blocks of lines each leave only their holes, on four or five fields.
+static void test_drawn_tables_with_few_gaps(void) {
+  static const unsigned seeds[] = {184, 460, 697};
+  for (int i = 0; i < 3; i++) {
+    char hidden[sizeof drawn[0]];
+    write_drawn_table(seeds[i], hidden);
+    acct_Country country = accepted_table();
+    acct_drop_Country(&country);
+  }
+}
+
 // A number whose `last` is 0000 gets past these lines only if its letters all differ, and it has one more
 // than there are to choose from. With 12 letters, trying every way would take hours.
 static void write_puzzle(int letters) {
@@ -586,6 +597,7 @@ int main(void) {
   test_a_table_of_banks_by_type();
   test_a_table_of_banks_by_branch();
   test_drawn_tables();
+  test_drawn_tables_with_few_gaps();
   test_a_puzzle_of_exceptions();
   test_a_puzzle_below_a_table();
   test_thousands_of_lines_behind_a_puzzle();
