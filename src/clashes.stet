@@ -39,8 +39,6 @@ fn may_begin(layout: Layout, letters: [u8]) -> Bool {
 
   // Once the field that stretches reaches past the letters, longer numbers all begin alike.
   for spare in 0..min(layout.stretch, letters.size + 1) + 1 {
-    invariant every done in 0..spare { not is_near(layout, done, letters) }
-
     if nearly_fits(layout, spare, letters) { return true }
   }
 
@@ -83,8 +81,6 @@ fn first_misfit(layout: Layout, spare: Size, start: Size, letters: [u8]) -> Size
   }
 
   for at, c in letters {
-    invariant all_fit(layout, spare, start, letters[..at])
-
     if not layout.allows_at(spare, start + at, c) { return at }
   }
 

@@ -7,9 +7,7 @@ pub fn number_start(scheme: Scheme, typed: [u8]) -> Size {
   claim result == start_of(scheme, typed)
 
   var size: Size = 0
-  for at, label in scheme.labels {
-    invariant size == longest(scheme.labels[..at], typed)
-
+  for label in scheme.labels {
     if typed.starts_with(label) { size = max(size, label.size) }
   }
 

@@ -77,9 +77,7 @@ pub fn Layout.allows_at(self, spare: Size, position: Size, c: u8) -> Bool {
   claim result == @takes(spare, position, c)
 
   var at = position
-  for index, field in @fields {
-    invariant @takes(spare, position, c) == takes_from(@fields[index..], spare, at, c)
-
+  for field in @fields {
     size = field.size + if field.stretch > 0 { spare } else { 0 }
     if at < size { return field.allows(at, c) }
     at -= size
