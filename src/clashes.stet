@@ -37,6 +37,19 @@ pub fn first_unsafe(layout: Layout, labels: [Text]) -> Size? {
 fn may_begin(layout: Layout, letters: [u8]) -> Bool {
   claim result or not clashes(layout, letters)
 
+  // The work grows with their number, and the first few usually settle it.
+  var size = 4
+  while size < letters.size {
+    if not fits_some_length(layout, letters[..size]) { return false }
+    size *= 2
+  }
+
+  fits_some_length(layout, letters)
+}
+
+fn fits_some_length(layout: Layout, letters: [u8]) -> Bool {
+  claim result or not clashes(layout, letters)
+
   // Once the field that stretches reaches past the letters, longer numbers all begin alike.
   for spare in 0..min(layout.stretch, letters.size + 1) + 1 {
     if nearly_fits(layout, spare, letters) { return true }

@@ -544,6 +544,19 @@ static void test_thousands_of_lines_behind_a_puzzle(void) {
   expect_refused_table(first, TANGLED);
 }
 
+// Each label is all those above it with more letters after them, and a number may have any length.
+static void test_long_labels_that_begin_with_each_other(void) {
+  ADD("%s", LONGLAND);
+  for (int i = 1; i < 1500; i++) {
+    ADD("label ");
+    for (int j = 0; j < i; j++) ADD("AB");
+    ADD("\n");
+  }
+  acct_Country country = accepted_table();
+  EXPECT(kind_of(&country, bytes_of("ABABAB 00 1 97")) == acct_Verdict_valid);
+  acct_drop_Country(&country);
+}
+
 static void test_thousands_of_exceptions(void) {
   enum { COUNT = 5000 };
   char *description = malloc(200 + COUNT * 40), *end = description;
@@ -601,6 +614,7 @@ int main(void) {
   test_a_puzzle_of_exceptions();
   test_a_puzzle_below_a_table();
   test_thousands_of_lines_behind_a_puzzle();
+  test_long_labels_that_begin_with_each_other();
   test_thousands_of_exceptions();
   test_threads_share_a_country();
 }
