@@ -133,6 +133,13 @@ fn Region.split(take self, edit budget: Budget) -> List<Region> {
   budget.spend(@parts.size / 4)
   for values in @values { budget.spend(values.steps()) }
 
+  // Where only a few of the lines are sought, a narrow range of theirs soon leaves the rest behind.
+  if @entries.count(entry => entry.is_sought) < @entries.size / 64
+      and @parts.first_where(part => part.is_sought and part.cover.missed >= 14) is some(narrow) {
+    axis = narrow.term.axis
+    return @split_on(axis, Tally {}, part => part.is_sought, edit budget)
+  }
+
   var tallies = List.filled(@values.size, Tally {})
   for at, part in @parts {
     invariant every tally in tallies { tally.has_at_most(at) }
@@ -146,10 +153,17 @@ fn Region.split(take self, edit budget: Budget) -> List<Region> {
   own = @parts[..@parts.partition_point(part => part.term.line == first.line)]
   lead = own.max_by(part => tallies[part.term.axis].rank()) else return [self]
   axis = lead.term.axis
-  @split_on(axis, tallies[axis], edit budget)
+  @split_on(axis, tallies[axis], part => not part.is_band, edit budget)
 }
 
-fn Region.split_on(take self, axis: Size, tally: Tally, edit budget: Budget) -> List<Region> {
+// Splits it by the kind that the tally needs, or else among the edges of the parts that count.
+fn Region.split_on(
+  take self,
+  axis: Size,
+  tally: Tally,
+  counts: fn(Part) -> Bool,
+  edit budget: Budget,
+) -> List<Region> {
   proved require axis < @values.size
 
   claim every region in result { region.values.size == old @values.size }
@@ -159,7 +173,7 @@ fn Region.split_on(take self, axis: Size, tally: Tally, edit budget: Budget) -> 
     if part.term.axis != axis { continue }
     naming.add(part.term.line)
     untouched.remove(part.term.families, edit budget)
-    if not part.is_band { @values[axis].add_edges(part.term.families, edit edges) }
+    if counts(part) { @values[axis].add_edges(part.term.families, edit edges) }
   }
 
   budget.spend(edges.size)

@@ -486,8 +486,8 @@ static void test_drawn_tables(void) {
 
 // In these, several blocks of lines each leave only their holes, on four or five fields.
 static void test_drawn_tables_with_few_gaps(void) {
-  static const unsigned seeds[] = {184, 460, 697};
-  for (int i = 0; i < 3; i++) {
+  static const unsigned seeds[] = {184, 460, 697, 771, 1082};
+  for (size_t i = 0; i < sizeof seeds / sizeof *seeds; i++) {
     char hidden[sizeof drawn[0]];
     write_drawn_table(seeds[i], hidden);
     acct_Country country = accepted_table();
