@@ -168,7 +168,8 @@ to be declared above any line that names it. Numbers may have up to 18 digits.
 | `unchecked when branch 900-999` | An exception for branches with no known check |
 
 The first exception that matches applies. A number that no line covers is unchecked. A description is
-refused if it has an exception or a check that would never apply.
+refused if it has an exception or a check that would never apply, or if that's too hard to tell (see How
+long compiling takes).
 
 There may be any number of `alike` lines. Two characters are alike, in both directions, if some one line
 has both, so `alike 1 7` and `alike 1 I` don't make 7 and I alike. They only decide which slips are likely.
@@ -239,7 +240,10 @@ the tables above. A model that's written separately, in tests/, is the second op
   that a space, a tab and a hyphen do, and that a digit, a letter from A to Z and U+202E don't.
 - The C interface, with threads, a number of a million digits, 5,000 exceptions and 17,000 labels, and what
   the teller's program prints.
-- How long compiling takes, for tables of a few thousand branches in many shapes, with and without letters.
+- The search for an exception that never applies. It's compared with trying every number, on small tables and
+  under many limits.
+- How long compiling takes, for tables of up to 10,000 lines in many shapes, with and without letters, and for
+  giving up on a puzzle.
 
 The tests also compare whole verdicts with the model, on random countries that use every kind of line,
 with numbers of up to 18 digits in them.
@@ -250,6 +254,25 @@ country also has 5,000 exceptions. A million digits take a second or a few. Find
 the square of the length if a country has thousands of fields, or thousands of characters in a key or a
 branch.
 
-Compiling compares each exception with all those above it, so 10,000 such lines take up to about 4
-seconds, and it's quicker to list many branches on one line. In a field of digits and letters, it can
-also take time with the square of the field's length, such as 3 seconds for 5,000 characters.
+## How long compiling takes
+
+Compiling looks for a number that each exception applies to. **That search has one limit for the whole
+description,** 150 million steps, which took 3 to 6 seconds here. So a description with up to 10,000
+exceptions, of a few ranges each, is accepted or refused within seconds. At the limit it's refused, since
+"the lines above overlap in too many ways", even if every line does apply. The limit counts work and not
+time, so every machine gives the same answer.
+
+| Description | Time, as measured |
+|-|-|
+| 9,900 exceptions on bank, branch and type, in blocks | 0.05 s |
+| 600 made-up tables of up to 10,000 lines on two or three fields, in any order | Mostly 0.2 s, and at most 2 s |
+| 600 more, on four or five fields | Mostly 0.4 s, and at most 5 s. One reached the limit |
+| 10,000 lines of wide, random ranges on three fields | 0.3 to 3 s |
+| The same on four fields or more | 1.5 to 6 s. Some reached the limit |
+| A puzzle of 937 lines on 14 fields | Refused in 3 s |
+| 500,000 exceptions, a pair for each bank | 3 s, and 600 MB |
+| 450,000 labels | 0.5 s |
+
+A line whose ranges mix digits and letters takes steps with the square of the field's length, such as 2
+seconds for 5,000 characters. A label takes time with the square of its length if a field that varies in
+length could hold nearly all of it, such as 0.3 seconds for 10,000 letters.
