@@ -567,3 +567,60 @@ test "any other fault is reported before a label that clashes" {
   expect Country.compile("label K\nfield a 1 letters") fails BadDescription { line: 0, .. }
   expect Country.compile("country A\nlabel K") fails BadDescription { line: 0, .. }
 }
+
+test "a word after a number is read as part of a field that takes letters and varies in length" {
+  expect Country.compile(marenia).check("IBAN: MQ93 SEA0 0001 2345 773 EUR") is :valid(account)
+    and account.fields[3] == Field { name: "account", value: "000012345773EUR" }
+  expect in_marenia("MQ39 SEA0 0001 2345 678 EUR") == `failed_check("whole")`
+}
+
+test "a slash that's typed for a 1 is dropped, and the shorter number may be valid" {
+  expect in_veldoria("12-345-002001-4") == "valid 12 345 002001 4"
+  expect in_veldoria("12-345-00200/-4") == "valid 12 345 00200 4"
+}
+
+test "a label behind the number is no label" {
+  expect in_veldoria("12-345-001234-8 KTO") == "too_long(14)"
+  expect slips_of(veldoria.utf8_lossy(), "12-345-001234-8 KTO") == ""
+}
+
+test "a key of one character may be any that has the right value" {
+  keyland = """
+    country Keyland
+    field account 2 digits
+    field key 1 digits A
+    letters A=3
+    check main
+      over account
+      weights 1 from left
+      modulus 10
+      expect key = remainder
+    use main
+    """
+
+  expect Country.compile(keyland).check("12 3") is :valid(Account { number: "123", .. })
+  expect Country.compile(keyland).check("12 a") is :valid(Account { number: "12A", .. })
+  expect outcome(keyland, "13 A") == `failed_check("main")`
+}
+
+test "the fault names the first check on the `use` line that the number fails" {
+  sixland = """
+    country Sixland
+    field account 2 digits
+    check two
+      over account
+      as one number
+      modulus 2
+      expect remainder 0
+    check three
+      over account
+      as one number
+      modulus 3
+      expect remainder 0
+    use three two
+    """
+
+  expect outcome(sixland, "07") == `failed_check("three")`
+  expect outcome(sixland, "03") == `failed_check("two")`
+  expect outcome(sixland, "12") == "valid 12"
+}

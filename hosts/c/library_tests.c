@@ -544,6 +544,20 @@ static void test_thousands_of_lines_behind_a_puzzle(void) {
   expect_refused_table(first, TANGLED);
 }
 
+// The usual check is only used if some number's letters all differ, and it's too hard to tell that none do.
+static void test_a_puzzle_above_the_usual_check(void) {
+  ADD("country Puzzle\n");
+  for (int i = 0; i <= 12; i++) ADD("field f%d 1 A-L\n", i);
+  ADD("letters A-L=1\ncheck main\n over f0\n as one number\n modulus 7\n expect remainder 0\n");
+  for (int i = 1; i <= 12; i++) {
+    for (int j = 0; j < i; j++) {
+      for (int c = 'A'; c <= 'L'; c++) ADD("unchecked when f%d %c and f%d %c\n", i, c, j, c);
+    }
+  }
+  ADD("use main\n");
+  expect_refused_table(16, "check `main` may never be used, since the exceptions overlap in too many ways");
+}
+
 // Each label is all those above it with more letters after them, and a number may have any length.
 static void test_long_labels_that_begin_with_each_other(void) {
   ADD("%s", LONGLAND);
@@ -614,6 +628,7 @@ int main(void) {
   test_a_puzzle_of_exceptions();
   test_a_puzzle_below_a_table();
   test_thousands_of_lines_behind_a_puzzle();
+  test_a_puzzle_above_the_usual_check();
   test_long_labels_that_begin_with_each_other();
   test_thousands_of_exceptions();
   test_threads_share_a_country();

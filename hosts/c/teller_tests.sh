@@ -31,6 +31,20 @@ unchecked: 07 900 004217 5
   key        5
 END
 
+# A valid number doesn't make up for an unchecked one before it.
+expect 3 countries/veldoria.txt 079000042175 01-020-004217-x <<END
+unchecked: 07 900 004217 5
+  bank       07
+  branch     900
+  account    004217
+  key        5
+valid: 01 020 004217 X
+  bank       01
+  branch     020
+  account    004217
+  key        X
+END
+
 expect 1 countries/marenia.txt "MQ39 SEA0 0001 2354 678" <<END
 rejected: MQ39 SEA0 0001 2354 678
   it fails the check "whole"
@@ -109,6 +123,12 @@ unchecked: 07 900 004217 5
   key        5
 END
 
+not_text=$(printf '12\377')
+expect 1 countries/veldoria.txt "$not_text" <<END
+rejected: $not_text
+  it isn't UTF-8 text
+END
+
 printf 'country Nowhere\nfield account some digits\n' > "$scratch/bad.txt"
 expect 2 "$scratch/bad.txt" 1 <<END
 $scratch/bad.txt:2: \`some\` isn't a length such as 4, 6-10 or 6+
@@ -117,6 +137,13 @@ END
 expect 2 "$scratch/missing.txt" 1 <<END
 $scratch/missing.txt: No such file or directory
 END
+
+expect 2 countries/veldoria.txt <<END
+usage: teller DESCRIPTION NUMBER...
+END
+
+# That goes to standard error, where it can't be taken for a verdict.
+[ -z "$("$teller" countries/veldoria.txt 2> /dev/null)" ] || { echo "teller's usage is on standard output"; exit 1; }
 
 # A verdict that couldn't be written mustn't pass for a good one.
 status=0
