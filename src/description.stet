@@ -132,9 +132,9 @@ fn Draft.finish(take self, said: ProofOnly<List<Words>>) -> Scheme fails BadDesc
 // number is left for the usual checks.
 fn Draft.demand_reach(self) -> Doubt? fails BadDescription {
   unreached = try hiding.first_unreached(@layout, @exceptions)
-  line = @exception_lines.get(unreached.line) else return unreached.doubt
+  :exception(at) = unreached.target else return unreached.doubt
   fail BadDescription {
-    line,
+    line: @exception_lines[at],
     message: match unreached.doubt {
       :hidden => "the lines above cover all these branches, so put this one above them"
       :tangled => "the lines above overlap in too many ways to tell if this one ever applies"

@@ -13,6 +13,11 @@ const small_fields: List<(Size, Text)> = [
 
 data Table { layout: Layout, exceptions: List<Exception>, first_hidden: Size? }
 
+// The table's rows in order, with the usual checks last.
+fn Table.targets(self) -> List<Target> {
+  List.filled_by(@exceptions.size, at => Target.exception(at)) + [Target.usual]
+}
+
 fn values_of(size: Size, characters: Str) -> List<List<u8>> {
   var values: List<List<u8>> = [[]]
   for _ in 0..size {
@@ -22,14 +27,14 @@ fn values_of(size: Size, characters: Str) -> List<List<u8>> {
   values
 }
 
-// Most ranges are narrow, so that a table has room for dozens of lines.
+// Most ranges are narrow, so that a table has room for dozens of rows.
 fn draw_range(edit rng: Rng, values: [List<u8>]) -> Range {
   low = rng.below(values.size)
   high = if rng.below(3) == 0 { low + rng.below(values.size - low) } else { low }
   Range { low: values[low], high: values[high] }
 }
 
-// Tries every number on each line. Nearly all the lines that would be hidden are left out.
+// Tries every number on each row. Nearly all the rows that would be hidden are left out.
 fn draw_table(edit rng: Rng) -> Table {
   var layout = Layout.new(), columns = List<List<List<u8>>>(), left: List<List<List<u8>>> = [[]]
   while left.size < 150 {
@@ -72,18 +77,19 @@ fn draw_table(edit rng: Rng) -> Table {
 }
 
 // With few steps the turns are short, so that each search does a share of the work.
-test "however few steps it has, it never passes a hidden line or calls a good one hidden" (
+test "however few steps it has, it never passes a hidden row or calls a good one hidden" (
   seed: u32,
 ) {
   set_time_limit(120s)
   var rng = random.new(seed)
   drawn = draw_table(edit rng)
-  hidden = drawn.first_hidden.map(line => Unreached { line, doubt: :hidden })
+  targets = drawn.targets()
+  hidden = drawn.first_hidden.map(row => Unreached { target: targets[row], doubt: :hidden })
   expect first_unreached(drawn.layout, drawn.exceptions) == hidden
   for steps in [0, 100, 300, 1000, 3000, 10_000, 30_000] {
     found = first_unreached(drawn.layout, drawn.exceptions, steps)
-    if found is some(Unreached { line, doubt: :tangled }) {
-      expect line <= (drawn.first_hidden else drawn.exceptions.size)
+    if found is some(Unreached { target, doubt: :tangled }) {
+      expect targets[..(drawn.first_hidden else drawn.exceptions.size) + 1].has(target)
     } else {
       expect found == hidden
     }

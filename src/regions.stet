@@ -1,61 +1,62 @@
-// Looks for numbers that lines apply to, in one region of all the well-formed numbers.
+// Looks for numbers that rows apply to, in one region of all the well-formed numbers.
 //
-// A region has some values on each axis. A line is a *band* there if it has all of those values on
-// every axis but one. What a band leaves is a region too, so a line that has only bands above it is
-// soon settled. For the other lines, the region is split until they're bands, or miss it.
+// A region has some values on each axis. A row is a *band* there if it has all of those values on
+// every axis but one. What a band leaves is a region too, so a row that has only bands above it is
+// soon settled. For the other rows, the region is split until they're bands, or miss it.
 
 import bitset { BitSet }
 import ./axes { Cover, Family, Need, Values }
 import ./budget { Budget }
 
-// A line's condition on one axis. Here, lines are numbered from 0 in the order that they apply.
-pub data Term { line: Size, axis: Size, families: List<Family> }
+// A row's condition on one axis.
+pub data Term { row: Size, axis: Size, families: List<Family> }
 
-// A line that may apply in a region. If it isn't sought there, it only takes numbers from others.
-data Entry { line: Size, is_sought: Bool }
+// A row that may apply in a region. If it isn't sought there, it only takes numbers from others.
+data Entry { row: Size, is_sought: Bool }
 
-// A term that may have only some of a region's values. The flags are about its line.
-data Part {
+// A term that may have only some of a region's values. The flags are about its row.
+data LocalTerm {
   term: read Term,
   cover: Cover = Cover {},
   is_band: Bool = false,
   is_sought: Bool = false,
 }
 
-// Entries and parts are in the order of their lines. A cover is out of date if its axis is stale.
+// Entries and local terms are in the order of their rows. A cover is out of date if its axis is
+// stale.
 pub type Region {
   pub readonly values: List<Values>,
   entries: List<Entry>,
-  parts: List<Part>,
+  locals: List<LocalTerm>,
   stale: BitSet,
 }
-  claim every part in @parts { part.term.axis < @values.size }
+  claim every local in @locals { local.term.axis < @values.size }
 
-// Seeks the lines from `first` to `last` among these values.
+// Seeks the rows from `first` to `last` among these values.
 pub fn Region.new(take values: List<Values>, terms: [Term], first: Size, last: Size) -> Region {
   proved require every term in terms { term.axis < values.size }
 
   claim result.values.size == old values.size
 
-  var parts = List<Part>()
+  var locals = List<LocalTerm>()
   for term in terms {
-    if term.line > last { break }
-    parts.push(Part { term })
+    if term.row > last { break }
+    locals.push(LocalTerm { term })
   }
 
   var entries = List<Entry>()
-  for line in 0..=last { entries.push(Entry { line, is_sought: line >= first }) }
+  for row in 0..=last { entries.push(Entry { row, is_sought: row >= first }) }
   stale = BitSet.new().complement(values.size)
-  Region { values, entries, parts, stale }
+  Region { values, entries, locals, stale }
 }
 
-// `open` has the lines that no number has been found for yet.
+// `open` has the rows that no number has been found for yet.
 pub fn Region.first_sought(self, open: BitSet) -> Size? {
-  (try @entries.first_where(entry => entry.is_sought and open.has(entry.line))).line
+  (try @entries.first_where(entry => entry.is_sought and open.has(entry.row))).row
 }
 
-// Takes each line that it finds a number for out of `open`. Returns the smaller regions where the
-// other lines may still have one, with the first to search at the end.
+// Takes each row that it finds a number for out of `open`. Returns the smaller regions where the
+// other rows may still have one, with the first to search at the end.
 pub fn Region.search(take self, edit open: BitSet, edit budget: Budget) -> List<Region> {
   claim every region in result { region.values.size == old @values.size }
 
@@ -65,39 +66,41 @@ pub fn Region.search(take self, edit open: BitSet, edit budget: Budget) -> List<
   rest.split(edit budget)
 }
 
-// Leaves out the lines that miss the region, and the terms that have all of it. A line has a number
+// Leaves out the rows that miss the region, and the terms that have all of it. A row has a number
 // here if all that's left above it are bands, once their values are removed.
 fn Region.sift(take self, edit open: BitSet, edit budget: Budget) -> Region? {
   claim if result is some(rest) { rest.values.size == old @values.size }
 
   var values = take @values, stale = take @stale, narrowed = BitSet.new()
-  var entries = List<Entry>(), parts = List<Part>(), done: Size = 0, is_seeking = false
-  budget.spend(@parts.size / 2)
+  var entries = List<Entry>(), locals = List<LocalTerm>(), done: Size = 0, is_seeking = false
+  budget.spend(@locals.size / 2)
   for entry in @entries {
-    start = parts.size
+    start = locals.size
     var is_met = true
-    while @parts.get(done) is some(part) and part.term.line == entry.line {
+    while @locals.get(done) is some(local) and local.term.row == entry.row {
       done += 1
       if not is_met { continue }
-      match part.cover_of(edit values[part.term.axis], stale, edit budget) {
+      match local.cover_of(edit values[local.term.axis], stale, edit budget) {
         none => is_met = false
-        some(cover) => if not cover.is_whole() { parts.push(Part { term: part.term, cover }) }
+        some(cover) => if not cover.is_whole() {
+          locals.push(LocalTerm { term: local.term, cover })
+        }
       }
     }
 
     if not is_met {
-      parts.truncate(start)
+      locals.truncate(start)
       continue
     }
 
-    is_sure = parts[start..].all(part => part.cover.need is none)
-    if is_sure and entries.is_empty() { open.remove(entry.line) }
-    is_sought = entry.is_sought and open.has(entry.line)
+    is_sure = locals[start..].all(local => local.cover.need is none)
+    if is_sure and entries.is_empty() { open.remove(entry.row) }
+    is_sought = entry.is_sought and open.has(entry.row)
     if is_sought { is_seeking = true }
-    is_band = is_sure and parts.size == start + 1
+    is_band = is_sure and locals.size == start + 1
     if is_band and not is_seeking {
-      // It's above every line that's sought, so none of them can have its values.
-      term = parts.remove(start).term
+      // It's above every row that's sought, so none of them can have its values.
+      term = locals.remove(start).term
       values[term.axis].remove(term.families, edit budget)
       if values[term.axis].is_empty() { return none }
       stale.add(term.axis)
@@ -105,63 +108,64 @@ fn Region.sift(take self, edit open: BitSet, edit budget: Budget) -> Region? {
       continue
     }
 
-    entries.push(Entry { line: entry.line, is_sought })
-    if parts.size == start { break }  // It leaves nothing for the lines below.
-    for edit part in parts[start..] { (part.is_band, part.is_sought) = (is_band, is_sought) }
+    entries.push(Entry { row: entry.row, is_sought })
+    if locals.size == start { break }  // It leaves nothing for the rows below.
+    for edit local in locals[start..] { (local.is_band, local.is_sought) = (is_band, is_sought) }
   }
 
-  Region { values, entries, parts, stale: narrowed }.seeking(_ => true)
+  Region { values, entries, locals, stale: narrowed }.seeking(_ => true)
 }
 
-fn Part.cover_of(self, edit values: Values, stale: BitSet, edit budget: Budget) -> Cover? {
+fn LocalTerm.cover_of(self, edit values: Values, stale: BitSet, edit budget: Budget) -> Cover? {
   if stale.has(@term.axis) { values.cover(@term.families, edit budget) } else { @cover }
 }
 
-// Seeks just some of its lines, and leaves out those below the last. Returns none if none is left.
+// Seeks just some of its rows, and leaves out those below the last. Returns none if none is left.
 fn Region.seeking(take self, is_wanted: fn(Size) -> Bool) -> Region? {
-  for edit entry in @entries { entry.is_sought = entry.is_sought and is_wanted(entry.line) }
+  for edit entry in @entries { entry.is_sought = entry.is_sought and is_wanted(entry.row) }
   last = try @entries.find_last_where(entry => entry.is_sought)
-  line = @entries[last].line
+  row = @entries[last].row
   @entries.truncate(last + 1)
-  @parts.truncate(@parts.partition_point(part => part.term.line <= line))
+  @locals.truncate(@locals.partition_point(local => local.term.row <= row))
   self
 }
 
 fn Region.split(take self, edit budget: Budget) -> List<Region> {
   claim every region in result { region.values.size == old @values.size }
 
-  budget.spend(@parts.size / 4)
+  budget.spend(@locals.size / 4)
   for values in @values { budget.spend(values.steps()) }
 
-  // Where only a few of the lines are sought, a narrow range of theirs soon leaves the rest behind.
+  // Where only a few of the rows are sought, a narrow range of theirs soon leaves the rest behind.
   if @entries.count(entry => entry.is_sought) < @entries.size / 64
-      and @parts.first_where(part => part.is_sought and part.cover.missed >= 14) is some(narrow) {
+      and @locals.first_where(local => local.is_sought and local.cover.missed >= 14)
+        is some(narrow) {
     axis = narrow.term.axis
-    return @split_on(axis, Tally {}, part => part.is_sought, edit budget)
+    return @split_on(axis, Tally {}, local => local.is_sought, edit budget)
   }
 
   var tallies = List.filled(@values.size, Tally {})
-  for at, part in @parts {
+  for at, local in @locals {
     invariant every tally in tallies { tally.has_at_most(at) }
 
-    if not part.is_band { tallies[part.term.axis].add(part.cover) }
+    if not local.is_band { tallies[local.term.axis].add(local.cover) }
   }
 
-  // The axis is one of the first line's, since that line can take numbers from all the others.
-  // Otherwise a region that two lines cover could be split for thousands of later ones.
+  // The axis is one of the first row's, since that row can take numbers from all the others.
+  // Otherwise a region that two rows cover could be split for thousands of later ones.
   first = @entries.first() else return [self]
-  own = @parts[..@parts.partition_point(part => part.term.line == first.line)]
-  lead = own.max_by(part => tallies[part.term.axis].rank()) else return [self]
+  own = @locals[..@locals.partition_point(local => local.term.row == first.row)]
+  lead = own.max_by(local => tallies[local.term.axis].rank()) else return [self]
   axis = lead.term.axis
-  @split_on(axis, tallies[axis], part => not part.is_band, edit budget)
+  @split_on(axis, tallies[axis], local => not local.is_band, edit budget)
 }
 
-// Splits it by the kind that the tally needs, or else among the edges of the parts that count.
+// Splits it by the kind that the tally needs, or else among the edges of the terms that count.
 fn Region.split_on(
   take self,
   axis: Size,
   tally: Tally,
-  counts: fn(Part) -> Bool,
+  counts: fn(LocalTerm) -> Bool,
   edit budget: Budget,
 ) -> List<Region> {
   proved require axis < @values.size
@@ -169,35 +173,35 @@ fn Region.split_on(
   claim every region in result { region.values.size == old @values.size }
 
   var untouched = copy @values[axis], naming = BitSet.new(), edges = List<Size>()
-  for part in @parts {
-    if part.term.axis != axis { continue }
-    naming.add(part.term.line)
-    untouched.remove(part.term.families, edit budget)
-    if counts(part) { @values[axis].add_edges(part.term.families, edit edges) }
+  for local in @locals {
+    if local.term.axis != axis { continue }
+    naming.add(local.term.row)
+    untouched.remove(local.term.families, edit budget)
+    if counts(local) { @values[axis].add_edges(local.term.families, edit edges) }
   }
 
   budget.spend(edges.size)
   halves = if tally.need is some(need) and (tally.agrees() or edges.is_empty()) {
     @values[axis].split_by_kind(need, edit budget)
   } else {
-    // The half with more of the sought lines goes first, since one gap there may settle them all.
-    sought = @parts.filter(part => part.is_sought and part.term.axis == axis)
+    // The half with more of the sought rows goes first, since one gap there may settle them all.
+    sought = @locals.filter(local => local.is_sought and local.term.axis == axis)
     @values[axis].split_among(edges, edit budget)
-      .sorted_by(half => sought.count(part => half.may_meet(part.term.families)))
+      .sorted_by(half => sought.count(local => half.may_meet(local.term.families)))
   }
 
-  // No number is easier to reach than one whose value no part has. So a line that has the whole
+  // No number is easier to reach than one whose value no term has. So a row that has the whole
   // axis need only be sought at those values.
   var regions = List<Region>(), rest: Region? = none
   @stale.add(axis)
   if untouched.is_empty() {
     rest = self
   } else {
-    if @seeking(line => not naming.has(line)) is some(others) {
+    if @seeking(row => not naming.has(row)) is some(others) {
       regions.push(others.with_values(axis, untouched))
     }
 
-    rest = @seeking(line => naming.has(line))
+    rest = @seeking(row => naming.has(row))
   }
 
   if rest is some(region) {
