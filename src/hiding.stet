@@ -13,7 +13,7 @@ import ./axes { Axis, Values }
 import ./branches { Condition, Exception }
 import ./budget { Budget }
 import ./layout { Layout }
-import ./regions { Region, Term }
+import ./regions { Region, Term, all_below }
 
 // `tangled` means that the search gave up.
 pub type Doubt = hidden | tangled
@@ -27,12 +27,21 @@ pub data Unreached { target: Target, doubt: Doubt }
 // limit for a whole description, and takes a few seconds.
 const max_steps = 150_000_000
 
-// `open` has the rows that no number has been found for, above any that's in doubt.
+// This many turns would use up the limit, so a turn takes a few milliseconds. That's soon enough to
+// notice a row that holds the others up, and long enough to settle many rows between such stops.
+const turns_in_limit = 2000
+
+// Trying the other rows at one row's gap is only a guess. It gets enough turns to sift a table of
+// thousands of rows a few times, and no more.
+const turns_along_axis = 3
+
+// `values` has all the values on each axis, and `turn` is the steps in a turn. `open` has the rows
+// that aren't settled yet, above any that's in doubt.
 type Search {
   values: [Values],
   terms: [Term],
   usual_row: Size,
-  steps: Size,
+  turn: Size,
   open: BitSet,
   budget: Budget,
 }
@@ -70,8 +79,8 @@ pub fn first_unreached(
     values,
     terms,
     usual_row: exceptions.size,
-    steps,
-    open: BitSet.new().complement(exceptions.size + 1),
+    turn: steps / turns_in_limit + 1,
+    open: all_below(exceptions.size + 1),
     budget: Budget { left: steps },
   }
 
@@ -79,27 +88,29 @@ pub fn first_unreached(
   Unreached { target: if row < exceptions.size { :exception(row) } else { :usual }, doubt }
 }
 
-// The least that the search for all the rows does at a time.
-fn Search.turn(self) -> Size { @steps / 2000 + 1 }
-
-// The search for all the rows is owed as many steps as a single row took.
+// Returns the first row that may never apply. The search for all the rows has one turn, or as many
+// steps as a single row last took if that's more, so that neither search starves the other.
 fn Search.take_turns(edit self) -> (Size, Doubt)? {
   var found: (Size, Doubt)? = none, owed: Size = 0
   var together: List<Region> = [Region.new(@values, @terms, 0, @usual_row)]
+
+  // Each pass takes at least one step, so this bound only shows the prover that the loop ends.
   for _ in 0..@budget.left {
     if @budget.left == 0 { break }
-    @run(edit together, max(@turn(), owed))
+    _ = @work_through(edit together, max(@turn, owed))
     first = @open.first_from(0) else return found
     next = together.last() else return (first, :hidden)
+
+    // The first open row is sought alone, and then the one that the other search is busy with.
     owed = 0
     for row in [first, next.first_sought(@open) else first] {
       if not @open.has(row) { continue }
 
-      // A puzzle has to leave some steps for the rows above it, since their faults come first.
+      // A puzzle has to leave half the steps for the rows above it, since their faults come first.
       before = @budget.left
-      if @run_alone(row, if row == first { before } else { before / 2 }) is some(doubt) {
+      if @seek_alone(row, if row == first { before } else { before / 2 }) is some(doubt) {
         found = (row, doubt)
-        @open.retain_all(BitSet.new().complement(row))
+        @open.retain_all(all_below(row))
       } else {
         owed = max(owed, before - @budget.left)
       }
@@ -110,7 +121,8 @@ fn Search.take_turns(edit self) -> (Size, Doubt)? {
   (first, :tangled)
 }
 
-fn Search.run_alone(edit self, row: Size, steps: Size) -> Doubt? {
+// Seeks a number for one open row, among its own values. Returns none if that settles the row.
+fn Search.seek_alone(edit self, row: Size, steps: Size) -> Doubt? {
   own = @terms.filter(term => term.row == row)
   var values = copy @values
   for term in own {
@@ -118,46 +130,55 @@ fn Search.run_alone(edit self, row: Size, steps: Size) -> Doubt? {
   }
 
   var pending: List<Region> = [Region.new(values, @terms, row, row)]
-  floor = max(@budget.left - steps, 0)
-  for _ in 0..steps {
-    invariant values.size == @values.size
-      and every region in pending { region.values.size == values.size }
-
-    if @budget.left <= floor or not @open.has(row) { break }
-    region = pending.pop() else break
-    values = region.values
-    pending.append(region.search(edit @open, edit @budget))
-  }
-
-  if @open.has(row) {
-    return if pending.is_empty() { :hidden } else { :tangled }
-  }
+  gap = @work_through(edit pending, steps, wanted: row)
+    else return if pending.is_empty() { :hidden } else { :tangled }
 
   // A gap that lets one row of a table through often lets many by that differ from it on one axis.
   if @open.first_from(0) is some(first) and first < row {
     for term in own {
-      if @budget.left > 0 { @run_along(values, term.axis) }
+      if @budget.left > 0 { @seek_along(gap, term.axis) }
     }
   }
 
   none
 }
 
-// Spends a few turns on all the rows, among these values and any on one axis.
-fn Search.run_along(edit self, take values: List<Values>, axis: Size) {
-  proved require axis < values.size == @values.size
+// Seeks numbers for all the rows, among a gap's values and any on one axis.
+fn Search.seek_along(edit self, take gap: List<Values>, axis: Size) {
+  proved require axis < gap.size == @values.size
 
-  values[axis] = @values[axis]
-  var pending: List<Region> = [Region.new(values, @terms, 0, @usual_row)]
-  @run(edit pending, 3 * @turn())
+  gap[axis] = @values[axis]
+  var pending: List<Region> = [Region.new(gap, @terms, 0, @usual_row)]
+  _ = @work_through(edit pending, turns_along_axis * @turn)
 }
 
-// Searches regions until none is left, or it has taken this many steps. Each takes at least one.
-fn Search.run(edit self, edit pending: List<Region>, steps: Size) {
+// Searches regions until none is left, or it has taken this many steps. If it settles the `wanted`
+// row, it stops there, and returns the *gap*: the values of the region that had a number for it.
+fn Search.work_through(
+  edit self,
+  edit pending: List<Region>,
+  steps: Size,
+  wanted: Size? = none,
+) -> List<Values>? {
+  proved require every region in pending { region.values.size == @values.size }
+
+  claim every region in pending { region.values.size == @values.size }
+  claim if result is some(gap) { gap.size == @values.size }
+
   floor = max(@budget.left - steps, 0)
+
+  // Each region takes at least one step, so this bound only shows the prover that the loop ends.
   for _ in 0..steps {
-    if @budget.left <= floor { return }
-    region = pending.pop() else return
+    invariant every region in pending { region.values.size == @values.size }
+
+    if @budget.left <= floor { break }
+    region = pending.pop() else break
+
+    // Searching uses the region up, so its values are copied first if they may be needed.
+    gap: List<Values>? = if wanted is none { none } else { region.values }
     pending.append(region.search(edit @open, edit @budget))
+    if wanted is some(row) and not @open.has(row) { return gap }
   }
+
+  none
 }

@@ -46,9 +46,12 @@ pub fn Region.new(take values: List<Values>, terms: [Term], first: Size, last: S
 
   var entries = List<Entry>()
   for row in 0..=last { entries.push(Entry { row, is_sought: row >= first }) }
-  stale = BitSet.new().complement(values.size)
+  stale = all_below(values.size)
   Region { values, entries, locals, stale }
 }
+
+// Returns the set of the numbers from 0 up to `end`, which is left out.
+pub fn all_below(end: Size) -> BitSet { BitSet.new().complement(end) }
 
 // `open` has the rows that no number has been found for yet.
 pub fn Region.first_sought(self, open: BitSet) -> Size? {
