@@ -1,7 +1,8 @@
 // Limits the work of a search, in a way that gives the same answer on every machine.
 
 // A step is about the work of comparing two ranges. Any work that grows with the description has
-// to be paid for in steps, or the limit wouldn't bound the time.
+// to be paid for in steps, or the limit wouldn't bound the time. The costs are rough weights, and
+// changing any of them changes which descriptions reach the limit.
 pub data Budget { left: Size }
 
 // The last piece of work may cost more than is left.

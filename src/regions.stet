@@ -4,6 +4,8 @@
 // every axis but one. What a band leaves is a region too, so a row that has only bands above it is
 // soon settled. For the other rows, the region is split until they're bands, or miss it.
 
+part sifting
+
 import bitset { BitSet }
 import ./axes { Cover, Family, Need, Values }
 import ./budget { Budget }
@@ -32,6 +34,11 @@ pub type Region {
 }
   claim every local in @locals { local.term.axis < @values.size }
 
+// What the work on a region costs, apart from the work on its values, which pay for their own.
+const steps_per_region = 4
+const entries_per_step = 8
+const terms_sifted_per_step = 2
+
 // Seeks the rows from `first` to `last` among these values.
 pub fn Region.new(take values: List<Values>, terms: [Term], first: Size, last: Size) -> Region {
   proved require every term in terms { term.axis < values.size }
@@ -53,7 +60,7 @@ pub fn Region.new(take values: List<Values>, terms: [Term], first: Size, last: S
 // Returns the set of the numbers from 0 up to `end`, which is left out.
 pub fn all_below(end: Size) -> BitSet { BitSet.new().complement(end) }
 
-// `open` has the rows that no number has been found for yet.
+// `open` has the rows that aren't settled yet.
 pub fn Region.first_sought(self, open: BitSet) -> Size? {
   (try @entries.first_where(entry => entry.is_sought and open.has(entry.row))).row
 }
@@ -63,69 +70,21 @@ pub fn Region.first_sought(self, open: BitSet) -> Size? {
 pub fn Region.search(take self, edit open: BitSet, edit budget: Budget) -> List<Region> {
   claim every region in result { region.values.size == old @values.size }
 
-  budget.spend(4 + @entries.size / 8)
+  budget.spend(steps_per_region + @entries.size / entries_per_step)
   if @first_sought(open) is none { return [] }
   rest = @sift(edit open, edit budget) else return []
   rest.split(edit budget)
 }
 
-// Leaves out the rows that miss the region, and the terms that have all of it. A row has a number
-// here if all that's left above it are bands, once their values are removed.
-fn Region.sift(take self, edit open: BitSet, edit budget: Budget) -> Region? {
-  claim if result is some(rest) { rest.values.size == old @values.size }
-
-  var values = take @values, stale = take @stale, narrowed = BitSet.new()
-  var entries = List<Entry>(), locals = List<LocalTerm>(), done: Size = 0, is_seeking = false
-  budget.spend(@locals.size / 2)
-  for entry in @entries {
-    start = locals.size
-    var is_met = true
-    while @locals.get(done) is some(local) and local.term.row == entry.row {
-      done += 1
-      if not is_met { continue }
-      match local.cover_of(edit values[local.term.axis], stale, edit budget) {
-        none => is_met = false
-        some(cover) => if not cover.is_whole() {
-          locals.push(LocalTerm { term: local.term, cover })
-        }
-      }
-    }
-
-    if not is_met {
-      locals.truncate(start)
-      continue
-    }
-
-    is_sure = locals[start..].all(local => local.cover.need is none)
-    if is_sure and entries.is_empty() { open.remove(entry.row) }
-    is_sought = entry.is_sought and open.has(entry.row)
-    if is_sought { is_seeking = true }
-    is_band = is_sure and locals.size == start + 1
-    if is_band and not is_seeking {
-      // It's above every row that's sought, so none of them can have its values.
-      term = locals.remove(start).term
-      values[term.axis].remove(term.families, edit budget)
-      if values[term.axis].is_empty() { return none }
-      stale.add(term.axis)
-      narrowed.add(term.axis)
-      continue
-    }
-
-    entries.push(Entry { row: entry.row, is_sought })
-    if locals.size == start { break }  // It leaves nothing for the rows below.
-    for edit local in locals[start..] { (local.is_band, local.is_sought) = (is_band, is_sought) }
-  }
-
-  Region { values, entries, locals, stale: narrowed }.seeking(_ => true)
-}
-
-fn LocalTerm.cover_of(self, edit values: Values, stale: BitSet, edit budget: Budget) -> Cover? {
-  if stale.has(@term.axis) { values.cover(@term.families, edit budget) } else { @cover }
-}
-
-// Seeks just some of its rows, and leaves out those below the last. Returns none if none is left.
+// Seeks just some of its rows. Returns none if none of them was sought here.
 fn Region.seeking(take self, is_wanted: fn(Size) -> Bool) -> Region? {
   for edit entry in @entries { entry.is_sought = entry.is_sought and is_wanted(entry.row) }
+  @trimmed()
+}
+
+// Leaves out the rows below the last that's sought, since they can't take its numbers. Returns none
+// if no row is sought.
+fn Region.trimmed(take self) -> Region? {
   last = try @entries.find_last_where(entry => entry.is_sought)
   row = @entries[last].row
   @entries.truncate(last + 1)
