@@ -4,7 +4,7 @@
 // every axis but one. What a band leaves is a region too, so a row that has only bands above it is
 // soon settled. For the other rows, the region is split until they're bands, or miss it.
 
-part sifting
+part sifting, splitting
 
 import bitset { BitSet }
 import ./axes { Cover, Family, Need, Values }
@@ -38,6 +38,7 @@ pub type Region {
 const steps_per_region = 4
 const entries_per_step = 8
 const terms_sifted_per_step = 2
+const terms_tallied_per_step = 4
 
 // Seeks the rows from `first` to `last` among these values.
 pub fn Region.new(take values: List<Values>, terms: [Term], first: Size, last: Size) -> Region {
@@ -90,117 +91,4 @@ fn Region.trimmed(take self) -> Region? {
   @entries.truncate(last + 1)
   @locals.truncate(@locals.partition_point(local => local.term.row <= row))
   self
-}
-
-fn Region.split(take self, edit budget: Budget) -> List<Region> {
-  claim every region in result { region.values.size == old @values.size }
-
-  budget.spend(@locals.size / 4)
-  for values in @values { budget.spend(values.steps()) }
-
-  // Where only a few of the rows are sought, a narrow range of theirs soon leaves the rest behind.
-  if @entries.count(entry => entry.is_sought) < @entries.size / 64
-      and @locals.first_where(local => local.is_sought and local.cover.missed >= 14)
-        is some(narrow) {
-    axis = narrow.term.axis
-    return @split_on(axis, Tally {}, local => local.is_sought, edit budget)
-  }
-
-  var tallies = List.filled(@values.size, Tally {})
-  for at, local in @locals {
-    invariant every tally in tallies { tally.has_at_most(at) }
-
-    if not local.is_band { tallies[local.term.axis].add(local.cover) }
-  }
-
-  // The axis is one of the first row's, since that row can take numbers from all the others.
-  // Otherwise a region that two rows cover could be split for thousands of later ones.
-  first = @entries.first() else return [self]
-  own = @locals[..@locals.partition_point(local => local.term.row == first.row)]
-  lead = own.max_by(local => tallies[local.term.axis].rank()) else return [self]
-  axis = lead.term.axis
-  @split_on(axis, tallies[axis], local => not local.is_band, edit budget)
-}
-
-// Splits it by the kind that the tally needs, or else among the edges of the terms that count.
-fn Region.split_on(
-  take self,
-  axis: Size,
-  tally: Tally,
-  counts: fn(LocalTerm) -> Bool,
-  edit budget: Budget,
-) -> List<Region> {
-  proved require axis < @values.size
-
-  claim every region in result { region.values.size == old @values.size }
-
-  var untouched = copy @values[axis], naming = BitSet.new(), edges = List<Size>()
-  for local in @locals {
-    if local.term.axis != axis { continue }
-    naming.add(local.term.row)
-    untouched.remove(local.term.families, edit budget)
-    if counts(local) { @values[axis].add_edges(local.term.families, edit edges) }
-  }
-
-  budget.spend(edges.size)
-  halves = if tally.need is some(need) and (tally.agrees() or edges.is_empty()) {
-    @values[axis].split_by_kind(need, edit budget)
-  } else {
-    // The half with more of the sought rows goes first, since one gap there may settle them all.
-    sought = @locals.filter(local => local.is_sought and local.term.axis == axis)
-    @values[axis].split_among(edges, edit budget)
-      .sorted_by(half => sought.count(local => half.may_meet(local.term.families)))
-  }
-
-  // No number is easier to reach than one whose value no term has. So a row that has the whole
-  // axis need only be sought at those values.
-  var regions = List<Region>(), rest: Region? = none
-  @stale.add(axis)
-  if untouched.is_empty() {
-    rest = self
-  } else {
-    if @seeking(row => not naming.has(row)) is some(others) {
-      regions.push(others.with_values(axis, untouched))
-    }
-
-    rest = @seeking(row => naming.has(row))
-  }
-
-  if rest is some(region) {
-    for half in take halves { regions.push(region.with_values(axis, half)) }
-  }
-
-  regions
-}
-
-fn Region.with_values(take self, axis: Size, take values: Values) -> Region {
-  proved require axis < @values.size
-
-  @values[axis] = values
-  self
-}
-
-// Adds up the covers on one axis. It counts those that need a kind of character in the same place
-// as the first that needs one, and those that need one in another place.
-data Tally { missed: Size = 0, need: Need? = none, agreeing: Size = 0, others: Size = 0 }
-
-fn Tally.add(edit self, cover: Cover) {
-  proved require @has_at_most(1 << 48)
-
-  @missed += cover.missed
-  need = cover.need else return
-  first = @need else need
-  @need = first
-  if need.at == first.at { @agreeing += 1 } else { @others += 1 }
-}
-
-// Ranges of digits in a field that allows letters are best split by kind at once. If ranges differ
-// in their places, that would leave most of them in both halves.
-fn Tally.agrees(self) -> Bool { @agreeing > 7 * @others }
-
-// Otherwise the more that its terms miss, the fewer of them a split leaves in both halves.
-fn Tally.rank(self) -> (Bool, Size) { (@agrees(), @missed) }
-
-spec fn Tally.has_at_most(self, count: Int) -> Bool {
-  @missed <= 255 * count and @agreeing + @others <= count
 }
