@@ -37,6 +37,8 @@ fn Region.sift(take self, edit open: BitSet, edit budget: Budget) -> Region? {
 
   budget.spend(@locals.size / terms_sifted_per_step)
   var sieve = Sieve { values: take @values, incoming: take @locals, stale: take @stale }
+  sieve.entries.reserve(@entries.size)
+  sieve.locals.reserve(sieve.incoming.size)
   var is_any_sought = false
   for entry in @entries {
     start = sieve.locals.size
