@@ -1,31 +1,12 @@
 // Tests what only a C caller sees: raw bytes, threads, and inputs far larger than any real one.
 #include <pthread.h>
-#include <stdio.h>
-#include <stdlib.h>
-#include <string.h>
 #include <time.h>
-#include "acct.h"
-
-#define EXPECT(condition) ((condition) ? (void)0 : failed(__LINE__, #condition))
-
-static void failed(int line, const char *condition) {
-  printf("library_tests.c:%d: failed: %s\n", line, condition);
-  exit(1);
-}
-
-static acct_Bytes bytes_of(const char *text) { return (acct_Bytes){(const uint8_t *)text, strlen(text)}; }
+#include "testing.h"
 
 static acct_Country compile(const char *description) {
   acct_CountryOrBadDescription made = acct_Country_compile(bytes_of(description));
   EXPECT(made.kind == acct_CountryOrBadDescription_ok);
   return made.ok;
-}
-
-static int kind_of(const acct_Country *country, acct_Bytes typed) {
-  acct_Verdict verdict = acct_Country_check(country, typed);
-  int kind = verdict.kind;
-  acct_drop_Verdict(&verdict);
-  return kind;
 }
 
 static bool has_slip(const acct_Verdict *verdict, int kind, int64_t position) {
@@ -36,16 +17,6 @@ static bool has_slip(const acct_Verdict *verdict, int kind, int64_t position) {
   }
   return false;
 }
-
-static const char *const LONGLAND =
-    "country Longland\n"
-    "field branch 2 digits\n"
-    "field account 1+ digits\n"
-    "field key 2 digits\n"
-    "alike 1 7\n"
-    "check main\n over branch account\n as one number\n modulus 97\n expect key = 98 - remainder\n"
-    "unchecked when branch 99\n"
-    "use main\n";
 
 // Returns a valid Longland number of this many digits, which the caller frees.
 static char *longland_number(size_t size, unsigned seed) {
@@ -133,14 +104,14 @@ static void test_a_million_digits_slips_are_ranked(void) {
 // Gives Longland the labels from IBAN AAAA on, and puts the last in front of a million digits.
 static void test_a_million_digits_behind_one_of_many_labels(void) {
   enum { SIZE = 1000000, LABELS = 26 * 26 * 26 };
-  char *description = malloc(strlen(LONGLAND) + LABELS * 20), *typed = malloc(SIZE + 20);
-  EXPECT(description && typed);
-  char *end = description + sprintf(description, "%s", LONGLAND);
+  Description description = {0};
+  add(&description, "%s", LONGLAND);
   for (int i = 0; i < LABELS; i++) {
-    end += sprintf(end, "label IBAN A%c%c%c\n", 'A' + i / 26 / 26, 'A' + i / 26 % 26, 'A' + i % 26);
+    add(&description, "label IBAN A%c%c%c\n", 'A' + i / 26 / 26, 'A' + i / 26 % 26, 'A' + i % 26);
   }
-  acct_Country country = compile(description);
-  char *number = longland_number(SIZE, 4);
+  acct_Country country = compile(description.text);
+  char *number = longland_number(SIZE, 4), *typed = malloc(SIZE + 20);
+  EXPECT(typed);
 
   for (int has_colon = 0; has_colon <= 1; has_colon++) {
     int size = sprintf(typed, "iban azzz%s %s", has_colon ? ":" : "", number);
@@ -161,7 +132,7 @@ static void test_a_million_digits_behind_one_of_many_labels(void) {
 
   free(number);
   free(typed);
-  free(description);
+  free(description.text);
   acct_drop_Country(&country);
 }
 
@@ -193,128 +164,38 @@ static void test_the_longest_numbers_that_are_resized(void) {
   acct_drop_Country(&country);
 }
 
-static const char *const BRANCHIA =
-    "country Branchia\n"
-    "field bank 5 %s\n"
-    "field branch 5 %s\n"
-    "field account 4 digits\n"
-    "check sum\n over account\n weights 1 from left\n modulus 10\n expect remainder 0\n%s";
-
-// Compiles Branchia with these characters in its banks and branches, and these lines. The limit is on
-// processor time, and leaves room for a slow machine.
-static void expect_quick_compile(const char *characters, const char *lines) {
-  char *description = malloc(strlen(BRANCHIA) + 2 * strlen(characters) + strlen(lines) + 1);
-  EXPECT(description);
-  sprintf(description, BRANCHIA, characters, characters, lines);
-
-  clock_t start = clock();
-  acct_Country country = compile(description);
-  EXPECT(clock() - start < 5 * CLOCKS_PER_SEC);
-  acct_drop_Country(&country);
-  free(description);
-}
-
-static void test_a_long_list_of_branches(void) {
-  static char lines[200000];
-  char *end = lines + sprintf(lines, "use sum when branch");
-  for (int i = 0; i < 10000; i++) end += sprintf(end, " %05d", i);
-  for (int i = 0; i < 200; i++) end += sprintf(end, "\nunchecked when bank %05d", i);
-  expect_quick_compile("digits", lines);
-}
-
-// The first lines list many banks, and each later one overlaps them without being hidden.
-static void test_large_tables_of_every_shape(void) {
-  enum { BANKS = 4000, LATER_LINES = 1000 };
-  static const char *const separators[] = {" ", "\nuse sum when bank "};
-  static const char *const later[] = {
-      "\nunchecked when branch %05d",
-      "\nunchecked when bank 00000-99999 and branch %05d",
-      "\nunchecked when bank 00000-1%04d",
-  };
-
-  static char lines[200000];
-  for (int shape = 0; shape < 24; shape++) {
-    int gap = 1 + shape % 2, shuffle = shape / 2 % 2 ? 1777 : 1;
-    char *end = lines + sprintf(lines, "use sum when bank 00000");
-    for (int i = 1; i < BANKS; i++) {
-      end += sprintf(end, "%s%05d", separators[shape / 4 % 2], i * shuffle % BANKS * gap);
-    }
-    for (int i = 0; i < LATER_LINES; i++) end += sprintf(end, later[shape / 8], i);
-    expect_quick_compile("digits", lines);
-  }
-}
-
-// Each line overlaps all those above it on two fields, and reaches one bank further up or down.
-static void test_nested_exceptions(void) {
-  enum { COUNT = 1500 };
-  static char lines[COUNT * 60];
-  for (int down = 0; down <= 1; down++) {
-    char *end = lines;
-    for (int i = 0; i < COUNT; i++) {
-      end += sprintf(end, "use sum when bank %05d-%05d and branch 00000-%05d\n", down ? COUNT - i : 0,
-                     down ? COUNT : i, COUNT - i);
-    }
-    expect_quick_compile("digits", lines);
-    expect_quick_compile("digits letters", lines);
-  }
-}
-
-// Ranges of digits leave gaps for letters all through them. The later lines either pass over those gaps,
-// or apply to nothing else.
-static void test_a_large_table_of_digits_among_letters(void) {
-  enum { RANGES = 999, LATER_LINES = 500 };
-  static const char *const later[] = {
-      "unchecked when bank 00000-99999 and branch %05d\n",
-      "unchecked when bank 00000-998ZZ and branch %05d\n",
-  };
-
-  static char lines[(RANGES + LATER_LINES) * 60];
-  for (int shape = 0; shape < 2; shape++) {
-    char *end = lines;
-    for (int i = 0; i < RANGES; i++) end += sprintf(end, "use sum when bank %03d00-%03d99\n", i, i);
-    for (int i = 0; i < LATER_LINES; i++) end += sprintf(end, later[shape], i);
-    expect_quick_compile("digits letters", lines);
-  }
-}
-
-static const char *const TABLELAND =
-    "country Tableland\n"
-    "field bank 4 digits\nfield branch 4 digits\nfield type 2 digits\n"
-    "field account 6 digits\n"
-    "check old\n over account\n weights 1 from left\n modulus 10\n expect remainder 0\n"
-    "check new\n over account\n weights 3 from left\n modulus 10\n expect remainder 0\n";
-
-// A large description, which a test writes a line at a time.
-static struct {
-  char text[4000000];
-  size_t size;
-} table;
-
-#define ADD(...) (table.size += (size_t)sprintf(table.text + table.size, __VA_ARGS__))
-
-// Compiles the table, and empties it. The limit is on processor time.
-static acct_CountryOrBadDescription compile_table(void) {
-  clock_t start = clock();
-  acct_CountryOrBadDescription made = acct_Country_compile(bytes_of(table.text));
-  EXPECT(clock() - start < 10 * CLOCKS_PER_SEC);
-  table.size = 0;
-  return made;
-}
-
-static acct_Country accepted_table(void) {
-  acct_CountryOrBadDescription made = compile_table();
-  EXPECT(made.kind == acct_CountryOrBadDescription_ok);
-  return made.ok;
-}
+// Limits on the processor time for one description, in seconds. They leave room for a slow machine.
+enum { BRANCHIA_LIMIT = 5, LIMIT = 10 };
 
 static const char *const HIDDEN = "the lines above cover all these branches, so put this one above them";
+static const char *const TANGLED = "the lines above overlap in too many ways to tell if this one ever applies";
 
 static bool spells(const void *data, size_t size, const char *text) {
   return size == strlen(text) && memcmp(data, text, size) == 0;
 }
 
-static void expect_refused_table(int line, const char *message) {
-  acct_CountryOrBadDescription made = compile_table();
+// This frees the description, and so do the three below.
+static acct_CountryOrBadDescription compile_within(int seconds, Description description) {
+  clock_t start = clock();
+  acct_CountryOrBadDescription made = acct_Country_compile(bytes_of(description.text));
+  EXPECT(clock() - start < seconds * CLOCKS_PER_SEC);
+  free(description.text);
+  return made;
+}
+
+static acct_Country accepted_within(int seconds, Description description) {
+  acct_CountryOrBadDescription made = compile_within(seconds, description);
+  EXPECT(made.kind == acct_CountryOrBadDescription_ok);
+  return made.ok;
+}
+
+static void expect_accepted(int seconds, Description description) {
+  acct_Country country = accepted_within(seconds, description);
+  acct_drop_Country(&country);
+}
+
+static void expect_refused(int seconds, Description description, int line, const char *message) {
+  acct_CountryOrBadDescription made = compile_within(seconds, description);
   EXPECT(made.kind == acct_CountryOrBadDescription_failed && made.failed.line == line);
   EXPECT(spells(made.failed.message.data, made.failed.message.size, message));
   acct_drop_BadDescription(&made.failed);
@@ -329,52 +210,129 @@ static bool fails_check(const acct_Country *country, const char *typed, const ch
   return fails;
 }
 
+// Returns a country with no exceptions yet, which has these characters in its banks and branches.
+static Description branchia(const char *characters) {
+  Description table = {0};
+  add(&table, "country Branchia\nfield bank 5 %s\nfield branch 5 %s\n", characters, characters);
+  add(&table, "field account 4 digits\n");
+  add(&table, "check sum\n over account\n weights 1 from left\n modulus 10\n expect remainder 0\n");
+  return table;
+}
+
+static void test_a_long_list_of_branches(void) {
+  Description table = branchia("digits");
+  add(&table, "use sum when branch");
+  for (int i = 0; i < 10000; i++) add(&table, " %05d", i);
+  for (int i = 0; i < 200; i++) add(&table, "\nunchecked when bank %05d", i);
+  expect_accepted(BRANCHIA_LIMIT, table);
+}
+
+// The first lines list many banks, and each later one overlaps them without being hidden.
+static void test_large_tables_of_every_shape(void) {
+  enum { BANKS = 4000, LATER_LINES = 1000 };
+  static const char *const separators[] = {" ", "\nuse sum when bank "};
+  static const char *const later[] = {
+      "\nunchecked when branch %05d",
+      "\nunchecked when bank 00000-99999 and branch %05d",
+      "\nunchecked when bank 00000-1%04d",
+  };
+
+  for (int shape = 0; shape < 24; shape++) {
+    int gap = 1 + shape % 2, shuffle = shape / 2 % 2 ? 1777 : 1;
+    Description table = branchia("digits");
+    add(&table, "use sum when bank 00000");
+    for (int i = 1; i < BANKS; i++) add(&table, "%s%05d", separators[shape / 4 % 2], i * shuffle % BANKS * gap);
+    for (int i = 0; i < LATER_LINES; i++) add(&table, later[shape / 8], i);
+    expect_accepted(BRANCHIA_LIMIT, table);
+  }
+}
+
+// Each line overlaps all those above it on two fields, and reaches one bank further up or down.
+static void test_nested_exceptions(void) {
+  enum { COUNT = 1500 };
+  for (int down = 0; down <= 1; down++) {
+    for (int has_letters = 0; has_letters <= 1; has_letters++) {
+      Description table = branchia(has_letters ? "digits letters" : "digits");
+      for (int i = 0; i < COUNT; i++) {
+        add(&table, "use sum when bank %05d-%05d and branch 00000-%05d\n", down ? COUNT - i : 0, down ? COUNT : i,
+            COUNT - i);
+      }
+      expect_accepted(BRANCHIA_LIMIT, table);
+    }
+  }
+}
+
+// Ranges of digits leave gaps for letters all through them. The later lines either pass over those gaps,
+// or apply to nothing else.
+static void test_a_large_table_of_digits_among_letters(void) {
+  enum { RANGES = 999, LATER_LINES = 500 };
+  static const char *const later[] = {
+      "unchecked when bank 00000-99999 and branch %05d\n",
+      "unchecked when bank 00000-998ZZ and branch %05d\n",
+  };
+
+  for (int shape = 0; shape < 2; shape++) {
+    Description table = branchia("digits letters");
+    for (int i = 0; i < RANGES; i++) add(&table, "use sum when bank %03d00-%03d99\n", i, i);
+    for (int i = 0; i < LATER_LINES; i++) add(&table, later[shape], i);
+    expect_accepted(BRANCHIA_LIMIT, table);
+  }
+}
+
+static const char *const TABLELAND =
+    "country Tableland\n"
+    "field bank 4 digits\nfield branch 4 digits\nfield type 2 digits\n"
+    "field account 6 digits\n"
+    "check old\n over account\n weights 1 from left\n modulus 10\n expect remainder 0\n"
+    "check new\n over account\n weights 3 from left\n modulus 10\n expect remainder 0\n";
+
 // Some branches have no check, many banks have an old and a new range of branches, and the other banks
 // go by the type of account.
-static void write_banks_by_branch(int types) {
-  ADD("%s", TABLELAND);
-  for (int i = 0; i < 3000; i++) ADD("unchecked when branch %04d\n", 3 * (1777 * i % 3000));
+static Description banks_by_branch(int types) {
+  Description table = {0};
+  add(&table, "%s", TABLELAND);
+  for (int i = 0; i < 3000; i++) add(&table, "unchecked when branch %04d\n", 3 * (1777 * i % 3000));
   for (int i = 0; i < 3400; i++) {
-    ADD("use old when bank %04d and branch 0000-4999\n", i);
-    ADD("use new when bank %04d and branch 5000-9999\n", i);
+    add(&table, "use old when bank %04d and branch 0000-4999\n", i);
+    add(&table, "use new when bank %04d and branch 5000-9999\n", i);
   }
-  for (int i = 0; i < types; i++) ADD("use old when type %02d\n", i);
+  for (int i = 0; i < types; i++) add(&table, "use old when type %02d\n", i);
+  return table;
 }
 
 static void test_a_table_of_banks_by_branch(void) {
-  write_banks_by_branch(100);
-  acct_Country country = accepted_table();
+  acct_Country country = accepted_within(LIMIT, banks_by_branch(100));
   EXPECT(kind_of(&country, bytes_of("9999 9998 99 000000")) == acct_Verdict_valid);
   EXPECT(kind_of(&country, bytes_of("0001 0003 00 000001")) == acct_Verdict_unchecked);
   EXPECT(fails_check(&country, "0001 5000 00 000001", "new"));
   acct_drop_Country(&country);
 
-  write_banks_by_branch(100);
-  ADD("unchecked when bank 9999 and type 07\n");
-  expect_refused_table(9916, HIDDEN);
+  Description table = banks_by_branch(100);
+  add(&table, "unchecked when bank 9999 and type 07\n");
+  expect_refused(LIMIT, table, 9916, HIDDEN);
 }
 
 // Many banks have old and new types of account, and some types have no check at many branches.
-static void write_banks_by_type(const char *last_condition) {
-  ADD("%s", TABLELAND);
+static Description banks_by_type(const char *last_condition) {
+  Description table = {0};
+  add(&table, "%s", TABLELAND);
   for (int i = 0; i < 1000; i++) {
-    ADD("use old when bank %04d and type 00-49\n", i);
-    ADD("use new when bank %04d and type 50-99\n", i);
-    ADD("unchecked when branch %04d and type 00-10\n", i);
+    add(&table, "use old when bank %04d and type 00-49\n", i);
+    add(&table, "use new when bank %04d and type 50-99\n", i);
+    add(&table, "unchecked when branch %04d and type 00-10\n", i);
   }
-  ADD("unchecked when %s\nuse new\n", last_condition);
+  add(&table, "unchecked when %s\nuse new\n", last_condition);
+  return table;
 }
 
 static void test_a_table_of_banks_by_type(void) {
-  write_banks_by_type("type 00");
-  acct_Country country = accepted_table();
+  acct_Country country = accepted_within(LIMIT, banks_by_type("type 00"));
   EXPECT(kind_of(&country, bytes_of("5000 5000 00 000001")) == acct_Verdict_unchecked);
   EXPECT(kind_of(&country, bytes_of("5000 5000 01 000019")) == acct_Verdict_valid);
   EXPECT(fails_check(&country, "0001 5000 00 000001", "old"));
   acct_drop_Country(&country);
 
-  write_banks_by_type("bank 0000-0999 and type 00");
-  expect_refused_table(3016, HIDDEN);
+  expect_refused(LIMIT, banks_by_type("bank 0000-0999 and type 00"), 3016, HIDDEN);
 }
 
 enum { MOST_FIELDS = 5, MOST_LINES = 10000, VALUES = 10000 };
@@ -438,19 +396,19 @@ static bool draw_block(unsigned *seed, const Dealt *fields, int count, int own) 
   return is_tight;
 }
 
-// Writes a table of thousands of lines that all apply. Fills `hidden` with the conditions of one more
-// line that wouldn't, and returns its number.
-static int write_drawn_table(unsigned seed, char *hidden) {
+// Returns a table of thousands of lines that all apply. If `ends_hidden`, one more follows that doesn't.
+static Description drawn_table(unsigned seed, bool ends_hidden) {
   int count = between(&seed, 2, MOST_FIELDS), blocks = between(&seed, 2, count), first = between(&seed, 0, count - 1);
   const char *characters = between(&seed, 0, 2) ? "digits" : "digits letters";
   Dealt fields[MOST_FIELDS];
-  ADD("country Drawn\n");
+  Description table = {0};
+  add(&table, "country Drawn\n");
   for (int f = 0, left = MOST_LINES / 2; f < count; f++) {
     int most = left - 100 * (blocks - 1 - f), keys = f >= blocks ? 0 : f == blocks - 1 ? most : between(&seed, 100, most);
     int shares = keys ? keys : VALUES, low_hole = between(&seed, 0, shares / 2 - 2);
     fields[f] = (Dealt){keys, {low_hole, between(&seed, shares / 2 + 1, shares - 1)}};
     left -= keys;
-    ADD("field f%d 4 %s\n", (first + f) % count, characters);
+    add(&table, "field f%d 4 %s\n", (first + f) % count, characters);
   }
 
   drawn_count = 0;
@@ -460,127 +418,119 @@ static int write_drawn_table(unsigned seed, char *hidden) {
   }
 
   if (between(&seed, 0, 2) == 0) shuffle_drawn(&seed, 0);
-  for (int i = 0; i < drawn_count; i++) ADD("unchecked when %s\n", drawn[i]);
+  for (int i = 0; i < drawn_count; i++) add(&table, "unchecked when %s\n", drawn[i]);
 
-  strcpy(hidden, drawn[drawn_count / 2]);
+  if (!ends_hidden) return table;
+
+  // The last line lies between the holes of a block that leaves no number there, or else repeats another.
+  add(&table, "unchecked when %s", tight < 0 ? drawn[drawn_count / 2] : "");
   for (int f = 0; f < count && tight >= 0; f++) {
     int low = f == tight ? share(&fields[f], fields[f].holes[0] + 1) : 0;
     int end = f == tight ? share(&fields[f], fields[f].holes[1]) : VALUES;
-    hidden += sprintf(hidden, "%sf%d %04d-%04d", f ? " and " : "", f, low, end - 1);
+    add(&table, "%sf%d %04d-%04d", f ? " and " : "", f, low, end - 1);
   }
-  return 1 + count + drawn_count + 1;
+  add(&table, "\n");
+  return table;
 }
 
 static void test_drawn_tables(void) {
   for (unsigned seed = 0; seed < 20; seed++) {
-    char hidden[sizeof drawn[0]];
-    write_drawn_table(seed, hidden);
-    acct_Country country = accepted_table();
-    acct_drop_Country(&country);
+    expect_accepted(LIMIT, drawn_table(seed, false));
 
-    int line = write_drawn_table(seed, hidden);
-    ADD("unchecked when %s\n", hidden);
-    expect_refused_table(line, HIDDEN);
+    Description table = drawn_table(seed, true);
+    expect_refused(LIMIT, table, lines_in(&table), HIDDEN);
   }
 }
 
 // In these, several blocks of lines each leave only their holes, on four or five fields.
 static void test_drawn_tables_with_few_gaps(void) {
   static const unsigned seeds[] = {184, 460, 697, 771, 1082};
-  for (size_t i = 0; i < sizeof seeds / sizeof *seeds; i++) {
-    char hidden[sizeof drawn[0]];
-    write_drawn_table(seeds[i], hidden);
-    acct_Country country = accepted_table();
-    acct_drop_Country(&country);
-  }
+  for (size_t i = 0; i < sizeof seeds / sizeof *seeds; i++) expect_accepted(LIMIT, drawn_table(seeds[i], false));
 }
 
 // A number whose `last` is 0000 gets past these lines only if its letters all differ, and it has one more
 // than there are to choose from. With 12 letters, trying every way would take hours.
-static void write_puzzle(int letters) {
-  for (int i = 0; i <= letters; i++) ADD("field f%d 1 A-%c\n", i, 'A' + letters - 1);
-  ADD("field last 4 digits\n");
+static void add_puzzle(Description *table, int letters) {
+  for (int i = 0; i <= letters; i++) add(table, "field f%d 1 A-%c\n", i, 'A' + letters - 1);
+  add(table, "field last 4 digits\n");
   for (int i = 0; i <= letters; i++) {
     for (int j = 0; j < i; j++) {
       for (int c = 'A'; c < 'A' + letters; c++) {
-        ADD("unchecked when f%d %c and f%d %c and last 0000-8999\n", i, c, j, c);
+        add(table, "unchecked when f%d %c and f%d %c and last 0000-8999\n", i, c, j, c);
       }
     }
   }
 }
 
-static int lines_in_table(void) {
-  int count = 0;
-  for (size_t i = 0; i < table.size; i++) count += table.text[i] == '\n';
-  return count;
-}
-
-static const char *const TANGLED = "the lines above overlap in too many ways to tell if this one ever applies";
-
 static void test_a_puzzle_of_exceptions(void) {
-  ADD("country Puzzle\n");
-  write_puzzle(12);
-  ADD("unchecked when last 0000\n");
-  expect_refused_table(lines_in_table(), TANGLED);
+  Description table = {0};
+  add(&table, "country Puzzle\n");
+  add_puzzle(&table, 12);
+  add(&table, "unchecked when last 0000\n");
+  expect_refused(LIMIT, table, lines_in(&table), TANGLED);
 }
 
 // Giving up is as quick below a large table, and a line above the puzzle is still found to be hidden.
 static void test_a_puzzle_below_a_table(void) {
   for (int is_hidden = 0; is_hidden <= 1; is_hidden++) {
-    write_banks_by_branch(99);
-    if (is_hidden) ADD("unchecked when bank 9999 and type 07\n");
-    write_puzzle(12);
-    ADD("unchecked when last 0000\n");
-    expect_refused_table(is_hidden ? 9915 : lines_in_table(), is_hidden ? HIDDEN : TANGLED);
+    Description table = banks_by_branch(99);
+    if (is_hidden) add(&table, "unchecked when bank 9999 and type 07\n");
+    add_puzzle(&table, 12);
+    add(&table, "unchecked when last 0000\n");
+    expect_refused(LIMIT, table, is_hidden ? 9915 : lines_in(&table), is_hidden ? HIDDEN : TANGLED);
   }
 }
 
 // However many lines it could give up on, it does so once, and blames the first.
 static void test_thousands_of_lines_behind_a_puzzle(void) {
-  ADD("country Puzzle\n");
-  write_puzzle(12);
-  int first = lines_in_table() + 1;
-  for (int i = 0; i < 9000; i++) ADD("unchecked when last %04d\n", i);
-  expect_refused_table(first, TANGLED);
+  Description table = {0};
+  add(&table, "country Puzzle\n");
+  add_puzzle(&table, 12);
+  int first = lines_in(&table) + 1;
+  for (int i = 0; i < 9000; i++) add(&table, "unchecked when last %04d\n", i);
+  expect_refused(LIMIT, table, first, TANGLED);
 }
 
 // The usual check is only used if some number's letters all differ, and it's too hard to tell that none do.
 static void test_a_puzzle_above_the_usual_check(void) {
-  ADD("country Puzzle\n");
-  for (int i = 0; i <= 12; i++) ADD("field f%d 1 A-L\n", i);
-  ADD("letters A-L=1\ncheck main\n over f0\n as one number\n modulus 7\n expect remainder 0\n");
+  Description table = {0};
+  add(&table, "country Puzzle\n");
+  for (int i = 0; i <= 12; i++) add(&table, "field f%d 1 A-L\n", i);
+  add(&table, "letters A-L=1\ncheck main\n over f0\n as one number\n modulus 7\n expect remainder 0\n");
   for (int i = 1; i <= 12; i++) {
     for (int j = 0; j < i; j++) {
-      for (int c = 'A'; c <= 'L'; c++) ADD("unchecked when f%d %c and f%d %c\n", i, c, j, c);
+      for (int c = 'A'; c <= 'L'; c++) add(&table, "unchecked when f%d %c and f%d %c\n", i, c, j, c);
     }
   }
-  ADD("use main\n");
-  expect_refused_table(16, "check `main` may never be used, since the exceptions overlap in too many ways");
+  add(&table, "use main\n");
+  expect_refused(LIMIT, table, 16,
+                 "check `main` may never be used, since the exceptions overlap in too many ways");
 }
 
 // Each label is all those above it with more letters after them, and a number may have any length.
 static void test_long_labels_that_begin_with_each_other(void) {
-  ADD("%s", LONGLAND);
+  Description table = {0};
+  add(&table, "%s", LONGLAND);
   for (int i = 1; i < 1500; i++) {
-    ADD("label ");
-    for (int j = 0; j < i; j++) ADD("AB");
-    ADD("\n");
+    add(&table, "label ");
+    for (int j = 0; j < i; j++) add(&table, "AB");
+    add(&table, "\n");
   }
-  acct_Country country = accepted_table();
+  acct_Country country = accepted_within(LIMIT, table);
   EXPECT(kind_of(&country, bytes_of("ABABAB 00 1 97")) == acct_Verdict_valid);
   acct_drop_Country(&country);
 }
 
+// Only the even branches have a check.
 static void test_thousands_of_exceptions(void) {
   enum { COUNT = 5000 };
-  char *description = malloc(200 + COUNT * 40), *end = description;
-  EXPECT(description);
-  end += sprintf(end, "country Branchia\nfield branch 5 digits\nfield account 4 digits\ncheck sum\n"
-                      "over account\nweights 1 from left\nmodulus 10\nexpect remainder 0\n");
-  for (int i = 0; i < COUNT; i++) end += sprintf(end, "use sum when branch %05d\n", 2 * i);
+  Description description = {0};
+  add(&description, "country Evenland\nfield branch 5 digits\nfield account 4 digits\ncheck sum\n"
+                    "over account\nweights 1 from left\nmodulus 10\nexpect remainder 0\n");
+  for (int i = 0; i < COUNT; i++) add(&description, "use sum when branch %05d\n", 2 * i);
 
-  acct_Country country = compile(description);
-  free(description);
+  acct_Country country = compile(description.text);
+  free(description.text);
   EXPECT(kind_of(&country, bytes_of("09998 1234")) == acct_Verdict_valid);
   EXPECT(kind_of(&country, bytes_of("09998 1235")) == acct_Verdict_rejected);
   EXPECT(kind_of(&country, bytes_of("09997 1234")) == acct_Verdict_unchecked);
