@@ -1,18 +1,11 @@
+import ./tests/helpers { described, outcome, refusal, slips_of }
+
 const plain = """
   country Plainland
   field country is PL
   field branch 3 digits
   field account 4-6 digits A-F
   """
-
-// Returns the verdict in a few words.
-fn outcome(description: Str, typed: [u8]) -> Text {
-  match Country.compile(description).check(typed) {
-    :valid(account) => "valid {account.grouped}"
-    :unchecked(account) => "unchecked {account.grouped}"
-    :rejected(rejection) => "{rejection.fault}"
-  }
-}
 
 test "a number comes back in its fields, with its leading zeros" {
   country = Country.compile(plain)
@@ -124,32 +117,30 @@ test "an ISBN's key may be an X" {
   expect outcome(isbn, "0-8044-2957-{each(0..10)}") == `failed_check("main")`
 }
 
-const veldoria: [u8] = embed "countries/veldoria.txt"
-
-fn in_veldoria(typed: Str) -> Text { outcome(veldoria.utf8_lossy(), typed) }
+const veldoria: Str = embed "countries/veldoria.txt"
 
 // The savings check gives this account the key 6, and the modern one gives the keys in the table.
-test in_veldoria {
-  "01 020 004217 X" => "valid 01 020 004217 X"
-  "07 099 004217 7" => "valid 07 099 004217 7"
-  "07 100 004217 6" => "valid 07 100 004217 6"
-  "07 100 004217 4" => `failed_check("savings")`
-  "07 199 004217 6" => "valid 07 199 004217 6"
-  "07 200 004217 6" => `failed_check("modern")`
-  "07 200 004217 0" => "valid 07 200 004217 0"
-  "07 250 004217 6" => "valid 07 250 004217 6"
-  "08 100 004217 6" => `failed_check("modern")`
-  "07 899 004217 8" => "valid 07 899 004217 8"
+test outcome {
+  veldoria, "01 020 004217 X" => "valid 01 020 004217 X"
+  veldoria, "07 099 004217 7" => "valid 07 099 004217 7"
+  veldoria, "07 100 004217 6" => "valid 07 100 004217 6"
+  veldoria, "07 100 004217 4" => `failed_check("savings")`
+  veldoria, "07 199 004217 6" => "valid 07 199 004217 6"
+  veldoria, "07 200 004217 6" => `failed_check("modern")`
+  veldoria, "07 200 004217 0" => "valid 07 200 004217 0"
+  veldoria, "07 250 004217 6" => "valid 07 250 004217 6"
+  veldoria, "08 100 004217 6" => `failed_check("modern")`
+  veldoria, "07 899 004217 8" => "valid 07 899 004217 8"
 }
 
 test "a branch with no known check is unchecked, even if the usual check would pass" {
-  expect in_veldoria("07 900 004217 5") == "unchecked 07 900 004217 5"
-  expect in_veldoria("07 999 004217 {each(0..10)}").starts_with("unchecked")
+  expect outcome(veldoria, "07 900 004217 5") == "unchecked 07 900 004217 5"
+  expect outcome(veldoria, "07 999 004217 {each(0..10)}").starts_with("unchecked")
 }
 
 test "an unchecked branch's numbers still have to fit the layout" {
-  expect in_veldoria("07 900 0O4217 5") == "wrong_characters([6])"
-  expect in_veldoria("07 900 4217 5") == "too_short(11)"
+  expect outcome(veldoria, "07 900 0O4217 5") == "wrong_characters([6])"
+  expect outcome(veldoria, "07 900 4217 5") == "too_short(11)"
 }
 
 test "a branch that no line covers is unchecked" {
@@ -177,9 +168,7 @@ test "a rejection points at the slip" {
   })
 }
 
-const marenia: [u8] = embed "countries/marenia.txt"
-
-fn in_marenia(typed: Str) -> Text { outcome(marenia.utf8_lossy(), typed) }
+const marenia: Str = embed "countries/marenia.txt"
 
 test "a good number is valid with the dashes and marks that pasting brings" {
   pasted = each(
@@ -187,7 +176,7 @@ test "a good number is valid with the dashes and marks that pasting brings" {
     "\u{202a}MQ39\u{2212}SEA0\u{ff0d}0001\u{200e}2345 678\u{202c}",
   )
 
-  expect in_marenia(pasted) == "valid MQ39 SEA0 0001 2345 678"
+  expect outcome(marenia, pasted) == "valid MQ39 SEA0 0001 2345 678"
 }
 
 test "a mark for text direction moves a slip's byte, but not its position" {
@@ -211,7 +200,7 @@ test "a mark for text direction moves a slip's byte, but not its position" {
 }
 
 test "the mark that shows digits in reverse order is a wrong character" {
-  expect in_marenia("MQ39 SEA0 0001\u{202e}2345 678") == "wrong_characters([12])"
+  expect outcome(marenia, "MQ39 SEA0 0001\u{202e}2345 678") == "wrong_characters([12])"
 }
 
 // Its branches may have letters, and these lines begin at line 10.
@@ -289,17 +278,6 @@ test "a lookalike is never read as the character that it looks like" {
   expect outcome(tinyland, "004278") == `failed_check("main")`
 }
 
-// Returns a rejected number's slips in a few words.
-fn slips_of(description: Str, typed: Str) -> Text {
-  :rejected(rejection) = Country.compile(description).check(typed) else panic("it wasn't rejected")
-  rejection.slips
-    .map(slip => {
-      likely = if slip.is_likely { " likely" } else { "" }
-      "{slip.kind} {slip.position}{likely}{if slip.is_unchecked { " marked" } else { "" }}"
-    })
-    .join(", ")
-}
-
 test "a wrong character is likely if its lookalike mends the number, in either direction" {
   expect slips_of(tinyland, "o04218") == "wrong 0 likely"
   expect slips_of(tinyland, "004278")
@@ -338,52 +316,56 @@ test "a branch is judged afresh once a character is put in or taken out" {
   expect slips_of(sumland, "9551") == "extra 1 likely marked, extra 3 marked"
 }
 
-fn slips_in_marenia(typed: Str) -> Text { slips_of(marenia.utf8_lossy(), typed) }
-
 test "lookalikes bring a slip to the front, and change nothing else" {
   typed = "MQ39 SEA0 0007 2345 678"
   rest = "wrong 12, missing 14, missing 15, wrong 16, missing 16, wrong 18"
-  expect in_marenia(typed) == `failed_check("whole")`
-  expect slips_in_marenia(typed) == "wrong 11 likely, missing 5, missing 6, {rest}"
+  expect outcome(marenia, typed) == `failed_check("whole")`
+  expect slips_of(marenia, typed) == "wrong 11 likely, missing 5, missing 6, {rest}"
 
-  bare = marenia.utf8_lossy().replace("\nalike", "\n# alike")
+  bare = marenia.replace("\nalike", "\n# alike")
   expect outcome(bare, typed) == `failed_check("whole")`
   expect slips_of(bare, typed) == "missing 5, missing 6, wrong 11, {rest}"
 }
 
 test "a dropped or a doubled character is found, whatever the fault" {
-  expect in_marenia("MQ39 SEA0 001 2345 678") == "too_short(19)"
-  expect slips_in_marenia("MQ39 SEA0 001 2345 678") == "missing 7 likely, missing 10, missing 12"
-  expect in_marenia("MMQ39 SEA0 0001 2345 678") == "wrong_characters([1, 2, 4])"
-  expect slips_in_marenia("MMQ39 SEA0 0001 2345 678") == "extra 0 likely"
+  expect outcome(marenia, "MQ39 SEA0 001 2345 678") == "too_short(19)"
+  expect slips_of(marenia, "MQ39 SEA0 001 2345 678") == "missing 7 likely, missing 10, missing 12"
+  expect outcome(marenia, "MMQ39 SEA0 0001 2345 678") == "wrong_characters([1, 2, 4])"
+  expect slips_of(marenia, "MMQ39 SEA0 0001 2345 678") == "extra 0 likely"
 }
 
 test "at one position, a wrong character comes before a missing one" {
-  expect slips_in_marenia("MQ39 SEA0 0001 2354 678")
+  expect slips_of(marenia, "MQ39 SEA0 0001 2354 678")
     == "swapped 14 likely, missing 5, wrong 6, missing 6, wrong 9, missing 10, wrong 11, wrong 13, missing 19"
 }
 
-// Returns the fault and the slips, where an account has this length.
-fn in_tinyland(length: Str, typed: Str) -> (Text, Text) {
-  description = tinyland.replace("6 digits", "{length} digits")
-  (outcome(description, typed), slips_of(description, typed))
+test "a number of the wrong length has the slips that would mend its length" {
+  expect outcome(tinyland, "04218") == "too_short(6)"
+  expect slips_of(tinyland, "04218") == "missing 0 likely, missing 2 likely, missing 4, missing 5"
+  expect outcome(tinyland, each("0004218", "00421?8")) == "too_long(6)"
+  expect slips_of(tinyland, "0004218") == "extra 0 likely"
+  expect slips_of(tinyland, "00421?8") == "extra 5"
 }
 
-test in_tinyland {
-  "6", "04218"   => ("too_short(6)", "missing 0 likely, missing 2 likely, missing 4, missing 5")
-  "6", "0004218" => ("too_long(6)", "extra 0 likely")
-  "6", "00421?8" => ("too_long(6)", "extra 5")
-  "6", "0042"    => ("too_short(6)", "")
-  "6", "OO4218"  => ("wrong_characters([0, 1])", "")
+test "a number with two slips has a fault, but no slips" {
+  (typed, fault) = each(("0042", "too_short(6)"), ("OO4218", "wrong_characters([0, 1])"))
+  expect outcome(tinyland, typed) == fault
+  expect slips_of(tinyland, typed) == ""
 }
 
 test "missing and extra characters are sought in up to 100 typed ones, not counting spacing" {
   zero = each("0", "0 ")
-  expect in_tinyland("99", zero.repeat(100)) == ("too_long(99)", "extra 0 likely")
-  expect in_tinyland("101", zero.repeat(100)) == ("too_short(101)", "missing 0 likely")
-  expect in_tinyland("100", zero.repeat(101)) == ("too_long(100)", "")
-  expect in_tinyland("102", zero.repeat(101)) == ("too_short(102)", "")
-  expect in_tinyland("101", "O" + zero.repeat(100)) == ("wrong_characters([0])", "wrong 0 likely")
+  (length, typed, fault, found) = each(
+    (99, zero.repeat(100), "too_long(99)", "extra 0 likely"),
+    (101, zero.repeat(100), "too_short(101)", "missing 0 likely"),
+    (100, zero.repeat(101), "too_long(100)", ""),
+    (102, zero.repeat(101), "too_short(102)", ""),
+    (101, "O" + zero.repeat(100), "wrong_characters([0])", "wrong 0 likely"),
+  )
+
+  description = tinyland.replace("6 digits", "{length} digits")
+  expect outcome(description, typed) == fault
+  expect slips_of(description, typed) == found
 }
 
 test "a run's own character doesn't count inside the run, even to make a slip likely" {
@@ -423,44 +405,44 @@ test "a number with a label in front comes back without it" {
 
 test "spacing doesn't count in a label, or around it" {
   label = each("IBAN", "I.B.A.N. : ", "\u{feff} IBAN\u{a0}:")
-  expect in_marenia("{label}MQ39SEA000012345678") == "valid MQ39 SEA0 0001 2345 678"
-  expect in_veldoria("ACCOUNTNO123450012348") == "valid 12 345 001234 8"
+  expect outcome(marenia, "{label}MQ39SEA000012345678") == "valid MQ39 SEA0 0001 2345 678"
+  expect outcome(veldoria, "ACCOUNTNO123450012348") == "valid 12 345 001234 8"
 }
 
 test "positions take in the label and its colon, and lengths don't" {
-  expect in_marenia("IBAN: MQ39 SEA0 0001 2354 678") == `failed_check("whole")`
-  expect slips_in_marenia("IBAN: MQ39 SEA0 0001 2354 678")
+  expect outcome(marenia, "IBAN: MQ39 SEA0 0001 2354 678") == `failed_check("whole")`
+  expect slips_of(marenia, "IBAN: MQ39 SEA0 0001 2354 678")
     == "swapped 19 likely, missing 10, wrong 11, missing 11, wrong 14, missing 15, wrong 16, wrong 18, missing 24"
-  expect in_marenia("IBAN MQ39 SEA0 001 2345 678") == "too_short(19)"
-  expect slips_in_marenia("IBAN MQ39 SEA0 001 2345 678")
+  expect outcome(marenia, "IBAN MQ39 SEA0 001 2345 678") == "too_short(19)"
+  expect slips_of(marenia, "IBAN MQ39 SEA0 001 2345 678")
     == "missing 11 likely, missing 14, missing 16"
-  expect in_marenia("IBAN:") == "too_short(19)"
-  expect slips_in_marenia("IBAN:") == ""
+  expect outcome(marenia, "IBAN:") == "too_short(19)"
+  expect slips_of(marenia, "IBAN:") == ""
   expect offsets("IBAN: MQ") == [0, 1, 2, 3, 4, 6, 7]
 }
 
 test "a country takes the longest of its own labels" {
   label = each("Account", "Account no.", "Kto.:")
-  expect in_veldoria("{label} 12-345-001234-8") == "valid 12 345 001234 8"
-  expect in_veldoria("KTO 12-900-001234-5") == "unchecked 12 900 001234 5"
-  expect in_veldoria("Kto 12-345-O01234-8") == "wrong_characters([8])"
-  expect slips_of(veldoria.utf8_lossy(), "Kto 12-345-O01234-8") == "wrong 8 likely"
-  expect in_veldoria("IBAN 12-345-001234-8") == "too_long(14)"
-  expect slips_of(veldoria.utf8_lossy(), "IBAN 12-345-001234-8") == ""
+  expect outcome(veldoria, "{label} 12-345-001234-8") == "valid 12 345 001234 8"
+  expect outcome(veldoria, "KTO 12-900-001234-5") == "unchecked 12 900 001234 5"
+  expect outcome(veldoria, "Kto 12-345-O01234-8") == "wrong_characters([8])"
+  expect slips_of(veldoria, "Kto 12-345-O01234-8") == "wrong 8 likely"
+  expect outcome(veldoria, "IBAN 12-345-001234-8") == "too_long(14)"
+  expect slips_of(veldoria, "IBAN 12-345-001234-8") == ""
 }
 
-// Returns the fault and the slips of a valid Marenian number that has this in front.
-fn behind(front: Str) -> (Text, Text) {
+test "a misspelt label, a second label or a stray colon is part of the number" {
+  (front, fault, found) = each(
+    ("IBAM", "wrong_characters([0, 1, 2, 3, 6])", ""),
+    ("IBAN IBAN", "wrong_characters([4, 5, 6, 7, 10])", ""),
+    ("IBAN::", "wrong_characters([5, 6, 7, 9])", "extra 5"),
+    ("IBAN\u{ff1a}", "wrong_characters([4, 5, 6, 8])", "extra 4"),
+    (":", "wrong_characters([0, 1, 2, 4])", "extra 0"),
+  )
+
   typed = "{front} MQ39 SEA0 0001 2345 678"
-  (in_marenia(typed), slips_in_marenia(typed))
-}
-
-test behind {
-  "IBAM"         => ("wrong_characters([0, 1, 2, 3, 6])", "")
-  "IBAN IBAN"    => ("wrong_characters([4, 5, 6, 7, 10])", "")
-  "IBAN::"       => ("wrong_characters([5, 6, 7, 9])", "extra 5")
-  "IBAN\u{ff1a}" => ("wrong_characters([4, 5, 6, 8])", "extra 4")
-  ":"            => ("wrong_characters([0, 1, 2, 4])", "extra 0")
+  expect outcome(marenia, typed) == fault
+  expect slips_of(marenia, typed) == found
 }
 
 test "a label doesn't count toward the 100 characters" {
@@ -469,93 +451,74 @@ test "a label doesn't count toward the 100 characters" {
   expect slips_of(longland.replace("99", "100"), "ACCT {"0".repeat(101)}") == ""
 }
 
-// Compiles these lines, which semicolons separate, as those from 2 on. Returns the line of the
-// label that's refused.
-fn clashing_line(lines: Str) -> Int? {
-  _ = Country.compile("country Labeland\n{lines.replace("; ", "\n")}") catch refusal {
-    expect refusal.message.contains("a number could be taken for")
-    return refusal.line
-  }
-
-  none
-}
+const clash = "a number could be taken for this label"
 
 test "a label is refused if one slip in a number would spell it" {
-  expect clashing_line("field bank 2 digits letters; field account 3-6 digits; label KTO") == 4
+  expect refusal("field bank 2 digits letters; field account 3-6 digits; label KTO") == "4: {clash}"
 }
 
 const norway = "field country is NO; field account 13 digits"
 
 test "a label is refused if it would take the start of a number that's behind a shorter one" {
-  expect clashing_line("field account 6-12 digits letters; label ACCOUNT; label ACCOUNT NO") == 3
-  expect clashing_line("{norway}; label IBAN; label IBAN NO") == 5
-  expect clashing_line("{norway}; label IBAN NO; label IBAN") == 4
+  expect refusal("field account 6-12 digits letters; label ACCOUNT; label ACCOUNT NO")
+    == "3: {clash}"
+  expect refusal("{norway}; label IBAN; label IBAN NO") == "5: {clash}"
+  expect refusal("{norway}; label IBAN NO; label IBAN") == "4: {clash}"
 }
 
 test "a label is refused if it could come back as part of the number" {
-  expect clashing_line("field account 6-12 digits letters; label KTO") == 3
-  expect clashing_line("field bank 2 digits letters; field account 2-6 digits letters; label KTO")
-    == 4
-  expect clashing_line("field country is PL; field branch 3 digits; label PL") == 4
-  expect clashing_line("field account 6 digits; label N") == 3
+  expect refusal("field account 6-12 digits letters; label KTO") == "3: {clash}"
+  expect refusal("field bank 2 digits letters; field account 2-6 digits letters; label KTO")
+    == "4: {clash}"
+  expect refusal("field country is PL; field branch 3 digits; label PL") == "4: {clash}"
+  expect refusal("field account 6 digits; label N") == "3: {clash}"
 }
 
-fn with_prefix_xyz(label: Str) -> Int? {
-  clashing_line("field prefix is XYZ; field account 6 digits; label {label}")
-}
+const prefix_xyz = "field prefix is XYZ; field account 6 digits"
 
-test with_prefix_xyz {
-  "XY"    => some(4)
-  "XAZ"   => some(4)
-  "YXZ"   => some(4)
-  "YZ"    => some(4)
-  "AXYZ"  => some(4)
-  "XYZA"  => some(4)
-  "A"     => some(4)
-  "AB"    => none
-  "ZYX"   => none
-  "XYZAB" => none
+test "a label is refused if it's within one slip of how a number begins, and only then" {
+  near = each("XY", "XAZ", "YXZ", "YZ", "AXYZ", "XYZA", "A")
+  expect refusal("{prefix_xyz}; label {near}") == "4: {clash}"
+  expect refusal("{prefix_xyz}; label {each("AB", "ZYX", "XYZAB")}") == "accepted"
 }
 
 test "a label that's two slips from a number is taken only where it's typed" {
-  description = "country A\nfield prefix is XYZ\nfield account 6 digits\nlabel XYZAB"
+  description = described("{prefix_xyz}; label XYZAB")
   expect outcome(description, each("XYZAB XYZ123456", "XYZ123456")) == "unchecked XYZ 123456"
 }
 
 test "a label may be another with more letters, if those don't clash, and may be given twice" {
-  lines = "country Norway; {norway}; label IBAN; label IBAN NUMBER; label IBAN"
+  description = described("{norway}; label IBAN; label IBAN NUMBER; label IBAN")
   typed = "{each("IBAN", "IBAN number")} NO93 8601 1117 947"
-  expect outcome(lines.replace("; ", "\n"), typed) == "unchecked NO 9386011117947"
+  expect outcome(description, typed) == "unchecked NO 9386011117947"
 }
 
 test "a label is compared with every shorter one, and not just the next" {
-  expect clashing_line("field a is NOXY; label IBAN; label IBAN NOXY") == 4
-  expect clashing_line("field a is NOXY; label IBAN NOXY; label IBAN NO; label IBAN") == 3
-  expect clashing_line("field a is NOXY; label IBAN NOXY; label IBAN NO") is none
+  expect refusal("field a is NOXY; label IBAN; label IBAN NOXY") == "4: {clash}"
+  expect refusal("field a is NOXY; label IBAN NOXY; label IBAN NO; label IBAN") == "3: {clash}"
+  expect refusal("field a is NOXY; label IBAN NOXY; label IBAN NO") == "accepted"
 }
 
 test "a label is compared with the fields below it, at each of their lengths" {
   fields = "field bank 1-2 letters; field account 4 digits"
-  expect clashing_line("label KTO; {fields}") == 2
-  expect outcome("country A; label IBAN; {fields}".replace("; ", "\n"), "IBAN AB1234")
-    == "unchecked AB 1234"
+  expect refusal("label KTO; {fields}") == "2: {clash}"
+  expect outcome(described("label IBAN; {fields}"), "IBAN AB1234") == "unchecked AB 1234"
 
-  expect clashing_line("label AAAAAAZZ; field a 1+ A; field b is ZZ") == 2
-  expect clashing_line("label AAAAAAZZ; field a 1-3 A; field b is ZZ") is none
-  expect clashing_line("label KTO; field a {Size.largest()} letters") == 2
+  expect refusal("label AAAAAAZZ; field a 1+ A; field b is ZZ") == "2: {clash}"
+  expect refusal("label AAAAAAZZ; field a 1-3 A; field b is ZZ") == "accepted"
+  expect refusal("label KTO; field a {Size.largest()} letters") == "2: {clash}"
 }
 
 test "checks and exceptions have no say in whether a label clashes" {
   lines = mixland(each("", "unchecked when branch K00-KZZ")).replace("country Mixland\n", "")
-  expect clashing_line("label KTO; {lines}") == 2
-  expect clashing_line("label N; field account 200 digits") == 2
+  expect refusal("label KTO; {lines}") == "2: {clash}"
+  expect refusal("label N; field account 200 digits") == "2: {clash}"
 }
 
 test "Veldoria may have one more label, unless that's another with a single letter after it" {
-  description = veldoria.utf8_lossy()
-  expect Country.compile("{description}label KTO NR") succeeds
-  expect Country.compile("{description}label KTO N") fails refusal
-    and refusal.line == description.lines().size + 1
+  expect Country.compile("{veldoria}label KTO NR") succeeds
+  expect Country.compile("{veldoria}label KTO N") fails bad
+    and bad.line == veldoria.lines().size + 1
 }
 
 test "any other fault is reported before a label that clashes" {
@@ -571,17 +534,17 @@ test "any other fault is reported before a label that clashes" {
 test "a word after a number is read as part of a field that takes letters and varies in length" {
   expect Country.compile(marenia).check("IBAN: MQ93 SEA0 0001 2345 773 EUR") is :valid(account)
     and account.fields[3] == Field { name: "account", value: "000012345773EUR" }
-  expect in_marenia("MQ39 SEA0 0001 2345 678 EUR") == `failed_check("whole")`
+  expect outcome(marenia, "MQ39 SEA0 0001 2345 678 EUR") == `failed_check("whole")`
 }
 
 test "a slash that's typed for a 1 is dropped, and the shorter number may be valid" {
-  expect in_veldoria("12-345-002001-4") == "valid 12 345 002001 4"
-  expect in_veldoria("12-345-00200/-4") == "valid 12 345 00200 4"
+  expect outcome(veldoria, "12-345-002001-4") == "valid 12 345 002001 4"
+  expect outcome(veldoria, "12-345-00200/-4") == "valid 12 345 00200 4"
 }
 
 test "a label behind the number is no label" {
-  expect in_veldoria("12-345-001234-8 KTO") == "too_long(14)"
-  expect slips_of(veldoria.utf8_lossy(), "12-345-001234-8 KTO") == ""
+  expect outcome(veldoria, "12-345-001234-8 KTO") == "too_long(14)"
+  expect slips_of(veldoria, "12-345-001234-8 KTO") == ""
 }
 
 test "a key of one character may be any that has the right value" {

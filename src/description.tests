@@ -1,8 +1,4 @@
-// Compiles `text` as the lines from 2 on, and returns why it was refused.
-fn refusal(text: Str) -> Text {
-  _ = compile("country Veldoria\n{text}") catch e { return "{e.line}: {e.message}" }
-  "accepted"
-}
+import ../tests/helpers { refusal }
 
 test "comments, blank lines and a byte order mark are skipped" {
   scheme = compile("\u{feff}country New  Veldoria # ours\r\n\r\n  field a 2 digits\r\n")
@@ -117,10 +113,9 @@ test "a faulty label is refused" {
   expect refusal("label ACCOUNT {word} X") == "2: `{word}` may only have the capital letters A to Z"
 }
 
-// The same for a check whose lines are separated by semicolons, and begin at line 6.
+// Returns the refusal of a check that has these lines, which begin at line 6.
 fn check_refusal(text: Str) -> Text {
-  fields = "field a 4 digits\nfield b 1 digits X\nfield c 2 digits"
-  refusal("{fields}\ncheck main\n{text.replace("; ", "\n")}\nuse main")
+  refusal("field a 4 digits; field b 1 digits X; field c 2 digits; check main; {text}; use main")
 }
 
 test "a check needs each of its lines, once" {

@@ -375,10 +375,13 @@ test "a description is refused at the first label that clashes, and only then" (
   var rng = random.new(seed)
   for _ in 0..20 {
     land = draw_lettered(edit rng)
-
-    // The labels come straight after the `country` line.
-    expect refused_line(land.description().lines().map(line => copy line))
-      == land.refused_label().map(index => index + 2)
+    description = land.description()
+    if land.refused_label() is some(index) {
+      // The labels come straight after the `country` line.
+      expect Country.compile(description) fails refusal and refusal.line == index + 2
+    } else {
+      expect Country.compile(description) succeeds
+    }
   }
 }
 
@@ -510,7 +513,9 @@ test "in a crowded country, an exception is accepted just if it decides some num
   crowd(edit rng, List.filled_by(1 + rng.below(4), _ => pick(edit rng, small_columns)))
 }
 
-test "so it is where ranges have digits in some places and letters in others" (seed: u32) {
+test "an exception that mixes digits and letters is accepted just if it decides some number" (
+  seed: u32,
+) {
   var rng = random.new(seed)
   crowd(edit rng, List.filled_by(1 + rng.below(2), _ => pick(edit rng, mixed_columns)))
 }
@@ -538,12 +543,6 @@ fn crowd(edit rng: Rng, columns: List<Column>) {
   }
 }
 
-// Returns the line for which a description is refused, or none if it compiles.
-fn refused_line(lines: [Text]) -> Int? {
-  _ = Country.compile(lines.join("\n")) catch refusal { return refusal.line }
-  none
-}
-
 test "a stray word is refused with its line, counting blank lines and comments" (seed: u32) {
   var rng = random.new(seed), lines = List<Text>()
   for line in draw_trial(edit rng).land.description().lines() {
@@ -551,14 +550,14 @@ test "a stray word is refused with its line, counting blank lines and comments" 
     if rng.below(3) == 0 { lines.push(pick(edit rng, ["", " \t\r", "# use nothing"])) }
   }
 
-  expect refused_line(lines) is none
+  expect Country.compile(lines.join("\n")) succeeds
   for at, line in lines {
     // Any word may be part of a name.
     if line.is_blank() or line.starts_with("#") or line.starts_with("country") { continue }
     var words: List<Text> = line.words().map(word => copy word), faulty = copy lines
     words.insert(rng.below(words.size + 1), "?")
     faulty[at] = words.join(" ")
-    expect refused_line(faulty) == at + 1
+    expect Country.compile(faulty.join("\n")) fails refusal and refusal.line == at + 1
   }
 }
 
