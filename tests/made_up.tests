@@ -1,16 +1,15 @@
-// Makes up countries and numbers, and compares the library with the model on them.
+// Makes up countries and numbers, on which the tests compare the library with the model.
 
 import random { Rng }
-import ../acct { Country, Verdict }
 import ./model { Column, Condition, Key, Land, Rule, Run, Sum, every_character, spacing }
 
 const largest = 999_999_999_999_999_999
 
 // A country, and the fields of a number that its checks were chosen to suit. With a large modulus,
 // no number would pass by chance.
-data Trial { land: Land, sample: List<Text> }
+pub data Trial { land: Land, sample: List<Text> }
 
-fn pick<T: Copy>(edit rng: Rng, choices: [T]) -> T { copy choices[rng.below(choices.size)] }
+pub fn pick<T: Copy>(edit rng: Rng, choices: [T]) -> T { copy choices[rng.below(choices.size)] }
 
 fn draw_text(edit rng: Rng, alphabet: Str, size: Int) -> Text {
   var text = ""
@@ -75,7 +74,7 @@ fn draw_columns(edit rng: Rng) -> List<Column> {
   List.filled_by(count, field => draw_column(edit rng, if field == varying { stretch } else { 0 }))
 }
 
-fn draw_trial(edit rng: Rng) -> Trial {
+pub fn draw_trial(edit rng: Rng) -> Trial {
   var land = Land {
     columns: draw_columns(edit rng),
     groups: List.filled_by(rng.below(4), _ => 1 + rng.below(5)),
@@ -111,7 +110,7 @@ fn draw_trial(edit rng: Rng) -> Trial {
 
 // Returns an exception on a few fields, which may be keys. It keeps to those that are short
 // enough for the model to list their values.
-fn draw_rule(edit rng: Rng, land: Land, sample: [Text], most_fields: Int = 2) -> Rule? {
+pub fn draw_rule(edit rng: Rng, land: Land, sample: [Text], most_fields: Int = 2) -> Rule? {
   var fields = List.filled_by(land.columns.size, field => Int(field))
   fields.retain(field => land.columns[field].stretch == 0 and has_few_values(land.columns[field]))
   if fields.is_empty() { return none }
@@ -198,7 +197,7 @@ fn draw_key(edit rng: Rng, land: Land, field: Int, modulus: Int) -> Key {
   Key { field, top, changes }
 }
 
-fn draw_fields(edit rng: Rng, land: Land) -> List<Text> {
+pub fn draw_fields(edit rng: Rng, land: Land) -> List<Text> {
   land.columns.map(column => {
     size = column.size + rng.below((column.stretch else 12) + 1)
     List.filled_by(size, at => draw_text(edit rng, column.choices(at), 1)).join("")
@@ -214,7 +213,7 @@ fn fill_keys(edit rng: Rng, land: Land, edit fields: List<Text>) {
 }
 
 // Starts from a well-formed number, which is often a valid one, and makes up to two slips in it.
-fn Trial.draw_number(self, edit rng: Rng) -> Text {
+pub fn Trial.draw_number(self, edit rng: Rng) -> Text {
   var fields = if rng.below(2) == 0 { @sample } else { draw_fields(edit rng, @land) }
   if rng.below(4) > 0 { fill_keys(edit rng, @land, edit fields) }
 
@@ -224,7 +223,7 @@ fn Trial.draw_number(self, edit rng: Rng) -> Text {
 }
 
 // Replaces a character, swaps two, or adds, doubles or drops one.
-fn with_slip(edit rng: Rng, number: Str) -> Text {
+pub fn with_slip(edit rng: Rng, number: Str) -> Text {
   if number.is_empty() { return "" }
   at = rng.below(number.size)
   (before, here, after) = (number[..at], number[at..at + 1], number[at + 1..])
@@ -238,34 +237,11 @@ fn with_slip(edit rng: Rng, number: Str) -> Text {
   }
 }
 
-fn with_spacing(edit rng: Rng, number: Str) -> Text {
+pub fn with_spacing(edit rng: Rng, number: Str) -> Text {
   var typed = ""
   for c in number.chars { typed += "{draw_text(edit rng, spacing, rng.below(3))}{c}" }
 
   typed
-}
-
-test "a number may have any spacing in it, and no other character that isn't its own" {
-  country = Country.compile("country Pairs\nfield pair 2 digits")
-  var ignored = List<Char>()
-  for code in 0..=0x10_ffff {
-    c = Char.of(u32(code)) else continue
-    if country.check("4{c}2") is :unchecked(_) { ignored.push(c) }
-  }
-
-  expect ignored == spacing.char_list().sorted()
-}
-
-test "the whole verdict agrees with the model, however the number is spaced" (seed: u32) {
-  var rng = random.new(seed)
-  trial = draw_trial(edit rng)
-  country = Country.compile(trial.land.description())
-  for _ in 0..12 {
-    number = trial.draw_number(edit rng)
-    expected = trial.land.verdict(number)
-    expect country.check(number) == expected
-    expect country.check(with_spacing(edit rng, number)) == expected
-  }
 }
 
 // A label often begins with another, or with the letters that one of the numbers begins with.
@@ -287,7 +263,7 @@ fn draw_labels(edit rng: Rng, numbers: [Text]) -> List<Text> {
 
 // Returns a country with those labels that it may have. Its texts may have a label or two, even one
 // that it may not have, a colon or two, or a slip in any of those.
-fn draw_labeled(edit rng: Rng) -> (Land, List<Text>) {
+pub fn draw_labeled(edit rng: Rng) -> (Land, List<Text>) {
   trial = draw_trial(edit rng)
   numbers = List.filled_by(6, _ => trial.draw_number(edit rng))
   labels = draw_labels(edit rng, numbers)
@@ -308,33 +284,6 @@ fn draw_labeled(edit rng: Rng) -> (Land, List<Text>) {
   (land, texts)
 }
 
-test "the whole verdict agrees with the model where a country has labels" (seed: u32) {
-  var rng = random.new(seed)
-  (land, texts) = draw_labeled(edit rng)
-  country = Country.compile(land.description())
-  for typed in texts {
-    expected = land.verdict(typed)
-    expect country.check(typed) == expected
-    expect country.check(with_spacing(edit rng, typed.lower_ascii())) == expected
-  }
-}
-
-test "labels never change a number that passed, or hide a slip that led to one" (seed: u32) {
-  var rng = random.new(seed)
-  (land, texts) = draw_labeled(edit rng)
-  country = Country.compile(land.description())
-  bare = Country.compile(Land { ..land, labels: [] }.description())
-  for typed in texts.filter(text => not text.has(':')) {
-    (before, now) = (bare.check(typed), country.check(typed))
-    if before is not :rejected(_) { expect now == before }
-    if before is :rejected(rejection)
-        and now is :rejected(_)
-        and rejection.slips.any(slip => not slip.is_unchecked) {
-      expect now == before
-    }
-  }
-}
-
 // With so few letters, a label often comes within a slip or two of how a number begins.
 const lettered_columns: List<Column> = [
   Column { size: 1, stretch: 0, characters: "AB", words: "A-B" },
@@ -345,7 +294,7 @@ const lettered_columns: List<Column> = [
   Column { size: 3, stretch: 0, characters: "ZAN", words: none },
 ]
 
-fn draw_lettered(edit rng: Rng) -> Land {
+pub fn draw_lettered(edit rng: Rng) -> Land {
   var columns = List.filled_by(1 + rng.below(4), _ => pick(edit rng, lettered_columns))
   if edit columns.get(rng.below(4)) is some(column) and column.words is not none {
     column.stretch = if rng.below(3) == 0 { none } else { 1 + rng.below(3) }
@@ -369,273 +318,4 @@ fn draw_lettered(edit rng: Rng) -> Land {
 
   rng.shuffle(edit land.labels)
   land
-}
-
-test "a description is refused at the first label that clashes, and only then" (seed: u32) {
-  var rng = random.new(seed)
-  for _ in 0..20 {
-    land = draw_lettered(edit rng)
-    description = land.description()
-    if land.refused_label() is some(index) {
-      // The labels come straight after the `country` line.
-      expect Country.compile(description) fails refusal and refusal.line == index + 2
-    } else {
-      expect Country.compile(description) succeeds
-    }
-  }
-}
-
-test "a number with a slip keeps its start, and a label in front of it is lost" (seed: u32) {
-  var rng = random.new(seed)
-  for _ in 0..20 {
-    land = draw_lettered(edit rng)
-    country = Country.compile(land.description()) catch _ { continue }
-    bare = Country.compile(Land { ..land, labels: [] }.description())
-    for _ in 0..5 {
-      typed = with_slip(edit rng, draw_fields(edit rng, land).join(""))
-      expect country.check(typed) == bare.check(typed)
-      for label in land.labels {
-        if bare.check(typed) is :rejected(_) {
-          expect country.check("{label} {typed}") is :rejected(_)
-        } else {
-          expect country.check("{label} {typed}") == bare.check(typed)
-        }
-      }
-    }
-  }
-}
-
-test "the made-up labels are accepted, refused for themselves, and refused for their ends" {
-  var rng = random.new(1), kinds = Map<Text, Int>()
-  for _ in 0..1000 {
-    land = draw_lettered(edit rng)
-    kinds.increment(match land.refused_label() {
-      none => "accepted"
-      some(at) if Land { ..land, labels: [land.labels[at]] }.refused_label() is none => "end"
-      some(_) => "itself"
-    })
-  }
-
-  expect kinds.size == 3 and kinds.all((_, count) => count >= 50)
-}
-
-test "the made-up texts have labels, with each verdict" {
-  var rng = random.new(1), kinds = Map<Text, Int>()
-  for _ in 0..200 {
-    (land, texts) = draw_labeled(edit rng)
-    for typed in texts {
-      if not land.label_of(typed).is_empty() { kinds.increment("{land.verdict(typed)}".cut('(').0) }
-    }
-  }
-
-  expect kinds.size == 3 and kinds.all((_, count) => count >= 3)
-}
-
-test "without its `alike` lines, a country gives the same verdicts, slips and marks" (seed: u32) {
-  var rng = random.new(seed)
-  trial = draw_trial(edit rng)
-  country = Country.compile(trial.land.description())
-  bare = Country.compile(Land { ..trial.land, alike: [] }.description())
-  for _ in 0..6 {
-    number = trial.draw_number(edit rng)
-    expect unranked(country.check(number)) == unranked(bare.check(number))
-  }
-}
-
-// Leaves out which slips are likely, and their order.
-fn unranked(take verdict: Verdict) -> Verdict {
-  if edit verdict is :rejected(rejection) {
-    for edit slip in rejection.slips { slip.is_likely = false }
-    rejection.slips.sort_by(slip => (slip.position, Int(slip.kind)))
-  }
-
-  verdict
-}
-
-// The comparisons above would show little if nearly every number were rejected for its layout.
-test "the made-up numbers get every kind of verdict" {
-  var rng = random.new(1), kinds = Map<Text, Int>()
-  for _ in 0..1000 {
-    trial = draw_trial(edit rng)
-    match trial.land.verdict(trial.draw_number(edit rng)) {
-      :valid(_) => kinds.increment("valid")
-      :unchecked(_) => kinds.increment("unchecked")
-      :rejected(rejection) => {
-        kinds.increment("{rejection.fault}".cut('(').0)
-        for slip in rejection.slips {
-          kinds.increment("{slip.kind} {slip.is_unchecked} {slip.is_likely}")
-        }
-      }
-    }
-  }
-
-  // Two ways to pass, four faults, and four kinds of slip that each may be marked. All but a
-  // swap may be likely or not.
-  expect kinds.size == 20 and kinds.all((_, count) => count >= 3)
-}
-
-test "one more exception is refused just when it or a check would never apply" (seed: u32) {
-  var rng = random.new(seed)
-  trial = draw_trial(edit rng)
-  description = trial.land.description()
-  for _ in 0..5 {
-    rule = draw_rule(edit rng, trial.land, trial.sample) else return
-    longer = "{description}\n{rule.description()}"
-    if not trial.land.reaches(rule) {
-      expect Country.compile(longer) fails refusal and refusal.line == longer.lines().size
-    } else if Land { ..trial.land, rules: trial.land.rules + [rule] }.idle_sum() is some(index) {
-      expect Country.compile(longer) fails refusal
-        and longer.lines()[refusal.line - 1] == "check c{index}"
-    } else {
-      expect Country.compile(longer) succeeds
-    }
-  }
-}
-
-// With so few values, exceptions soon crowd each other out, on several fields at once.
-const small_columns: List<Column> = [
-  Column { size: 1, stretch: 0, characters: "0123", words: "0-3" },
-  Column { size: 1, stretch: 0, characters: "1ABZ", words: "Z 1 A-B" },
-  Column { size: 2, stretch: 0, characters: "19A", words: "A 9 1" },
-  Column { size: 2, stretch: 0, characters: "Z0", words: none },
-]
-
-// With more places, ranges that overlap as text often differ in where they take letters.
-const mixed_columns: List<Column> = [
-  Column { size: 2, stretch: 0, characters: "09AZ", words: "0 9 A Z" },
-  Column { size: 3, stretch: 0, characters: "19A", words: "1 9 A" },
-  Column { size: 3, stretch: 0, characters: "09AZ", words: "0 9 A Z" },
-  Column { size: 5, stretch: 0, characters: "0A", words: "0 A" },
-]
-
-test "in a crowded country, an exception is accepted just if it decides some number" (seed: u32) {
-  var rng = random.new(seed)
-  crowd(edit rng, List.filled_by(1 + rng.below(4), _ => pick(edit rng, small_columns)))
-}
-
-test "an exception that mixes digits and letters is accepted just if it decides some number" (
-  seed: u32,
-) {
-  var rng = random.new(seed)
-  crowd(edit rng, List.filled_by(1 + rng.below(2), _ => pick(edit rng, mixed_columns)))
-}
-
-// Adds exceptions one by one, and expects a refusal of just those that have no number left.
-fn crowd(edit rng: Rng, columns: List<Column>) {
-  var land = Land { columns, groups: [], letters: [], alike: [], sums: [], rules: [], usual: [] }
-
-  // The fields of each number that no exception has taken yet.
-  var left: List<List<Text>> = [[]]
-  for column in columns {
-    left = left.flat_map(fields => column.values().map(value => fields + [value]))
-  }
-
-  for _ in 0..20 {
-    rule = draw_rule(edit rng, land, draw_fields(edit rng, land), most_fields: 4) else return
-    longer = "{land.description()}\n{rule.description()}"
-    if left.any(fields => rule.is_met(fields)) {
-      expect Country.compile(longer) succeeds
-      left.retain(fields => not rule.is_met(fields))
-      land.rules.push(rule)
-    } else {
-      expect Country.compile(longer) fails refusal and refusal.line == longer.lines().size
-    }
-  }
-}
-
-test "a stray word is refused with its line, counting blank lines and comments" (seed: u32) {
-  var rng = random.new(seed), lines = List<Text>()
-  for line in draw_trial(edit rng).land.description().lines() {
-    lines.push(line)
-    if rng.below(3) == 0 { lines.push(pick(edit rng, ["", " \t\r", "# use nothing"])) }
-  }
-
-  expect Country.compile(lines.join("\n")) succeeds
-  for at, line in lines {
-    // Any word may be part of a name.
-    if line.is_blank() or line.starts_with("#") or line.starts_with("country") { continue }
-    var words: List<Text> = line.words().map(word => copy word), faulty = copy lines
-    words.insert(rng.below(words.size + 1), "?")
-    faulty[at] = words.join(" ")
-    expect Country.compile(faulty.join("\n")) fails refusal and refusal.line == at + 1
-  }
-}
-
-// These are all of Unicode's line breaks, any of which an editor may show as one.
-const line_breaks: List<Text> = [
-  "\n",
-  "\r\n",
-  "\r",
-  "\u{b}",
-  "\u{c}",
-  "\u{85}",
-  "\u{2028}",
-  "\u{2029}",
-]
-
-test "however a line ends, the next one is read or the description is refused there" (seed: u32) {
-  var rng = random.new(seed)
-  description = draw_trial(edit rng).land.description()
-  lines = description.lines().map(line => line + pick(edit rng, ["", " ", " # a note"]))
-  for line_break in line_breaks {
-    count = 1 + rng.below(lines.size - 1)
-    mixed = lines[..count].join("\n") + line_break + lines[count..].join("\n")
-    if line_break.ends_with("\n") {
-      expect Country.compile(mixed) == Country.compile(description)
-    } else {
-      expect Country.compile(mixed) fails refusal and refusal.line == count
-    }
-  }
-}
-
-test "a check that's never used, or lacks a line that its key needs, is refused" (seed: u32) {
-  var rng = random.new(seed)
-  land = draw_trial(edit rng).land
-  lines: List<Text> = land.description().lines().map(line => copy line)
-  for index, sum in land.sums {
-    check_line = 1 + (lines.find("check c{index}") else panic("each check has a line"))
-    var unused = copy land
-    unused.usual.retain(other => other != index)
-    for edit rule in unused.rules { rule.sums.retain(other => other != index) }
-    expect Country.compile(unused.description()) fails refusal and refusal.line == check_line
-
-    :key(key) = sum.answer else continue
-    for plain, _ in key.changes {
-      var lacking = copy land
-      if edit lacking.sums[index].answer is :key(fewer) { _ = fewer.changes.swap_remove(plain) }
-      if land.spellings(key.field, plain).is_empty() {
-        expect Country.compile(lacking.description()) fails refusal and refusal.line == check_line
-      } else {
-        expect Country.compile(lacking.description()) succeeds
-      }
-    }
-  }
-}
-
-test "a garbled description is either refused or safe to use" (seed: u32) {
-  var rng = random.new(seed)
-  trial = draw_trial(edit rng)
-  numbers = List.filled_by(4, _ => trial.draw_number(edit rng))
-  lines = trial.land.description().lines().map(line => line.words().map(word => "{word}"))
-  for _ in 0..10 {
-    var garbled = copy lines
-    at = rng.below(lines.size)
-    match rng.below(4) {
-      0 => _ = garbled.remove(at)
-      1 => garbled.swap(at, rng.below(lines.size))
-      2 => _ = garbled[at].remove(rng.below(lines[at].size))
-      else => garbled[at][rng.below(lines[at].size)] = pick(edit rng, pick(edit rng, lines))
-    }
-
-    country = Country.compile(garbled.map(words => words.join(" ")).join("\n")) catch refusal {
-      expect 0 <= refusal.line <= lines.size
-      continue
-    }
-
-    for number in numbers {
-      if country.check(number) is :valid(account) | :unchecked(account) {
-        expect account.number == number
-      }
-    }
-  }
 }
