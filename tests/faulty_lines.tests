@@ -3,7 +3,16 @@
 
 import random
 import ../acct { Country }
+import ../src/lines { BadDescription }
+import ./countries { tinyland }
 import ./made_up { draw_trial, pick }
+
+test "a faulty `alike` line is refused with its number" {
+  faulty = each("alike 1", "alike 1 7 1", "alike 17 4", "alike 0 o")
+  expect Country.compile(tinyland.replace("alike 1 7", faulty)) fails BadDescription { line: 3, .. }
+}
+
+// The rest are on made-up countries.
 
 test "a stray word is refused with its line, counting blank lines and comments" (seed: u32) {
   var rng = random.new(seed), lines = List<Text>()
