@@ -1,7 +1,7 @@
 // Compiles the conditions of an exception, which follow `when`.
 
 import ./branches { Condition, Range }
-import ./check_lines { find_field }
+import ./field_lines { find_field }
 import ./layout { Field, Layout }
 import ./lines { BadDescription, Line, range_ends }
 import ./meaning

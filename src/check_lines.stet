@@ -4,6 +4,7 @@ part proofs/check_lines
 
 import ./arithmetic { Formula, Method, Modulus, Side, Weights }
 import ./check { Check, Expected, Key, Letters }
+import ./field_lines { find_field }
 import ./layout { Field, Layout }
 import ./lines { Amount, BadDescription, Line }
 import ./meaning { Word, Words, of_kind }
@@ -91,12 +92,6 @@ fn read_over(edit line: Line, layout: Layout) -> List<Size> fails BadDescription
   }
 
   over
-}
-
-pub fn find_field(layout: Layout, name: Str, line: Line) -> Size fails BadDescription {
-  claim if succeeds { meaning.is_named(layout.names(), result, name) }
-
-  layout.find(name) else fail line.problem("there's no field `{name}` above this line")
 }
 
 // weights 2 1 from right adding digits

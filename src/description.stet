@@ -4,13 +4,15 @@ part proofs/description
 
 import ./branch_lines
 import ./branches { Branches, Condition, Exception }
+import ./character_lines { are_added, are_made_alike }
 import ./check { Check, Letters }
 import ./check_lines { CheckDraft }
 import ./clashes
+import ./field_lines { adds_field }
 import ./grouping { GroupSize }
 import ./hiding { Doubt }
-import ./layout { Field, Layout, Pattern }
-import ./lines { Amount, BadDescription, Line, range_ends }
+import ./layout { Layout }
+import ./lines { BadDescription, Line }
 import ./lookalikes { Lookalikes }
 import ./meaning { Word, Words, of_kind }
 import ./scheme { Scheme }
@@ -79,10 +81,10 @@ fn Draft.read_line(edit self, edit line: Line) fails BadDescription {
   @is_in_check = keyword == "check"
   match keyword {
     "country" => @read_country(edit line)
-    "field" => @read_field(edit line)
-    "groups" => @read_groups(edit line)
-    "letters" => @read_letters(edit line)
-    "alike" => @read_alike(edit line)
+    "field" => field_lines.read_field(edit line, edit @layout)
+    "groups" => field_lines.read_groups(edit line, edit @groups)
+    "letters" => character_lines.read_letters(edit line, edit @letters)
+    "alike" => character_lines.read_alike(edit line, edit @lookalikes)
     "label" => @read_label(edit line)
     "check" => @read_check(edit line)
     "use" => @read_use(edit line)
@@ -166,188 +168,6 @@ fn Draft.read_country(edit self, edit line: Line) fails BadDescription {
 
   if @name is not none { fail line.problem("there's already a `country` line") }
   @name = line.rest("the country's name").join(" ")
-}
-
-// field account 6-10 digits X
-// field country is VL
-fn Draft.read_field(edit self, edit line: Line) fails BadDescription {
-  proved require line.read_count == 1
-
-  claim if succeeds and line.is_done() { @adds_field(old @layout.fields, line.words) }
-
-  name = line.word("the field's name")
-  field = if line.accept("is") {
-    literal_field(name, edit line)
-  } else {
-    open_field(name, edit line)
-  }
-
-  @layout.add(field) catch refusal {
-    fail line.problem(match refusal {
-      :same_name => "there's already a field `{name}`"
-      :second_stretch => "only one field may vary in length"
-      :too_long => "the fields are too long to fit in memory"
-    })
-  }
-}
-
-fn literal_field(name: Str, edit line: Line) -> Field fails BadDescription {
-  claim if succeeds { result.is_plain() }
-
-  literal = line.word("the field's characters")
-  if not literal.bytes.all(c => c is '0'..='9' | 'A'..='Z') {
-    fail line.problem("`{literal}` may only have digits and capital letters")
-  }
-
-  Field { name, size: literal.size, stretch: 0, pattern: :exactly(copy literal.bytes) }
-}
-
-fn open_field(name: Str, edit line: Line) -> Field fails BadDescription {
-  proved require line.read_count == 2 and name == line.words[1]
-
-  claim if succeeds { result.is_plain() and meaning.says_field(line.words, result) }
-
-  length = line.word("the field's length")
-  (size, stretch) =
-    parse_length(length) else fail line.problem("`{length}` isn't a length such as 4, 6-10 or 6+")
-
-  var allowed = List<u8>()
-  words = line.rest("the field's characters, such as `digits`")
-  for index, word in words {
-    invariant every c in allowed { c is '0'..='9' | 'A'..='Z' }
-    invariant meaning.says_characters(words[..index], allowed)
-
-    range = parse_characters(word) else fail line.problem(
-      "`{word}` isn't `digits`, `letters`, a character or a range such as A-F"
-    )
-
-    spec before = allowed
-    for at, c in range {
-      invariant every other: u8 {
-        allowed.has(other) == (before.has(other) or range[..at].has(other))
-      }
-
-      allowed.push_unique(c)
-    }
-  }
-
-  Field { name, size, stretch, pattern: :any_of(allowed) }
-}
-
-// Returns the shortest length, and how much longer the field may be.
-fn parse_length(word: Str) -> (Size, Size)? {
-  claim if result is some((size, stretch)) { meaning.says_length(word, size, stretch) }
-
-  if word.strip_suffix("+") is some(shortest) { return (try parse_size(shortest), Size.largest()) }
-
-  (low, high) = range_ends(word)
-  shortest = try parse_size(low)
-  (shortest, try Size.of(try parse_size(high) - shortest))
-}
-
-fn parse_size(word: Str) -> GroupSize? { GroupSize.of(try Size.of(try word.to_u64())) }
-
-fn parse_characters(word: Str) -> List<u8>? {
-  claim if result is some(range) {
-    every c in range { c is '0'..='9' | 'A'..='Z' }
-  }
-
-  claim if result is some(range) {
-    every c: u8 { range.has(c) == meaning.names_character(word, c) }
-  }
-
-  claim if result is some(range) {
-    meaning.character_range(word).0.size == 1
-      and every at, c in range { c == meaning.character_range(word).0[0] + at }
-  }
-
-  (low, high) = match word {
-    "digits" => ("0", "9")
-    "letters" => ("A", "Z")
-    else => range_ends(word)
-  }
-
-  [first] = low.bytes else return none
-  [last] = high.bytes else return none
-  if not ('0' <= first <= last <= '9' or 'A' <= first <= last <= 'Z') { return none }
-
-  var range = List<u8>()
-  for c in first..=last { range.push(c) }
-  range
-}
-
-// groups 3 4
-fn Draft.read_groups(edit self, edit line: Line) fails BadDescription {
-  proved require line.read_count == 1
-
-  claim if succeeds {
-    (old @groups).size == 0 < @groups.size and meaning.says_groups(line.words, @groups)
-  }
-
-  if not @groups.is_empty() { fail line.problem("there's already a `groups` line") }
-  for word in line.rest("the groups' sizes") {
-    @groups.push(parse_size(word) else fail line.problem("`{word}` isn't a group's size"))
-  }
-}
-
-// letters A-I=1 X=10
-fn Draft.read_letters(edit self, edit line: Line) fails BadDescription {
-  proved require line.read_count == 1
-
-  claim if succeeds { are_added(line.words[1..], old @letters, @letters) }
-
-  words = line.rest("letter values, such as X=10 or A-Z=10")
-  for index, word in words {
-    invariant are_added(words[..index], old @letters, @letters)
-
-    add_letters(edit @letters, word, line)
-  }
-}
-
-fn add_letters(edit letters: Letters, word: Str, line: Line) fails BadDescription {
-  claim if succeeds { are_added([word], old letters, letters) }
-
-  (named, first_value) = word.cut('=')
-  range = parse_characters(named) else fail line.problem("`{named}` isn't a letter or a range")
-  first = line.to_amount(first_value else fail line.problem("expected `=` in `{word}`"))
-  for offset, c in range {
-    invariant every done in 0..offset {
-      letters.get(range[done]) is some(value) and value == first + done
-    }
-
-    invariant every other: u8 {
-      not (old letters).has(other) or letters.get(other) == (old letters).get(other)
-    }
-
-    invariant every other: u8 {
-      not letters.has(other) or (old letters).has(other) or range.has(other)
-    }
-
-    if c.is_digit() { fail line.problem("a digit's value can't be changed") }
-    if letters.has(c) { fail line.problem("{Char(c)} already has a value") }
-    letters[c] = Amount.of(first + offset) else fail line.problem("`{word}` passes 18 digits")
-  }
-}
-
-// alike 0 O D
-fn Draft.read_alike(edit self, edit line: Line) fails BadDescription {
-  proved require line.read_count == 1
-
-  claim if succeeds { are_made_alike(line.words, old @lookalikes, @lookalikes) }
-
-  var characters = List<u8>()
-  words = line.rest("characters that look alike, such as 1 7")
-  for word in words {
-    if word.size != 1 or word[0] is not '0'..='9' | 'A'..='Z' {
-      fail line.problem("`{word}` isn't one digit or capital letter")
-    }
-
-    if characters.has(word[0]) { fail line.problem("`{word}` is named twice") }
-    characters.push(word[0])
-  }
-
-  if characters.size < 2 { fail line.problem("expected at least two characters") }
-  @lookalikes.add(characters)
 }
 
 // label ACCOUNT NO

@@ -33,74 +33,6 @@ test "a description needs one name and some fields" {
   expect refusal("\nfeild a 1 digits") == "3: no line begins with `feild`"
 }
 
-test "a faulty field is refused" {
-  expect refusal("field") == "2: expected the field's name"
-  expect refusal("field a 2") == "2: expected the field's characters, such as `digits`"
-  expect refusal("field a 0 digits") == "2: `0` isn't a length such as 4, 6-10 or 6+"
-  expect refusal("field a 2 hex").starts_with("2: `hex` isn't `digits`")
-  expect refusal("field a is vl") == "2: `vl` may only have digits and capital letters"
-  expect refusal("field a is V L") == "2: didn't expect `L`"
-  expect refusal("field a is V\nfield a is L") == "3: there's already a field `a`"
-  expect refusal("field a 1+ digits\nfield b 1-2 digits") == "3: only one field may vary in length"
-  expect refusal("field a {Size.largest()} digits\nfield b is V")
-    == "3: the fields are too long to fit in memory"
-}
-
-test parse_length {
-  "4"                    => some((4, 0))
-  "6-10"                 => some((6, 4))
-  "6+"                   => some((6, Size.largest()))
-  "10-6"                 => none
-  "0-6"                  => none
-  "6-"                   => none
-  "+"                    => none
-  "99999999999999999999" => none
-}
-
-test "characters are named singly or by range" {
-  expect parse_characters("digits") == copy "0123456789".bytes
-  expect parse_characters("X-Z") == copy "XYZ".bytes
-  expect parse_characters("X") == copy "X".bytes
-  expect parse_characters(each("0-Z", "Z-A", "a", "AB", "A-BC", "-", "?")) is none
-}
-
-test "faulty groups are refused" {
-  expect refusal("groups") == "2: expected the groups' sizes"
-  expect refusal("groups 4 0") == "2: `0` isn't a group's size"
-  expect refusal("groups 4\ngroups 3") == "3: there's already a `groups` line"
-}
-
-test "letters count up through a range" {
-  expect compile("country A\nfield a is A\nletters A-C=8 X=0").letters
-    == Map.of_pairs([('A', 8), ('B', 9), ('C', 10), ('X', 0)])
-}
-
-test "faulty letter values are refused" {
-  expect refusal("letters A") == "2: expected `=` in `A`"
-  expect refusal("letters a=1") == "2: `a` isn't a letter or a range"
-  expect refusal("letters A=-1") == "2: `-1` isn't a whole number of up to 18 digits"
-  expect refusal("letters 1=2") == "2: a digit's value can't be changed"
-  expect refusal("letters A-C=1 B=5") == "2: B already has a value"
-  expect refusal("letters A-B={"9".repeat(18)}").ends_with("passes 18 digits")
-}
-
-test "characters are alike in both directions, but only if one line has both" {
-  alike = compile("alike 1 7\ncountry A\nfield a is A\nalike I 1\nalike 7 1").lookalikes
-  expect alike.like('1').sorted() == copy "17I".bytes
-  expect alike.like('7').sorted() == copy "17".bytes
-  expect alike.like('I').sorted() == copy "1I".bytes
-  expect alike.like('A').is_empty()
-}
-
-test "faulty lookalikes are refused" {
-  expect refusal("alike") == "2: expected characters that look alike, such as 1 7"
-  expect refusal("alike 1") == "2: expected at least two characters"
-  expect refusal("alike 1 7 1") == "2: `1` is named twice"
-
-  word = each("17", "o", "0-9", "A-A", "digits", "?", "Ö")
-  expect refusal("alike 0 {word} 4") == "2: `{word}` isn't one digit or capital letter"
-}
-
 test "a label's words are run together, and its line may come anywhere or twice" {
   scheme = compile("label KTO\ncountry A\nfield a is A\nlabel ACCOUNT \tNO # ours\nlabel KTO")
   expect scheme.labels == ["KTO", "ACCOUNTNO", "KTO"]

@@ -49,7 +49,7 @@ spec fn follows(before: Draft, words: [Word], after: Draft) -> Bool {
       after.name == before.name
     })
     and (if kind is :field {
-      after.adds_field(before.layout.fields, words)
+      adds_field(before.layout.fields, words, after.layout.fields)
     } else {
       after.layout.fields == before.layout.fields
     })
@@ -90,11 +90,6 @@ spec fn follows(before: Draft, words: [Word], after: Draft) -> Bool {
     } else {
       identical(after.checks, before.checks)
     }
-}
-
-spec fn Draft.adds_field(self, before: [Field], words: [Word]) -> Bool {
-  added = @layout.fields.last() else return false
-  @layout.fields == before + [added] and meaning.says_field(words, added)
 }
 
 spec fn Draft.adds_label(self, before: [Text], words: [Word]) -> Bool {
@@ -192,17 +187,6 @@ proof fn more_fields(words: [Word], conditions: [Condition], fields: [Word], mor
   }
 }
 
-// The letters that these words name now have their values, and the others are as they were.
-spec fn are_added(words: [Word], before: Letters, after: Letters) -> Bool {
-  (every word in words { meaning.gives_values(word, after) })
-    and (every c: u8 { not before.has(c) or after.get(c) == before.get(c) })
-    and every c: u8 {
-      not after.has(c)
-        or before.has(c)
-        or any word in words { meaning.names_character(word.cut('=').0, c) }
-    }
-}
-
 proof fn adding_twice(
   first: [Word],
   second: [Word],
@@ -213,17 +197,6 @@ proof fn adding_twice(
   require are_added(first, before, between), are_added(second, between, after)
 
   claim are_added(first + second, before, after)
-}
-
-// The characters on this line are now alike, and no others that weren't before.
-spec fn are_made_alike(words: [Word], before: Lookalikes, after: Lookalikes) -> Bool {
-  every one: u8 {
-    every other: u8 {
-      after.like(one).has(other)
-        == (before.like(one).has(other)
-          or (meaning.lists_character(words, one) and meaning.lists_character(words, other)))
-    }
-  }
 }
 
 spec fn Draft.check_names(self) -> [Word] { @checks.map(draft => draft.name.bytes) }
