@@ -29,6 +29,12 @@ pub fn is_keyword(word: Str) -> Bool {
   word is "over" | "weights" | "as" | "modulus" | "expect" | "replace" | "never"
 }
 
+pub fn find_check(checks: [CheckDraft], name: Str) -> Size? {
+  claim if result is some(index) { meaning.is_named(names_of(checks), index, name) }
+
+  checks.find_where(draft => draft.name == name)
+}
+
 pub fn CheckDraft.read_line(edit self, keyword: Str, edit line: Line, layout: Layout)
     fails BadDescription {
   proved require line.read_count == 1 and keyword == line.words[0]
@@ -265,3 +271,5 @@ pub spec fn CheckDraft.suits(self, field_count: Int) -> Bool {
     and check.has_no_repeats(@over)
     and if @expected is some(:key(key)) { key.field < field_count } else { true }
 }
+
+pub spec fn names_of(checks: [CheckDraft]) -> [Word] { checks.map(draft => draft.name.bytes) }

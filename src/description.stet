@@ -2,11 +2,11 @@
 
 part proofs/description
 
-import ./branch_lines
-import ./branches { Branches, Condition, Exception }
+import ./branch_lines { BranchesDraft, adds_exception }
+import ./branches { Branches, Condition }
 import ./character_lines { are_added, are_made_alike }
 import ./check { Check, Letters }
-import ./check_lines { CheckDraft }
+import ./check_lines { CheckDraft, find_check, names_of }
 import ./clashes
 import ./field_lines { adds_field }
 import ./grouping { GroupSize }
@@ -28,15 +28,12 @@ type Draft {
   label_lines: List<Int> = [],
   checks: List<CheckDraft> = [],
   is_in_check: Bool = false,
-  usual: List<Size>? = none,
-  exceptions: List<Exception> = [],
-  exception_lines: List<Int> = [],
+  branches: BranchesDraft = BranchesDraft.new(),
 }
   // A line can only name the fields and checks above it.
   claim every draft in @checks { draft.suits(@layout.fields.size) }
-  claim every index in @usual else [] { index < @checks.size }
-  claim every exception in @exceptions { exception.suits(@layout.fields.size, @checks.size) }
-  claim @label_lines.size == @labels.size and @exception_lines.size == @exceptions.size
+  claim @branches.suits(@layout.fields.size, @checks.size)
+  claim @label_lines.size == @labels.size
   claim every label in @labels { not label.bytes.has(':') }
 
 pub fn compile(description: [u8]) -> Scheme fails BadDescription {
@@ -53,7 +50,7 @@ pub fn compile(description: [u8]) -> Scheme fails BadDescription {
       line.finish()
     } catch problem {
       // An exception above this line may be at fault too, and then that comes first.
-      _ = draft.demand_reach()
+      _ = draft.branches.demand_reach(draft.layout)
       fail problem
     }
 
@@ -87,8 +84,7 @@ fn Draft.read_line(edit self, edit line: Line) fails BadDescription {
     "alike" => character_lines.read_alike(edit line, edit @lookalikes)
     "label" => @read_label(edit line)
     "check" => @read_check(edit line)
-    "use" => @read_use(edit line)
-    "unchecked" => @read_exception(edit line, [])
+    "use" | "unchecked" => @branches.read_line(keyword, edit line, @layout, @checks)
     else => fail line.problem("no line begins with `{keyword}`")
   }
 }
@@ -99,14 +95,14 @@ fn Draft.finish(take self, said: ProofOnly<List<Words>>) -> Scheme fails BadDesc
 
   claim if succeeds { meaning.describes(said, result) }
 
-  usual_doubt = @demand_reach()
+  usual_doubt = @branches.demand_reach(@layout)
   name = @name else fail BadDescription { line: 0, message: "there's no `country` line" }
   if @layout.fields.is_empty() {
     fail BadDescription { line: 0, message: "there are no fields" }
   }
 
   spec whole = self
-  branches = Branches { exceptions: @exceptions, usual: @usual else [] }
+  branches = @branches.finish()
   var checks = List<Check>()
   for index, draft in @checks {
     invariant checks.size == index and every done, each in checks {
@@ -128,20 +124,6 @@ fn Draft.finish(take self, said: ProofOnly<List<Words>>) -> Scheme fails BadDesc
 
   prove checks.map(each => each.name.bytes) == whole.check_names()
   Scheme.new(name, @layout, @groups, @letters, checks, branches, @lookalikes, @labels)
-}
-
-// Refuses the first exception that may never apply. If there's none, returns any doubt that a
-// number is left for the usual checks.
-fn Draft.demand_reach(self) -> Doubt? fails BadDescription {
-  unreached = try hiding.first_unreached(@layout, @exceptions)
-  :exception(at) = unreached.target else return unreached.doubt
-  fail BadDescription {
-    line: @exception_lines[at],
-    message: match unreached.doubt {
-      :hidden => "the lines above cover all these branches, so put this one above them"
-      :tangled => "the lines above overlap in too many ways to tell if this one ever applies"
-    },
-  }
 }
 
 // A check that no number is put through would let the failing ones by as unchecked.
@@ -194,85 +176,6 @@ fn Draft.read_check(edit self, edit line: Line) fails BadDescription {
   claim if succeeds and line.is_done() { @adds_check(old @checks, line.words) }
 
   name = line.word("the check's name")
-  if @find_check(name) is not none { fail line.problem("there's already a check `{name}`") }
+  if find_check(@checks, name) is not none { fail line.problem("there's already a check `{name}`") }
   @checks.push(CheckDraft.new(name, line))
-}
-
-fn Draft.find_check(self, name: Str) -> Size? {
-  claim if result is some(index) { meaning.is_named(@check_names(), index, name) }
-
-  @checks.find_where(draft => draft.name == name)
-}
-
-// use first second
-// use old when branch 0100-0199
-fn Draft.read_use(edit self, edit line: Line) fails BadDescription {
-  proved require line.read_count == 1 and line.words[0] == "use"
-
-  claim if succeeds and line.is_done() {
-    if meaning.kind(line.words) is :exception {
-      @usual == old @usual and @adds_exception(old @exceptions, line.words)
-    } else {
-      old @usual is none
-        and @exceptions == old @exceptions
-        and @usual is some(used)
-        and meaning.says_use(line.words, @check_names(), used)
-    }
-  }
-
-  checks = @read_check_names(edit line)
-  if not line.is_done() { return @read_exception(edit line, checks) }
-  if @usual is not none {
-    fail line.problem("there's already a `use` line with no `when`")
-  }
-
-  @usual = checks
-}
-
-// Reads the names on a `use` line, up to any `when`.
-fn Draft.read_check_names(self, edit line: Line) -> List<Size> fails BadDescription {
-  proved require line.read_count == 1
-
-  claim if succeeds {
-    every index in result { index < @checks.size }
-  }
-
-  claim if succeeds {
-    meaning.says_use(line.words[..line.read_count], @check_names(), result)
-      and (every at in 2..line.read_count { line.words[at] != "when" })
-      and (line.is_done() or line.words[line.read_count] == "when")
-  }
-
-  var checks = List<Size>()
-  while checks.is_empty() or not (line.is_done() or line.is_next("when")) {
-    invariant meaning.are_named(
-      @check_names(),
-      checks,
-      meaning.once_each(line.words[1..line.read_count]),
-    )
-
-    name = line.word("a check's name")
-    index = @find_check(name) else fail line.problem("there's no check `{name}` above this line")
-    checks.push_unique(index)
-  }
-
-  checks
-}
-
-// Reads from `when` to the end of a `use` or an `unchecked` line.
-fn Draft.read_exception(edit self, edit line: Line, take checks: List<Size>) fails BadDescription {
-  proved require every index in checks { index < @checks.size }
-  proved require line.read_count == meaning.when_at(line.words)
-  proved require if line.words[0] == "unchecked" {
-    checks.size == 0
-  } else {
-    meaning.says_use(line.words[..line.read_count], @check_names(), checks)
-  }
-
-  claim if succeeds and line.is_done() { @adds_exception(old @exceptions, line.words) }
-
-  line.demand("when")
-  conditions = branch_lines.read_conditions(edit line, @layout)
-  @exceptions.push(Exception { conditions, checks })
-  @exception_lines.push(line.number)
 }

@@ -10,7 +10,7 @@
 
 import bitset { BitSet }
 import ./axes { Axis, Values }
-import ./branches { Condition, Exception }
+import ./branches { Condition }
 import ./budget { Budget }
 import ./layout { Layout }
 import ./regions { Region, Term, all_below }
@@ -47,18 +47,21 @@ type Search {
 }
   claim every term in @terms { term.axis < @values.size }
 
+// `exceptions` has the conditions of each one.
 pub fn first_unreached(
   layout: Layout,
-  exceptions: [Exception],
+  exceptions: [[Condition]],
   steps: Size = max_steps,
 ) -> Unreached? {
-  proved require every exception in exceptions { exception.reads_only(layout.fields.size) }
+  proved require every conditions in exceptions {
+    every condition in conditions { condition.field < layout.fields.size }
+  }
 
   claim if result is some(Unreached { target: :exception(at), .. }) { at < exceptions.size }
 
   var by_field = Map<Size, List<(Size, read Condition)>>()
-  for row, exception in exceptions {
-    for condition in exception.conditions {
+  for row, conditions in exceptions {
+    for condition in conditions {
       by_field.get_or_insert(condition.field, []).push((row, condition))
     }
   }

@@ -1,5 +1,5 @@
 import random { Rng }
-import ./branches { Branches, Range }
+import ./branches { Branches, Exception, Range }
 import ./layout { Field }
 
 // A field's length and characters.
@@ -12,6 +12,10 @@ const small_fields: List<(Size, Text)> = [
 ]
 
 data Table { layout: Layout, exceptions: List<Exception>, first_hidden: Size? }
+
+fn Table.search(self, steps: Size = max_steps) -> Unreached? {
+  first_unreached(@layout, @exceptions.map(exception => exception.conditions[..]), steps)
+}
 
 // The table's rows in order, with the usual checks last.
 fn Table.targets(self) -> List<Target> {
@@ -85,9 +89,9 @@ test "however few steps it has, it never passes a hidden row or calls a good one
   drawn = draw_table(edit rng)
   targets = drawn.targets()
   hidden = drawn.first_hidden.map(row => Unreached { target: targets[row], doubt: :hidden })
-  expect first_unreached(drawn.layout, drawn.exceptions) == hidden
+  expect drawn.search() == hidden
   for steps in [0, 100, 300, 1000, 3000, 10_000, 30_000] {
-    found = first_unreached(drawn.layout, drawn.exceptions, steps)
+    found = drawn.search(steps)
     if found is some(Unreached { target, doubt: :tangled }) {
       expect targets[..(drawn.first_hidden else drawn.exceptions.size) + 1].has(target)
     } else {
@@ -100,7 +104,7 @@ test "the drawn tables are good and faulty, and some need more steps than they g
   var rng = random.new(1), kinds = Map<Text, Int>()
   for _ in 0..100 {
     drawn = draw_table(edit rng)
-    found = first_unreached(drawn.layout, drawn.exceptions, 1000)
+    found = drawn.search(1000)
     kinds.increment(found.map(unreached => "{unreached.doubt}") else "good")
   }
 

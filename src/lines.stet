@@ -8,6 +8,9 @@ pub data BadDescription { line: Int, message: Text }
 // Any number in a description. It has at most 18 digits, so a product of two is exact in an i128.
 pub type Amount = Int where 0 <= it <= 999_999_999_999_999_999
 
+// What a line said, with the line's number, for a fault that only shows once more has been read.
+pub data Numbered<T> { line: Int, value: T }
+
 // A line that isn't blank, and how many of its words have been read.
 pub type Line {
   pub readonly number: Int,

@@ -18,7 +18,7 @@ spec fn Draft.is_faithful(self, said: [Words]) -> Bool {
       of_kind(said, :exception),
       @layout.names(),
       @check_names(),
-      @exceptions,
+      @branches.exceptions(),
     )
 }
 
@@ -34,7 +34,7 @@ spec fn Draft.has_checks(self, blocks: [List<Words>]) -> Bool {
 }
 
 spec fn Draft.has_usual(self, said: [Words]) -> Bool {
-  used = @usual else return said.size == 0
+  used = @branches.usual else return said.size == 0
   said is [words] and meaning.says_use(words, @check_names(), used)
 }
 
@@ -74,14 +74,20 @@ spec fn follows(before: Draft, words: [Word], after: Draft) -> Bool {
       after.labels == before.labels
     })
     and (if kind is :usual {
-      before.usual is none and after.has_usual([words])
+      before.branches.usual is none and after.has_usual([words])
     } else {
-      after.usual == before.usual
+      after.branches.usual == before.branches.usual
     })
     and (if kind is :exception {
-      after.adds_exception(before.exceptions, words)
+      adds_exception(
+        before.branches.exceptions(),
+        words,
+        after.layout.names(),
+        after.check_names(),
+        after.branches.exceptions(),
+      )
     } else {
-      after.exceptions == before.exceptions
+      after.branches.exceptions() == before.branches.exceptions()
     })
     and if kind is :check {
       after.adds_check(before.checks, words)
@@ -153,9 +159,9 @@ proof fn stays_faithful(before: Draft, said: [Words], words: [Word], after: Draf
     of_kind(more, :exception),
     after.layout.names(),
     after.check_names(),
-    after.exceptions,
+    after.branches.exceptions(),
   ) by {
-    prove every at, exception in before.exceptions {
+    prove every at, exception in before.branches.exceptions() {
       meaning.says_exception(
         of_kind(said, :exception)[at],
         after.layout.names(),
@@ -199,10 +205,4 @@ proof fn adding_twice(
   claim are_added(first + second, before, after)
 }
 
-spec fn Draft.check_names(self) -> [Word] { @checks.map(draft => draft.name.bytes) }
-
-spec fn Draft.adds_exception(self, before: [Exception], words: [Word]) -> Bool {
-  added = @exceptions.last() else return false
-  @exceptions == before + [added]
-    and meaning.says_exception(words, @layout.names(), @check_names(), added)
-}
+spec fn Draft.check_names(self) -> [Word] { names_of(@checks) }
