@@ -7,10 +7,10 @@ import ./branches { Branches, Condition }
 import ./character_lines { are_added, are_made_alike }
 import ./check { Check, Letters }
 import ./check_lines { CheckDraft, find_check, names_of }
-import ./clashes
 import ./field_lines { adds_field }
 import ./grouping { GroupSize }
 import ./hiding { Doubt }
+import ./label_lines { LabelsDraft, adds_label }
 import ./layout { Layout }
 import ./lines { BadDescription, Line }
 import ./lookalikes { Lookalikes }
@@ -24,8 +24,7 @@ type Draft {
   groups: List<GroupSize> = [],
   letters: Letters = Map(),
   lookalikes: Lookalikes = Lookalikes.new(),
-  labels: List<Text> = [],
-  label_lines: List<Int> = [],
+  labels: LabelsDraft = LabelsDraft.new(),
   checks: List<CheckDraft> = [],
   is_in_check: Bool = false,
   branches: BranchesDraft = BranchesDraft.new(),
@@ -33,8 +32,6 @@ type Draft {
   // A line can only name the fields and checks above it.
   claim every draft in @checks { draft.suits(@layout.fields.size) }
   claim @branches.suits(@layout.fields.size, @checks.size)
-  claim @label_lines.size == @labels.size
-  claim every label in @labels { not label.bytes.has(':') }
 
 pub fn compile(description: [u8]) -> Scheme fails BadDescription {
   claim if succeeds { meaning.describes(meaning.statements(description), result) }
@@ -82,7 +79,7 @@ fn Draft.read_line(edit self, edit line: Line) fails BadDescription {
     "groups" => field_lines.read_groups(edit line, edit @groups)
     "letters" => character_lines.read_letters(edit line, edit @letters)
     "alike" => character_lines.read_alike(edit line, edit @lookalikes)
-    "label" => @read_label(edit line)
+    "label" => @labels.read_line(edit line)
     "check" => @read_check(edit line)
     "use" | "unchecked" => @branches.read_line(keyword, edit line, @layout, @checks)
     else => fail line.problem("no line begins with `{keyword}`")
@@ -115,15 +112,9 @@ fn Draft.finish(take self, said: ProofOnly<List<Words>>) -> Scheme fails BadDesc
   }
 
   // This comes last, so that any other fault is the one that's reported.
-  if clashes.first_unsafe(@layout, @labels) is some(at) {
-    fail BadDescription {
-      line: @label_lines[at],
-      message: "a number could be taken for this label",
-    }
-  }
-
+  labels = @labels.finish(@layout)
   prove checks.map(each => each.name.bytes) == whole.check_names()
-  Scheme.new(name, @layout, @groups, @letters, checks, branches, @lookalikes, @labels)
+  Scheme.new(name, @layout, @groups, @letters, checks, branches, @lookalikes, labels)
 }
 
 // A check that no number is put through would let the failing ones by as unchecked.
@@ -150,23 +141,6 @@ fn Draft.read_country(edit self, edit line: Line) fails BadDescription {
 
   if @name is not none { fail line.problem("there's already a `country` line") }
   @name = line.rest("the country's name").join(" ")
-}
-
-// label ACCOUNT NO
-fn Draft.read_label(edit self, edit line: Line) fails BadDescription {
-  proved require line.read_count == 1
-
-  claim if succeeds { @adds_label(old @labels, line.words) }
-
-  words = line.rest("a label, such as IBAN")
-  for word in words {
-    if not word.bytes.all(c => c is 'A'..='Z') {
-      fail line.problem("`{word}` may only have the capital letters A to Z")
-    }
-  }
-
-  @labels.push(words.join(""))
-  @label_lines.push(line.number)
 }
 
 // check main

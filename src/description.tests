@@ -32,15 +32,3 @@ test "a description needs one name and some fields" {
   expect refusal("country Other") == "2: there's already a `country` line"
   expect refusal("\nfeild a 1 digits") == "3: no line begins with `feild`"
 }
-
-test "a label's words are run together, and its line may come anywhere or twice" {
-  scheme = compile("label KTO\ncountry A\nfield a is A\nlabel ACCOUNT \tNO # ours\nlabel KTO")
-  expect scheme.labels == ["KTO", "ACCOUNTNO", "KTO"]
-}
-
-test "a faulty label is refused" {
-  expect refusal(each("label", "label # IBAN")) == "2: expected a label, such as IBAN"
-
-  word = each("no", "NO1", "NO:", "NO.", "A-Z", "@", "[", "Ö")
-  expect refusal("label ACCOUNT {word} X") == "2: `{word}` may only have the capital letters A to Z"
-}

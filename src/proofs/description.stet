@@ -11,7 +11,7 @@ spec fn Draft.is_faithful(self, said: [Words]) -> Bool {
     and meaning.says_any_groups(of_kind(said, :groups), @groups)
     and meaning.says_letters(meaning.letter_words(said), @letters)
     and meaning.says_lookalikes(of_kind(said, :alike), @lookalikes)
-    and meaning.says_labels(of_kind(said, :label), @labels)
+    and meaning.says_labels(of_kind(said, :label), @labels.texts())
     and @has_checks(meaning.check_blocks(said))
     and @has_usual(of_kind(said, :usual))
     and meaning.says_exceptions(
@@ -69,9 +69,9 @@ spec fn follows(before: Draft, words: [Word], after: Draft) -> Bool {
       identical(after.lookalikes, before.lookalikes)
     })
     and (if kind is :label {
-      after.adds_label(before.labels, words)
+      adds_label(before.labels.texts(), words, after.labels.texts())
     } else {
-      after.labels == before.labels
+      after.labels.texts() == before.labels.texts()
     })
     and (if kind is :usual {
       before.branches.usual is none and after.has_usual([words])
@@ -96,11 +96,6 @@ spec fn follows(before: Draft, words: [Word], after: Draft) -> Bool {
     } else {
       identical(after.checks, before.checks)
     }
-}
-
-spec fn Draft.adds_label(self, before: [Text], words: [Word]) -> Bool {
-  added = @labels.last() else return false
-  @labels == before + [added] and meaning.says_label(words, added)
 }
 
 spec fn Draft.adds_check(self, before: [CheckDraft], words: [Word]) -> Bool {
