@@ -32,3 +32,12 @@ test "a description needs one name and some fields" {
   expect refusal("country Other") == "2: there's already a `country` line"
   expect refusal("\nfeild a 1 digits") == "3: no line begins with `feild`"
 }
+
+test "a description with several faults is refused for the one whose kind comes first" {
+  fields = "field a 1 digits; label N; check c; unchecked when a 1"
+  expect refusal("{fields}; unchecked when a 1; feild; #\r.").starts_with("8: only a line feed")
+  expect refusal("{fields}; unchecked when a 1; feild").starts_with("6: the lines above cover")
+  expect refusal("{fields}; feild").starts_with("6: no line begins")
+  expect compile("field a 1 digits\nlabel N\ncheck c") fails BadDescription { line: 0, .. }
+  expect refusal(fields) == "4: check `c` has no `over` line"
+}

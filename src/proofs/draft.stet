@@ -1,9 +1,9 @@
 // Why a draft always has just what the lines so far have said.
 
-part of description
+part of draft
 
 // The same as `meaning.describes`, for a description that may still lack some lines.
-spec fn Draft.is_faithful(self, said: [Words]) -> Bool {
+pub spec fn Draft.is_faithful(self, said: [Words]) -> Bool {
   meaning.are_in_place(said)
     and (not @is_in_check or (said.last() is some(last) and meaning.is_in_check(last)))
     and has_name(of_kind(said, :name), @name)
@@ -200,4 +200,4 @@ proof fn adding_twice(
   claim are_added(first + second, before, after)
 }
 
-spec fn Draft.check_names(self) -> [Word] { names_of(@checks) }
+pub spec fn Draft.check_names(self) -> [Word] { names_of(@checks) }
