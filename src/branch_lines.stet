@@ -206,6 +206,7 @@ pub fn BranchesDraft.finish(take self) -> Branches {
   claim result.exceptions == (old self).exceptions() and result.usual == (old @usual else [])
 
   var exceptions = List<Exception>()
+  exceptions.reserve(@numbered.size)
   for each in take @numbered { exceptions.push(take each.value) }
   Branches { exceptions, usual: @usual else [] }
 }

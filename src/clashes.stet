@@ -10,7 +10,7 @@ import ./layout { Layout, takes_its_own }
 pub fn first_unsafe(layout: Layout, labels: [Text]) -> Size? {
   claim if result is some(at) { at < labels.size } else { are_safe(layout, labels) }
 
-  spellings: Set<List<u8>> = Set.of(labels.map(label => copy label.bytes))
+  spellings = Set.of(labels.map(label => label.bytes))
 
   // These save looking up every start of a long label.
   sizes = Set.of(labels.map(label => label.size))
