@@ -34,14 +34,13 @@ fn lowest_value(field: Field) -> List<u8>? {
 
 // Returns the values that these ranges have. They're among those that the axis was made from.
 pub fn Axis.families(self, ranges: [Range]) -> List<Family> {
-  is_mixed = shapes.is_mixed(@field)
-  by_shape = ranges.group_by(range => {
-    if is_mixed { Shape.of_range(range.low, range.high) } else { Shape {} }
-  })
+  if not shapes.is_mixed(@field) { return [@family(Shape {}, ranges)] }
+  by_shape = ranges.group_by(range => Shape.of_range(range.low, range.high))
+  by_shape.map((shape, own) => @family(shape, own))
+}
 
-  by_shape.map((shape, own) => {
-    Family { shape, spans: runs.merged(own.map(range => @span(range.low, range.high))) }
-  })
+fn Axis.family(self, take shape: Shape, ranges: [Range]) -> Family {
+  Family { shape, spans: runs.merged(ranges.map(range => @span(range.low, range.high))) }
 }
 
 fn Axis.span(self, low: [u8], high: [u8]) -> Span {
