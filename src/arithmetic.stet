@@ -1,4 +1,4 @@
-// Works out the remainder of a run of values, exactly, however long the run is.
+// Works out the remainder of a list of values, exactly, however long the list is.
 
 part proofs/arithmetic
 
@@ -33,7 +33,7 @@ pub fn Formula.remainder(self, values: [Amount]) -> Amount {
   remainder
 }
 
-// A run of values, summed up from both ends. `before[i]` is the remainder of the first i values,
+// A list of values, summed up from both ends. `before[i]` is the remainder of the first i values,
 // and `after[i]` is one step that does the work of all the rest.
 pub type Trace {
   pub readonly formula: Formula,
@@ -69,7 +69,7 @@ pub fn Formula.trace(self, values: [Amount]) -> Trace {
   Trace { formula: self, values: proof_only(values), before, after }
 }
 
-// Returns the remainder that the run would have with `written` in place of its values from `start`
+// Returns the remainder that the list would have with `written` in place of its values from `start`
 // on.
 pub fn Trace.remainder_with(self, start: Int, written: [Amount]) -> Amount {
   proved require 0 <= start <= @values.size - written.size
@@ -77,7 +77,7 @@ pub fn Trace.remainder_with(self, start: Int, written: [Amount]) -> Amount {
   claim result == exact_total(@formula.method, edited(@values, start, written)) % @formula.modulus
 
   count = @before.size - 1
-  if not 0 <= start <= count - written.size { panic("an edit stays inside the run") }
+  if not 0 <= start <= count - written.size { panic("an edit stays inside the list") }
 
   spec changed = edited(@values, start, written)
   var remainder = @before[start]

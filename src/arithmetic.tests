@@ -28,7 +28,7 @@ test "the largest values don't overflow, however many there are" {
   expect weighted([largest], :left, modulus, adds_digits: true).remainder(values) == 32_400
 }
 
-test "a trace gives the remainder of the edited run" (
+test "a trace gives the remainder of the edited values" (
   formula: Formula,
   head: List<Amount>,
   edits: List<(Amount, Amount)>,

@@ -1,5 +1,5 @@
-// Cuts a field's values into runs at the ends of the exceptions' ranges, so that a search can work
-// with small numbers, however long the field is.
+// Cuts a field's values into segments at the ends of the exceptions' ranges, so that a search can
+// work with small numbers, however long the field is.
 //
 // In a field of digits and letters, a range may have only some of the values between its ends. So
 // values are told apart by their shape too.
@@ -7,10 +7,10 @@
 import ./branches { Range }
 import ./budget { Budget }
 import ./layout { Field }
-import ./runs { Runs, Span }
+import ./segments { Segments, Span }
 import ./shapes { Kind, Shape }
 
-// `starts` has the first value of each run, in order.
+// `starts` has the first value of each segment, in order.
 pub type Axis { field: Field, starts: List<List<u8>> }
 
 // The values that have this shape and lie in one of these spans, which are in order.
@@ -40,7 +40,7 @@ pub fn Axis.families(self, ranges: [Range]) -> List<Family> {
 }
 
 fn Axis.family(self, take shape: Shape, ranges: [Range]) -> Family {
-  Family { shape, spans: runs.merged(ranges.map(range => @span(range.low, range.high))) }
+  Family { shape, spans: segments.merged(ranges.map(range => @span(range.low, range.high))) }
 }
 
 fn Axis.span(self, low: [u8], high: [u8]) -> Span {
@@ -50,49 +50,50 @@ fn Axis.span(self, low: [u8], high: [u8]) -> Span {
   }
 }
 
-// Returns the first run from this one on that has a value of this shape, or the number of runs.
-fn Axis.first_with(self, shape: Shape, run: Size, edit budget: Budget) -> Int {
-  start = @starts.get(run) else return @starts.size
+// Returns the first segment from this one on that has a value of this shape, or the number of
+// segments.
+fn Axis.first_with(self, shape: Shape, segment: Size, edit budget: Budget) -> Int {
+  start = @starts.get(segment) else return @starts.size
   budget.spend(shape.kinds.size / 4)
-  if shape.has(start) { return run }
+  if shape.has(start) { return segment }
 
   budget.spend(4 + start.size)
   value = shape.value_after(@field, start) else return @starts.size
-  if @starts.get(run + 1) is some(next) and value < next { return run }
+  if @starts.get(segment + 1) is some(next) and value < next { return segment }
   budget.spend(8)
   @starts.partition_point(other => other <= value) - 1
 }
 
-// Those of a field's values that are in some runs and have a shape. A run that has no such value
-// is only removed once it's come to.
+// Those of a field's values that are in some segments and have a shape. A segment that has no such
+// value is only removed once it's come to.
 pub type Values {
   pub readonly axis: Frozen<Axis>,
-  runs: Runs,
+  segments: Segments,
   shape: Shape = Shape {},
   first: Size?,
 }
 
 // How a condition falls short of having all of some values. `missed` is 0 if it has all of their
-// runs, and otherwise says roughly how many sixteenths it lacks. It has a `need` if it takes only
-// one kind of character in a place where they may have either.
+// segments, and otherwise says roughly how many sixteenths it lacks. It has a `need` if it takes
+// only one kind of character in a place where they may have either.
 pub data Cover { missed: u8 = 0, need: Need? = none }
 pub data Need { at: Size, kind: Kind }
 
 pub fn Cover.is_whole(self) -> Bool { @missed == 0 and @need is none }
 
 pub fn Values.all(take axis: Frozen<Axis>) -> Values {
-  Values { axis, runs: Runs.all(axis.starts.size), first: 0 }
+  Values { axis, segments: Segments.all(axis.starts.size), first: 0 }
 }
 
 // Returns the values of one family. For several, it returns all that lie between their ends.
 pub fn Values.of(take axis: Frozen<Axis>, families: [Family], edit budget: Budget) -> Values {
   var values = Values.all(axis), end: Size = 0
-  for span in runs.merged(families.flat_map(family => family.spans)) {
-    values.runs.remove(Span { start: end, end: span.start }, edit budget)
+  for span in segments.merged(families.flat_map(family => family.spans)) {
+    values.segments.remove(Span { start: end, end: span.start }, edit budget)
     end = span.end
   }
 
-  values.runs = values.runs.within(Span { start: 0, end })
+  values.segments = values.segments.within(Span { start: 0, end })
   if families is [only] { values.shape = only.shape }
   values.find_first(edit budget)
   values
@@ -100,13 +101,13 @@ pub fn Values.of(take axis: Frozen<Axis>, families: [Family], edit budget: Budge
 
 pub fn Values.is_empty(self) -> Bool { @first is none }
 
-// No value is outside these runs.
+// No value is outside these segments.
 fn Values.bounds(self) -> Span {
-  Span { start: @first else @runs.bounds.end, end: @runs.bounds.end }
+  Span { start: @first else @segments.bounds.end, end: @segments.bounds.end }
 }
 
 // What it costs to copy.
-pub fn Values.steps(self) -> Int { 6 + @runs.steps() + @shape.kinds.size / 64 }
+pub fn Values.steps(self) -> Int { 6 + @segments.steps() + @shape.kinds.size / 64 }
 
 // Returns none if these families have none of the values. With a `need`, they may still have none.
 pub fn Values.cover(edit self, families: [Family], edit budget: Budget) -> Cover? {
@@ -131,37 +132,41 @@ pub fn Values.cover(edit self, families: [Family], edit budget: Budget) -> Cover
 
 // A quick guess, which goes by the bounds alone.
 pub fn Values.may_meet(self, families: [Family]) -> Bool {
-  families.any(family => not runs.overlapping(family.spans, @bounds()).is_empty())
+  families.any(family => not segments.overlapping(family.spans, @bounds()).is_empty())
 }
 
 // Whether some of the values are outside these spans, or none if they all are.
 fn Values.has_edge(edit self, spans: [Span], edit budget: Budget) -> Bool? {
-  var run = try @first, has_inside = false, has_outside = false
-  for span in runs.overlapping(spans, @bounds()) {
+  var segment = try @first, has_inside = false, has_outside = false
+  for span in segments.overlapping(spans, @bounds()) {
     budget.spend(1)
-    if run < span.start {
+    if segment < span.start {
       has_outside = true
-      run = @first_from(span.start, edit budget) else break
+      segment = @first_from(span.start, edit budget) else break
     }
 
-    if run < span.end {
+    if segment < span.end {
       if has_outside { return true }
       has_inside = true
-      run = @first_from(span.end, edit budget) else return false
+      segment = @first_from(span.end, edit budget) else return false
     }
   }
 
   if has_inside { true } else { none }
 }
 
-// Removes each run that may have a value of these families.
+// Removes each segment that may have a value of these families.
 pub fn Values.remove(edit self, families: [Family], edit budget: Budget) {
   for family in families {
     if family.shape.share_of(@shape) is :nothing { continue }
-    for span in runs.overlapping(family.spans, @bounds()) { @runs.remove(span, edit budget) }
+    for span in segments.overlapping(family.spans, @bounds()) {
+      @segments.remove(span, edit budget)
+    }
   }
 
-  if @first is some(run) and @runs.first_from(run, edit budget) != run { @find_first(edit budget) }
+  if @first is some(segment) and @segments.first_from(segment, edit budget) != segment {
+    @find_first(edit budget)
+  }
 }
 
 // Adds each start and end of these families' spans that's inside the bounds.
@@ -169,7 +174,7 @@ pub fn Values.add_edges(self, families: [Family], edit edges: List<Size>) {
   bounds = @bounds()
   for family in families {
     if family.shape.share_of(@shape) is :nothing { continue }
-    for span in runs.overlapping(family.spans, bounds) {
+    for span in segments.overlapping(family.spans, bounds) {
       if span.start > bounds.start { edges.push(span.start) }
       if span.end < bounds.end { edges.push(span.end) }
     }
@@ -182,7 +187,7 @@ pub fn Values.split_among(self, take edges: List<Size>, edit budget: Budget) -> 
   middle = edges.get(edges.size / 2) else return [self]
   bounds = @bounds()
   [Span { ..bounds, end: middle }, Span { ..bounds, start: middle }].filter_map(span => {
-    half = Values { axis: @axis, runs: @runs.within(span), shape: @shape, first: @first }
+    half = Values { axis: @axis, segments: @segments.within(span), shape: @shape, first: @first }
     half.unless_empty(edit budget)
   })
 }
@@ -203,19 +208,19 @@ fn Values.unless_empty(take self, edit budget: Budget) -> Values? {
 }
 
 fn Values.find_first(edit self, edit budget: Budget) {
-  if @first is some(run) { @first = @first_from(run, edit budget) }
+  if @first is some(segment) { @first = @first_from(segment, edit budget) }
 }
 
 fn Values.first_from(edit self, least: Size, edit budget: Budget) -> Size? {
-  var run = try @runs.first_from(least, edit budget)
+  var segment = try @segments.first_from(least, edit budget)
   while not @shape.kinds.is_empty() {
-    decreases @runs.bounds.end - run
+    decreases @segments.bounds.end - segment
 
-    next = @axis.first_with(@shape, run, edit budget)
-    if next <= run { break }
-    @runs.remove(Span { start: run, end: next }, edit budget)
-    run = try @runs.first_from(next, edit budget)
+    next = @axis.first_with(@shape, segment, edit budget)
+    if next <= segment { break }
+    @segments.remove(Span { start: segment, end: next }, edit budget)
+    segment = try @segments.first_from(next, edit budget)
   }
 
-  run
+  segment
 }

@@ -27,7 +27,7 @@ fn share(take values: Values, words: Str) -> Text {
   if cover.need is some(need) { "{need.kind} at {need.at}" } else { "some" }
 }
 
-test "a run starts at each range's low end, and after its high end" {
+test "a segment starts at each range's low end, and after its high end" {
   expect axis.starts.map(start => start.utf8_lossy()) == ["00", "10", "15", "16", "1A", "20", "2A"]
 }
 

@@ -244,7 +244,7 @@ fn CheckDraft.demand_writable(self, key: Key, modulus: Modulus, field: Field, le
     }
   }
 
-  // However large the modulus, this ends soon: one character has at most 36 values, and a run of
+  // However large the modulus, this ends soon: one character has at most 36 values, and a field of
   // digits that holds one result holds all the lower ones.
   for plain in reverse lowest..highest + 1 {
     if key.replacements.has(plain) { continue }

@@ -40,7 +40,7 @@ pub spec fn describes(lines: [Words], compiled: Scheme) -> Bool {
 pub spec fn are_in_place(lines: [Words]) -> Bool {
   every at, words in lines {
     kind(words) is not :unknown
-      and (not is_check_part(words) or (at > 0 and is_in_check(lines[at - 1])))
+      and (not belongs_to_check(words) or (at > 0 and is_in_check(lines[at - 1])))
   }
 }
 
@@ -49,7 +49,7 @@ pub spec fn check_blocks(lines: [Words]) -> [List<Words>] {
   last = lines.last() else return []
   blocks = check_blocks(lines[..lines.size - 1])
   if kind(last) is :check { return blocks + [[last]] }
-  if not is_check_part(last) or blocks.size == 0 { return blocks }
+  if not belongs_to_check(last) or blocks.size == 0 { return blocks }
   blocks.with_item_at(blocks.size - 1, blocks[blocks.size - 1] + [last])
 }
 
@@ -126,11 +126,11 @@ pub spec fn of_kind(lines: [Words], wanted: Kind) -> [Words] {
 }
 
 // Whether the line belongs below a `check` line.
-pub spec fn is_check_part(words: [Word]) -> Bool {
+pub spec fn belongs_to_check(words: [Word]) -> Bool {
   kind(words) is :over | :method | :modulus | :expected | :change
 }
 
-pub spec fn is_in_check(words: [Word]) -> Bool { kind(words) is :check or is_check_part(words) }
+pub spec fn is_in_check(words: [Word]) -> Bool { kind(words) is :check or belongs_to_check(words) }
 
 // country New Veldoria
 pub spec fn says_name(words: [Word], name: [u8]) -> Bool {

@@ -1,7 +1,7 @@
 // Makes up countries and numbers, on which the tests compare the library with the model.
 
 import random { Rng }
-import ./model { Column, Condition, Key, Land, Rule, Run, Sum, every_character, spacing }
+import ./model { Column, Condition, Key, Land, LetterRange, Rule, Sum, every_character, spacing }
 
 const largest = 999_999_999_999_999_999
 
@@ -26,15 +26,20 @@ fn draw_amount(edit rng: Rng) -> Int {
   }
 }
 
-fn draw_letters(edit rng: Rng) -> List<Run> {
-  var runs = List<Run>(), low: u8 = 'A'
+fn draw_letters(edit rng: Rng) -> List<LetterRange> {
+  var ranges = List<LetterRange>(), low: u8 = 'A'
   while low <= 'Z' {
     high = u8(min(low + rng.below(16), 'Z'))
-    runs.push(Run { low, high, first: min(draw_amount(edit rng), largest - (high - low)) })
+    ranges.push(LetterRange {
+      low,
+      high,
+      first: min(draw_amount(edit rng), largest - (high - low)),
+    })
+
     low = high + 1
   }
 
-  runs
+  ranges
 }
 
 // Half of the sets are of digits, which most fields have. Sets often overlap.

@@ -11,7 +11,7 @@ import ../src/slips { Slip, SlipKind }
 pub data Column { size: Int, stretch: Int?, characters: Text, words: Text? }
 
 // The letters from `low` to `high` have values that count up from `first`.
-pub data Run { low: u8, high: u8, first: Int }
+pub data LetterRange { low: u8, high: u8, first: Int }
 
 // With no weights, the values are read as one number.
 pub data Sum {
@@ -38,7 +38,7 @@ pub data Rule { conditions: List<Condition>, sums: List<Int> }
 pub data Land {
   columns: List<Column>,
   groups: List<Int>,
-  letters: List<Run>,
+  letters: List<LetterRange>,
   alike: List<Text>,
   sums: List<Sum>,
   rules: List<Rule>,
@@ -74,8 +74,8 @@ fn with_property(name: Str) -> Text {
 
 pub fn Land.description(self) -> Text {
   var lines: List<Text> = ["country Random"]
-  runs = @letters.map(run => "{Char(run.low)}-{Char(run.high)}={run.first}")
-  for some_runs in runs.chunks(2) { lines.push("letters " + some_runs.join(" ")) }
+  words = @letters.map(range => "{Char(range.low)}-{Char(range.high)}={range.first}")
+  for some_words in words.chunks(2) { lines.push("letters " + some_words.join(" ")) }
   for set in @alike {
     lines.push("alike " + set.char_list().map(c => "{c}").join(" "))
   }
@@ -201,8 +201,8 @@ pub fn Land.idle_sum(self) -> Int? {
 fn Rule.names(self, field: Int) -> Bool { @conditions.any(condition => condition.field == field) }
 
 pub fn Land.worth(self, c: u8) -> Int {
-  run = @letters.first_where(run => run.low <= c <= run.high) else return Int(c - '0')
-  run.first + c - run.low
+  range = @letters.first_where(range => range.low <= c <= range.high) else return Int(c - '0')
+  range.first + c - range.low
 }
 
 pub fn Land.remainder(self, sum: Sum, fields: [Text]) -> Int {

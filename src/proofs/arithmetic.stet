@@ -1,4 +1,4 @@
-// Why a run that's summed up from both ends gives the remainder of an edited one.
+// Why a list of values that's summed up from both ends gives the remainder of an edited one.
 
 part of arithmetic
 

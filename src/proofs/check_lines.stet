@@ -48,7 +48,7 @@ spec fn adds_change(before: Key, words: [Word], after: Key) -> Bool {
     and meaning.says_change(words, added.key, added.value)
 }
 
-// Each line fills in its own part of the draft, and leaves the others alone.
+// Each line fills in just what it speaks of, and leaves the rest of the draft alone.
 proof fn stays_faithful(before: CheckDraft, words: [Word], after: CheckDraft, fields: [Word]) {
   spec kind = meaning.kind(words)
 

@@ -38,7 +38,7 @@ spec fn Draft.has_usual(self, said: [Words]) -> Bool {
   said is [words] and meaning.says_use(words, @check_names(), used)
 }
 
-// What one line does to a draft. It adds to its own part, and leaves the others alone.
+// What one line does to a draft. It adds just what it says, and leaves the rest alone.
 spec fn follows(before: Draft, words: [Word], after: Draft) -> Bool {
   kind = meaning.kind(words)
   kind is not :unknown
@@ -91,7 +91,7 @@ spec fn follows(before: Draft, words: [Word], after: Draft) -> Bool {
     })
     and if kind is :check {
       after.adds_check(before.checks, words)
-    } else if meaning.is_check_part(words) {
+    } else if meaning.belongs_to_check(words) {
       before.is_in_check and after.adds_to_check(before.checks, words)
     } else {
       identical(after.checks, before.checks)

@@ -2,7 +2,7 @@
 
 part of slips
 
-// Whether the place is in the number, and its three parts agree.
+// Whether the place is in the number, and its three numbers agree.
 spec fn Search.has(self, place: Place) -> Bool { is_place(@scheme, @number, place) }
 
 spec fn is_place(scheme: Scheme, number: [u8], place: Place) -> Bool {

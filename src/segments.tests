@@ -1,30 +1,32 @@
 // Three words' worth, so that spans begin and end all over a word.
-type Run = Size where it <= 192
+type Segment = Size where it <= 192
 
-fn Runs.list(self) -> List<Size> {
+fn Segments.list(self) -> List<Size> {
   var found = List<Size>(), budget = Budget { left: 0 }
-  while @first_from(found.last().map(run => run + 1) else 0, edit budget) is some(run) {
-    found.push(run)
+  while @first_from(found.last().map(segment => segment + 1) else 0, edit budget) is some(segment) {
+    found.push(segment)
   }
 
   found
 }
 
-test "a set has just the runs that weren't removed or cut off" (
-  count: Run,
-  changes: List<(Bool, Run, Run)>,
+test "a set has just the segments that weren't removed or cut off" (
+  count: Segment,
+  changes: List<(Bool, Segment, Segment)>,
 ) {
-  var set = Runs.all(count), model = List.filled_by(count, run => run), budget = Budget { left: 0 }
+  var set = Segments.all(count)
+  var model = List.filled_by(count, segment => segment)
+  var budget = Budget { left: 0 }
   for (is_removed, start, end) in changes {
     span = Span { start, end }
     if is_removed { set.remove(span, edit budget) } else { set = set.within(span) }
-    model.retain(run => (start <= run < end) != is_removed)
+    model.retain(segment => (start <= segment < end) != is_removed)
     expect set.list() == model
   }
 }
 
 test "a long scan is paid for" {
-  var set = Runs.all(1_000_000), budget = Budget { left: 5000 }
+  var set = Segments.all(1_000_000), budget = Budget { left: 5000 }
   set.remove(Span { start: 0, end: 999_999 }, edit budget)
   expect 4000 < budget.left < 4100
   expect set.first_from(0, edit budget) == 999_999

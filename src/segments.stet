@@ -1,26 +1,26 @@
-// Sets of the runs that a field's values are cut into. A run is known by its number.
+// Sets of the segments that a field's values are cut into. A segment is known by its number.
 
 import ./budget { Budget }
 
-// The runs from `start` up to `end`, which is left out.
+// The segments from `start` up to `end`, which is left out.
 pub data Span { start: Size, end: Size }
 
-// It has one bit for each run in its bounds, and shrinks when they do.
-pub type Runs { pub readonly bounds: Span, words: List<u64> }
+// It has one bit for each segment in its bounds, and shrinks when they do.
+pub type Segments { pub readonly bounds: Span, words: List<u64> }
   claim @bounds.start <= @bounds.end and @words.size == @bounds.end / 64 - @bounds.start / 64 + 1
 
 const all_bits = u64.max_value()
 const words_per_step = 16
 
-pub fn Runs.all(count: Size) -> Runs {
-  Runs { bounds: Span { start: 0, end: count }, words: List.filled(count / 64 + 1, all_bits) }
+pub fn Segments.all(count: Size) -> Segments {
+  Segments { bounds: Span { start: 0, end: count }, words: List.filled(count / 64 + 1, all_bits) }
 }
 
 // What it costs to copy.
-pub fn Runs.steps(self) -> Size { @words.size / words_per_step }
+pub fn Segments.steps(self) -> Size { @words.size / words_per_step }
 
-pub fn Runs.first_from(self, least: Size, edit budget: Budget) -> Size? {
-  claim if result is some(run) { least <= run < @bounds.end }
+pub fn Segments.first_from(self, least: Size, edit budget: Budget) -> Size? {
+  claim if result is some(segment) { least <= segment < @bounds.end }
 
   span = try Span { start: least, end: @bounds.end }.overlap(@bounds)
   for word in span.start / 64..(span.end + 63) / 64 {
@@ -32,7 +32,7 @@ pub fn Runs.first_from(self, least: Size, edit budget: Budget) -> Size? {
   none
 }
 
-pub fn Runs.remove(edit self, unwanted: Span, edit budget: Budget) {
+pub fn Segments.remove(edit self, unwanted: Span, edit budget: Budget) {
   span = unwanted.overlap(@bounds) else return
   budget.spend(1 + (span.end - span.start) / (64 * words_per_step))
   for word in span.start / 64..(span.end + 63) / 64 {
@@ -41,10 +41,10 @@ pub fn Runs.remove(edit self, unwanted: Span, edit budget: Budget) {
 }
 
 // Returns those that are in a span.
-pub fn Runs.within(self, wanted: Span) -> Runs {
-  bounds = wanted.overlap(@bounds) else return Runs.all(0)
+pub fn Segments.within(self, wanted: Span) -> Segments {
+  bounds = wanted.overlap(@bounds) else return Segments.all(0)
   skipped = @bounds.start / 64
-  Runs { bounds, words: @words[bounds.start / 64 - skipped..bounds.end / 64 - skipped + 1] }
+  Segments { bounds, words: @words[bounds.start / 64 - skipped..bounds.end / 64 - skipped + 1] }
 }
 
 fn Span.overlap(self, other: Span) -> Span? {
@@ -77,7 +77,7 @@ fn Span.bits_in(self, word: Size) -> u64 {
   (all_bits <<% max(@start - word * 64, 0)) & (all_bits >> max((word + 1) * 64 - @end, 0))
 }
 
-// Returns the same runs, in order, as spans that don't touch.
+// Returns the same segments, in order, as spans that don't touch.
 pub fn merged(take unsorted: List<Span>) -> List<Span> {
   var sorted = unsorted, spans = List<Span>()
   sorted.sort_by(span => span.start)
