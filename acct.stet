@@ -106,7 +106,7 @@ export fn offsets(typed: [u8]) -> List<Size> {
 
 fn Country.account(self, number: [u8], parts: [List<u8>]) -> Account {
   require parts.size == @scheme.layout.fields.size
-  proved require @scheme.layout.allows(parts) and parts.flat_map(part => part) == number
+  proved require @scheme.layout.permits_parts(parts) and parts.flat_map(part => part) == number
 
   claim result.spells(number)
   claim if parts == @scheme.layout.parts(number) { @lays_out(result, number) }

@@ -39,7 +39,7 @@ fn Range.has(self, value: [u8]) -> Bool {
   claim result == @names(value)
 
   @low[..] <= value <= @high[..]
-    and every at, c in value { shapes.kind_at(@low, @high, at).takes(c) }
+    and every at, c in value { shapes.kind_at(@low, @high, at).allows(c) }
 }
 
 // Returns the fields that `checks_for` looks at.

@@ -4,7 +4,7 @@
 part proofs/clashes
 
 import ./edits
-import ./layout { Layout, takes_its_own }
+import ./layout { Layout, permits_its_own }
 
 // Returns the first label that clashes, or that's another label followed by letters that clash.
 pub fn first_unsafe(layout: Layout, labels: [Text]) -> Size? {
@@ -65,18 +65,18 @@ fn nearly_fits(layout: Layout, spare: Size, letters: [u8]) -> Bool {
   claim result or not is_near(layout, spare, letters)
 
   at = first_misfit(layout, spare, 0, letters) else return true
-  fits_at(layout, spare, at + 1, letters[at + 1..])  // It's wrong.
-    or fits_at(layout, spare, at, letters[at + 1..])  // It's extra.
-    or fits_at(layout, spare, at + 1, letters[at..])  // One is missing before it.
-    or (at + 1 < letters.size                         // It's swapped with the next.
-      and fits_at(layout, spare, at, [letters[at + 1], letters[at]])
-      and fits_at(layout, spare, at + 2, letters[at + 2..]))
+  allows_letters(layout, spare, at + 1, letters[at + 1..])  // It's wrong.
+    or allows_letters(layout, spare, at, letters[at + 1..])  // It's extra.
+    or allows_letters(layout, spare, at + 1, letters[at..])  // One is missing before it.
+    or (at + 1 < letters.size                                // It's swapped with the next.
+      and allows_letters(layout, spare, at, [letters[at + 1], letters[at]])
+      and allows_letters(layout, spare, at + 2, letters[at + 2..]))
 }
 
-fn fits_at(layout: Layout, spare: Size, start: Size, letters: [u8]) -> Bool {
+fn allows_letters(layout: Layout, spare: Size, start: Size, letters: [u8]) -> Bool {
   proved require start + letters.size <= Size.largest()
 
-  claim result == all_fit(layout, spare, start, letters)
+  claim result == permits_letters(layout, spare, start, letters)
 
   first_misfit(layout, spare, start, letters) is none
 }
@@ -87,10 +87,10 @@ fn first_misfit(layout: Layout, spare: Size, start: Size, letters: [u8]) -> Size
 
   claim if result is some(at) {
     at < letters.size
-      and all_fit(layout, spare, start, letters[..at])
-      and not layout.takes(spare, start + at, letters[at])
+      and permits_letters(layout, spare, start, letters[..at])
+      and not layout.permits_at(spare, start + at, letters[at])
   } else {
-    all_fit(layout, spare, start, letters)
+    permits_letters(layout, spare, start, letters)
   }
 
   for at, c in letters {
@@ -123,6 +123,6 @@ spec fn clashes(layout: Layout, letters: [u8]) -> Bool {
 spec fn shows_clash(layout: Layout, letters: [u8], typed: [u8], meant: [u8]) -> Bool {
   letters.is_prefix_of(typed)
     and edits.is_within_one_slip(meant, typed)
-    and layout.fits(meant.size)
-    and layout.allows(layout.parts(meant))
+    and layout.permits_size(meant.size)
+    and layout.permits_parts(layout.parts(meant))
 }

@@ -1,4 +1,7 @@
 // A country's fields, and how a number is split among them.
+//
+// A function whose name begins with `allows` is code that runs. The one with `permits` in its place
+// is its spec, which only claims use.
 
 part proofs/layout
 
@@ -66,7 +69,7 @@ pub fn Layout.add(edit self, take field: Field) fails BadField {
 }
 
 pub fn Layout.allows_size(self, size: Int) -> Bool {
-  claim result == @fits(size)
+  claim result == @permits_size(size)
 
   @shortest <= size <= @shortest + @stretch
 }
@@ -74,7 +77,7 @@ pub fn Layout.allows_size(self, size: Int) -> Bool {
 // Whether a number may have `c` at this position, if it has `spare` more characters than the
 // shortest.
 pub fn Layout.allows_at(self, spare: Size, position: Size, c: u8) -> Bool {
-  claim result == @takes(spare, position, c)
+  claim result == @permits_at(spare, position, c)
 
   var at = position
   for field in @fields {
@@ -88,7 +91,7 @@ pub fn Layout.allows_at(self, spare: Size, position: Size, c: u8) -> Bool {
 
 // Returns each field's characters, or none if the number is too short or too long.
 pub fn Layout.split(self, number: [u8]) -> List<List<u8>>? {
-  claim (result is not none) == @fits(number.size)
+  claim (result is not none) == @permits_size(number.size)
   claim if result is some(parts) { parts == @parts(number) and @is_split(number, parts) }
 
   if not @allows_size(number.size) { return none }
@@ -125,10 +128,12 @@ pub fn Layout.misfits(self, parts: [List<u8>]) -> List<Size> {
   spec number = parts.flat_map(part => part)
 
   require parts.size == @fields.size
-  proved require number.size <= Size.largest() and @fits(number.size) and parts == @parts(number)
+  proved require number.size <= Size.largest()
+    and @permits_size(number.size)
+    and parts == @parts(number)
 
   claim result == range_list(0, number.size).filter(position => @is_misfit(number, position))
-  claim result.is_empty() == @allows(parts)
+  claim result.is_empty() == @permits_parts(parts)
 
   proof tiles(self, number)
   var found = List<Size>(), position: Size = 0
@@ -169,7 +174,9 @@ pub spec fn Field.permits_all(self, part: [u8]) -> Bool {
 }
 
 // Whether a number may have this many characters.
-pub spec fn Layout.fits(self, size: Int) -> Bool { @shortest <= size <= @shortest + @stretch }
+pub spec fn Layout.permits_size(self, size: Int) -> Bool {
+  @shortest <= size <= @shortest + @stretch
+}
 
 // Where a field starts in a number of this size. The field that stretches has all the spare
 // characters.
@@ -198,7 +205,7 @@ pub spec fn Layout.is_split(self, number: [u8], parts: [List<u8>]) -> Bool {
     }
 }
 
-pub spec fn Layout.allows(self, parts: [List<u8>]) -> Bool {
+pub spec fn Layout.permits_parts(self, parts: [List<u8>]) -> Bool {
   parts.size == @fields.size and every index, field in @fields { field.permits_all(parts[index]) }
 }
 
@@ -211,14 +218,14 @@ pub spec fn Layout.is_misfit(self, number: [u8], position: Int) -> Bool {
   }
 }
 
-pub spec fn Layout.takes(self, spare: Int, position: Int, c: u8) -> Bool {
-  takes_from(@fields, spare, position, c)
+pub spec fn Layout.permits_at(self, spare: Int, position: Int, c: u8) -> Bool {
+  permits_among(@fields, spare, position, c)
 }
 
-spec fn takes_from(fields: [Field], spare: Int, at: Int, c: u8) -> Bool {
+spec fn permits_among(fields: [Field], spare: Int, at: Int, c: u8) -> Bool {
   field = fields.first() else return false
   size = field.size + if field.stretch > 0 { spare } else { 0 }
-  if at < size { field.permits(at, c) } else { takes_from(fields[1..], spare, at - size, c) }
+  if at < size { field.permits(at, c) } else { permits_among(fields[1..], spare, at - size, c) }
 }
 
 pub spec fn Layout.names(self) -> [List<u8>] { @fields.map(field => field.name.bytes) }

@@ -99,7 +99,7 @@ pub spec fn Scheme.is_valid(self, number: [u8]) -> Bool {
   applicable = @branches.applicable(parts)
   @is_well_formed(number)
     and applicable.size > 0
-    and every index in applicable { @passes(index, parts) }
+    and every index in applicable { @check_holds(index, parts) }
 }
 
 // The number fits the layout, and its branch has no check.
@@ -112,10 +112,10 @@ pub spec fn Scheme.rejects(self, number: [u8]) -> Bool {
 }
 
 pub spec fn Scheme.is_well_formed(self, number: [u8]) -> Bool {
-  @layout.fits(number.size) and @layout.allows(@layout.parts(number))
+  @layout.permits_size(number.size) and @layout.permits_parts(@layout.parts(number))
 }
 
-pub spec fn Scheme.passes(self, index: Size, parts: [List<u8>]) -> Bool {
+pub spec fn Scheme.check_holds(self, index: Size, parts: [List<u8>]) -> Bool {
   index < @checks.size and @checks[index].holds(@letters, parts)
 }
 
@@ -134,7 +134,7 @@ pub spec fn Scheme.has_fault(self, number: [u8], fault: Fault) -> Bool {
     :not_text => false
     :too_short(least) => least == @layout.shortest and number.size < least
     :too_long(most) => most == @layout.shortest + @layout.stretch and number.size > most
-    :wrong_characters(positions) => @layout.fits(number.size)
+    :wrong_characters(positions) => @layout.permits_size(number.size)
       and positions.size > 0
       and positions
         == range_list(0, number.size).filter(position => @layout.is_misfit(number, position))
@@ -143,8 +143,8 @@ pub spec fn Scheme.has_fault(self, number: [u8], fault: Fault) -> Bool {
       @is_well_formed(number) and any at, index in applicable {
         index < @checks.size
           and @checks[index].name == name
-          and not @passes(index, parts)
-          and every earlier in 0..at { @passes(applicable[earlier], parts) }
+          and not @check_holds(index, parts)
+          and every earlier in 0..at { @check_holds(applicable[earlier], parts) }
       }
     }
   }

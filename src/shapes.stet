@@ -14,7 +14,7 @@ pub fn kind_at(low: [u8], high: [u8], at: Int) -> Kind {
   }
 }
 
-pub fn Kind.takes(self, c: u8) -> Bool {
+pub fn Kind.allows(self, c: u8) -> Bool {
   match self {
     :digit => c.is_digit()
     :letter => c.is_letter()
@@ -95,7 +95,7 @@ pub fn Shape.value_after(self, field: Field, value: [u8]) -> List<u8>? {
 
 fn Shape.first_misfit(self, value: [u8]) -> Size? {
   for at, kind in @kinds {
-    if value.get(at) is some(c) and not kind.takes(c) { return at }
+    if value.get(at) is some(c) and not kind.allows(c) { return at }
   }
 
   none
@@ -104,7 +104,7 @@ fn Shape.first_misfit(self, value: [u8]) -> Size? {
 fn Kind.first_above(self, floor: u8, allowed: [u8]) -> u8? {
   var first: u8? = none
   for c in allowed {
-    if c > floor and c < (first else 255) and @takes(c) { first = c }
+    if c > floor and c < (first else 255) and @allows(c) { first = c }
   }
 
   first

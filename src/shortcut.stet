@@ -80,20 +80,20 @@ pub fn Shortcut.would_pass(self, field: Size, at: Size, written: [u8]) -> Bool? 
     invariant every done in 0..offset { layout_field.permits(at + done, written[done]) }
 
     prove part[at + offset] == c
-    prove if not layout_field.permits(at + offset, c) { not @scheme.layout.allows(changed) }
+    prove if not layout_field.permits(at + offset, c) { not @scheme.layout.permits_parts(changed) }
     if not layout_field.allows(at + offset, c) { return false }
   }
 
   prove every c in written { layout_field.characters().has(c) }
   prove layout_field.permits_all(part)
-  prove @scheme.layout.allows(changed)
+  prove @scheme.layout.permits_parts(changed)
   for index, traced in @checks {
     invariant every done in 0..index {
-      @scheme.passes(@scheme.branches.applicable(@parts)[done], changed)
+      @scheme.check_holds(@scheme.branches.applicable(@parts)[done], changed)
     }
 
     prove traced.check.holds(@scheme.letters, changed)
-      == @scheme.passes(@scheme.branches.applicable(@parts)[index], changed)
+      == @scheme.check_holds(@scheme.branches.applicable(@parts)[index], changed)
     proof check.reads_any(traced.check, @scheme.layout, @scheme.letters, @parts)
     if not traced.would_pass(@scheme.letters, @parts, field, at, written) { return false }
   }

@@ -36,7 +36,7 @@ type Outcome = rejected | unchecked | valid
 data Place { position: Size, field: Size, at: Size }
 
 type Search { scheme: read Scheme, number: [u8], shortcut: Shortcut? }
-  claim @scheme.layout.fits(@number.size) and @scheme.rejects(@number)
+  claim @scheme.layout.permits_size(@number.size) and @scheme.rejects(@number)
   claim if @shortcut is some(quick) { identical(quick.scheme, @scheme) and quick.number == @number }
 
 // Returns the slips of a number that was rejected, with those to look at first at the front.

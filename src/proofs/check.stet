@@ -4,7 +4,7 @@ part of check
 
 // What compiling made sure of is enough for any well-formed number.
 pub proof fn reads_any(applied: Check, layout: Layout, letters: Letters, parts: [List<u8>]) {
-  require applied.suits(layout.fields, letters), layout.allows(parts)
+  require applied.suits(layout.fields, letters), layout.permits_parts(parts)
 
   claim applied.can_read(letters, parts)
 }

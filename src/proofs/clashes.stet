@@ -2,26 +2,26 @@
 
 part of clashes
 
-spec fn all_fit(layout: Layout, spare: Int, start: Int, letters: [u8]) -> Bool {
-  every at in 0..letters.size { layout.takes(spare, start + at, letters[at]) }
+spec fn permits_letters(layout: Layout, spare: Int, start: Int, letters: [u8]) -> Bool {
+  every at in 0..letters.size { layout.permits_at(spare, start + at, letters[at]) }
 }
 
 // Whether the letters fit up to some place, and after a slip there.
 spec fn is_near(layout: Layout, spare: Int, letters: [u8]) -> Bool {
-  all_fit(layout, spare, 0, letters)
+  permits_letters(layout, spare, 0, letters)
     or any at in 0..letters.size { is_near_at(layout, spare, letters, at) }
 }
 
 spec fn is_near_at(layout: Layout, spare: Int, letters: [u8], at: Int) -> Bool {
   require 0 <= at < letters.size
 
-  all_fit(layout, spare, 0, letters[..at])
-    and (all_fit(layout, spare, at + 1, letters[at + 1..])
-      or all_fit(layout, spare, at, letters[at + 1..])
-      or all_fit(layout, spare, at + 1, letters[at..])
+  permits_letters(layout, spare, 0, letters[..at])
+    and (permits_letters(layout, spare, at + 1, letters[at + 1..])
+      or permits_letters(layout, spare, at, letters[at + 1..])
+      or permits_letters(layout, spare, at + 1, letters[at..])
       or (at + 1 < letters.size
-        and all_fit(layout, spare, at, [letters[at + 1], letters[at]])
-        and all_fit(layout, spare, at + 2, letters[at + 2..])))
+        and permits_letters(layout, spare, at, [letters[at + 1], letters[at]])
+        and permits_letters(layout, spare, at + 2, letters[at + 2..])))
 }
 
 proof fn none_is_near(layout: Layout, letters: [u8]) {
@@ -45,8 +45,10 @@ proof fn some_is_near(layout: Layout, letters: [u8], typed: [u8], meant: [u8]) {
 
   claim is_near(layout, spare, letters)
 
-  prove every at in 0..min(meant.size, letters.size + 1) { layout.takes(spare, at, meant[at]) } by {
-    takes_its_own(layout, meant, spare, at)
+  prove every at in 0..min(meant.size, letters.size + 1) {
+    layout.permits_at(spare, at, meant[at])
+  } by {
+    permits_its_own(layout, meant, spare, at)
   }
 
   prove every at in 0..=meant.size {
@@ -54,7 +56,7 @@ proof fn some_is_near(layout: Layout, letters: [u8], typed: [u8], meant: [u8]) {
       if at < letters.size {
         is_near_at(layout, spare, letters, at)
       } else {
-        all_fit(layout, spare, 0, letters)
+        permits_letters(layout, spare, 0, letters)
       }
     }
   }

@@ -6,7 +6,7 @@ part of layout
 pub proof fn tiles(layout: Layout, number: [u8]) {
   spec count = layout.fields.size
 
-  require layout.fits(number.size)
+  require layout.permits_size(number.size)
 
   claim layout.start(number.size, count) == number.size
   claim every index in 0..count {
@@ -19,7 +19,7 @@ pub proof fn tiles(layout: Layout, number: [u8]) {
 }
 
 pub proof fn in_order(layout: Layout, size: Int, first: Int, second: Int) {
-  require layout.fits(size), 0 <= first <= second <= layout.fields.size
+  require layout.permits_size(size), 0 <= first <= second <= layout.fields.size
 
   claim layout.start(size, first) <= layout.start(size, second)
 
@@ -42,7 +42,7 @@ proof fn start_as_sum(layout: Layout, size: Int, index: Int) {
 pub proof fn misfit_at(layout: Layout, number: [u8], index: Int, at: Int) {
   spec position = layout.start(number.size, index) + at
 
-  require layout.fits(number.size), 0 <= index < layout.fields.size
+  require layout.permits_size(number.size), 0 <= index < layout.fields.size
   require 0 <= at < layout.parts(number)[index].size
 
   claim layout.is_misfit(number, position)
@@ -56,7 +56,7 @@ pub proof fn edit_in_field(layout: Layout, number: [u8], field: Int, at: Int, wr
   spec parts = layout.parts(number)
   spec position = layout.start(number.size, field) + at
 
-  require layout.fits(number.size), 0 <= field < layout.fields.size
+  require layout.permits_size(number.size), 0 <= field < layout.fields.size
   require 0 <= at <= parts[field].size - written.size
 
   claim 0 <= position <= number.size - written.size
@@ -77,16 +77,18 @@ pub proof fn edit_in_field(layout: Layout, number: [u8], field: Int, at: Int, wr
 
 // A number fits the layout just when none of its characters is a misfit.
 pub proof fn misfit_spoils(layout: Layout, number: [u8], position: Int) {
-  require layout.fits(number.size), layout.is_misfit(number, position)
+  require layout.permits_size(number.size), layout.is_misfit(number, position)
 
-  claim not layout.allows(layout.parts(number))
+  claim not layout.permits_parts(layout.parts(number))
 
   tiles(layout, number)
 }
 
 // A number that fits the layout has only digits and capital letters.
 pub proof fn only_plain(layout: Layout, number: [u8], position: Int) {
-  require layout.fits(number.size), layout.allows(layout.parts(number)), 0 <= position < number.size
+  require layout.permits_size(number.size),
+    layout.permits_parts(layout.parts(number)),
+    0 <= position < number.size
 
   claim number[position] is '0'..='9' | 'A'..='Z'
 
@@ -96,7 +98,9 @@ pub proof fn only_plain(layout: Layout, number: [u8], position: Int) {
 
 // The same for the characters before field `end`.
 proof fn plain_before(layout: Layout, number: [u8], position: Int, end: Int) {
-  require layout.fits(number.size), layout.allows(layout.parts(number)), 0 <= position < number.size
+  require layout.permits_size(number.size),
+    layout.permits_parts(layout.parts(number)),
+    0 <= position < number.size
   require 0 <= end <= layout.fields.size
 
   claim position >= layout.start(number.size, end) or number[position] is '0'..='9' | 'A'..='Z'
@@ -108,7 +112,7 @@ proof fn plain_before(layout: Layout, number: [u8], position: Int, end: Int) {
 }
 
 pub proof fn only_ascii(layout: Layout, parts: [List<u8>]) {
-  require layout.allows(parts)
+  require layout.permits_parts(parts)
 
   claim every part in parts {
     every c in part { c < 128 }
@@ -119,28 +123,32 @@ pub proof fn only_ascii(layout: Layout, parts: [List<u8>]) {
 
 // A number's own characters are taken where it has them. Near its start, so they are with fewer to
 // spare.
-pub proof fn takes_its_own(layout: Layout, number: [u8], spare: Int, position: Int) {
-  require layout.fits(number.size), layout.allows(layout.parts(number)), 0 <= position < number.size
+pub proof fn permits_its_own(layout: Layout, number: [u8], spare: Int, position: Int) {
+  require layout.permits_size(number.size),
+    layout.permits_parts(layout.parts(number)),
+    0 <= position < number.size
   require spare == number.size - layout.shortest or position < spare < number.size - layout.shortest
 
-  claim layout.takes(spare, position, number[position])
+  claim layout.permits_at(spare, position, number[position])
 
-  takes_its_own_from(layout, number, spare, position, 0)
+  permits_its_own_from(layout, number, spare, position, 0)
 }
 
 // The same for the fields from `index` on.
-proof fn takes_its_own_from(layout: Layout, number: [u8], spare: Int, position: Int, index: Int) {
+proof fn permits_its_own_from(layout: Layout, number: [u8], spare: Int, position: Int, index: Int) {
   spec at = position - layout.start(number.size, index)
 
-  require layout.fits(number.size), layout.allows(layout.parts(number)), 0 <= position < number.size
+  require layout.permits_size(number.size),
+    layout.permits_parts(layout.parts(number)),
+    0 <= position < number.size
   require spare == number.size - layout.shortest or position < spare < number.size - layout.shortest
   require 0 <= index <= layout.fields.size, at >= 0
   decreases layout.fields.size - index
 
-  claim takes_from(layout.fields[index..], spare, at, number[position])
+  claim permits_among(layout.fields[index..], spare, at, number[position])
 
   tiles(layout, number)
   if position >= layout.start(number.size, index + 1) {
-    takes_its_own_from(layout, number, spare, position, index + 1)
+    permits_its_own_from(layout, number, spare, position, index + 1)
   }
 }

@@ -36,7 +36,9 @@ spec fn is_once_each(slips: [Slip]) -> Bool {
 
 // It's no use to write the same character again, or one that the field doesn't allow.
 proof fn no_use(scheme: Scheme, number: [u8], place: Place, c: u8) {
-  require scheme.layout.fits(number.size), scheme.rejects(number), is_place(scheme, number, place)
+  require scheme.layout.permits_size(number.size),
+    scheme.rejects(number),
+    is_place(scheme, number, place)
 
   spec changed = number.with_item_at(place.position, c)
 
@@ -68,7 +70,9 @@ proof fn one_replacement(scheme: Scheme, number: [u8], position: Int, c: u8) {
 
 // So it's enough to try the field's own characters.
 proof fn none_is_better(scheme: Scheme, number: [u8], place: Place, best: Outcome) {
-  require scheme.layout.fits(number.size), scheme.rejects(number), is_place(scheme, number, place)
+  require scheme.layout.permits_size(number.size),
+    scheme.rejects(number),
+    is_place(scheme, number, place)
   require best is not :valid
   require every c in scheme.layout.fields[place.field].characters() {
     is_no_better(scheme, number, place.position, c, best)
@@ -84,7 +88,7 @@ proof fn none_is_better(scheme: Scheme, number: [u8], place: Place, best: Outcom
 
 // An edit that leaves a misfit where it is leaves the number rejected.
 proof fn out_of_reach(scheme: Scheme, number: [u8], position: Size, misfit: Int) {
-  require scheme.layout.fits(number.size), scheme.layout.is_misfit(number, misfit)
+  require scheme.layout.permits_size(number.size), scheme.layout.is_misfit(number, misfit)
   require position < number.size, not 0 <= misfit - position <= 1
 
   claim every slip: Slip {
