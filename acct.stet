@@ -253,19 +253,19 @@ pub proof fn a_label_only_moves_positions(country: Country, labeled: Str, alone:
 pub proof fn a_number_is_never_cut_short(country: Country, typed: Str) {
   spec whole = typing.characters(typed)
 
-  require country.scheme.is_well_formed(whole) or country.scheme.labels.is_empty()
+  require country.scheme.layout.is_well_formed(whole) or country.scheme.labels.is_empty()
 
   claim country.number_in(whole) == whole
   claim if country.check(typed) returns :valid(account) | :unchecked(account) {
     account.spells(whole)
   }
 
-  if country.scheme.is_well_formed(whole) { no_label_takes_a_number(country, whole, whole) }
+  if country.scheme.layout.is_well_formed(whole) { no_label_takes_a_number(country, whole, whole) }
 }
 
 // Whether a customer who meant this number might have typed these characters for it.
 spec fn Country.could_mean(self, typed: [u8], meant: [u8]) -> Bool {
-  @scheme.is_well_formed(meant) and edits.is_within_one_slip(meant, typed)
+  @scheme.layout.is_well_formed(meant) and edits.is_within_one_slip(meant, typed)
 }
 
 // A number with at most one slip never loses its first characters to a label.

@@ -123,6 +123,5 @@ spec fn clashes(layout: Layout, letters: [u8]) -> Bool {
 spec fn shows_clash(layout: Layout, letters: [u8], typed: [u8], meant: [u8]) -> Bool {
   letters.is_prefix_of(typed)
     and edits.is_within_one_slip(meant, typed)
-    and layout.permits_size(meant.size)
-    and layout.permits_parts(layout.parts(meant))
+    and layout.is_well_formed(meant)
 }

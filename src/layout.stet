@@ -209,6 +209,11 @@ pub spec fn Layout.permits_parts(self, parts: [List<u8>]) -> Bool {
   parts.size == @fields.size and every index, field in @fields { field.permits_all(parts[index]) }
 }
 
+// Whether the number fits the layout, in its length and in each of its characters.
+pub spec fn Layout.is_well_formed(self, number: [u8]) -> Bool {
+  @permits_size(number.size) and @permits_parts(@parts(number))
+}
+
 // Whether the character at this position is in a field that doesn't allow it there.
 pub spec fn Layout.is_misfit(self, number: [u8], position: Int) -> Bool {
   0 <= position < number.size and any index, field in @fields {

@@ -97,22 +97,18 @@ pub fn Scheme.check_at(self, index: Size) -> read Check {
 pub spec fn Scheme.is_valid(self, number: [u8]) -> Bool {
   parts = @layout.parts(number)
   applicable = @branches.applicable(parts)
-  @is_well_formed(number)
+  @layout.is_well_formed(number)
     and applicable.size > 0
     and every index in applicable { @check_holds(index, parts) }
 }
 
 // The number fits the layout, and its branch has no check.
 pub spec fn Scheme.is_unchecked(self, number: [u8]) -> Bool {
-  @is_well_formed(number) and @branches.applicable(@layout.parts(number)).size == 0
+  @layout.is_well_formed(number) and @branches.applicable(@layout.parts(number)).size == 0
 }
 
 pub spec fn Scheme.rejects(self, number: [u8]) -> Bool {
   not @is_valid(number) and not @is_unchecked(number)
-}
-
-pub spec fn Scheme.is_well_formed(self, number: [u8]) -> Bool {
-  @layout.permits_size(number.size) and @layout.permits_parts(@layout.parts(number))
 }
 
 pub spec fn Scheme.check_holds(self, index: Size, parts: [List<u8>]) -> Bool {
@@ -140,7 +136,7 @@ pub spec fn Scheme.has_fault(self, number: [u8], fault: Fault) -> Bool {
         == range_list(0, number.size).filter(position => @layout.is_misfit(number, position))
     :failed_check(name) => {
       applicable = @branches.applicable(parts)
-      @is_well_formed(number) and any at, index in applicable {
+      @layout.is_well_formed(number) and any at, index in applicable {
         index < @checks.size
           and @checks[index].name == name
           and not @check_holds(index, parts)

@@ -19,7 +19,7 @@ pub type Shortcut {
   checks: List<TracedCheck>,
   deciding: Set<Size>,
 }
-  claim @scheme.is_well_formed(@number) and @parts == @scheme.layout.parts(@number)
+  claim @scheme.layout.is_well_formed(@number) and @parts == @scheme.layout.parts(@number)
   claim @checks.size == @scheme.branches.applicable(@parts).size > 0
   claim every at, index in @scheme.branches.applicable(@parts) {
     index < @scheme.checks.size and identical(@checks[at].check, @scheme.checks[index])
@@ -34,7 +34,7 @@ pub type Shortcut {
 pub fn Shortcut.new(scheme: Scheme, parts: [List<u8>]) -> Shortcut {
   spec number = parts.flat_map(part => part)
 
-  proved require scheme.is_well_formed(number) and not scheme.is_unchecked(number)
+  proved require scheme.layout.is_well_formed(number) and not scheme.is_unchecked(number)
   proved require parts == scheme.layout.parts(number)
 
   claim identical(result.scheme, scheme) and result.number == number

@@ -86,9 +86,7 @@ pub proof fn misfit_spoils(layout: Layout, number: [u8], position: Int) {
 
 // A number that fits the layout has only digits and capital letters.
 pub proof fn only_plain(layout: Layout, number: [u8], position: Int) {
-  require layout.permits_size(number.size),
-    layout.permits_parts(layout.parts(number)),
-    0 <= position < number.size
+  require layout.is_well_formed(number), 0 <= position < number.size
 
   claim number[position] is '0'..='9' | 'A'..='Z'
 
@@ -98,9 +96,7 @@ pub proof fn only_plain(layout: Layout, number: [u8], position: Int) {
 
 // The same for the characters before field `end`.
 proof fn plain_before(layout: Layout, number: [u8], position: Int, end: Int) {
-  require layout.permits_size(number.size),
-    layout.permits_parts(layout.parts(number)),
-    0 <= position < number.size
+  require layout.is_well_formed(number), 0 <= position < number.size
   require 0 <= end <= layout.fields.size
 
   claim position >= layout.start(number.size, end) or number[position] is '0'..='9' | 'A'..='Z'
@@ -124,9 +120,7 @@ pub proof fn only_ascii(layout: Layout, parts: [List<u8>]) {
 // A number's own characters are taken where it has them. Near its start, so they are with fewer to
 // spare.
 pub proof fn permits_its_own(layout: Layout, number: [u8], spare: Int, position: Int) {
-  require layout.permits_size(number.size),
-    layout.permits_parts(layout.parts(number)),
-    0 <= position < number.size
+  require layout.is_well_formed(number), 0 <= position < number.size
   require spare == number.size - layout.shortest or position < spare < number.size - layout.shortest
 
   claim layout.permits_at(spare, position, number[position])
@@ -138,9 +132,7 @@ pub proof fn permits_its_own(layout: Layout, number: [u8], spare: Int, position:
 proof fn permits_its_own_from(layout: Layout, number: [u8], spare: Int, position: Int, index: Int) {
   spec at = position - layout.start(number.size, index)
 
-  require layout.permits_size(number.size),
-    layout.permits_parts(layout.parts(number)),
-    0 <= position < number.size
+  require layout.is_well_formed(number), 0 <= position < number.size
   require spare == number.size - layout.shortest or position < spare < number.size - layout.shortest
   require 0 <= index <= layout.fields.size, at >= 0
   decreases layout.fields.size - index

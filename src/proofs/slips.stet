@@ -127,7 +127,7 @@ proof fn no_use_inserting(scheme: Scheme, number: [u8], position: Int, c: u8) {
 
   claim every_character.bytes.has(c) or outcome_of(scheme, longer) is :rejected
 
-  if scheme.is_well_formed(longer) { layout.only_plain(scheme.layout, longer, position) }
+  if scheme.layout.is_well_formed(longer) { layout.only_plain(scheme.layout, longer, position) }
 }
 
 pub proof fn undoing_explains(scheme: Scheme, right: [u8], position: Size, c: u8) {
