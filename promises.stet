@@ -30,26 +30,24 @@ pub proof fn a_label_only_moves_positions(country: Country, labeled: Str, alone:
   }
 }
 
-// A number with at most one slip never loses its first characters to a label.
+// A number that fits the layout never loses its first characters to a label, and nor does one with
+// a single slip. So it can't pass as a shorter number.
 pub proof fn no_label_takes_a_number(country: Country, meant: [u8], typed: [u8]) {
   require country.could_mean(typed, meant)
 
   claim country.number_in(typed) == typed
 }
 
-// Nothing is taken off a text that fits the layout, or off any text if the country has no labels.
-// So such a text can't pass as a shorter number.
-pub proof fn a_number_is_never_cut_short(country: Country, typed: Str) {
+// If a country has no labels, all of any typed text is the number.
+pub proof fn nothing_is_taken_without_labels(country: Country, typed: Str) {
   spec whole = typing.characters(typed)
 
-  require country.scheme.layout.is_well_formed(whole) or country.scheme.labels.is_empty()
+  require country.scheme.labels.is_empty()
 
   claim country.number_in(whole) == whole
   claim if country.check(typed) returns :valid(account) | :unchecked(account) {
     account.spells(whole)
   }
-
-  if country.scheme.layout.is_well_formed(whole) { no_label_takes_a_number(country, whole, whole) }
 }
 
 // Behind any of its country's labels, such a number is read whole, and without the label.

@@ -26,8 +26,9 @@ spec fn Country.could_mean(self, typed: [u8], meant: [u8]) -> Bool {
   @scheme.layout.is_well_formed(meant) and edits.is_within_one_slip(meant, typed)
 }
 
-// Whether a number that starts here is searched for slips. It's either behind the label that's
-// taken, or it's all of the text.
+// Whether the number that the customer meant may begin here: behind the label that's taken, or at 0
+// if they meant no label. Only the text behind the label is ever searched, but `is_listed` shows
+// that no label is taken in the second case.
 spec fn Country.may_start_at(self, typed: [u8], start: Int) -> Bool {
   start == labels.start_of(@scheme, typed) or start == 0
 }
