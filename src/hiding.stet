@@ -46,6 +46,7 @@ type Search {
   budget: Budget,
 }
   claim every term in @terms { term.axis < @values.size }
+  claim turns_along_axis * @turn <= Size.largest()
 
 // `exceptions` has the conditions of each one.
 pub fn first_unreached(
