@@ -13,7 +13,7 @@ import ./axes { Axis, Values }
 import ./branches { Condition }
 import ./budget { Budget }
 import ./layout { Layout }
-import ./regions { Region, Term, all_below }
+import ./regions { Region, Term, set_up_to }
 
 // `tangled` means that the search gave up.
 pub type Doubt = hidden | tangled
@@ -84,7 +84,7 @@ pub fn first_unreached(
     terms,
     usual_row: exceptions.size,
     turn: steps / turns_in_limit + 1,
-    open: all_below(exceptions.size + 1),
+    open: set_up_to(exceptions.size + 1),
     budget: Budget { left: steps },
   }
 
@@ -114,7 +114,7 @@ fn Search.take_turns(edit self) -> (Size, Doubt)? {
       before = @budget.left
       if @seek_alone(row, if row == first { before } else { before / 2 }) is some(doubt) {
         found = (row, doubt)
-        @open.retain_all(all_below(row))
+        @open.retain_all(set_up_to(row))  // Only a fault above this row could come first now.
       } else {
         owed = max(owed, before - @budget.left)
       }

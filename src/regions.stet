@@ -54,12 +54,12 @@ pub fn Region.new(take values: List<Values>, terms: [Term], first: Size, last: S
 
   var entries = List<Entry>()
   for row in 0..=last { entries.push(Entry { row, is_sought: row >= first }) }
-  stale = all_below(values.size)
+  stale = set_up_to(values.size)
   Region { values, entries, locals, stale }
 }
 
 // Returns the set of the numbers from 0 up to `end`, which is left out.
-pub fn all_below(end: Size) -> BitSet { BitSet.new().complement(end) }
+pub fn set_up_to(end: Size) -> BitSet { BitSet.new().complement(end) }
 
 // `open` has the rows that aren't settled yet.
 pub fn Region.first_sought(self, open: BitSet) -> Size? {
