@@ -1,11 +1,23 @@
 # acct
 
-A library for C that checks foreign account numbers. You give it a description of a country's numbers,
-and it compiles that once. Each typed number then comes back split into fields and grouped, or with the
-positions where one wrong, swapped, missing or extra character would explain its failure, likeliest first.
-It reads no files, keeps no state, and makes no payments.
+This library checks a foreign bank account number before money is sent to it. It's written in Stet, and a
+bank's teller software calls it from C.
+
+A customer who sends money home often brings a relative's account number on a handwritten note, and a
+teller types it in. If one character is misread, the payment may fail or go to a stranger. Most account
+numbers have check digits that reveal such a mistake, but each country has its own layout and arithmetic.
+
+So you give the library a short text that describes a country's numbers, and it compiles that once. A good
+number then comes back split into its fields and neatly grouped. A bad one comes back with its *slips*,
+which are the places where one wrong, swapped, missing or extra character would explain the failure. The
+teller can check those against the note. The library never corrects a number, and it reads no files, keeps
+no state and makes no payments.
 
 ## Build it and try it
+
+You need `stet` and a C compiler. From this folder, these commands build the library and a small teller's
+program, and then check two numbers from Marenia, which is a made-up country. In the second number, the 4
+and the 5 have been swapped.
 
     stet release acct.stet --lib c -o dist/c
     cc -O2 -iquote dist/c hosts/c/teller.c dist/c/libacct.a -pthread -o dist/teller
@@ -30,7 +42,18 @@ rejected: MQ39 SEA0 0001 2354 678
   maybe missing  MQ39 SEA0 0001 2354 678[]
 ```
 
+The teller's program takes a description's file and one or more numbers. Its exit code sums up the verdicts.
+
+| Exit code | It means |
+|-|-|
+| 0 | Every number is valid. |
+| 1 | At least one number is rejected, as it is above. |
+| 2 | It was given no number, couldn't read or compile the description, or couldn't write its output. |
+| 3 | No number is rejected, but at least one is unchecked, because its branch has no known check. |
+
 ## Call it from C
+
+This program describes a country, compiles the description and checks one number.
 
 ```c
 #include <stdio.h>
@@ -69,6 +92,13 @@ int main(void) {
 }
 ```
 
+Save it as dist/example.c, and then build and run it. It prints `valid 004 218`.
+
+    cc -O2 -iquote dist/c dist/example.c dist/c/libacct.a -pthread -o dist/example
+    dist/example
+
+Each number gets one of three verdicts.
+
 | Verdict | It means | It holds |
 |-|-|-|
 | `valid` | It fits the layout and passes every check of its branch | `number`, `grouped` and `fields` |
@@ -83,7 +113,12 @@ int main(void) {
   U+2060, U+2066 to U+2069 and U+FEFF. Nothing else is. U+202E is a wrong character, because it shows
   digits in reverse order. The letters a to z are read as capitals.
 - **A slash that's typed for a handwritten 1 or 7 is dropped,** like any spacing. If a field varies in
-  length, the shorter number may still come back valid or unchecked.
+  length, the shorter number may still come back valid or unchecked. In Veldoria, `12-345-002001-4`
+  and `12-345-00200/-4` are both valid, with different accounts.
+- **A word after a number can be read as part of it,** if the number has a field that takes letters and
+  varies in length. In Marenia, about 1 in 97 such texts passes the check. For example,
+  `IBAN: MQ93 SEA0 0001 2345 773 EUR` is valid, with the account `000012345773EUR`. So pass in nothing that
+  follows the number.
 - Text that comes back has a size, and no zero byte after it. Free each result once, with its
   `acct_drop_` function, apart from the name, which lasts as long as its country. Several threads may
   share a country.
@@ -91,8 +126,9 @@ int main(void) {
 
 ## Labels
 
-A typed text may begin with one of its country's labels, as in `IBAN: MQ39 SEA0 0001 2345 678`. The rest is
-the number, and gets the verdict, fault and slips that it would get alone.
+A note often has a word such as IBAN in front of the number, and a description may list such *labels*. A
+typed text may begin with one of them, as in `IBAN: MQ39 SEA0 0001 2345 678`. The rest is the number, and
+gets the verdict, fault and slips that it would get alone.
 
 - A label may be in capitals or not, with any spacing, and with or without one `:` after it. If several
   fit, the longest is taken. Only one is taken, and only in front. A misspelt label is no label.
@@ -150,8 +186,10 @@ acct_drop_IntList(&offsets);
 
 ## Describe a country
 
-countries/ has two examples. A `#` starts a comment, indenting is optional, and a field or a check has
-to be declared above any line that names it. Numbers may have up to 18 digits.
+A description says which fields a number has, such as a bank, a branch and an account, and which checks
+it has to pass. An *exception* gives some branches other checks, or none. The folder countries/ has two
+examples, Marenia and Veldoria. A `#` starts a comment, indenting is optional, and a field or a check has
+to be declared above any line that names it. A weight, a modulus or a value may have up to 18 digits.
 
 | Line | It says |
 |-|-|
@@ -169,7 +207,7 @@ to be declared above any line that names it. Numbers may have up to 18 digits.
 
 The first exception that matches applies. A number that no line covers is unchecked. A description is
 refused if it has an exception or a check that would never apply, or if that's too hard to tell (see How
-long compiling takes).
+long it takes).
 
 There may be any number of `alike` lines. Two characters are alike, in both directions, if some one line
 has both, so `alike 1 7` and `alike 1 I` don't make 7 and I alike. They only decide which slips are likely.
@@ -193,8 +231,9 @@ has `910` but not `91O` with a letter O, and `900-9ZZ` has all that begins with 
 
 ## What's proved
 
-These hold for every description and every typed text. The claims are on the exports in acct.stet.
-The *number* is what's left of the text once any label is taken.
+Stet's compiler proves that the rules below hold for every description and every typed text. They're
+written as claims, on the exports in acct.stet and in promises.stet. Here the *number* is what's left of the
+text once any label is taken.
 
 - **A description that's accepted is compiled to just what it says:** its name, fields, groups, letter
   values, lookalikes, labels, checks, keys, `use` lines and exceptions. src/meaning.stet states what each
@@ -232,29 +271,30 @@ the tables above. A model that's written separately, in tests/, is the second op
 
 ## What's only tested
 
-- Which descriptions are refused, and with which line and message. That goes both ways: that a good one
-  is accepted, and that a faulty one isn't, such as one with an unused check, a hidden exception, a stray
-  line break, a value of the wrong length, a faulty `alike` or `label` line or a key that can't be written.
-  It's proved that no accepted label clashes, but only tested that no other is refused.
-- Byte offsets, and which characters count as spacing. Every character is tried, but it's proved only
-  that a space, a tab and a hyphen do, and that a digit, a letter from A to Z and U+202E don't.
-- The C interface, with threads, a number of a million digits, 5,000 exceptions and 17,000 labels, and what
-  the teller's program prints.
-- The search for an exception that never applies. It's compared with trying every number, on small tables and
+- It's only tested which descriptions are refused, and with which line and message. That goes both ways:
+  a good one is accepted, and a faulty one isn't, such as one with an unused check, a hidden exception, a
+  stray line break, a value of the wrong length, a faulty `alike` or `label` line or a key that can't be
+  written. It's proved that no accepted label clashes, but only tested that no other is refused.
+- The search for an exception that never applies is compared with trying every number, on small tables and
   under many limits.
-- How long compiling takes, for tables of up to 10,000 lines in many shapes, with and without letters, and for
-  giving up on a puzzle.
+- Byte offsets are only tested, and so is which characters count as spacing. Every character is tried, but
+  it's proved only that a space, a tab and a hyphen count, and that a digit, a letter from A to Z and
+  U+202E don't.
+- The C interface is tested with threads, a number of a million digits, 5,000 exceptions and 17,000 labels.
+  The tests also check what the teller's program prints, and its exit codes.
+- The time to compile is tested on tables of up to 10,000 lines in many shapes, with and without letters,
+  and on puzzles where the search has to give up.
 
 The tests also compare whole verdicts with the model, on random countries that use every kind of line,
 with numbers of up to 18 digits in them.
 
-A 19-character number takes about 2 µs to accept, and up to about 0.5 ms to reject with its slips. Nearly
-all of that is the search for a missing character, which takes 3 ms for 100 characters, or 0.2 s if the
-country also has 5,000 exceptions. A million digits take a second or a few. Finding slips takes time with
-the square of the length if a country has thousands of fields, or thousands of characters in a key or a
-branch.
+## How long it takes
 
-## How long compiling takes
+Checking is quick. A 19-character number takes about 2 µs to accept, and up to about 0.5 ms to reject with
+its slips. Nearly all of that is the search for a missing character, which takes 3 ms for 100 characters, or
+0.2 s if the country also has 5,000 exceptions. A million digits take a second or a few. Finding slips takes
+time with the square of the length if a country has thousands of fields, or thousands of characters in a key
+or a branch.
 
 Compiling looks for a number that each exception applies to. **That search has one limit for the whole
 description,** 150 million steps, which took 3 to 6 seconds here. So a description with up to 10,000
@@ -276,3 +316,18 @@ time, so every machine gives the same answer.
 A line whose ranges mix digits and letters takes steps with the square of the field's length, such as 2
 seconds for 5,000 characters. A label takes time with the square of its length if a field that varies in
 length could hold nearly all of it, such as 0.3 seconds for 10,000 letters.
+
+## Working on it
+
+`stet prove --thorough` proves the claims, and `stet test --thorough --scripts` runs all the tests. NOTES.md
+has the rules that must always hold.
+
+| Where | What's there |
+|-|-|
+| acct.stet, promises.stet | These have the interface, and the claims that users rely on. |
+| src/description.stet | It compiles a description, with draft.stet and a `_lines` module for each kind of line. |
+| src/hiding.stet | It begins the search for an exception that never applies. |
+| src/scheme.stet, src/slips.stet | These judge a number, and find its slips. |
+| src/proofs/ | This has the lemmas, and terms that only claims use. |
+| tests/ | This has a file of tests for each topic, and the slow model that they compare the library with. |
+| hosts/c/ | This has the teller's program and the tests in C, which test/hosts.sh builds and runs. |
