@@ -135,6 +135,8 @@ pub proof fn a_dropped_character_is_found(
   }
 
   is_listed(country, right, typed, start, position)
+
+  // It's the same slip wherever in its run the character was dropped.
   edits.any_of_a_run(right, position)
   slips.putting_back_explains(country.scheme, right, edits.run_start(right, position))
 }

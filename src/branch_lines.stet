@@ -60,7 +60,6 @@ pub fn BranchesDraft.read_line(
     return
   }
 
-  prove line.is_done() or line.read_count == meaning.when_at(line.words)
   line.demand("when")
   exception = Exception { conditions: read_conditions(edit line, layout), checks: used }
   @numbered.push(Numbered { line: line.number, value: exception })

@@ -51,7 +51,6 @@ fn open_field(name: Str, edit line: Line) -> Field fails BadDescription {
   var allowed = List<u8>()
   words = line.rest("the field's characters, such as `digits`")
   for index, word in words {
-    invariant every c in allowed { c is '0'..='9' | 'A'..='Z' }
     invariant meaning.says_characters(words[..index], allowed)
 
     range = parse_characters(word) else fail line.problem(

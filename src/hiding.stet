@@ -173,8 +173,6 @@ fn Search.work_through(
 
   // Each region takes at least one step, so this bound only shows the prover that the loop ends.
   for _ in 0..steps {
-    invariant every region in pending { region.values.size == @values.size }
-
     if @budget.left <= floor { break }
     region = pending.pop() else break
 

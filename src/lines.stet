@@ -32,7 +32,6 @@ pub fn split(description: [u8]) -> List<Line> fails BadDescription {
   var found = List<Line>()
   unmarked = description.strip_prefix("\u{feff}") else description
   all = unmarked.split('\n').list()
-  prove all == unmarked.parts('\n')
   for index, bytes in all {
     // The lines so far have given just their own words.
     invariant found.map(line => line.words)

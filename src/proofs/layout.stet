@@ -47,8 +47,6 @@ pub proof fn misfit_at(layout: Layout, number: [u8], index: Int, at: Int) {
 
   claim layout.is_misfit(number, position)
     == not layout.fields[index].permits(at, layout.parts(number)[index][at])
-
-  prove every other in index + 1..layout.fields.size { position < layout.start(number.size, other) }
 }
 
 // An edit inside one field changes just that field.
@@ -90,7 +88,6 @@ pub proof fn only_plain(layout: Layout, number: [u8], position: Int) {
 
   claim number[position] is '0'..='9' | 'A'..='Z'
 
-  tiles(layout, number)
   plain_before(layout, number, position, layout.fields.size)
 }
 

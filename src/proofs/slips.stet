@@ -46,9 +46,6 @@ proof fn no_use(scheme: Scheme, number: [u8], place: Place, c: u8) {
       or not scheme.layout.fields[place.field].permits(place.at, c) {
     outcome_of(scheme, changed) is :rejected
   }
-
-  prove if c == number[place.position] { changed == number }
-  layout.tiles(scheme.layout, changed)
 }
 
 spec fn is_no_better(scheme: Scheme, number: [u8], position: Int, c: u8, best: Outcome) -> Bool {
@@ -204,8 +201,6 @@ proof fn explains_both(one: Scheme, other: Scheme, number: [u8], slip: Slip) {
         is_insertion(one, number, at, c, :valid) == is_insertion(other, number, at, c, :valid)
           and is_insertion(one, number, at, c, :unchecked)
             == is_insertion(other, number, at, c, :unchecked)
-      } by {
-        same_outcome(one, other, number[..at] + [c] + number[at..])
       }
     }
     :extra => same_outcome(one, other, number.without(at))
